@@ -1,0 +1,43 @@
+fn order(imbalances: [F64], tolerances: [F64]) -> List<Int> {
+  list_unmet(imbalances, tolerances).map(unmet => Int(unmet.equation))
+}
+
+test "an equation is met up to its tolerance, on either side" {
+  sign = each(1.0, -1.0)
+  expect all_met([sign * 0.5], [0.5])
+  expect not all_met([sign * F64(0.5).nextafter(1.0)], [0.5])
+}
+
+test "each equation is held to its own tolerance" {
+  expect all_met([0.5, 1e-9], [1.0, 1e-8])
+  expect not all_met([1e-9, 0.5], [1.0, 1e-8])
+}
+
+expect not all_met([F64.nan()], [1.0])
+
+test "the worst equation is the most tolerances from balance, and not the largest" {
+  expect list_unmet([300.0, 0.5, -0.25], [100.0, 1.0, 0.001]) == [
+    Unmet { equation: 2, imbalance: -0.25, tolerance: 0.001 },
+    Unmet { equation: 0, imbalance: 300.0, tolerance: 100.0 },
+  ]
+}
+
+test "equations that tie stay in order" {
+  expect order([2.0, -4.0, 9.0, 6.0], [1.0, 2.0, 1.0, 3.0]) == [2, 0, 1, 3]
+}
+
+test "severities that overflow are still ranked" {
+  expect order([1e300, 5.0, -1e305, 1e200], [1e-10, 1.0, 1e-10, 1e-300]) == [3, 2, 0, 1]
+}
+
+test "the list matches one made with whole numbers" (equations: List<(i8, u8)>) {
+  imbalances = equations.map(((imbalance, _)) => Int(imbalance))
+  tolerances = equations.map(((_, tolerance)) => Int(tolerance) + 1)
+  var expected = List.filled_by(equations.size, i => Int(i))
+  expected.retain(i => imbalances[i].abs() > tolerances[i])
+  expected.sort_with((a, b) => {
+    imbalances[a].abs() * tolerances[b] > imbalances[b].abs() * tolerances[a]
+  })
+
+  expect order(imbalances.map(n => F64(n)), tolerances.map(n => F64(n))) == expected
+}
