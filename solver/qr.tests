@@ -1,0 +1,56 @@
+import random
+
+fn random_vector(edit rng: random.Rng, size: Size) -> List<F64> {
+  List.filled_by(size, _ => rng.normal())
+}
+
+fn plain_times(columns: [List<F64>], values: [F64]) -> List<F64> {
+  List.filled_by(values.size, i => {
+    var total = 0.0
+    for j, column in columns { total += column[i] * values[j] }
+    total
+  })
+}
+
+fn is_close(a: [F64], b: [F64], tolerance: F64 = 1e-11) -> Bool {
+  vector.length(vector.difference(a, b)) <= tolerance
+}
+
+test "the factors act as a plain matrix does, through a run of updates" (seed: u16) {
+  var rng = random.new(seed)
+  size = Size(rng.between(1, 2 * rows_per_block + 3))
+  density = if rng.chance(0.5) { 1.0 } else { 0.2 }
+  var columns = List.filled_by(size, _ => {
+    List.filled_by(size, _ => if rng.chance(density) { rng.normal() } else { 0.0 })
+  })
+
+  var qr = Qr.from_columns(columns)
+  for _ in 0..3 {
+    values = random_vector(edit rng, size)
+    expect is_close(qr.times(values), plain_times(columns, values))
+    expect is_close(qr.transpose_times(values), columns.map(column => math.dot(column, values)))
+
+    answer = qr.solve(values)
+    if density == 1.0 { expect answer is not none }
+    if answer is some(x) {
+      expect is_close(plain_times(columns, x), values, 1e-11 * (1.0 + vector.length(x)))
+    }
+
+    left = random_vector(edit rng, size)
+    qr.add_outer_product(left, values)
+    for j in 0..size { vector.add_multiple(edit columns[j], values[j], left) }
+  }
+}
+
+test "rows of very different scales are solved accurately, in either order" {
+  (a, b) = each((1e-150, 1e150), (1e150, 1e-150))
+  qr = Qr.from_columns([[a, b], [a, -b]])
+  expect qr.solve([5.0 * a, b]) is some(x) and is_close(x, [3.0, 2.0], 1e-14)
+}
+
+test "a singular matrix answers with a direction that it ignores" {
+  qr = Qr.from_columns([[0.0, 1.0], [0.0, -1.0]])
+  expect qr.solve([1.0, 0.0]) is some(x) and x[0] == x[1] and x[0].abs() > 1e15
+}
+
+expect Qr.from_columns([[0.0]]).solve([1.0]) is none

@@ -1,0 +1,30 @@
+// Arithmetic on lists of floats.
+import math
+
+pub fn is_finite(values: [F64]) -> Bool { values.all(value => value.is_finite()) }
+
+// The Euclidean length. It doesn't overflow or underflow unless the answer itself does.
+pub fn length(values: [F64]) -> F64 {
+  squares = math.dot(values, values)
+  if 1e-200 < squares < 1e200 { return squares.sqrt() }
+
+  var total = 0.0
+  for value in values { total = total.hypot(value) }
+  total
+}
+
+pub fn times(values: [F64], factor: F64) -> List<F64> { values.map(value => value * factor) }
+
+pub fn over(values: [F64], divisor: F64) -> List<F64> { values.map(value => value / divisor) }
+
+pub fn difference(a: [F64], b: [F64]) -> List<F64> {
+  require a.size == b.size
+
+  List.filled_by(a.size, i => a[i] - b[i])
+}
+
+pub simd fn add_multiple(edit total: [F64], factor: F64, values: [F64]) {
+  require total.size == values.size
+
+  for i in 0..total.size { total[i] += factor * values[i] }
+}

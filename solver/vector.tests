@@ -1,0 +1,7 @@
+test "a length survives numbers whose squares don't" {
+  unit = each(1e-300, 1e-170, 1.0, 1e170, 1e300)
+  expect (length([3.0 * unit, -4.0 * unit]) / unit).is_near(5.0, 1e-14)
+}
+
+expect length([]) == 0.0 and length([0.0, 0.0]) == 0.0
+expect length([1.0, F64.nan()]).is_nan()
