@@ -1,0 +1,65 @@
+// Measures the slopes at a point, by nudging one unknown at a time.
+import ./vector
+
+pub data Point { x: List<F64>, imbalances: List<F64> }
+
+pub type Survey {
+  origin: Point,
+  typical_sizes: List<F64>,
+  // A first nudge, as a fraction of its unknown's size.
+  width: F64,
+  // The next nudge, in the same terms. It differs from the width after a rejection.
+  nudge: F64,
+  // For each unknown that's done, how much the imbalances change over its typical size.
+  pub readonly columns: List<List<F64>> = [],
+  // Whether every nudge of some unknown was rejected, so that its slopes were left at zero.
+  pub readonly has_gap: Bool = false,
+}
+
+pub fn Survey.new(origin: Point, typical_sizes: [F64], width: F64) -> Survey {
+  Survey { origin, typical_sizes, width, nudge: width }
+}
+
+pub fn Survey.is_done(self) -> Bool { @columns.size == @origin.x.size }
+
+// The point whose imbalances the survey needs next.
+pub fn Survey.probe(self) -> List<F64> {
+  var x = copy @origin.x
+  x[@columns.size] = @nudged()
+  x
+}
+
+// Takes the imbalances at the probe, or none if it was rejected.
+pub fn Survey.learn(edit self, answer: List<F64>?) {
+  if answer is some(imbalances) and @slopes(imbalances) is some(column) {
+    @finish_column(column)
+    return
+  }
+
+  // The origin may be at the edge of what's allowed, so try the other side, and closer in.
+  @nudge /= -4.0
+  if @nudge.abs() < F64.epsilon() {
+    @has_gap = true
+    @finish_column(List.filled(@origin.x.size, 0.0))
+  }
+}
+
+// Nudges point away from zero at first, since crossing it is the likeliest way to be rejected.
+fn Survey.nudged(self) -> F64 {
+  value = @origin.x[@columns.size]
+  size = max(value.abs(), @typical_sizes[@columns.size])
+  value + @nudge * if value < 0.0 { -size } else { size }
+}
+
+// Returns none if the slopes are too steep for a float.
+fn Survey.slopes(self, imbalances: [F64]) -> List<F64>? {
+  // This is the distance after rounding, which isn't quite the one that was asked for.
+  distance = (@nudged() - @origin.x[@columns.size]) / @typical_sizes[@columns.size]
+  column = vector.over(vector.difference(imbalances, @origin.imbalances), distance)
+  if vector.is_finite(column) { column } else { none }
+}
+
+fn Survey.finish_column(edit self, take column: List<F64>) {
+  @columns.push(column)
+  @nudge = @width
+}

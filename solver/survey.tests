@@ -1,0 +1,31 @@
+fn plane(x: [F64]) -> List<F64> { [2.0 * x[0] + 3.0 * x[1], 5.0 * x[0] - x[1]] }
+
+// Surveys the plane, and returns the probes too. Every number here is exact in binary.
+fn run(x: List<F64>, is_allowed: fn([F64]) -> Bool) -> (Survey, List<List<F64>>) {
+  var survey = Survey.new(Point { x, imbalances: plane(x) }, [1.0, 8.0], 0.125)
+  var probes = List<List<F64>>()
+  while not survey.is_done() {
+    probe = survey.probe()
+    survey.learn(if is_allowed(probe) { plane(probe) } else { none })
+    probes.push(probe)
+  }
+
+  (survey, probes)
+}
+
+test "slopes are per typical size, and nudges follow the larger of that and the value" {
+  (survey, probes) = run([-16.0, 0.0], _ => true)
+  expect probes == [[-18.0, 0.0], [-16.0, 1.0]]
+  expect survey.columns == [[2.0, 5.0], [24.0, -8.0]] and not survey.has_gap
+}
+
+test "a rejected nudge is followed by a shorter one on the other side" {
+  (survey, probes) = run([1.0, 0.0], x => x[0] <= 1.0)
+  expect probes == [[1.125, 0.0], [0.96875, 0.0], [1.0, 1.0]]
+  expect survey.columns == [[2.0, 5.0], [24.0, -8.0]] and not survey.has_gap
+}
+
+test "an unknown that can't move leaves a gap, and the rest are still measured" {
+  (survey, _) = run([1.0, 0.0], x => x[0] == 1.0)
+  expect survey.columns == [[0.0, 0.0], [24.0, -8.0]] and survey.has_gap
+}
