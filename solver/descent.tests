@@ -1,0 +1,26 @@
+// Returns a descent on x - 0.5 = 0 that has measured its slope at 0, and is about to step.
+fn ready_to_step() -> Descent {
+  var descent = Descent.new(Point { x: [0.0], imbalances: [-0.5] }, [1.0], [1e-9])
+  probe = descent.proposal() else panic("it begins with a probe")
+  descent.learn([probe[0] - 0.5])
+  descent
+}
+
+test "a step that improves the balance is accepted" {
+  var descent = ready_to_step()
+  expect descent.proposal() == [0.5]
+  descent.learn([0.1])
+  expect descent.here.x == [0.5]
+}
+
+test "a step that is rejected or no better isn't accepted, and the next is half as long" {
+  var descent = ready_to_step()
+  descent.learn(if each(true, false) { none } else { [0.5] })
+  expect descent.here.x == [0.0] and descent.proposal() == [0.25]
+}
+
+test "it gives up once its steps are lost in rounding" {
+  var descent = ready_to_step()
+  for _ in 0..52 { descent.learn(none) }
+  expect descent.proposal() is none
+}
