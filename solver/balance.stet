@@ -1,4 +1,5 @@
 // Judges imbalances against their tolerances. Nothing else decides whether an equation is met.
+import ./vector
 
 // An equation that is further from balance than its tolerance allows.
 pub data Unmet {
@@ -40,13 +41,28 @@ pub fn list_unmet(imbalances: [F64], tolerances: [F64]) -> List<Unmet> {
 
 fn is_worse(a: Unmet, b: Unmet) -> Bool {
   if a.severity() == F64.infinity() and b.severity() == F64.infinity() {
-    return reduced_severity(a) > reduced_severity(b)
+    return reduced(a.imbalance, a.tolerance) > reduced(b.imbalance, b.tolerance)
   }
 
   a.severity() > b.severity()
 }
 
-// A fixed fraction of the severity, which still tells apart two that are too large for a float.
-fn reduced_severity(unmet: Unmet) -> F64 {
-  (unmet.imbalance.abs() * 1e-200) / (unmet.tolerance * 1e200)
+// Whether the first imbalances have the smaller sum of squares, with each counted in tolerances.
+pub fn is_better(a: [F64], b: [F64], tolerances: [F64]) -> Bool {
+  first = overall(a, tolerances, (imbalance, tolerance) => imbalance / tolerance)
+  second = overall(b, tolerances, (imbalance, tolerance) => imbalance / tolerance)
+  if first == F64.infinity() and second == F64.infinity() {
+    return overall(a, tolerances, reduced) < overall(b, tolerances, reduced)
+  }
+
+  first < second
+}
+
+fn overall(imbalances: [F64], tolerances: [F64], severity: fn(F64, F64) -> F64) -> F64 {
+  vector.length(List.filled_by(tolerances.size, i => severity(imbalances[i], tolerances[i])))
+}
+
+// A fixed fraction of a severity, which still tells apart two that are too large for a float.
+fn reduced(imbalance: F64, tolerance: F64) -> F64 {
+  (imbalance.abs() * 1e-200) / (tolerance * 1e200)
 }

@@ -41,3 +41,11 @@ test "the list matches one made with whole numbers" (equations: List<(i8, u8)>) 
 
   expect order(imbalances.map(n => F64(n)), tolerances.map(n => F64(n))) == expected
 }
+
+test "points are compared in tolerances, even where that overflows" {
+  unit = each(1.0, 1e300)
+  tolerances = [1e-12, 1e-14]
+  expect is_better([50.0 * unit, 0.0], [0.0, unit], tolerances)
+  expect not is_better([0.0, unit], [50.0 * unit, 0.0], tolerances)
+  expect not is_better([0.0, unit], [0.0, -unit], tolerances)
+}

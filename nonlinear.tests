@@ -1,0 +1,95 @@
+fn starting_at(guess: List<F64>, tolerance: F64 = 1e-10) -> Problem {
+  Problem {
+    guess,
+    typical_sizes: List.filled(guess.size, 1.0),
+    tolerances: List.filled(guess.size, tolerance),
+  }
+}
+
+fn is_solved_near(outcome: Outcome, expected: [F64], margin: F64 = 1e-8) -> Bool {
+  outcome is :solved(found) and vector.length(vector.difference(found.x, expected)) <= margin
+}
+
+fn circle_and_line(x: [F64]) -> List<F64>? { [x[0] * x[0] + x[1] * x[1] - 25.0, x[0] - x[1] - 1.0] }
+
+test "it finds where a circle meets a line" {
+  expect is_solved_near(solve(starting_at([1.0, 1.0]), circle_and_line), [4.0, 3.0])
+}
+
+test "a guess that already balances is returned after one call" {
+  expect solve(starting_at([4.0, 3.0]), circle_and_line)
+    == :solved(Solution { x: [4.0, 3.0], imbalances: [0.0, 0.0], evaluations: 1 })
+}
+
+expect solve(starting_at([]), _ => []) is :solved(_)
+
+test "it converges where plain Newton steps would run away" {
+  expect is_solved_near(solve(starting_at([30.0]), x => [x[0].atan()]), [0.0])
+}
+
+test "typical sizes let unknowns differ by thirty orders of magnitude" {
+  given = Problem { ..starting_at([1e-15, 1e15]), typical_sizes: [1e-15, 1e15] }
+  outcome = solve(given, x => circle_and_line([x[0] * 1e15, x[1] / 1e15]))
+  :solved(found) = outcome else panic("unsolved")
+  expect found.x[0].is_near(4e-15, 1e-23) and found.x[1].is_near(3e15, 1e7)
+}
+
+test "none and NaN both reject a point, and the search goes on" {
+  expect is_solved_near(solve(starting_at([9.0]), x => [x[0].ln() + 5.0]), [F64(-5.0).exp()])
+  outcome = solve(starting_at([9.0]), x => if x[0] > 0.0 { [x[0].ln() + 5.0] } else { none })
+  expect is_solved_near(outcome, [F64(-5.0).exp()])
+}
+
+test "with no solution, it returns the best point and the unmet equations, worst first" {
+  given = Problem { ..starting_at([1.0, 1.0, 1.0]), tolerances: [1.0, 0.1, 0.01] }
+  outcome = solve(given, x => [x[0] * x[0] + 5.0, x[1] - 2.0, -x[2] * x[2] - 0.5])
+  :unsolved(best) = outcome else panic("solved")
+  expect best.unmet.map(unmet => Int(unmet.equation)) == [2, 0]
+}
+
+test "it stops at the limit on calls" {
+  limit = each(1..6)
+  var calls = 0
+  outcome = solve(Problem { ..starting_at([1.0, 1.0]), max_evaluations: limit }, x => {
+    calls += 1
+    circle_and_line(x)
+  })
+
+  expect outcome is :unsolved(best)
+    and best.reason == :out_of_evaluations
+    and best.evaluations == limit
+  expect calls == limit
+}
+
+data Canceled {}
+
+test "the function's own failure ends the search" {
+  expect solve(starting_at([1.0]), x => if x[0] > 1.5 {
+    fail Canceled {}
+  } else {
+    [x[0] - 9.0]
+  }) fails Canceled {}
+}
+
+fn refusal(given: Problem, equations: fn([F64]) -> List<F64>?) -> InvalidProblem? {
+  _ = solve(given, equations) catch e { return e }
+  none
+}
+
+test "a problem that makes no sense is refused" {
+  good = starting_at([1.0, 1.0])
+  expect refusal(Problem { ..good, typical_sizes: [1.0] }, circle_and_line)
+    == :wrong_typical_size_count(1)
+  expect refusal(Problem { ..good, tolerances: [] }, circle_and_line) == :wrong_tolerance_count(0)
+  expect refusal(Problem { ..good, guess: [1.0, F64.nan()] }, circle_and_line) == :bad_guess(1)
+  expect refusal(Problem { ..good, max_evaluations: 0 }, circle_and_line) == :no_evaluations_allowed
+  expect refusal(good, _ => none) == :guess_rejected
+  expect refusal(good, _ => [0.0, F64.infinity()]) == :guess_rejected
+  expect refusal(good, x => if x[0] == 1.0 { [1.0, 1.0] } else { [0.0] })
+    == :wrong_imbalance_count(1)
+
+  bad = each(0.0, -1.0, F64.infinity(), F64.nan())
+  expect refusal(Problem { ..good, typical_sizes: [bad, 1.0] }, circle_and_line)
+    == :bad_typical_size(0)
+  expect refusal(Problem { ..good, tolerances: [1.0, bad] }, circle_and_line) == :bad_tolerance(1)
+}

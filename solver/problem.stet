@@ -1,0 +1,55 @@
+// What a caller asks for, and the ways in which that can be wrong.
+
+pub data Problem {
+  // Where the search starts, with a value for each unknown.
+  guess: List<F64>,
+  // For each unknown, the rough size of its value, such as 1e5 for a pressure in pascals.
+  typical_sizes: List<F64>,
+  // For each equation, the largest imbalance that counts as met, in either direction.
+  tolerances: List<F64>,
+  // The most calls of the function. The default is 200 for each unknown, and 1,000 more.
+  max_evaluations: Int? = none,
+}
+
+// Each number in a case is a position in the list that it names, or else the size that was found.
+pub type InvalidProblem =
+  | wrong_typical_size_count(Int)
+  | wrong_tolerance_count(Int)
+  | wrong_imbalance_count(Int)
+  | bad_guess(Int)
+  | bad_typical_size(Int)
+  | bad_tolerance(Int)
+  | no_evaluations_allowed
+  | guess_rejected
+
+InvalidProblem is Shown {
+  fn text(self) -> Text {
+    match self {
+      :wrong_typical_size_count(n) => "each unknown needs one typical size, but there are {n}"
+      :wrong_tolerance_count(n) => "there must be as many tolerances as unknowns, and not {n}"
+      :wrong_imbalance_count(n) =>
+        "the function must return as many imbalances as unknowns, and not {n}"
+      :bad_guess(at) => "guess[{at}] isn't finite"
+      :bad_typical_size(at) => "typical_sizes[{at}] isn't positive and finite"
+      :bad_tolerance(at) => "tolerances[{at}] isn't positive and finite"
+      :no_evaluations_allowed => "max_evaluations must be at least 1"
+      :guess_rejected => "the function rejects the guess, or isn't finite there"
+    }
+  }
+}
+
+pub fn evaluation_limit(problem: Problem) -> Int {
+  problem.max_evaluations else (200 * problem.guess.size + 1000)
+}
+
+pub fn validate(problem: Problem) fails InvalidProblem {
+  Problem { guess, typical_sizes, tolerances, .. } = problem
+  if typical_sizes.size != guess.size { fail :wrong_typical_size_count(typical_sizes.size) }
+  if tolerances.size != guess.size { fail :wrong_tolerance_count(tolerances.size) }
+  if guess.find_where(value => not value.is_finite()) is some(at) { fail :bad_guess(at) }
+  if typical_sizes.find_where(is_bad_scale) is some(at) { fail :bad_typical_size(at) }
+  if tolerances.find_where(is_bad_scale) is some(at) { fail :bad_tolerance(at) }
+  if evaluation_limit(problem) < 1 { fail :no_evaluations_allowed }
+}
+
+fn is_bad_scale(value: F64) -> Bool { not (value > 0.0 and value.is_finite()) }
