@@ -15,10 +15,16 @@ pub type Descent {
   here: Point,
   region: Region,
   slopes: Qr = Qr.from_columns([]),
+  // Whether the slopes were measured here, and haven't been updated since.
+  is_fresh: Bool = false,
+  // How many steps in a row have been poor or rejected.
+  setbacks: Int = 0,
   stage: Stage,
 }
 
 type Stage = surveying(Survey) | stepping(List<F64>) | stuck
+
+const max_setbacks = 2
 
 // The square root of a float's precision, which balances rounding against curvature.
 const nudge_width = F64.epsilon().sqrt()
@@ -56,38 +62,59 @@ pub fn Descent.learn(edit self, answer: List<F64>?) {
 
 fn Descent.adopt_slopes(edit self, survey: Survey) {
   @slopes = Qr.from_columns(survey.columns.map(column => @weighted(column)))
+  @is_fresh = true
+  @setbacks = 0
   @plan_step()
 }
 
 fn Descent.plan_step(edit self) {
   step = dogleg.step(@slopes, @weighted(@here.imbalances), @region.radius)
-  @stage = if 0.0 < vector.length(step) < F64.infinity() { :stepping(step) } else { :stuck }
+  if 0.0 < vector.length(step) < F64.infinity() { @stage = :stepping(step) } else { @give_up() }
 }
 
 fn Descent.judge(edit self, step: [F64], imbalances: [F64]) {
-  before = @weighted(@here.imbalances)
+  (before, after) = (@weighted(@here.imbalances), @weighted(imbalances))
   var predicted = @slopes.times(step)
   vector.add_multiple(edit predicted, 1.0, before)
-  height = vector.length(before)
-  progress = improvement(height, vector.length(@weighted(imbalances)))
-  gain = if progress > 0.0 { progress / improvement(height, vector.length(predicted)) } else { 0.0 }
-  @region.adapt(vector.length(step), gain)
+  progress = improvement(before, after)
+  is_accepted = progress > 0.0
+  gain = if is_accepted { progress / improvement(before, predicted) } else { 0.0 }
+  is_poor = gain < region.poor_gain
 
-  if progress > 0.0 {
-    @here = Point { x: @destination(step), imbalances }
-    @stage = :surveying(Survey.new(@here, @typical_sizes, nudge_width))
-  } else {
-    @try_shorter(step)
-  }
+  // Updated slopes take the blame for a poor step, and the region only does if they were fresh.
+  if @is_fresh or not is_poor { @region.adapt(vector.length(step), gain) }
+  @setbacks = if is_poor { @setbacks + 1 } else { 0 }
+
+  // A failed step may have landed somewhere wild, so it's not allowed to spoil fresh slopes.
+  if is_accepted or not @is_fresh { @update_slopes(step, vector.difference(after, predicted)) }
+  if is_accepted { @here = Point { x: @destination(step), imbalances } }
+  if not is_accepted and @is_negligible(step) { @give_up() } else { @carry_on() }
 }
 
 fn Descent.back_off(edit self, step: [F64]) {
   @region.shrink_below(vector.length(step))
-  @try_shorter(step)
+  @setbacks += 1
+  if @is_negligible(step) { @give_up() } else { @carry_on() }
 }
 
-fn Descent.try_shorter(edit self, step: [F64]) {
-  if @is_negligible(step) { @stage = :stuck } else { @plan_step() }
+// Broyden's update: the least change that would have made the slopes predict this step exactly.
+fn Descent.update_slopes(edit self, step: [F64], surprise: [F64]) {
+  length = vector.length(step)
+  @slopes.add_outer_product(vector.over(surprise, length), vector.over(step, length))
+  @is_fresh = false
+}
+
+fn Descent.carry_on(edit self) {
+  if @setbacks >= max_setbacks and not @is_fresh { @rebuild_slopes() } else { @plan_step() }
+}
+
+// Only fresh slopes can show that there's no way on.
+fn Descent.give_up(edit self) {
+  if @is_fresh { @stage = :stuck } else { @rebuild_slopes() }
+}
+
+fn Descent.rebuild_slopes(edit self) {
+  @stage = :surveying(Survey.new(@here, @typical_sizes, nudge_width))
 }
 
 // Whether a step is lost in the rounding of every unknown.
@@ -114,4 +141,6 @@ fn extent(x: [F64], typical_sizes: [F64]) -> F64 {
 }
 
 // The share of the squared height that is lost.
-fn improvement(before: F64, after: F64) -> F64 { 1.0 - (after / before) * (after / before) }
+fn improvement(before: [F64], after: [F64]) -> F64 {
+  1.0 - (vector.length(after) / vector.length(before)).powi(2)
+}

@@ -24,3 +24,20 @@ test "it gives up once its steps are lost in rounding" {
   for _ in 0..52 { descent.learn(none) }
   expect descent.proposal() is none
 }
+
+test "after a good step, the slope is updated without a probe" {
+  var descent = ready_to_step()
+  descent.learn([0.125])
+
+  // The line through (0, -0.5) and (0.5, 0.125) crosses zero at 0.4.
+  expect descent.proposal() is some(x) and x[0].is_near(0.4, 1e-15)
+}
+
+test "updated slopes are rebuilt after two setbacks in a row" {
+  var descent = ready_to_step()
+  descent.learn([0.125])
+  descent.learn(if each(true, false) { none } else { [0.2] })
+  expect descent.stage is :stepping(_)
+  descent.learn(if each(true, false) { none } else { [0.2] })
+  expect descent.proposal() == [0.5 + nudge_width]
+}
