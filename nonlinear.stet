@@ -5,11 +5,13 @@ pub module
 import ./solver/balance
 import ./solver/descent { Descent }
 import ./solver/problem { evaluation_limit, validate }
+import ./solver/reason
 import ./solver/survey { Point }
 import ./solver/vector
 
 pub type Problem = problem.Problem
 pub type InvalidProblem = problem.InvalidProblem
+pub type Reason = reason.Reason
 pub type Unmet = balance.Unmet
 
 pub type Outcome = solved(Solution) | unsolved(BestPoint)
@@ -28,8 +30,6 @@ pub data BestPoint {
   evaluations: Int,
 }
 
-pub type Reason = dead_end | out_of_evaluations
-
 // Looks for values of the unknowns that bring every imbalance within its tolerance.
 //
 // `equations` returns one imbalance for each unknown. It rejects a point by returning none, or any
@@ -44,11 +44,14 @@ pub fn solve<E>(given: Problem, equations: fn([F64]) -> List<F64>? fails E) -> O
   }
 
   var search = Descent.new(best, given.typical_sizes, given.tolerances)
-  var reason = Reason.out_of_evaluations
+  var ending = Reason.out_of_evaluations
   for _ in 1..evaluation_limit(given) {
-    x = search.proposal() else {
-      reason = :dead_end
-      break
+    x = match search.proposal() {
+      :visit(point) => point
+      :stop(why) => {
+        ending = why
+        break
+      }
     }
 
     if not vector.is_finite(x) {
@@ -72,7 +75,13 @@ pub fn solve<E>(given: Problem, equations: fn([F64]) -> List<F64>? fails E) -> O
   }
 
   unmet = balance.list_unmet(best.imbalances, given.tolerances)
-  :unsolved(BestPoint { x: best.x, imbalances: best.imbalances, unmet, reason, evaluations })
+  :unsolved(BestPoint {
+    x: best.x,
+    imbalances: best.imbalances,
+    unmet,
+    reason: ending,
+    evaluations,
+  })
 }
 
 // Returns none if the point is rejected.

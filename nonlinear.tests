@@ -93,3 +93,50 @@ test "a problem that makes no sense is refused" {
     == :bad_typical_size(0)
   expect refusal(Problem { ..good, tolerances: [1.0, bad] }, circle_and_line) == :bad_tolerance(1)
 }
+
+fn ends_near(outcome: Outcome, why: Reason, expected: [F64], margin: F64 = 1e-6) -> Bool {
+  outcome is :unsolved(best)
+    and best.reason == why
+    and vector.length(vector.difference(best.x, expected)) <= margin
+}
+
+test "a hollow that doesn't reach zero is a dead end, however close it comes" {
+  gap = each(1.0, 1e-4, 2e-10)
+  outcome = solve(starting_at([3.0]), x => [(x[0] - 1.0).powi(2) + gap])
+  expect ends_near(outcome, :dead_end, [1.0])
+}
+
+test "a sharp corner, level ground and equations that disagree are dead ends" {
+  expect ends_near(solve(starting_at([3.0]), x => [(x[0] - 1.0).abs() + 1.0]), :dead_end, [1.0])
+  expect ends_near(solve(starting_at([3.0]), _ => [1.0]), :dead_end, [3.0])
+  outcome = solve(starting_at([0.0, 0.0]), x => [x[0] + x[1] - 1.0, x[0] + x[1] - 3.0])
+  expect outcome is :unsolved(best)
+    and best.reason == :dead_end
+    and (best.x[0] + best.x[1]).is_near(2.0, 1e-6)
+}
+
+test "a solution among rejected points leaves it blocked at their edge" {
+  outcome = solve(starting_at([3.0]), x => if x[0] >= 1.0 { [x[0]] } else { none })
+  expect ends_near(outcome, :blocked, [1.0])
+  expect ends_near(
+    solve(starting_at([3.0]), x => if x[0] == 3.0 { [1.0] } else { none }),
+    :blocked,
+    [3.0],
+  )
+}
+
+test "rejections along the way aren't blamed for a dead end" {
+  outcome =
+    solve(starting_at([3.0]), x => if x[0] > 0.9 { [(x[0] - 1.0).powi(2) + 5.0] } else { none })
+  expect ends_near(outcome, :dead_end, [1.0])
+}
+
+test "a tolerance that no float can meet is reported as such" {
+  outcome = solve(starting_at([1.0], tolerance: 1e-20), x => [x[0] * x[0] - 2.0])
+  expect ends_near(outcome, :precision_limit, [F64(2.0).sqrt()], margin: 3e-16)
+}
+
+test "a jump across zero isn't taken for a solution" {
+  outcome = solve(starting_at([3.0]), x => [if x[0] < 1.0 { x[0] - 1.5 } else { x[0] }])
+  expect ends_near(outcome, :precision_limit, [1.0])
+}

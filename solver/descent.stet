@@ -5,6 +5,7 @@
 // imbalances, each times its weight.
 import ./dogleg
 import ./qr { Qr }
+import ./reason { Reason }
 import ./region { Region }
 import ./survey { Point, Survey }
 import ./vector
@@ -19,10 +20,14 @@ pub type Descent {
   is_fresh: Bool = false,
   // How many steps in a row have been poor or rejected.
   setbacks: Int = 0,
+  // Whether a point within a nudge of here has been rejected.
+  is_at_edge: Bool = false,
   stage: Stage,
 }
 
-type Stage = surveying(Survey) | stepping(List<F64>) | stuck
+type Stage = surveying(Survey) | stepping(List<F64>) | stopped(Reason)
+
+pub type Proposal = visit(List<F64>) | stop(Reason)
 
 const max_setbacks = 2
 
@@ -41,12 +46,11 @@ pub fn Descent.new(start: Point, typical_sizes: [F64], tolerances: [F64]) -> Des
   }
 }
 
-// The point to try next, or none if there's no way on.
-pub fn Descent.proposal(self) -> List<F64>? {
+pub fn Descent.proposal(self) -> Proposal {
   match @stage {
-    :surveying(survey) => survey.probe()
-    :stepping(step) => @destination(step)
-    :stuck => none
+    :surveying(survey) => :visit(survey.probe())
+    :stepping(step) => :visit(@destination(step))
+    :stopped(reason) => :stop(reason)
   }
 }
 
@@ -56,7 +60,7 @@ pub fn Descent.learn(edit self, answer: List<F64>?) {
   match copy @stage {
     :surveying(survey) => if survey.is_done() { @adopt_slopes(survey) }
     :stepping(step) => if answer is some(found) { @judge(step, found) } else { @back_off(step) }
-    :stuck => panic("nothing was proposed")
+    :stopped(_) => panic("nothing was proposed")
   }
 }
 
@@ -64,6 +68,7 @@ fn Descent.adopt_slopes(edit self, survey: Survey) {
   @slopes = Qr.from_columns(survey.columns.map(column => @weighted(column)))
   @is_fresh = true
   @setbacks = 0
+  if survey.has_gap { @is_at_edge = true }
   @plan_step()
 }
 
@@ -87,14 +92,25 @@ fn Descent.judge(edit self, step: [F64], imbalances: [F64]) {
 
   // A failed step may have landed somewhere wild, so it's not allowed to spoil fresh slopes.
   if is_accepted or not @is_fresh { @update_slopes(step, vector.difference(after, predicted)) }
-  if is_accepted { @here = Point { x: @destination(step), imbalances } }
-  if not is_accepted and @is_negligible(step) { @give_up() } else { @carry_on() }
+  if is_accepted { @accept(step, imbalances) } else { @try_again(step) }
+}
+
+fn Descent.accept(edit self, step: [F64], imbalances: [F64]) {
+  if not @is_within(step, nudge_width) { @is_at_edge = false }
+  @here = Point { x: @destination(step), imbalances }
+  @carry_on()
 }
 
 fn Descent.back_off(edit self, step: [F64]) {
   @region.shrink_below(vector.length(step))
   @setbacks += 1
-  if @is_negligible(step) { @give_up() } else { @carry_on() }
+  if @is_within(step, nudge_width) { @is_at_edge = true }
+  @try_again(step)
+}
+
+// There's no point in going on below a step that is lost in rounding.
+fn Descent.try_again(edit self, failed: [F64]) {
+  if @is_within(failed, F64.epsilon()) { @give_up() } else { @carry_on() }
 }
 
 // Broyden's update: the least change that would have made the slopes predict this step exactly.
@@ -110,17 +126,23 @@ fn Descent.carry_on(edit self) {
 
 // Only fresh slopes can show that there's no way on.
 fn Descent.give_up(edit self) {
-  if @is_fresh { @stage = :stuck } else { @rebuild_slopes() }
+  if @is_fresh { @stage = :stopped(@diagnosis()) } else { @rebuild_slopes() }
+}
+
+fn Descent.diagnosis(self) -> Reason {
+  if @is_at_edge { return :blocked }
+  newton = @slopes.solve(@weighted(@here.imbalances))
+  if newton is some(step) and @is_within(step, nudge_width) { :precision_limit } else { :dead_end }
 }
 
 fn Descent.rebuild_slopes(edit self) {
   @stage = :surveying(Survey.new(@here, @typical_sizes, nudge_width))
 }
 
-// Whether a step is lost in the rounding of every unknown.
-fn Descent.is_negligible(self, step: [F64]) -> Bool {
+// Whether a step moves no unknown by more than this fraction of its size.
+fn Descent.is_within(self, step: [F64], fraction: F64) -> Bool {
   for j, size in @typical_sizes {
-    if step[j].abs() > F64.epsilon() * max(@here.x[j].abs() / size, 1.0) { return false }
+    if step[j].abs() > fraction * max(@here.x[j].abs() / size, 1.0) { return false }
   }
 
   true

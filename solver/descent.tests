@@ -1,14 +1,14 @@
 // Returns a descent on x - 0.5 = 0 that has measured its slope at 0, and is about to step.
 fn ready_to_step() -> Descent {
   var descent = Descent.new(Point { x: [0.0], imbalances: [-0.5] }, [1.0], [1e-9])
-  probe = descent.proposal() else panic("it begins with a probe")
+  :visit(probe) = descent.proposal() else panic("it begins with a probe")
   descent.learn([probe[0] - 0.5])
   descent
 }
 
 test "a step that improves the balance is accepted" {
   var descent = ready_to_step()
-  expect descent.proposal() == [0.5]
+  expect descent.proposal() == :visit([0.5])
   descent.learn([0.1])
   expect descent.here.x == [0.5]
 }
@@ -16,13 +16,13 @@ test "a step that improves the balance is accepted" {
 test "a step that is rejected or no better isn't accepted, and the next is half as long" {
   var descent = ready_to_step()
   descent.learn(if each(true, false) { none } else { [0.5] })
-  expect descent.here.x == [0.0] and descent.proposal() == [0.25]
+  expect descent.here.x == [0.0] and descent.proposal() == :visit([0.25])
 }
 
 test "it gives up once its steps are lost in rounding" {
   var descent = ready_to_step()
   for _ in 0..52 { descent.learn(none) }
-  expect descent.proposal() is none
+  expect descent.proposal() == :stop(:blocked)
 }
 
 test "after a good step, the slope is updated without a probe" {
@@ -30,7 +30,7 @@ test "after a good step, the slope is updated without a probe" {
   descent.learn([0.125])
 
   // The line through (0, -0.5) and (0.5, 0.125) crosses zero at 0.4.
-  expect descent.proposal() is some(x) and x[0].is_near(0.4, 1e-15)
+  expect descent.proposal() is :visit(x) and x[0].is_near(0.4, 1e-15)
 }
 
 test "updated slopes are rebuilt after two setbacks in a row" {
@@ -39,5 +39,5 @@ test "updated slopes are rebuilt after two setbacks in a row" {
   descent.learn(if each(true, false) { none } else { [0.2] })
   expect descent.stage is :stepping(_)
   descent.learn(if each(true, false) { none } else { [0.2] })
-  expect descent.proposal() == [0.5 + nudge_width]
+  expect descent.proposal() == :visit([0.5 + nudge_width])
 }

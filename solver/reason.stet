@@ -1,0 +1,22 @@
+// Why a search ended without a solution. None of these shows that no solution exists elsewhere.
+pub type Reason =
+  // No step improves the balance, as at the bottom of a hollow. Try another guess.
+  | dead_end
+  // The way downhill leads to points that the function rejects.
+  | blocked
+  // The slopes put a solution within about 1e-8 of the unknowns' sizes, but no point that was tried
+  // there balances. The tolerances are finer than the function's rounding, or the function jumps.
+  | precision_limit
+  // The limit on calls was reached. Solving again from the best point carries on from there.
+  | out_of_evaluations
+
+Reason is Shown {
+  fn text(self) -> Text {
+    match self {
+      :dead_end => "no step improves the balance"
+      :blocked => "the way downhill leads to points that the function rejects"
+      :precision_limit => "the function isn't precise enough here to meet the tolerances"
+      :out_of_evaluations => "the limit on calls of the function was reached"
+    }
+  }
+}
