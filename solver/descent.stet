@@ -73,7 +73,7 @@ fn Descent.adopt_slopes(edit self, survey: Survey) {
 }
 
 fn Descent.plan_step(edit self) {
-  step = dogleg.step(@slopes, @weighted(@here.imbalances), @region.radius)
+  step = dogleg.step(@slopes, @weighted(@here.imbalances), @region.radius, downhill_legs: 20)
   if 0.0 < vector.length(step) < F64.infinity() { @stage = :stepping(step) } else { @give_up() }
 }
 

@@ -8,40 +8,52 @@ import ./qr { Qr }
 import ./vector
 
 // Returns a step no longer than the radius, which is all zeros if the slopes suggest nothing.
-pub fn step(slopes: Qr, imbalances: [F64], radius: F64) -> List<F64> {
+//
+// Near a dead end the Newton point is far off and useless, and steps that go straight downhill only
+// zigzag. With more than one downhill leg, the later ones follow conjugate gradients, which settle
+// the equations that can be settled before the path turns toward the Newton point.
+pub fn step(slopes: Qr, imbalances: [F64], radius: F64, downhill_legs: Int = 1) -> List<F64> {
   newton = slopes.solve(vector.times(imbalances, -1.0))
   if newton is some(whole) and vector.length(whole) <= radius { return whole }
 
-  (direction, distance) = downhill(slopes, imbalances)
-  if distance >= radius { return vector.times(direction, radius) }
-
-  corner = vector.times(direction, distance)
-  if newton is some(goal) { crossing(corner, goal, radius) } else { corner }
-}
-
-// Returns the steepest way down as a unit vector, and the distance to the lowest point along it.
-// On level ground, both are zero. No length is squared, since that could overflow.
-fn downhill(slopes: Qr, imbalances: [F64]) -> (List<F64>, F64) {
+  // The prediction is kept as a share of the height and no length is squared, to avoid overflow.
   height = vector.length(imbalances)
-  gradient = slopes.transpose_times(vector.over(imbalances, height))
-  steepness = vector.length(gradient)
-  if not (0.0 < steepness < F64.infinity()) { return (List.filled(imbalances.size, 0.0), 0.0) }
+  var prediction = vector.over(imbalances, height), last_steepness = F64.infinity()
+  var point = List.filled(imbalances.size, 0.0), heading = List.filled(imbalances.size, 0.0)
+  for _ in 0..min(downhill_legs, imbalances.size) {
+    gradient = slopes.transpose_times(prediction)
+    steepness = vector.length(gradient)
+    if not (0.0 < steepness < F64.infinity()) { break }
 
-  direction = vector.over(gradient, -steepness)
-  response = vector.length(slopes.times(direction))
-  (direction, height / response * (steepness / response))
+    heading = vector.difference(
+      vector.times(heading, steepness / last_steepness),
+      vector.over(gradient, steepness),
+    )
+
+    response = slopes.times(heading)
+    stride = steepness / vector.length(response) / vector.length(response)
+    if not advance(edit point, heading, height * stride, radius) { return point }
+    vector.add_multiple(edit prediction, stride, response)
+    last_steepness = steepness
+  }
+
+  if newton is some(goal) {
+    _ = advance(edit point, vector.difference(goal, point), 1.0, radius)
+  }
+
+  point
 }
 
-// Returns the point at which the line from `inside` to `outside` is `radius` from the origin.
-fn crossing(inside: [F64], outside: [F64], radius: F64) -> List<F64> {
-  leg = vector.difference(outside, inside)
-  direction = vector.over(leg, vector.length(leg))
-  start = vector.over(inside, radius)
+// Adds a multiple of `heading` to the point. If the radius cuts that short, it returns false.
+fn advance(edit point: [F64], heading: [F64], multiple: F64, radius: F64) -> Bool {
+  direction = vector.over(heading, vector.length(heading))
+  start = vector.over(point, radius)
   along = math.dot(start, direction)
 
   // Rounding can put a point that's just inside a hair outside.
-  room = max(1.0 - math.dot(start, start), 0.0)
-  var point = copy inside
-  vector.add_multiple(edit point, radius * ((along * along + room).sqrt() - along), direction)
-  point
+  slack = max(1.0 - math.dot(start, start), 0.0)
+  room = radius * ((along * along + slack).sqrt() - along)
+  distance = multiple * vector.length(heading)
+  vector.add_multiple(edit point, min(distance, room), direction)
+  distance < room
 }

@@ -19,6 +19,13 @@ test "a radius in between gives a blend of the two, in any units" {
   expect found[0].is_near(x, 1e-13) and found[1].is_near(y, 1e-13)
 }
 
+test "a second downhill leg settles what a far Newton point would leave unbalanced" {
+  slopes = Qr.from_columns([[1.0, 0.0, 0.0], [0.0, 0.01, 0.0], [0.0, 0.0, 1e-12]])
+  imbalances = [-0.5, -0.005, -1.0]
+  expect step(slopes, imbalances, 1.0)[1] < 0.001
+  expect step(slopes, imbalances, 1.0, downhill_legs: 2)[1].is_near(0.5, 1e-6)
+}
+
 test "slopes that are all zero suggest no step" {
   expect step(Qr.from_columns([[0.0, 0.0], [0.0, 0.0]]), [1.0, 2.0], 1.0) == [0.0, 0.0]
 }
@@ -28,9 +35,10 @@ test "a wider radius is kept to, and never predicts a worse result" (seed: u16) 
   size = Size(rng.between(1, 6))
   slopes = Qr.from_columns(List.filled_by(size, _ => List.filled_by(size, _ => rng.normal())))
   imbalances = List.filled_by(size, _ => rng.normal())
+  legs = rng.between(1, 6)
   var previous = vector.length(imbalances)
   for radius in [0.001, 0.1, 0.5, 1.0, 2.0, 10.0] {
-    found = step(slopes, imbalances, radius)
+    found = step(slopes, imbalances, radius, legs)
     var predicted = slopes.times(found)
     vector.add_multiple(edit predicted, 1.0, imbalances)
     expect 0.0 < vector.length(found) <= radius * (1.0 + 1e-14)
