@@ -140,3 +140,10 @@ test "a jump across zero isn't taken for a solution" {
   outcome = solve(starting_at([3.0]), x => [if x[0] < 1.0 { x[0] - 1.5 } else { x[0] }])
   expect ends_near(outcome, :precision_limit, [1.0])
 }
+
+test "a crawl along a narrow valley ends as stalled, and not as a dead end" {
+  // The valley is the unit circle, whose lowest point is at (1, 0).
+  given = Problem { ..starting_at([-0.6, 0.8]), max_evaluations: 100_000 }
+  outcome = solve(given, x => [1e9 * (x[0] * x[0] + x[1] * x[1] - 1.0), x[0] - 50.0])
+  expect outcome is :unsolved(best) and best.reason == :stalled and best.evaluations < 2000
+}

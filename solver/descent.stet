@@ -4,6 +4,7 @@
 // Steps and slopes are counted in typical sizes. The height of a point is the length of its
 // imbalances, each times its weight.
 import ./dogleg
+import ./pace { Pace }
 import ./qr { Qr }
 import ./reason { Reason }
 import ./region { Region }
@@ -15,6 +16,7 @@ pub type Descent {
   weights: List<F64>,
   here: Point,
   region: Region,
+  pace: Pace,
   slopes: Qr = Qr.from_columns([]),
   // Whether the slopes were measured here, and haven't been updated since.
   is_fresh: Bool = false,
@@ -31,6 +33,9 @@ pub type Proposal = visit(List<F64>) | stop(Reason)
 
 const max_setbacks = 2
 
+// Ground is level if the height changes by less than this share of itself over an unknown's size.
+const level_grade = 1e-3
+
 // The square root of a float's precision, which balances rounding against curvature.
 const nudge_width = F64.epsilon().sqrt()
 
@@ -41,7 +46,8 @@ pub fn Descent.new(start: Point, typical_sizes: [F64], tolerances: [F64]) -> Des
     typical_sizes,
     weights: tolerances.map(tolerance => tightest / tolerance),
     here: start,
-    region: Region.new(extent(start.x, typical_sizes)),
+    region: Region.new(vector.length(sizes_at(start.x, typical_sizes))),
+    pace: Pace.new(drop: 0.01, patience: 30),
     stage: :surveying(Survey.new(start, typical_sizes, nudge_width)),
   }
 }
@@ -69,7 +75,12 @@ fn Descent.adopt_slopes(edit self, survey: Survey) {
   @is_fresh = true
   @setbacks = 0
   if survey.has_gap { @is_at_edge = true }
-  @plan_step()
+  @pace.note_rebuild(vector.length(@weighted(@here.imbalances)))
+  if @pace.has_stalled() {
+    @stage = :stopped(@diagnosis(otherwise: if @is_level() { :dead_end } else { :stalled }))
+  } else {
+    @plan_step()
+  }
 }
 
 fn Descent.plan_step(edit self) {
@@ -126,13 +137,24 @@ fn Descent.carry_on(edit self) {
 
 // Only fresh slopes can show that there's no way on.
 fn Descent.give_up(edit self) {
-  if @is_fresh { @stage = :stopped(@diagnosis()) } else { @rebuild_slopes() }
+  if @is_fresh { @stage = :stopped(@diagnosis(otherwise: :dead_end)) } else { @rebuild_slopes() }
 }
 
-fn Descent.diagnosis(self) -> Reason {
+fn Descent.diagnosis(self, otherwise: Reason) -> Reason {
   if @is_at_edge { return :blocked }
   newton = @slopes.solve(@weighted(@here.imbalances))
-  if newton is some(step) and @is_within(step, nudge_width) { :precision_limit } else { :dead_end }
+  if newton is some(step) and @is_within(step, nudge_width) { :precision_limit } else { otherwise }
+}
+
+fn Descent.is_level(self) -> Bool {
+  imbalances = @weighted(@here.imbalances)
+  height = vector.length(imbalances)
+  gradient = @slopes.transpose_times(vector.over(imbalances, height))
+  for j, size in @sizes() {
+    if not (gradient[j].abs() * size <= level_grade * height) { return false }
+  }
+
+  true
 }
 
 fn Descent.rebuild_slopes(edit self) {
@@ -141,12 +163,14 @@ fn Descent.rebuild_slopes(edit self) {
 
 // Whether a step moves no unknown by more than this fraction of its size.
 fn Descent.is_within(self, step: [F64], fraction: F64) -> Bool {
-  for j, size in @typical_sizes {
-    if step[j].abs() > fraction * max(@here.x[j].abs() / size, 1.0) { return false }
+  for j, size in @sizes() {
+    if step[j].abs() > fraction * size { return false }
   }
 
   true
 }
+
+fn Descent.sizes(self) -> List<F64> { sizes_at(@here.x, @typical_sizes) }
 
 fn Descent.destination(self, step: [F64]) -> List<F64> {
   List.filled_by(step.size, j => @here.x[j] + step[j] * @typical_sizes[j])
@@ -156,10 +180,9 @@ fn Descent.weighted(self, values: [F64]) -> List<F64> {
   List.filled_by(values.size, i => values[i] * @weights[i])
 }
 
-// The length of a step that changes each unknown by its value, or by its typical size if that's
-// more.
-fn extent(x: [F64], typical_sizes: [F64]) -> F64 {
-  vector.length(List.filled_by(x.size, j => max(x[j].abs() / typical_sizes[j], 1.0)))
+// An unknown's size is its value or its typical size, whichever is more, counted in typical sizes.
+fn sizes_at(x: [F64], typical_sizes: [F64]) -> List<F64> {
+  List.filled_by(x.size, j => max(x[j].abs() / typical_sizes[j], 1.0))
 }
 
 // The share of the squared height that is lost.

@@ -7,6 +7,8 @@ pub type Reason =
   // The slopes put a solution within about 1e-8 of the unknowns' sizes, but no point that was tried
   // there balances. The tolerances are finer than the function's rounding, or the function jumps.
   | precision_limit
+  // There's still a way downhill, but progress has all but stopped, as in a long, narrow valley.
+  | stalled
   // The limit on calls was reached. Solving again from the best point carries on from there.
   | out_of_evaluations
 
@@ -16,6 +18,7 @@ Reason is Shown {
       :dead_end => "no step improves the balance"
       :blocked => "the way downhill leads to points that the function rejects"
       :precision_limit => "the function isn't precise enough here to meet the tolerances"
+      :stalled => "progress has all but stopped"
       :out_of_evaluations => "the limit on calls of the function was reached"
     }
   }
