@@ -46,6 +46,7 @@ pub fn solve<E>(given: Problem, equations: fn([F64]) -> List<F64>? fails E) -> O
   var search = Descent.new(best, given.typical_sizes, given.tolerances)
   var ending = Reason.out_of_evaluations
   for _ in 1..evaluation_limit(given) {
+    search.restart_if_stopped(best)
     x = match search.proposal() {
       :visit(point) => point
       :stop(why) => {

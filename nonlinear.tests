@@ -147,3 +147,33 @@ test "a crawl along a narrow valley ends as stalled, and not as a dead end" {
   outcome = solve(given, x => [1e9 * (x[0] * x[0] + x[1] * x[1] - 1.0), x[0] - 50.0])
   expect outcome is :unsolved(best) and best.reason == :stalled and best.evaluations < 2000
 }
+
+test "very different tolerances don't make an easy problem hard" {
+  tolerances: List<F64> = if each(true, false) { [1e-2, 1e-13] } else { [1e-13, 1e-2] }
+  given = Problem { ..starting_at([-1.2, 1.0]), tolerances, max_evaluations: 30 }
+  expect solve(given, x => [1.0 - x[0], 10.0 * (x[1] - x[0] * x[0])]) is :solved(_)
+}
+
+test "a guess on a flat spot or a saddle isn't taken for a dead end" {
+  expect is_solved_near(solve(starting_at([0.0]), x => [x[0].powi(3) - 8.0]), [2.0])
+  expect is_solved_near(solve(starting_at([0.0]), x => [x[0].powi(3) + 8.0]), [-2.0])
+  expect solve(starting_at([0.0, 0.0]), x => [x[0] * x[1] - 4.0, x[0] - x[1]]) is :solved(_)
+}
+
+test "a slope that a fine nudge loses in rounding is still found" {
+  outcome = solve(starting_at([0.0], tolerance: 1e-3), x => [x[0] - 1e12])
+  expect is_solved_near(outcome, [1e12], margin: 1e-3)
+}
+
+test "a function that is only good to five places can be solved" {
+  given = starting_at([1.0, 1.0], tolerance: 1e-4)
+  outcome = solve(given, x => (try circle_and_line(x)).map(value => value.round_to(5)))
+  expect is_solved_near(outcome, [4.0, 3.0], margin: 1e-3)
+}
+
+test "noise in a loose equation doesn't keep a tight one from being met" {
+  given = Problem { ..starting_at([5.0, 5.0]), tolerances: [0.01, 1e-13] }
+  outcome =
+    solve(given, x => [x[0] - 1.0 + 1e-3 * (1e9 * x[1]).sin_full_range(), x[1].powi(3) - 2.0])
+  expect outcome is :solved(_)
+}

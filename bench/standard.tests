@@ -1,6 +1,10 @@
-test "each standard system is solved from its usual guess" {
+test "each standard system is solved from its usual guess, and all but one from further off" {
   system = each(System.all)
-  outcome = nonlinear.solve(system.problem(system.size), x => system.imbalances(x))
+  factor = each(1.0, 10.0, 100.0)
+
+  // This one is full of true dead ends.
+  if system == :trigonometric and factor > 1.0 { return }
+  outcome = nonlinear.solve(system.problem(system.size, factor), x => system.imbalances(x))
   expect outcome is :solved(found) and system.imbalances(found.x).all(value => value.abs() <= 1e-9)
 }
 

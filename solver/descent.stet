@@ -5,6 +5,7 @@
 // imbalances, each times its weight.
 import ./dogleg
 import ./pace { Pace }
+import ./pass { Pass, fine_nudge }
 import ./qr { Qr }
 import ./reason { Reason }
 import ./region { Region }
@@ -12,8 +13,11 @@ import ./survey { Point, Survey }
 import ./vector
 
 pub type Descent {
+  pass: Pass,
   typical_sizes: List<F64>,
-  weights: List<F64>,
+  tolerances: List<F64>,
+  // These are set by the first survey. They're then kept, so that heights can be compared.
+  weights: List<F64> = [],
   here: Point,
   region: Region,
   pace: Pace,
@@ -22,7 +26,9 @@ pub type Descent {
   is_fresh: Bool = false,
   // How many steps in a row have been poor or rejected.
   setbacks: Int = 0,
-  // Whether a point within a nudge of here has been rejected.
+  // Whether the latest step was rejected.
+  was_rejected: Bool = false,
+  // Whether a point within a fine nudge of here has been rejected.
   is_at_edge: Bool = false,
   stage: Stage,
 }
@@ -36,20 +42,33 @@ const max_setbacks = 2
 // Ground is level if the height changes by less than this share of itself over an unknown's size.
 const level_grade = 1e-3
 
-// The square root of a float's precision, which balances rounding against curvature.
-const nudge_width = F64.epsilon().sqrt()
-
-pub fn Descent.new(start: Point, typical_sizes: [F64], tolerances: [F64]) -> Descent {
-  // No weight is above 1, so weighing an imbalance can't overflow.
-  tightest = tolerances.min() else panic("an empty system is already solved")
+pub fn Descent.new(
+  start: Point,
+  typical_sizes: [F64],
+  tolerances: [F64],
+  pass: Pass = :quick,
+) -> Descent {
   Descent {
+    pass,
     typical_sizes,
-    weights: tolerances.map(tolerance => tightest / tolerance),
+    tolerances,
     here: start,
     region: Region.new(vector.length(sizes_at(start.x, typical_sizes))),
-    pace: Pace.new(drop: 0.01, patience: 30),
-    stage: :surveying(Survey.new(start, typical_sizes, nudge_width)),
+    pace: Pace.new(pass.drop, pass.patience),
+    stage: :surveying(Survey.new(start, typical_sizes, pass.nudge)),
   }
+}
+
+// Once this descent has stopped, starts the next pass from the best point, if there is one to make.
+pub fn Descent.restart_if_stopped(edit self, best: Point) {
+  :stopped(reason) = @stage else return
+  pass = @pass.next() else return
+
+  // A rejection shrinks the next step even across passes, so a blocked descent has none left.
+  if reason == :blocked { return }
+  var next = Descent.new(best, @typical_sizes, @tolerances, pass)
+  if @was_rejected { (next.region, next.was_rejected) = (@region, true) }
+  self = next
 }
 
 pub fn Descent.proposal(self) -> Proposal {
@@ -65,12 +84,16 @@ pub fn Descent.learn(edit self, answer: List<F64>?) {
   if edit @stage is :surveying(survey) { survey.learn(answer) }
   match copy @stage {
     :surveying(survey) => if survey.is_done() { @adopt_slopes(survey) }
-    :stepping(step) => if answer is some(found) { @judge(step, found) } else { @back_off(step) }
+    :stepping(step) => {
+      @was_rejected = answer is none
+      if answer is some(imbalances) { @judge(step, imbalances) } else { @back_off(step) }
+    }
     :stopped(_) => panic("nothing was proposed")
   }
 }
 
 fn Descent.adopt_slopes(edit self, survey: Survey) {
+  if @weights.is_empty() { @weights = @pass.weights(survey.columns, @tolerances) }
   @slopes = Qr.from_columns(survey.columns.map(column => @weighted(column)))
   @is_fresh = true
   @setbacks = 0
@@ -84,7 +107,7 @@ fn Descent.adopt_slopes(edit self, survey: Survey) {
 }
 
 fn Descent.plan_step(edit self) {
-  step = dogleg.step(@slopes, @weighted(@here.imbalances), @region.radius, downhill_legs: 20)
+  step = dogleg.step(@slopes, @weighted(@here.imbalances), @region.radius, @pass.downhill_legs)
   if 0.0 < vector.length(step) < F64.infinity() { @stage = :stepping(step) } else { @give_up() }
 }
 
@@ -107,7 +130,7 @@ fn Descent.judge(edit self, step: [F64], imbalances: [F64]) {
 }
 
 fn Descent.accept(edit self, step: [F64], imbalances: [F64]) {
-  if not @is_within(step, nudge_width) { @is_at_edge = false }
+  if not @is_within(step, fine_nudge) { @is_at_edge = false }
   @here = Point { x: @destination(step), imbalances }
   @carry_on()
 }
@@ -115,7 +138,7 @@ fn Descent.accept(edit self, step: [F64], imbalances: [F64]) {
 fn Descent.back_off(edit self, step: [F64]) {
   @region.shrink_below(vector.length(step))
   @setbacks += 1
-  if @is_within(step, nudge_width) { @is_at_edge = true }
+  if @is_within(step, fine_nudge) { @is_at_edge = true }
   @try_again(step)
 }
 
@@ -143,7 +166,7 @@ fn Descent.give_up(edit self) {
 fn Descent.diagnosis(self, otherwise: Reason) -> Reason {
   if @is_at_edge { return :blocked }
   newton = @slopes.solve(@weighted(@here.imbalances))
-  if newton is some(step) and @is_within(step, nudge_width) { :precision_limit } else { otherwise }
+  if newton is some(step) and @is_within(step, fine_nudge) { :precision_limit } else { otherwise }
 }
 
 fn Descent.is_level(self) -> Bool {
@@ -158,7 +181,7 @@ fn Descent.is_level(self) -> Bool {
 }
 
 fn Descent.rebuild_slopes(edit self) {
-  @stage = :surveying(Survey.new(@here, @typical_sizes, nudge_width))
+  @stage = :surveying(Survey.new(@here, @typical_sizes, @pass.nudge))
 }
 
 // Whether a step moves no unknown by more than this fraction of its size.

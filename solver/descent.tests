@@ -39,5 +39,14 @@ test "updated slopes are rebuilt after two setbacks in a row" {
   descent.learn(if each(true, false) { none } else { [0.2] })
   expect descent.stage is :stepping(_)
   descent.learn(if each(true, false) { none } else { [0.2] })
-  expect descent.proposal() == :visit([0.5 + nudge_width])
+  expect descent.proposal() == :visit([0.5 + fine_nudge])
+}
+
+test "a rejection shrinks the next step even if a new pass takes it" {
+  var descent = ready_to_step()
+  descent.learn(none)
+  descent.stage = :stopped(:stalled)
+  descent.restart_if_stopped(descent.here)
+  descent.learn([0.01 - 0.5])
+  expect descent.pass == :wide and descent.proposal() == :visit([0.25])
 }
