@@ -1,3 +1,5 @@
+import random
+
 // Returns a descent on x - 0.5 = 0 that has measured its slope at 0, and is about to step.
 fn ready_to_step() -> Descent {
   var descent = Descent.new(Point { x: [0.0], imbalances: [-0.5] }, [1.0], [1e-9])
@@ -49,4 +51,23 @@ test "a rejection shrinks the next step even if a new pass takes it" {
   descent.restart_if_stopped(descent.here)
   descent.learn([0.01 - 0.5])
   expect descent.pass == :wide and descent.proposal() == :visit([0.25])
+}
+
+test "whatever came before, a rejected step isn't accepted, and halves the next" (seed: u32) {
+  var rng = random.new(seed)
+  start = Point { x: [rng.normal(), rng.normal()], imbalances: [9.0, 9.0] }
+  var descent = Descent.new(start, [1.0, 30.0], [1e-9, 1e-3]), limit = F64.infinity()
+  for _ in 0..150 {
+    descent.restart_if_stopped(descent.here)
+    :visit(x) = descent.proposal() else break
+    is_rejected = rng.chance(0.3)
+    if descent.stage is :stepping(step) {
+      expect vector.length(step) <= limit * (1.0 + 1e-12)
+      limit = if is_rejected { vector.length(step) / 2.0 } else { F64.infinity() }
+    }
+
+    before = descent.here
+    descent.learn(if is_rejected { none } else { [x[0] * x[0] + x[1].abs() + 1.0, x[0] - x[1]] })
+    if is_rejected { expect descent.here == before }
+  }
 }

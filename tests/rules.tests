@@ -1,0 +1,145 @@
+// Checks the rules in NOTES.md against a log of every call, seeing only what a user can see.
+import nonlinear { Outcome, Problem }
+import random
+
+data Call { x: List<F64>, answer: List<F64>? }
+
+// The imbalances, unless the call rejected its point in either way.
+fn Call.accepted(self) -> List<F64>? {
+  imbalances = try @answer
+  if imbalances.all(value => value.is_finite()) { imbalances } else { none }
+}
+
+fn missed(imbalances: [F64], tolerances: [F64]) -> List<Int> {
+  List
+    .filled_by(tolerances.size, i => Int(i))
+    .filter(i => imbalances[i] > tolerances[i] or imbalances[i] < -tolerances[i])
+}
+
+// Severities are compared by their logarithms, which can't overflow.
+fn log_severity(imbalance: F64, tolerance: F64) -> F64 { imbalance.abs().ln() - tolerance.ln() }
+
+fn log_sum_of_squares(imbalances: [F64], tolerances: [F64]) -> F64 {
+  logs = List.filled_by(tolerances.size, i => 2.0 * log_severity(imbalances[i], tolerances[i]))
+  top = logs.max() else panic("an empty system is always solved")
+  var total = 0.0
+  for value in logs { total += (value - top).exp() }
+  top + total.ln()
+}
+
+const log_rounding = 1e-11
+
+fn solve_and_check(given: Problem, equations: fn([F64]) -> List<F64>?) -> Outcome {
+  var calls = List<Call>()
+  outcome = nonlinear.solve(given, x => {
+    answer = equations(x)
+    calls.push(Call { x, answer })
+    answer
+  })
+
+  expect calls.size <= (given.max_evaluations else (200 * given.guess.size + 1000))
+  expect calls.all(call => call.x.size == given.guess.size and call.x.all(v => v.is_finite()))
+  solutions = calls.filter(
+    call => call.accepted() is some(found) and missed(found, given.tolerances).is_empty()
+  )
+  match outcome {
+    :solved(found) => {
+      expect found.evaluations == calls.size
+      expect solutions == [Call { x: found.x, answer: found.imbalances }]
+    }
+    :unsolved(best) => {
+      expect best.evaluations == calls.size and solutions.is_empty()
+      check_best_point(best, calls, given.tolerances)
+    }
+  }
+
+  outcome
+}
+
+fn check_best_point(best: nonlinear.BestPoint, calls: [Call], tolerances: [F64]) {
+  expect calls.any(call => call.x == best.x and call.accepted() == best.imbalances)
+  least = log_sum_of_squares(best.imbalances, tolerances)
+  for found in calls.filter_map(call => call.accepted()) {
+    expect least <= log_sum_of_squares(found, tolerances) + log_rounding
+  }
+
+  listed = best.unmet.map(unmet => Int(unmet.equation))
+  expect listed.sorted() == missed(best.imbalances, tolerances)
+  severities = listed.map(i => log_severity(best.imbalances[i], tolerances[i]))
+  for at in 1..listed.size { expect severities[at - 1] >= severities[at] - log_rounding }
+}
+
+// A random system of quadratics, which may have no solution, and which rejects slabs of points.
+test "the rules hold for smooth systems with holes in them" (seed: u32) {
+  var rng = random.new(seed)
+  size = Size(rng.between(1, 3))
+  rows = List.filled_by(size, _ => List.filled_by(2 * size + 1, _ => rng.normal()))
+  given = Problem {
+    guess: List.filled_by(size, _ => rng.normal() / 4.0),
+    typical_sizes: List.filled_by(size, _ => rng.normal().exp()),
+    tolerances: List.filled_by(size, _ => F64(10.0).powi(-rng.between(0, 17))),
+    max_evaluations: rng.between(1, 150),
+  }
+
+  _ = solve_and_check(given, x => {
+    if (x[0] - given.guess[0]).floor_mod(0.7) > 0.5 { return none }
+    rows.map(row => {
+      var total = row[2 * size]
+      for j, value in x { total += value * (row[j] + value * row[size + j]) }
+      total
+    })
+  })
+}
+
+fn wild_size(edit rng: random.Rng) -> F64 {
+  match rng.below(8) {
+    0 => F64.max_value()
+    1 => 5e-324
+    2 | 3 => F64(10.0).powi(rng.between(-300, 300))
+    else => rng.normal().exp()
+  }
+}
+
+fn wild_number(edit rng: random.Rng) -> F64 { wild_size(edit rng) * F64(rng.between(-1, 1)) }
+
+test "the rules hold for a function that answers at random, with extreme numbers" (seed: u32) {
+  var rng = random.new(seed), is_first = true
+  size = Size(rng.between(1, 4))
+  given = Problem {
+    guess: List.filled_by(size, _ => wild_number(edit rng)),
+    typical_sizes: List.filled_by(size, _ => wild_size(edit rng)),
+    tolerances: List.filled_by(size, _ => wild_size(edit rng)),
+    max_evaluations: rng.between(1, 150),
+  }
+
+  _ = solve_and_check(given, _ => {
+    var imbalances = List.filled_by(size, _ => wild_number(edit rng))
+    if replace(edit is_first, false) { return imbalances }
+    match rng.below(12) {
+      0 => return none
+      1 => imbalances[rng.below(size)] = F64.nan()
+      2 => imbalances[rng.below(size)] = -F64.infinity()
+      else => {}
+    }
+
+    imbalances
+  })
+}
+
+test "a solution is taken even if an earlier point had a smaller sum of squares" {
+  given = Problem { guess: [0.0, 0.0], typical_sizes: [1.0, 1.0], tolerances: [1.0, 1.0] }
+  outcome = solve_and_check(given, x => if x == given.guess { [1.1, 0.0] } else { [0.9, 0.9] })
+  expect outcome is :solved(_)
+}
+
+test "each rejection halves the next step, which starts from the same place" {
+  refusal: List<F64>? = if each(true, false) { none } else { [F64.nan()] }
+  var visited = List<F64>()
+  _ = solve_and_check(Problem { guess: [0.0], typical_sizes: [16.0], tolerances: [1e-9] }, x => {
+    visited.push(x[0])
+    if x[0] > 1.5 { refusal } else { [x[0] - 8.0] }
+  })
+
+  // The first two calls are the guess and the probe for its slope.
+  expect visited[2..6] == [8.0, 4.0, 2.0, 1.0]
+}
