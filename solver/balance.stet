@@ -28,6 +28,10 @@ pub fn all_met(imbalances: [F64], tolerances: [F64]) -> Bool {
 // Lists the unmet equations, worst first. Those that tie stay in their own order.
 pub fn list_unmet(imbalances: [F64], tolerances: [F64]) -> List<Unmet> {
   require imbalances.size == tolerances.size
+  require every value in imbalances { value.is_finite() }
+  require every tolerance in tolerances { tolerance > 0.0 and tolerance.is_finite() }
+  claim lists_exactly_the_unmet(result, imbalances, tolerances)
+  claim is_worst_first(result)
 
   var unmet = List<Unmet>()
   for equation, tolerance in tolerances {
@@ -35,16 +39,23 @@ pub fn list_unmet(imbalances: [F64], tolerances: [F64]) -> List<Unmet> {
     if not is_met(imbalance, tolerance) { unmet.push(Unmet { equation, imbalance, tolerance }) }
   }
 
-  unmet.sort_with(is_worse)
+  prove every item in unmet {
+    item.imbalance.is_finite() and item.tolerance > 0.0 and item.tolerance.is_finite()
+  }
+
+  prove every item in unmet { not item.severity().is_nan() }
+  prove is_strict_weak_order(unmet, (a, b) => rank(a) > rank(b))
+  unmet.sort_with((a, b) => rank(a) > rank(b))
   unmet
 }
 
-fn is_worse(a: Unmet, b: Unmet) -> Bool {
-  if a.severity() == F64.infinity() and b.severity() == F64.infinity() {
-    return reduced(a.imbalance, a.tolerance) > reduced(b.imbalance, b.tolerance)
-  }
-
-  a.severity() > b.severity()
+// Severities that overflow would all tie, so they're ranked by a second key.
+fn rank(unmet: Unmet) -> (F64, u64) {
+  severity = unmet.severity()
+  (
+    severity,
+    if severity.is_finite() { 0 } else { reduced(unmet.imbalance, unmet.tolerance).ordered_bits() },
+  )
 }
 
 // Whether the first imbalances have the smaller sum of squares, with each counted in tolerances.
@@ -65,4 +76,27 @@ fn overall(imbalances: [F64], tolerances: [F64], severity: fn(F64, F64) -> F64) 
 // A fixed fraction of a severity, which still tells apart two that are too large for a float.
 fn reduced(imbalance: F64, tolerance: F64) -> F64 {
   (imbalance.abs() * 1e-200) / (tolerance * 1e200)
+}
+
+// Each unmet equation is listed once, with its own numbers, and no other equation is.
+pub spec fn lists_exactly_the_unmet(list: [Unmet], imbalances: [F64], tolerances: [F64]) -> Bool {
+  imbalances.size == tolerances.size
+    and (every item in list {
+      item.equation < tolerances.size
+        and identical(item.imbalance, imbalances[item.equation])
+        and identical(item.tolerance, tolerances[item.equation])
+    })
+    and every i in 0..tolerances.size {
+      list.count(item => item.equation == i)
+        == if imbalances[i].abs() <= tolerances[i] { 0 } else { 1 }
+    }
+}
+
+pub spec fn is_worst_first(list: [Unmet]) -> Bool {
+  every later in 0..list.size {
+    every earlier in 0..later {
+      list[earlier].imbalance.abs() / list[earlier].tolerance
+        >= list[later].imbalance.abs() / list[later].tolerance
+    }
+  }
 }
