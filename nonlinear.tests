@@ -177,3 +177,8 @@ test "noise in a loose equation doesn't keep a tight one from being met" {
     solve(given, x => [x[0] - 1.0 + 1e-3 * (1e9 * x[1]).sin_full_range(), x[1].powi(3) - 2.0])
   expect outcome is :solved(_)
 }
+
+test "a constant equation beside a very steep one is a dead end, and not a matter of precision" {
+  given = Problem { ..starting_at([0.0, 0.0]), tolerances: [1e-15, 1.0] }
+  expect ends_near(solve(given, x => [1e10 * x[0], 2.0]), :dead_end, [0.0, 0.0])
+}

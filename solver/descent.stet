@@ -164,9 +164,22 @@ fn Descent.give_up(edit self) {
 }
 
 fn Descent.diagnosis(self, otherwise: Reason) -> Reason {
-  if @is_at_edge { return :blocked }
-  newton = @slopes.solve(@weighted(@here.imbalances))
-  if newton is some(step) and @is_within(step, fine_nudge) { :precision_limit } else { otherwise }
+  if @is_at_edge {
+    :blocked
+  } else if @predicts_solution_here() {
+    :precision_limit
+  } else {
+    otherwise
+  }
+}
+
+fn Descent.predicts_solution_here(self) -> Bool {
+  imbalances = @weighted(@here.imbalances)
+  step = @slopes.solve(imbalances) else return false
+
+  // Singular slopes give a step too, but it doesn't remove the imbalances.
+  remainder = vector.difference(imbalances, @slopes.times(step))
+  @is_within(step, fine_nudge) and vector.length(remainder) < vector.length(imbalances) / 2.0
 }
 
 fn Descent.is_level(self) -> Bool {
