@@ -81,15 +81,16 @@ pub fn Descent.proposal(self) -> Proposal {
 
 // Takes the imbalances at the proposed point, or none if it was rejected.
 pub fn Descent.learn(edit self, answer: List<F64>?) {
-  if edit @stage is :surveying(survey) { survey.learn(answer) }
-  match copy @stage {
-    :surveying(survey) => if survey.is_done() { @adopt_slopes(survey) }
-    :stepping(step) => {
-      @was_rejected = answer is none
-      if answer is some(imbalances) { @judge(step, imbalances) } else { @back_off(step) }
-    }
-    :stopped(_) => panic("nothing was proposed")
+  // A survey is as large as the slopes, so it's only copied out once it's done.
+  if edit @stage is :surveying(survey) {
+    survey.learn(answer)
+    if survey.is_done() { @adopt_slopes(copy survey) }
+    return
   }
+
+  :stepping(step) = @stage else panic("nothing was proposed")
+  @was_rejected = answer is none
+  if answer is some(imbalances) { @judge(step, imbalances) } else { @back_off(step) }
 }
 
 fn Descent.adopt_slopes(edit self, survey: Survey) {
