@@ -182,3 +182,12 @@ test "a constant equation beside a very steep one is a dead end, and not a matte
   given = Problem { ..starting_at([0.0, 0.0]), tolerances: [1e-15, 1.0] }
   expect ends_near(solve(given, x => [1e10 * x[0], 2.0]), :dead_end, [0.0, 0.0])
 }
+
+test "the function may solve a system of its own" {
+  outcome = solve(starting_at([1.0], tolerance: 1e-6), outer => {
+    inner = solve(starting_at([1.0], tolerance: 1e-13), x => [x[0].powi(3) - outer[0]])
+    if inner is :solved(root) { [root.x[0] - 2.0] } else { none }
+  })
+
+  expect is_solved_near(outcome, [8.0], margin: 1e-4)
+}
