@@ -11,3 +11,12 @@
 3. When there's no solution, exactly the unmet equations are listed, worst first.
 4. I get the best point that was tried, so a solution is never passed over, and I'm never left worse off than at my guess.
 5. The search ends, and calls my function no more often than I allow, and only with finite numbers.
+
+## Other rules that a user would notice
+- The search stops at the first point that meets every tolerance, even if that's the guess or a probe for a slope. It doesn't polish further.
+- An imbalance that equals its tolerance is met. Unmet equations that tie are listed in their own order, and of best points that tie, the earliest is kept.
+- A system with no unknowns is solved, after one call.
+- Besides steps, the function is called at probes, which move one unknown by about 1e-8 of its size, or by 1% in the second pass. A step's length is counted in typical sizes, and rule 2 compares it with the next step, and not with a probe.
+- A rejected probe is tried again on the other side, a quarter as far. It doesn't shrink the steps.
+- A search makes up to three passes (solver/pass.stet), and the reason comes from the last. A blocked pass is always the last, since rule 2 leaves the next one no room to step.
+- A point that overflows a float is treated as rejected without a call, but still counts toward `max_evaluations`.
