@@ -19,4 +19,5 @@
 - Besides steps, the function is called at probes, which move one unknown by about 1e-8 of its size, or by 1% in the second pass. A step's length is counted in typical sizes, and rule 2 compares it with the next step, and not with a probe.
 - A rejected probe is tried again on the other side, a quarter as far. It doesn't shrink the steps.
 - A search makes up to three passes (solver/pass.stet), and the reason comes from the last. A blocked pass is always the last, since rule 2 leaves the next one no room to step.
+- The last pass stops once the overall balance stops improving. So at a dead end, an equation that could be met may still be listed as unmet, if it's slight beside the worst one.
 - A point that overflows a float is treated as rejected without a call, but still counts toward `max_evaluations`.

@@ -191,3 +191,87 @@ test "the function may solve a system of its own" {
 
   expect is_solved_near(outcome, [8.0], margin: 1e-4)
 }
+
+test "a blocked pass is the last" {
+  // The second pass's probe would reach past this thin fence, to a solution.
+  outcome = solve(starting_at([0.0]), x => if x[0] <= 1.0 {
+    [x[0] - 3.0]
+  } else if x[0] < 1.009 or x[0] > 1.011 {
+    none
+  } else {
+    [0.0]
+  })
+
+  expect ends_near(outcome, :blocked, [1.0])
+}
+
+test "an edge that was left behind isn't blamed for a dead end" {
+  // The first unknown can't move until the second has.
+  outcome = solve(starting_at([3.0, 3.0]), x => {
+    if x[0] != 3.0 and x[1] > 2.9 { return none }
+    [(x[0] - 1.0).powi(2) + 5.0, x[1]]
+  })
+
+  expect ends_near(outcome, :dead_end, [1.0, 0.0])
+}
+
+test "a stall on level ground is a dead end" {
+  // The last pass creeps along the valley's floor, where the height barely changes.
+  (steepness, height) = each((1e7, 1e5), (1e8, 1e6))
+  outcome = solve(starting_at([-0.6, 0.8]), x => [
+    steepness * (x[0] * x[0] + x[1] * x[1] - 1.0),
+    x[0] - height,
+  ])
+
+  expect ends_near(outcome, :dead_end, [1.0, 0.0], margin: 0.01)
+}
+
+// The first equation has no solution, and the rest are linear.
+fn chain(x: [F64]) -> List<F64>? {
+  List.filled_by(x.size, i => {
+    if i == 0 { x[0] * x[0] + 1.0 } else { 2.0 * x[i] - x[i - 1] - (x.get(i + 1) else 0.0) - 1.0 }
+  })
+}
+
+test "easy equations are settled beside one that has no solution" {
+  outcome = solve(starting_at(List.filled(each(6, 9), 3.0), tolerance: 1e-4), chain)
+  :unsolved(best) = outcome else panic("solved")
+  expect best.unmet.map(unmet => Int(unmet.equation)) == [0]
+  expect best.reason == :dead_end
+}
+
+test "if an easy equation is left unmet at a dead end, it's slight beside the worst" {
+  outcome = solve(starting_at(List.filled(12, 3.0), tolerance: each(1e-4, 1e-6)), chain)
+  :unsolved(best) = outcome else panic("solved")
+  expect best.reason == :dead_end and best.unmet[0].equation == 0
+  expect best.unmet[1..].all(unmet => unmet.severity() < best.unmet[0].severity() / 1000.0)
+}
+
+test "a probe or a step that overflows is rejected, and the search goes on" {
+  // The first probe from the largest float overflows, and so does the first step from 1e308.
+  given = Problem { ..starting_at([each(F64.max_value(), 1e308)]), typical_sizes: [1e308] }
+  outcome = solve(given, x => [(10.0 * (x[0] / 1e308 - 1.5)).atan()])
+  expect is_solved_near(outcome, [1.5e308], margin: 1e298)
+}
+
+test "a point that overflows counts toward the limit, though it takes no call" {
+  given = Problem { ..starting_at([F64.max_value()]), max_evaluations: 3 }
+  expect solve(given, x => [x[0]]) is :unsolved(best)
+    and best.reason == :out_of_evaluations
+    and best.evaluations == 2
+}
+
+test "the default limit is 200 calls for each unknown, and 1,000 more" {
+  (size, limit) = each((1, 1200), (3, 1600))
+
+  // Every answer is better than the last, so there's never a reason to stop.
+  var imbalance = 1.0
+  outcome = solve(starting_at(List.filled(size, 0.0), tolerance: 1e-300), _ => {
+    imbalance *= 0.9
+    List.filled(size, imbalance)
+  })
+
+  expect outcome is :unsolved(best)
+    and best.reason == :out_of_evaluations
+    and best.evaluations == limit
+}
