@@ -16,7 +16,7 @@
 - The search stops at the first point that meets every tolerance, even if that's the guess or a probe for a slope. It doesn't polish further.
 - An imbalance that equals its tolerance is met. Unmet equations that tie are listed in their own order, and of best points that tie, the earliest is kept.
 - A system with no unknowns is solved, after one call.
-- Besides steps, the function is called at probes, which move one unknown by about 1e-8 of its size, or by 1% in the second pass. A step's length is counted in typical sizes, and rule 2 compares it with the next step, and not with a probe.
+- Besides steps, the function is called at probes, which move one unknown by about 1e-8 of its size, or by 1% in the second pass. A step's length is the distance to the point that the function is given, counted in typical sizes, and rule 2 compares it with the next step, and not with a probe. If rounding leaves no shorter step, none is taken.
 - A rejected probe is tried again on the other side, a quarter as far. It doesn't shrink the steps.
 - A search makes up to three passes (solver/pass.stet), and the reason comes from the last. A blocked pass is always the last, since rule 2 leaves the next one no room to step.
 - The last pass stops once the overall balance stops improving. So at a dead end, an equation that could be met may still be listed as unmet, if it's slight beside the worst one.

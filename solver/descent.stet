@@ -26,8 +26,8 @@ pub type Descent {
   is_fresh: Bool = false,
   // How many steps in a row have been poor or rejected.
   setbacks: Int = 0,
-  // Whether the latest step was rejected.
-  was_rejected: Bool = false,
+  // If the latest step was rejected, the distance that the next one has to stay under.
+  rejected_distance: F64? = none,
   // Whether a point within a fine nudge of here has been rejected.
   is_at_edge: Bool = false,
   stage: Stage,
@@ -67,7 +67,10 @@ pub fn Descent.restart_if_stopped(edit self, best: Point) {
   // A rejection shrinks the next step even across passes, so a blocked descent has none left.
   if reason == :blocked { return }
   var next = Descent.new(best, @typical_sizes, @tolerances, pass)
-  if @was_rejected { (next.region, next.was_rejected) = (@region, true) }
+  if @rejected_distance is some(distance) {
+    (next.region, next.rejected_distance) = (@region, distance)
+  }
+
   self = next
 }
 
@@ -89,7 +92,6 @@ pub fn Descent.learn(edit self, answer: List<F64>?) {
   }
 
   :stepping(step) = @stage else panic("nothing was proposed")
-  @was_rejected = answer is none
   if answer is some(imbalances) { @judge(step, imbalances) } else { @back_off(step) }
 }
 
@@ -109,10 +111,23 @@ fn Descent.adopt_slopes(edit self, survey: Survey) {
 
 fn Descent.plan_step(edit self) {
   step = dogleg.step(@slopes, @weighted(@here.imbalances), @region.radius, @pass.downhill_legs)
-  if 0.0 < vector.length(step) < F64.infinity() { @stage = :stepping(step) } else { @give_up() }
+  if 0.0 < vector.length(step) < F64.infinity() and @is_short_enough(step) {
+    @stage = :stepping(step)
+  } else {
+    @give_up()
+  }
+}
+
+// The region halves the step after a rejection, but rounding could stretch a tiny one back again.
+fn Descent.is_short_enough(self, step: [F64]) -> Bool {
+  limit = @rejected_distance else return true
+
+  // A point that overflows is never tried, and only shrinks the region further.
+  @distance(step) < limit or not vector.is_finite(@destination(step))
 }
 
 fn Descent.judge(edit self, step: [F64], imbalances: [F64]) {
+  @rejected_distance = none
   (before, after) = (@weighted(@here.imbalances), @weighted(imbalances))
   var predicted = @slopes.times(step)
   vector.add_multiple(edit predicted, 1.0, before)
@@ -137,7 +152,9 @@ fn Descent.accept(edit self, step: [F64], imbalances: [F64]) {
 }
 
 fn Descent.back_off(edit self, step: [F64]) {
-  @region.shrink_below(vector.length(step))
+  distance = @distance(step)
+  @rejected_distance = min(distance, @rejected_distance else F64.infinity())
+  @region.shrink_below(min(distance, vector.length(step)))
   @setbacks += 1
   if @is_within(step, fine_nudge) { @is_at_edge = true }
   @try_again(step)
@@ -211,6 +228,11 @@ fn Descent.sizes(self) -> List<F64> { sizes_at(@here.x, @typical_sizes) }
 
 fn Descent.destination(self, step: [F64]) -> List<F64> {
   List.filled_by(step.size, j => @here.x[j] + step[j] * @typical_sizes[j])
+}
+
+// How far a step really goes, once each unknown is rounded to a float.
+fn Descent.distance(self, step: [F64]) -> F64 {
+  vector.distance(@here.x, @destination(step), @typical_sizes)
 }
 
 fn Descent.weighted(self, values: [F64]) -> List<F64> {

@@ -71,3 +71,27 @@ test "whatever came before, a rejected step isn't accepted, and halves the next"
     if is_rejected { expect descent.here == before }
   }
 }
+
+test "after a rejection the next point is nearer, even if steps are lost in rounding" (seed: u32) {
+  var rng = random.new(seed)
+  guess = List.filled_by(2, _ => rng.normal() * F64(10.0).powi(6 * rng.below(4)))
+  typical_sizes = List.filled_by(2, _ => rng.normal().exp())
+  rows = List.filled_by(2, _ => List.filled_by(3, _ => rng.normal()))
+  start = Point { x: guess, imbalances: rows.map(row => row[2]) }
+  var descent = Descent.new(start, typical_sizes, [1e-30, 1e-30]), limit = F64.infinity()
+  for _ in 0..200 {
+    descent.restart_if_stopped(descent.here)
+    :visit(x) = descent.proposal() else break
+    (a, b) = (x[0] - guess[0], x[1] - guess[1])
+    is_rejected = a + b > 0.01 or rng.chance(0.2)
+    if descent.stage is :stepping(_) {
+      moves = List.filled_by(2, j => (x[j] - descent.here.x[j]) / typical_sizes[j])
+      expect vector.length(moves) < limit
+      limit = if is_rejected { vector.length(moves) } else { F64.infinity() }
+    }
+
+    descent.learn(
+      if is_rejected { none } else { rows.map(row => row[0] * a + row[1] * b + row[2]) }
+    )
+  }
+}

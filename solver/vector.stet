@@ -13,6 +13,13 @@ pub fn length(values: [F64]) -> F64 {
   total
 }
 
+// The length of the move between two points, with each part counted in its own unit.
+pub fn distance(from: [F64], to: [F64], units: [F64]) -> F64 {
+  require from.size == units.size and to.size == units.size
+
+  length(List.filled_by(units.size, i => (to[i] - from[i]) / units[i]))
+}
+
 pub fn times(values: [F64], factor: F64) -> List<F64> { values.map(value => value * factor) }
 
 pub fn over(values: [F64], divisor: F64) -> List<F64> { values.map(value => value / divisor) }

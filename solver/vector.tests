@@ -5,3 +5,4 @@ test "a length survives numbers whose squares don't" {
 
 expect length([]) == 0.0 and length([0.0, 0.0]) == 0.0
 expect length([1.0, F64.nan()]).is_nan()
+expect distance([1.0, 50.0], [7.0, 10.0], [2.0, 10.0]) == 5.0

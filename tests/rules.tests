@@ -143,3 +143,63 @@ test "each rejection halves the next step, which starts from the same place" {
   // The first two calls are the guess and the probe for its slope.
   expect visited[2..6] == [8.0, 4.0, 2.0, 1.0]
 }
+
+fn distance(a: [F64], b: [F64], typical_sizes: [F64]) -> F64 {
+  var total = 0.0
+  for j, size in typical_sizes { total = total.hypot((a[j] - b[j]) / size) }
+  total
+}
+
+test "a rejection shortens the next step even if most of the rejected one was lost in rounding" {
+  // Floats near 1e17 are 16 apart, so the first unknown can't move by the 6 that it needs to.
+  given = Problem { guess: [1e17, 0.0], typical_sizes: [1.0, 1.0], tolerances: [1e-9, 1e-9] }
+  var rejected = List<F64>()
+  _ = solve_and_check(given, x => {
+    if x[1] >= 0.01 {
+      rejected.push(distance(x, given.guess, given.typical_sizes))
+      return none
+    }
+
+    [x[0] - 1e17 - 8.0 + 5.0 * x[1], (x[0] - 1e17) / 10.0 + x[1] - 1.0]
+  })
+
+  expect rejected[0].is_near(0.4, 1e-6) and rejected[1] <= rejected[0] / 2.0
+}
+
+// Each answer is better than the one at `origin` in every equation, or worse in every one, so the
+// test knows where the search stands. A probe moves one unknown from there, and a step moves more.
+test "whatever came before, the step after a rejected one is at most half as long" (seed: u32) {
+  var rng = random.new(seed)
+  size = Size(rng.between(2, 4))
+  given = Problem {
+    guess: List.filled_by(size, _ => rng.normal()),
+    typical_sizes: List.filled_by(size, _ => rng.normal().exp()),
+    tolerances: List.filled_by(size, _ => F64(10.0).powi(-rng.between(90, 99))),
+    max_evaluations: 150,
+  }
+
+  // With the smaller drop the passes stall, so that some rejections are the last of their pass.
+  drop = if rng.chance(0.5) { 0.5 } else { 1e-3 }
+  var origin = given.guess, height = 1.0, limit = F64.infinity()
+  _ = solve_and_check(given, x => {
+    if x == origin { return List.filled(size, height) }
+    refusal: List<F64>? = if rng.chance(0.5) { none } else { List.filled(size, F64.nan()) }
+    length = distance(x, origin, given.typical_sizes)
+    worse = List.filled_by(size, _ => height * (1.0 + length * rng.normal().exp()))
+    if List.filled_by(size, j => x[j] != origin[j]).count(has_moved => has_moved) == 1 {
+      return if rng.chance(0.1) { refusal } else { worse }
+    }
+
+    // The margin is for rounding each unknown to a float. descent.tests goes below it.
+    expect length <= limit + 1e-12
+    limit = F64.infinity()
+    if rng.chance(0.4) {
+      if length > 1e-9 { limit = length / 2.0 }
+      return refusal
+    }
+
+    if rng.chance(0.3) { return worse }
+    (origin, height) = (copy x, height * (1.0 - drop))
+    List.filled(size, height)
+  })
+}
