@@ -3,6 +3,9 @@
 // The slopes predict that a step s changes the imbalances to `imbalances + slopes * s`. The dogleg
 // is a path that runs straight downhill until that prediction stops improving, and then straight to
 // the Newton point, where it's zero. The step follows the path for as far as the radius allows.
+
+must not panic
+
 import math
 import ./qr { Qr }
 import ./vector
@@ -13,6 +16,9 @@ import ./vector
 // zigzag. With more than one downhill leg, the later ones follow conjugate gradients, which settle
 // the equations that can be settled before the path turns toward the Newton point.
 pub fn step(slopes: Qr, imbalances: [F64], radius: F64, downhill_legs: Int = 1) -> List<F64> {
+  require imbalances.size == slopes.size()
+  claim result.size == imbalances.size
+
   newton = slopes.solve(vector.times(imbalances, -1.0))
   if newton is some(whole) and vector.length(whole) <= radius { return whole }
 
@@ -46,6 +52,8 @@ pub fn step(slopes: Qr, imbalances: [F64], radius: F64, downhill_legs: Int = 1) 
 
 // Adds a multiple of `heading` to the point. If the radius cuts that short, it returns false.
 fn advance(edit point: [F64], heading: [F64], multiple: F64, radius: F64) -> Bool {
+  require heading.size == point.size
+
   direction = vector.over(heading, vector.length(heading))
   start = vector.over(point, radius)
   along = math.dot(start, direction)

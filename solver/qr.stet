@@ -3,11 +3,15 @@
 // Factoring takes time in proportion to the size cubed, and everything else to the size squared.
 // It's all done by Givens rotations, which stay accurate when rows differ greatly in scale, and
 // which skip the zeros of a banded matrix.
+
+must not panic
+
 import math
 import ./vector
 
 // Each row holds a row of R and then a row of Q's transpose, so that one rotation turns both.
 pub type Qr { rows: List<List<F64>> }
+  claim every row in @rows { row.size == 2 * @rows.size }
 
 type Rotation { cosine: F64, sine: F64 }
 
@@ -16,6 +20,7 @@ const rows_per_block = 16
 
 pub fn Qr.from_columns(columns: [List<F64>]) -> Qr {
   require columns.all(column => column.size == columns.size)
+  claim result.size() == columns.size
 
   size = columns.size
   var qr = Qr { rows: List.filled(size, List.filled(2 * size, 0.0)) }
@@ -38,6 +43,9 @@ pub fn Qr.from_columns(columns: [List<F64>]) -> Qr {
 pub fn Qr.size(self) -> Size { @rows.size }
 
 pub simd fn Qr.times(self, values: [F64]) -> List<F64> {
+  require values.size == @size()
+  claim result.size == @size()
+
   size = @size()
   var product = List.filled(size, 0.0)
   for i, row in @rows {
@@ -48,6 +56,9 @@ pub simd fn Qr.times(self, values: [F64]) -> List<F64> {
 }
 
 pub simd fn Qr.transpose_times(self, values: [F64]) -> List<F64> {
+  require values.size == @size()
+  claim result.size == @size()
+
   size = @size()
   var product = List.filled(size, 0.0)
   for i, row in @rows {
@@ -62,6 +73,9 @@ pub simd fn Qr.transpose_times(self, values: [F64]) -> List<F64> {
 // A zero pivot is treated as a very small one. So where a singular matrix can't reach the target,
 // the answer is a very long vector in a direction that the matrix ignores.
 pub simd fn Qr.solve(self, target: [F64]) -> List<F64>? {
+  require target.size == @size()
+  claim if result is some(answer) { answer.size == @size() }
+
   size = @size()
   var largest = 0.0
   for i, row in @rows { largest = max(largest, row[i].abs()) }
@@ -77,7 +91,8 @@ pub simd fn Qr.solve(self, target: [F64]) -> List<F64>? {
 
 // Adds `left[i] * right[j]` to the entry in each row i and column j.
 pub fn Qr.add_outer_product(edit self, left: [F64], right: [F64]) {
-  require @size() > 0
+  require @size() > 0, left.size == @size(), right.size == @size()
+  claim @size() == (old self).size()
 
   size = @size()
 
@@ -95,6 +110,9 @@ pub fn Qr.add_outer_product(edit self, left: [F64], right: [F64]) {
 
 // Makes `row` zero in the pivot's column.
 fn Qr.eliminate(edit self, pivot: Int, row: Int, end: Int) {
+  require 0 <= pivot < row < @size() <= end <= 2 * @size()
+  claim @size() == (old self).size()
+
   if @rows[row][pivot] == 0.0 { return }
   @rotate(pivot, row, Rotation.clearing(@rows[pivot][pivot], @rows[row][pivot]), end)
   @rows[row][pivot] = 0.0
@@ -102,6 +120,9 @@ fn Qr.eliminate(edit self, pivot: Int, row: Int, end: Int) {
 
 // Both rows have to be zero before column `upper`, and from column `end` on.
 fn Qr.rotate(edit self, upper: Int, lower: Int, rotation: Rotation, end: Int) {
+  require 0 <= upper < lower < @size() <= end <= 2 * @size()
+  claim @size() == (old self).size()
+
   @rows.edit_two(upper, lower, (a, b) => rotation.apply(edit a[upper..end], edit b[upper..end]))
 }
 
