@@ -2,6 +2,8 @@
 
 pub module
 
+must only panic explicitly
+
 import ./solver/balance
 import ./solver/descent { Descent }
 import ./solver/problem { evaluation_limit, validate }
@@ -46,6 +48,9 @@ pub fn solve<E>(given: Problem, equations: fn([F64]) -> List<F64>? fails E) -> O
   var search = Descent.new(best, given.typical_sizes, given.tolerances)
   var ending = Reason.out_of_evaluations
   for _ in 1..evaluation_limit(given) {
+    invariant search.size() == given.guess.size and search.is_ready()
+    invariant best.has_size(given.guess.size)
+
     search.restart_if_stopped(best)
     x = match search.proposal() {
       :visit(point) => point

@@ -31,6 +31,7 @@ pub fn solve_any(given: Problem) -> Outcome {
   claim Equations.at.calls.size
     <= max(given.max_evaluations else (200 * given.guess.size + 1000), 0)
   claim terminates
+  claim never panics
 
   nonlinear.solve(given, x => Equations.at(x))
 }

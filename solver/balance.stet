@@ -1,4 +1,7 @@
 // Judges imbalances against their tolerances. Nothing else decides whether an equation is met.
+
+must not panic
+
 import ./vector
 
 // An equation that is further from balance than its tolerance allows.
@@ -26,6 +29,7 @@ pub fn all_met(imbalances: [F64], tolerances: [F64]) -> Bool {
 }
 
 // Lists the unmet equations, worst first. Those that tie stay in their own order.
+// allow(slow-guard): it goes through both lists anyway.
 pub fn list_unmet(imbalances: [F64], tolerances: [F64]) -> List<Unmet> {
   require imbalances.size == tolerances.size
   require every value in imbalances { value.is_finite() }
@@ -60,6 +64,8 @@ fn rank(unmet: Unmet) -> (F64, u64) {
 
 // Whether the first imbalances have the smaller sum of squares, with each counted in tolerances.
 pub fn is_better(a: [F64], b: [F64], tolerances: [F64]) -> Bool {
+  require a.size == tolerances.size, b.size == tolerances.size
+
   first = overall(a, tolerances, (imbalance, tolerance) => imbalance / tolerance)
   second = overall(b, tolerances, (imbalance, tolerance) => imbalance / tolerance)
   if first == F64.infinity() and second == F64.infinity() {
@@ -70,6 +76,8 @@ pub fn is_better(a: [F64], b: [F64], tolerances: [F64]) -> Bool {
 }
 
 fn overall(imbalances: [F64], tolerances: [F64], severity: fn(F64, F64) -> F64) -> F64 {
+  require imbalances.size == tolerances.size
+
   vector.length(List.filled_by(tolerances.size, i => severity(imbalances[i], tolerances[i])))
 }
 

@@ -3,6 +3,9 @@
 //
 // Steps and slopes are counted in typical sizes. The height of a point is the length of its
 // imbalances, each times its weight.
+
+must not panic
+
 import ./dogleg
 import ./pace { Pace }
 import ./pass { Pass, fine_nudge }
@@ -24,7 +27,7 @@ pub type Descent {
   slopes: Qr = Qr.from_columns([]),
   // Whether the slopes were measured here, and haven't been updated since.
   is_fresh: Bool = false,
-  // How many steps in a row have been poor or rejected.
+  // How many steps in a row have been poor or rejected, up to `max_setbacks`.
   setbacks: Int = 0,
   // If the latest step was rejected, the distance that the next one has to stay under.
   rejected_distance: F64? = none,
@@ -32,6 +35,13 @@ pub type Descent {
   is_at_edge: Bool = false,
   stage: Stage,
 }
+  claim @size() > 0 and @tolerances.size == @size() and @here.has_size(@size())
+  claim @weights.is_empty() or @weights.size == @size()
+  claim match @stage {
+    :surveying(survey) => survey.size() == @size()
+    :stepping(step) => step.size == @size() and @has_slopes()
+    :stopped(_) => true
+  }
 
 type Stage = surveying(Survey) | stepping(List<F64>) | stopped(Reason)
 
@@ -48,6 +58,9 @@ pub fn Descent.new(
   tolerances: [F64],
   pass: Pass = :quick,
 ) -> Descent {
+  require typical_sizes.size > 0, tolerances.size == typical_sizes.size
+  require start.has_size(typical_sizes.size)
+
   Descent {
     pass,
     typical_sizes,
@@ -59,8 +72,20 @@ pub fn Descent.new(
   }
 }
 
+// The number of unknowns.
+pub fn Descent.size(self) -> Size { @typical_sizes.size }
+
+pub fn Descent.has_stopped(self) -> Bool { @stage is :stopped(_) }
+
+// What holds between calls, though not always while a method is at work.
+pub fn Descent.is_ready(self) -> Bool { not (@stage is :surveying(survey) and survey.is_done()) }
+
+fn Descent.has_slopes(self) -> Bool { @weights.size == @size() and @slopes.size() == @size() }
+
 // Once this descent has stopped, starts the next pass from the best point, if there is one to make.
 pub fn Descent.restart_if_stopped(edit self, best: Point) {
+  require best.has_size(@size())
+
   :stopped(reason) = @stage else return
   pass = @pass.next() else return
 
@@ -75,6 +100,8 @@ pub fn Descent.restart_if_stopped(edit self, best: Point) {
 }
 
 pub fn Descent.proposal(self) -> Proposal {
+  require @is_ready()
+
   match @stage {
     :surveying(survey) => :visit(survey.probe())
     :stepping(step) => :visit(@destination(step))
@@ -84,6 +111,10 @@ pub fn Descent.proposal(self) -> Proposal {
 
 // Takes the imbalances at the proposed point, or none if it was rejected.
 pub fn Descent.learn(edit self, answer: List<F64>?) {
+  require not @has_stopped(), if answer is some(imbalances) { imbalances.size == @size() }
+  require @is_ready()
+  claim @is_ready() and @size() == (old self).size()
+
   // A survey is as large as the slopes, so it's only copied out once it's done.
   if edit @stage is :surveying(survey) {
     survey.learn(answer)
@@ -96,6 +127,8 @@ pub fn Descent.learn(edit self, answer: List<F64>?) {
 }
 
 fn Descent.adopt_slopes(edit self, survey: Survey) {
+  require survey.is_done(), survey.size() == @size()
+
   if @weights.is_empty() { @weights = @pass.weights(survey.columns, @tolerances) }
   @slopes = Qr.from_columns(survey.columns.map(column => @weighted(column)))
   @is_fresh = true
@@ -110,6 +143,8 @@ fn Descent.adopt_slopes(edit self, survey: Survey) {
 }
 
 fn Descent.plan_step(edit self) {
+  require @has_slopes()
+
   step = dogleg.step(@slopes, @weighted(@here.imbalances), @region.radius, @pass.downhill_legs)
   if 0.0 < vector.length(step) < F64.infinity() and @is_short_enough(step) {
     @stage = :stepping(step)
@@ -120,6 +155,8 @@ fn Descent.plan_step(edit self) {
 
 // The region halves the step after a rejection, but rounding could stretch a tiny one back again.
 fn Descent.is_short_enough(self, step: [F64]) -> Bool {
+  require step.size == @size()
+
   limit = @rejected_distance else return true
 
   // A point that overflows is never tried, and only shrinks the region further.
@@ -127,6 +164,8 @@ fn Descent.is_short_enough(self, step: [F64]) -> Bool {
 }
 
 fn Descent.judge(edit self, step: [F64], imbalances: [F64]) {
+  require @has_slopes(), step.size == @size(), imbalances.size == @size()
+
   @rejected_distance = none
   (before, after) = (@weighted(@here.imbalances), @weighted(imbalances))
   var predicted = @slopes.times(step)
@@ -138,7 +177,7 @@ fn Descent.judge(edit self, step: [F64], imbalances: [F64]) {
 
   // Updated slopes take the blame for a poor step, and the region only does if they were fresh.
   if @is_fresh or not is_poor { @region.adapt(vector.length(step), gain) }
-  @setbacks = if is_poor { @setbacks + 1 } else { 0 }
+  if is_poor { @note_setback() } else { @setbacks = 0 }
 
   // A failed step may have landed somewhere wild, so it's not allowed to spoil fresh slopes.
   if is_accepted or not @is_fresh { @update_slopes(step, vector.difference(after, predicted)) }
@@ -146,42 +185,60 @@ fn Descent.judge(edit self, step: [F64], imbalances: [F64]) {
 }
 
 fn Descent.accept(edit self, step: [F64], imbalances: [F64]) {
+  require @has_slopes(), step.size == @size(), imbalances.size == @size()
+
   if not @is_within(step, fine_nudge) { @is_at_edge = false }
   @here = Point { x: @destination(step), imbalances }
   @carry_on()
 }
 
 fn Descent.back_off(edit self, step: [F64]) {
+  require @has_slopes(), step.size == @size()
+
   distance = @distance(step)
   @rejected_distance = min(distance, @rejected_distance else F64.infinity())
   @region.shrink_below(min(distance, vector.length(step)))
-  @setbacks += 1
+  @note_setback()
   if @is_within(step, fine_nudge) { @is_at_edge = true }
   @try_again(step)
 }
 
+fn Descent.note_setback(edit self) {
+  if @setbacks < max_setbacks { @setbacks += 1 }
+}
+
 // There's no point in going on below a step that is lost in rounding.
 fn Descent.try_again(edit self, failed: [F64]) {
+  require @has_slopes(), failed.size == @size()
+
   if @is_within(failed, F64.epsilon()) { @give_up() } else { @carry_on() }
 }
 
 // Broyden's update: the least change that would have made the slopes predict this step exactly.
 fn Descent.update_slopes(edit self, step: [F64], surprise: [F64]) {
+  require @has_slopes(), step.size == @size(), surprise.size == @size()
+
   length = vector.length(step)
   @slopes.add_outer_product(vector.over(surprise, length), vector.over(step, length))
   @is_fresh = false
 }
 
 fn Descent.carry_on(edit self) {
+  require @has_slopes()
+
   if @setbacks >= max_setbacks and not @is_fresh { @rebuild_slopes() } else { @plan_step() }
 }
 
 // Only fresh slopes can show that there's no way on.
 fn Descent.give_up(edit self) {
+  require @has_slopes()
+
   if @is_fresh { @stage = :stopped(@diagnosis(otherwise: :dead_end)) } else { @rebuild_slopes() }
 }
 
 fn Descent.diagnosis(self, otherwise: Reason) -> Reason {
+  require @has_slopes()
+
   if @is_at_edge {
     :blocked
   } else if @predicts_solution_here() {
@@ -192,6 +249,8 @@ fn Descent.diagnosis(self, otherwise: Reason) -> Reason {
 }
 
 fn Descent.predicts_solution_here(self) -> Bool {
+  require @has_slopes()
+
   imbalances = @weighted(@here.imbalances)
   step = @slopes.solve(imbalances) else return false
 
@@ -201,6 +260,8 @@ fn Descent.predicts_solution_here(self) -> Bool {
 }
 
 fn Descent.is_level(self) -> Bool {
+  require @has_slopes()
+
   imbalances = @weighted(@here.imbalances)
   height = vector.length(imbalances)
   gradient = @slopes.transpose_times(vector.over(imbalances, height))
@@ -217,6 +278,8 @@ fn Descent.rebuild_slopes(edit self) {
 
 // Whether a step moves no unknown by more than this fraction of its size.
 fn Descent.is_within(self, step: [F64], fraction: F64) -> Bool {
+  require step.size == @size()
+
   for j, size in @sizes() {
     if step[j].abs() > fraction * size { return false }
   }
@@ -227,20 +290,28 @@ fn Descent.is_within(self, step: [F64], fraction: F64) -> Bool {
 fn Descent.sizes(self) -> List<F64> { sizes_at(@here.x, @typical_sizes) }
 
 fn Descent.destination(self, step: [F64]) -> List<F64> {
+  require step.size == @size()
+
   List.filled_by(step.size, j => @here.x[j] + step[j] * @typical_sizes[j])
 }
 
 // How far a step really goes, once each unknown is rounded to a float.
 fn Descent.distance(self, step: [F64]) -> F64 {
+  require step.size == @size()
+
   vector.distance(@here.x, @destination(step), @typical_sizes)
 }
 
 fn Descent.weighted(self, values: [F64]) -> List<F64> {
+  require values.size == @weights.size
+
   List.filled_by(values.size, i => values[i] * @weights[i])
 }
 
 // An unknown's size is its value or its typical size, whichever is more, counted in typical sizes.
 fn sizes_at(x: [F64], typical_sizes: [F64]) -> List<F64> {
+  require x.size == typical_sizes.size
+
   List.filled_by(x.size, j => max(x[j].abs() / typical_sizes[j], 1.0))
 }
 

@@ -3,9 +3,6 @@
 // The slopes predict that a step s changes the imbalances to `imbalances + slopes * s`. The dogleg
 // is a path that runs straight downhill until that prediction stops improving, and then straight to
 // the Newton point, where it's zero. The step follows the path for as far as the radius allows.
-
-must not panic
-
 import math
 import ./qr { Qr }
 import ./vector

@@ -12,7 +12,11 @@ pub type Pace {
 pub fn Pace.new(drop: F64, patience: Int) -> Pace { Pace { drop, patience } }
 
 pub fn Pace.note_rebuild(edit self, height: F64) {
-  if height < @mark * (1.0 - @drop) { (@mark, @waited) = (height, 0) } else { @waited += 1 }
+  if height < @mark * (1.0 - @drop) {
+    (@mark, @waited) = (height, 0)
+  } else if not @has_stalled() {
+    @waited += 1
+  }
 }
 
 pub fn Pace.has_stalled(self) -> Bool { @waited >= @patience }

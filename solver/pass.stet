@@ -22,7 +22,12 @@ pub table Pass | weighing: Weighing | nudge: F64 | downhill_legs: Int | drop: F6
 pub fn Pass.next(self) -> Pass? { Pass.all.get(Int(self) + 1) }
 
 // No weight is above 1, so weighing an imbalance can't overflow.
+// allow(slow-guard): it runs once for each pass.
 pub fn Pass.weights(self, columns: [List<F64>], tolerances: [F64]) -> List<F64> {
+  require tolerances.size > 0
+  require every column in columns { column.size == tolerances.size }
+  claim result.size == tolerances.size
+
   scales = List.filled_by(tolerances.size, i => match @weighing {
     :by_slope => max(vector.length(columns.map(column => column[i])), tolerances[i])
     :by_tolerance => tolerances[i]

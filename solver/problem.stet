@@ -1,5 +1,7 @@
 // What a caller asks for, and the ways in which that can be wrong.
 
+must not panic
+
 pub data Problem {
   // Where the search starts, with a value for each unknown.
   guess: List<F64>,

@@ -3,9 +3,6 @@
 // Factoring takes time in proportion to the size cubed, and everything else to the size squared.
 // It's all done by Givens rotations, which stay accurate when rows differ greatly in scale, and
 // which skip the zeros of a banded matrix.
-
-must not panic
-
 import math
 import ./vector
 
@@ -18,8 +15,9 @@ type Rotation { cosine: F64, sine: F64 }
 // How many rows are eliminated together, so that each pivot row is fetched once for all of them.
 const rows_per_block = 16
 
+// allow(slow-guard): it goes through the columns anyway.
 pub fn Qr.from_columns(columns: [List<F64>]) -> Qr {
-  require columns.all(column => column.size == columns.size)
+  require every column in columns { column.size == columns.size }
   claim result.size() == columns.size
 
   size = columns.size

@@ -3,6 +3,8 @@ import ./vector
 
 pub data Point { x: List<F64>, imbalances: List<F64> }
 
+pub fn Point.has_size(self, size: Int) -> Bool { @x.size == size and @imbalances.size == size }
+
 pub type Survey {
   origin: Point,
   typical_sizes: List<F64>,
@@ -15,15 +17,23 @@ pub type Survey {
   // Whether every nudge of some unknown was rejected, so that its slopes were left at zero.
   pub readonly has_gap: Bool = false,
 }
+  claim @origin.has_size(@typical_sizes.size) and @columns.size <= @typical_sizes.size
+  claim every column in @columns { column.size == @typical_sizes.size }
 
 pub fn Survey.new(origin: Point, typical_sizes: [F64], width: F64) -> Survey {
+  require origin.has_size(typical_sizes.size)
+
   Survey { origin, typical_sizes, width, nudge: width }
 }
 
-pub fn Survey.is_done(self) -> Bool { @columns.size == @origin.x.size }
+pub fn Survey.size(self) -> Size { @typical_sizes.size }
+
+pub fn Survey.is_done(self) -> Bool { @columns.size == @size() }
 
 // The point whose imbalances the survey needs next.
 pub fn Survey.probe(self) -> List<F64> {
+  require not @is_done()
+
   var x = copy @origin.x
   x[@columns.size] = @nudged()
   x
@@ -31,6 +41,8 @@ pub fn Survey.probe(self) -> List<F64> {
 
 // Takes the imbalances at the probe, or none if it was rejected.
 pub fn Survey.learn(edit self, answer: List<F64>?) {
+  require not @is_done(), if answer is some(imbalances) { imbalances.size == @size() }
+
   if answer is some(imbalances) and @slopes(imbalances) is some(column) {
     @finish_column(column)
     return
@@ -46,6 +58,8 @@ pub fn Survey.learn(edit self, answer: List<F64>?) {
 
 // Nudges point away from zero at first, since crossing it is the likeliest way to be rejected.
 fn Survey.nudged(self) -> F64 {
+  require not @is_done()
+
   value = @origin.x[@columns.size]
   size = max(value.abs(), @typical_sizes[@columns.size])
   value + @nudge * if value < 0.0 { -size } else { size }
@@ -53,6 +67,8 @@ fn Survey.nudged(self) -> F64 {
 
 // Returns none if the slopes are too steep for a float.
 fn Survey.slopes(self, imbalances: [F64]) -> List<F64>? {
+  require not @is_done(), imbalances.size == @size()
+
   // This is the distance after rounding, which isn't quite the one that was asked for.
   distance = (@nudged() - @origin.x[@columns.size]) / @typical_sizes[@columns.size]
   column = vector.over(vector.difference(imbalances, @origin.imbalances), distance)
@@ -60,6 +76,8 @@ fn Survey.slopes(self, imbalances: [F64]) -> List<F64>? {
 }
 
 fn Survey.finish_column(edit self, take column: List<F64>) {
+  require not @is_done(), column.size == @size()
+
   @columns.push(column)
   @nudge = @width
 }
