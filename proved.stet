@@ -27,13 +27,51 @@ pub fn solve_any(given: Problem) -> Outcome {
     }
   }
 
-  claim before Equations.at(x) { is_finite(x) }
+  // It fails exactly when the problem or one of the function's answers is at fault.
+  claim fails == (not is_valid(given) or has_rejected_guess() or has_miscounted(given.guess.size))
+
+  // A valid problem's first call is at the guess, and an invalid one has no calls.
+  claim (Equations.at.calls.size > 0) == is_valid(given)
+  claim before Equations.at(x) { Equations.at.calls.size > 0 or identical(x, given.guess) }
+
+  // The calls are counted truly, and stay within the limit.
+  claim if succeeds {
+    Equations.at.calls.size == match result {
+      :solved(found) => found.evaluations
+      :unsolved(best) => best.evaluations
+    }
+  }
+
   claim Equations.at.calls.size
     <= max(given.max_evaluations else (200 * given.guess.size + 1000), 0)
+
+  claim before Equations.at(x) { is_finite(x) and x.size == given.guess.size }
   claim terminates
   claim never panics
 
   nonlinear.solve(given, x => Equations.at(x))
+}
+
+spec fn is_valid(given: Problem) -> Bool {
+  given.typical_sizes.size == given.guess.size
+    and given.tolerances.size == given.guess.size
+    and is_finite(given.guess)
+    and (every size in given.typical_sizes { 0.0 < size < F64.infinity() })
+    and (every tolerance in given.tolerances { 0.0 < tolerance < F64.infinity() })
+    and (given.max_evaluations else 1) > 0
+}
+
+// Whether the function rejected the only point that it was given.
+spec fn has_rejected_guess() -> Bool {
+  Equations.at.calls.size == 1 and last Equations.at(_) returned answer and is_rejection(answer)
+}
+
+spec fn has_miscounted(size: Int) -> Bool {
+  any Equations.at(_) returned answer { answer is some(imbalances) and imbalances.size != size }
+}
+
+spec fn is_rejection(answer: List<F64>?) -> Bool {
+  not (answer is some(imbalances) and is_finite(imbalances))
 }
 
 spec fn is_balanced(imbalances: [F64], tolerances: [F64]) -> Bool {
