@@ -1,6 +1,6 @@
 // The package's rules, as claims about a call of `solve`. This file is only here for its proofs.
 import ./nonlinear { Outcome, Problem }
-import ./solver/balance { is_worst_first, lists_exactly_the_unmet }
+import ./solver/balance { is_worst_first, lists_exactly_the_unmet, misfit }
 
 // Stands for any function that returns, even one that gives two answers for the same point.
 pub port Equations {
@@ -18,6 +18,16 @@ pub fn solve_any(given: Problem) -> Outcome {
     was_accepted(best.x, best.imbalances)
       and lists_exactly_the_unmet(best.unmet, best.imbalances, given.tolerances)
       and is_worst_first(best.unmet)
+  }
+
+  // No point that the function accepted is better than the best, and that includes the guess.
+  claim if succeeds and result is :unsolved(best) {
+    every Equations.at(_) returned answer {
+      if answer is some(imbalances) and is_finite(imbalances) {
+        imbalances.size == given.tolerances.size
+          and not (misfit(imbalances, given.tolerances) < misfit(best.imbalances, given.tolerances))
+      }
+    }
   }
 
   // No solution is passed over.

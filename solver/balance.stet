@@ -65,6 +65,8 @@ fn rank(unmet: Unmet) -> (F64, u64) {
 // Whether the first imbalances have the smaller sum of squares, with each counted in tolerances.
 pub fn is_better(a: [F64], b: [F64], tolerances: [F64]) -> Bool {
   require a.size == tolerances.size, b.size == tolerances.size
+  claim if result { misfit(a, tolerances) <= misfit(b, tolerances) }
+  claim if misfit(a, tolerances) < misfit(b, tolerances) { result }
 
   first = overall(a, tolerances, (imbalance, tolerance) => imbalance / tolerance)
   second = overall(b, tolerances, (imbalance, tolerance) => imbalance / tolerance)
@@ -84,6 +86,13 @@ fn overall(imbalances: [F64], tolerances: [F64], severity: fn(F64, F64) -> F64) 
 // A fixed fraction of a severity, which still tells apart two that are too large for a float.
 fn reduced(imbalance: F64, tolerance: F64) -> F64 {
   (imbalance.abs() * 1e-200) / (tolerance * 1e200)
+}
+
+// The root of the sum of the squared imbalances, with each counted in its own tolerances.
+pub spec fn misfit(imbalances: [F64], tolerances: [F64]) -> F64 {
+  require imbalances.size == tolerances.size
+
+  vector.length(List.filled_by(tolerances.size, i => imbalances[i] / tolerances[i]))
 }
 
 // Each unmet equation is listed once, with its own numbers, and no other equation is.

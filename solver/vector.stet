@@ -5,6 +5,9 @@ pub fn is_finite(values: [F64]) -> Bool { values.all(value => value.is_finite())
 
 // The Euclidean length. It doesn't overflow or underflow unless the answer itself does.
 pub fn length(values: [F64]) -> F64 {
+  // The prover can't follow `hypot`.
+  tested claim if every value in values { not value.is_nan() } { result >= 0.0 }
+
   squares = math.dot(values, values)
   if 1e-200 < squares < 1e200 { return squares.sqrt() }
 

@@ -6,3 +6,9 @@ test "a length survives numbers whose squares don't" {
 expect length([]) == 0.0 and length([0.0, 0.0]) == 0.0
 expect length([1.0, F64.nan()]).is_nan()
 expect distance([1.0, 50.0], [7.0, 10.0], [2.0, 10.0]) == 5.0
+
+test "a length matches one made with whole numbers, at any scale" (parts: List<i16>) {
+  unit = F64(2.0).powi(each(-1000, -340, 0, 325, 1000))
+  expected = F64(parts.sum(part => Int(part) * Int(part))).sqrt()
+  expect (length(parts.map(part => F64(part) * unit)) / unit).is_near(expected, 1e-13 * expected)
+}
