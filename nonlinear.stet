@@ -6,6 +6,7 @@ must only panic explicitly
 
 import ./solver/balance
 import ./solver/descent { Descent }
+import ./solver/marks
 import ./solver/problem { evaluation_limit, validate }
 import ./solver/reason
 import ./solver/survey { Point }
@@ -50,6 +51,11 @@ pub fn solve<E>(given: Problem, equations: fn([F64]) -> List<F64>? fails E) -> O
   for _ in 1..evaluation_limit(given) {
     invariant search.size() == given.guess.size and search.is_ready()
     invariant best.has_size(given.guess.size)
+    invariant identical(search.typical_sizes, given.typical_sizes) and search.is_on_course()
+    invariant vector.is_finite(search.here.imbalances) and vector.is_finite(best.imbalances)
+    invariant if last marks.stepped(_, _, length, is_rejected) returned _ and is_rejected {
+      search.must_stay_within(length)
+    }
 
     search.restart_if_stopped(best)
     x = match search.proposal() {
@@ -67,6 +73,15 @@ pub fn solve<E>(given: Problem, equations: fn([F64]) -> List<F64>? fails E) -> O
 
     answer = evaluate(x, equations)
     evaluations += 1
+    spec from = search.here
+    spec to = x
+    if search.is_stepping() {
+      spec length = vector.distance(search.here.x, x, given.typical_sizes)
+      marks.stepped(search.here, x, proof_only(length), answer is none)
+    } else {
+      marks.probed(search.here, x)
+    }
+
     if answer is some(imbalances) {
       if balance.all_met(imbalances, given.tolerances) {
         return :solved(Solution { x, imbalances, evaluations })
@@ -78,6 +93,10 @@ pub fn solve<E>(given: Problem, equations: fn([F64]) -> List<F64>? fails E) -> O
     }
 
     search.learn(answer)
+    prove identical(search.here, from)
+      or answer is some(imbalances)
+        and identical(search.here.x, to)
+        and identical(search.here.imbalances, imbalances)
   }
 
   unmet = balance.list_unmet(best.imbalances, given.tolerances)

@@ -1,6 +1,8 @@
 // The package's rules, as claims about a call of `solve`. This file is only here for its proofs.
 import ./nonlinear { Outcome, Problem }
 import ./solver/balance { is_worst_first, lists_exactly_the_unmet, misfit }
+import ./solver/marks { probed, stepped }
+import ./solver/vector { distance }
 
 // Stands for any function that returns, even one that gives two answers for the same point.
 pub port Equations {
@@ -35,6 +37,39 @@ pub fn solve_any(given: Problem) -> Outcome {
     every Equations.at(_) returned answer {
       not (answer is some(imbalances) and is_balanced(imbalances, given.tolerances))
     }
+  }
+
+  // The search only ever stands on a point that the function accepted.
+  claim before stepped(from, _, _, _) { was_accepted(from.x, from.imbalances) }
+  claim before probed(from, _) { was_accepted(from.x, from.imbalances) }
+
+  // After a rejected step the next is shorter, whatever probes or new passes come in between.
+  claim before stepped(_, _, length, _) {
+    if last stepped(_, _, earlier, was_rejected) returned _ and was_rejected { length < earlier }
+  }
+
+  // A step's length is measured to the very point that the function is given.
+  claim before stepped(from, to, length, _) {
+    identical(length, distance(from.x, to, given.typical_sizes))
+  }
+
+  // Each call after the first is marked, and truly: as a step, or as a probe of one unknown.
+  claim before Equations.at(_) {
+    stepped.calls.size + probed.calls.size == max(Equations.at.calls.size - 1, 0)
+  }
+
+  claim if succeeds {
+    stepped.calls.size + probed.calls.size == Equations.at.calls.size - 1
+  }
+
+  claim before stepped(_, to, _, is_rejected) {
+    last Equations.at(x) returned answer
+      and identical(x, to)
+      and is_rejected == is_rejection(answer)
+  }
+
+  claim before probed(from, to) {
+    last Equations.at(x) returned _ and identical(x, to) and moves_one_unknown(from.x, to)
   }
 
   // It fails exactly when the problem or one of the function's answers is at fault.
@@ -78,6 +113,12 @@ spec fn has_rejected_guess() -> Bool {
 
 spec fn has_miscounted(size: Int) -> Bool {
   any Equations.at(_) returned answer { answer is some(imbalances) and imbalances.size != size }
+}
+
+spec fn moves_one_unknown(from: [F64], to: [F64]) -> Bool {
+  from.size == to.size and every j in 0..to.size {
+    every i in 0..j { identical(from[i], to[i]) or identical(from[j], to[j]) }
+  }
 }
 
 spec fn is_rejection(answer: List<F64>?) -> Bool {

@@ -17,11 +17,11 @@ import ./vector
 
 pub type Descent {
   pass: Pass,
-  typical_sizes: List<F64>,
+  pub readonly typical_sizes: List<F64>,
   tolerances: List<F64>,
   // These are set by the first survey. They're then kept, so that heights can be compared.
   weights: List<F64> = [],
-  here: Point,
+  pub readonly here: Point,
   region: Region,
   pace: Pace,
   slopes: Qr = Qr.from_columns([]),
@@ -60,6 +60,7 @@ pub fn Descent.new(
 ) -> Descent {
   require typical_sizes.size > 0, tolerances.size == typical_sizes.size
   require start.has_size(typical_sizes.size)
+  claim identical(result.here, start)
 
   Descent {
     pass,
@@ -75,16 +76,37 @@ pub fn Descent.new(
 // The number of unknowns.
 pub fn Descent.size(self) -> Size { @typical_sizes.size }
 
+pub fn Descent.is_stepping(self) -> Bool { @stage is :stepping(_) }
+
 pub fn Descent.has_stopped(self) -> Bool { @stage is :stopped(_) }
 
 // What holds between calls, though not always while a method is at work.
 pub fn Descent.is_ready(self) -> Bool { not (@stage is :surveying(survey) and survey.is_done()) }
+
+// A survey probes around here, and a step heeds the latest rejection.
+pub spec fn Descent.is_on_course(self) -> Bool {
+  match @stage {
+    :surveying(survey) => identical(survey.origin, @here)
+    :stepping(step) => @is_short_enough(step)
+    :stopped(_) => true
+  }
+}
+
+// Whether the next step has to be shorter than this. No step is shorter than a NaN.
+pub spec fn Descent.must_stay_within(self, distance: F64) -> Bool {
+  @rejected_distance is some(limit) and (limit <= distance or limit.is_nan())
+}
 
 fn Descent.has_slopes(self) -> Bool { @weights.size == @size() and @slopes.size() == @size() }
 
 // Once this descent has stopped, starts the next pass from the best point, if there is one to make.
 pub fn Descent.restart_if_stopped(edit self, best: Point) {
   require best.has_size(@size())
+  claim identical(@here, old @here) or identical(@here, best)
+  claim identical(@rejected_distance, old @rejected_distance)
+  claim identical(@typical_sizes, old @typical_sizes)
+  claim if (old self).is_ready() { @is_ready() }
+  claim if (old self).is_on_course() { @is_on_course() }
 
   :stopped(reason) = @stage else return
   pass = @pass.next() else return
@@ -101,6 +123,7 @@ pub fn Descent.restart_if_stopped(edit self, best: Point) {
 
 pub fn Descent.proposal(self) -> Proposal {
   require @is_ready()
+  claim if result is :visit(x) { x.size == @size() }
 
   match @stage {
     :surveying(survey) => :visit(survey.probe())
@@ -113,7 +136,25 @@ pub fn Descent.proposal(self) -> Proposal {
 pub fn Descent.learn(edit self, answer: List<F64>?) {
   require not @has_stopped(), if answer is some(imbalances) { imbalances.size == @size() }
   require @is_ready()
-  claim @is_ready() and @size() == (old self).size()
+  claim @is_ready() and identical(@typical_sizes, old @typical_sizes)
+  claim if (old self).is_on_course() { @is_on_course() }
+
+  // It only moves by a step that wasn't rejected.
+  claim identical(@here, old @here)
+    or answer is some(imbalances)
+      and (old self).proposal() is :visit(x)
+      and identical(@here.x, x)
+      and identical(@here.imbalances, imbalances)
+
+  // A rejected step limits the next, and only an answer to a step lifts the limit.
+  claim if old @stage is :stepping(step) {
+    if answer is none {
+      @must_stay_within((old self).distance(step))
+        and @must_stay_within(old @rejected_distance else F64.infinity())
+    }
+  } else {
+    identical(@rejected_distance, old @rejected_distance)
+  }
 
   // A survey is as large as the slopes, so it's only copied out once it's done.
   if edit @stage is :surveying(survey) {

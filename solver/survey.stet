@@ -6,7 +6,7 @@ pub data Point { x: List<F64>, imbalances: List<F64> }
 pub fn Point.has_size(self, size: Int) -> Bool { @x.size == size and @imbalances.size == size }
 
 pub type Survey {
-  origin: Point,
+  pub readonly origin: Point,
   typical_sizes: List<F64>,
   // A first nudge, as a fraction of its unknown's size.
   width: F64,

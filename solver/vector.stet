@@ -19,6 +19,8 @@ pub fn length(values: [F64]) -> F64 {
 // The length of the move between two points, with each part counted in its own unit.
 pub fn distance(from: [F64], to: [F64], units: [F64]) -> F64 {
   require from.size == units.size and to.size == units.size
+  claim never panics
+  claim terminates
 
   length(List.filled_by(units.size, i => (to[i] - from[i]) / units[i]))
 }

@@ -1,0 +1,7 @@
+// The user's function can't tell a probe from a step, and doesn't know where either comes from.
+// `solve` follows each call after the first with one of these, so that proved.stet can say so.
+import ./survey { Point }
+
+pub fn probed(_from: Point, _to: [F64]) {}
+
+pub fn stepped(_from: Point, _to: [F64], _length: ProofOnly<F64>, _is_rejected: Bool) {}
