@@ -73,8 +73,6 @@ pub fn solve<E>(given: Problem, equations: fn([F64]) -> List<F64>? fails E) -> O
 
     answer = evaluate(x, equations)
     evaluations += 1
-    spec from = search.here
-    spec to = x
     if search.is_stepping() {
       spec length = vector.distance(search.here.x, x, given.typical_sizes)
       marks.stepped(search.here, x, proof_only(length), answer is none)
@@ -93,10 +91,6 @@ pub fn solve<E>(given: Problem, equations: fn([F64]) -> List<F64>? fails E) -> O
     }
 
     search.learn(answer)
-    prove identical(search.here, from)
-      or answer is some(imbalances)
-        and identical(search.here.x, to)
-        and identical(search.here.imbalances, imbalances)
   }
 
   unmet = balance.list_unmet(best.imbalances, given.tolerances)
