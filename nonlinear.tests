@@ -94,6 +94,12 @@ test "a problem that makes no sense is refused" {
   expect refusal(Problem { ..good, tolerances: [1.0, bad] }, circle_and_line) == :bad_tolerance(1)
 }
 
+test "a refusal's message says which number is wrong" {
+  expect "{InvalidProblem.bad_guess(1)}" == "guess[1] isn't finite"
+  expect "{InvalidProblem.bad_typical_size(2)}" == "typical_sizes[2] isn't positive and finite"
+  expect "{InvalidProblem.bad_tolerance(0)}" == "tolerances[0] isn't positive and finite"
+}
+
 fn ends_near(outcome: Outcome, why: Reason, expected: [F64], margin: F64 = 1e-6) -> Bool {
   outcome is :unsolved(best)
     and best.reason == why
@@ -146,6 +152,28 @@ test "a crawl along a narrow valley ends as stalled, and not as a dead end" {
   given = Problem { ..starting_at([-0.6, 0.8]), max_evaluations: 100_000 }
   outcome = solve(given, x => [1e9 * (x[0] * x[0] + x[1] * x[1] - 1.0), x[0] - 50.0])
   expect outcome is :unsolved(best) and best.reason == :stalled and best.evaluations < 2000
+}
+
+test "a change of an unknown's unit or sign changes nothing else" {
+  // These are powers of two, so that they add no rounding.
+  (a, b) = (each(1.0, -1.0), each(-1.0, 1.0 / 1024.0))
+
+  // The gentle valley is cut short, since at its very bottom the slopes in y round to zero, and
+  // either way is then as good as the other.
+  (steepness, max_evaluations) = each((1.0, 150), (1e9, 2000))
+  given = Problem { ..starting_at([-0.6, 0.8]), typical_sizes: [0.25, 0.25], max_evaluations }
+  plain = solve(given, x => valley(x[0], x[1], steepness))
+  changed = solve(
+    Problem { ..given, guess: [-0.6 * a, 0.8 * b], typical_sizes: [0.25, 0.25 * b.abs()] },
+    x => valley(x[0] / a, x[1] / b, steepness),
+  )
+
+  :unsolved(best) = plain else panic("solved")
+  expect changed == :unsolved(BestPoint { ..best, x: [best.x[0] * a, best.x[1] * b] })
+}
+
+fn valley(x: F64, y: F64, steepness: F64) -> List<F64>? {
+  [steepness * (x * x + y * y - 1.0), x - 50.0]
 }
 
 test "very different tolerances don't make an easy problem hard" {

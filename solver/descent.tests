@@ -27,6 +27,38 @@ test "it gives up once its steps are lost in rounding" {
   expect descent.proposal() == :stop(:blocked)
 }
 
+test "slopes that suggest no step stop it, without another call" {
+  var descent = Descent.new(Point { x: [0.0], imbalances: [1.0] }, [1.0], [1e-9])
+  descent.learn([1.0])
+  expect descent.proposal() == :stop(:dead_end)
+}
+
+test "a step that's no shorter than the rejected one isn't taken, whatever the region allows" {
+  var descent = ready_to_step()
+  descent.rejected_distance = 0.5
+  descent.plan_step()
+  expect descent.proposal() == :stop(:dead_end)
+}
+
+test "steps that overflow go on shrinking until one doesn't" {
+  var descent = Descent.new(Point { x: [1.5e308], imbalances: [-9.0] }, [1e308], [1e-9])
+  descent.learn([-9.0 + 1e-8])
+  for _ in 0..3 {
+    expect descent.proposal() == :visit([F64.infinity()])
+    descent.learn(none)
+  }
+
+  expect descent.proposal() is :visit(x) and x[0].is_near(1.6875e308, 1e300)
+}
+
+test "ground that falls away in either direction isn't level" {
+  sign = each(1.0, -1.0)
+  (slope, is_level) = each((0.0005, true), (0.002, false))
+  var descent = Descent.new(Point { x: [0.0], imbalances: [1.0] }, [1.0], [1e-9])
+  descent.learn([1.0 + sign * slope * fine_nudge])
+  expect descent.is_level() == is_level
+}
+
 test "after a good step, the slope is updated without a probe" {
   var descent = ready_to_step()
   descent.learn([0.125])
