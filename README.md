@@ -57,12 +57,19 @@ The slopes are a dense matrix. For n unknowns, measuring them takes n calls and 
 ## What's proved
 These hold whatever your function returns (proved.stet).
 - A point is called a solution only if your function returned imbalances for it that are all within their own tolerances. If it ever returns such imbalances, the outcome isn't `unsolved`.
-- The point that you get, solved or not, is one that your function accepted, and comes with the imbalances that it returned.
+- The point that you get, solved or not, is one that your function accepted, and comes with the imbalances that it returned. Every step and probe starts from such a point too, so the search never moves to a rejected one.
 - `unmet` has each unmet equation exactly once and no others, and their severities never rise along the list.
-- The search ends if your function does. It stays within the limit on calls, and only passes finite numbers.
+- The first call is at your guess, and no point that your function accepted has a smaller sum of squared severities than the best point. So you're never left worse off than at the guess.
+- If your function doesn't fail, `solve` fails exactly in the cases that are listed above, and an invalid problem is refused before any call.
+- The search ends if your function does. It stays within the limit on calls, `evaluations` is their number, and each call gets one finite number for each unknown.
+- It doesn't panic, unless your function does or memory runs out.
+
+One rule is checked at every step, and it's proved that no step gets past the check.
+- After your function rejects a step, the next step is shorter, whatever probes come between. Both are measured to the points that your function is given. A step that isn't shorter isn't taken. A probe, which moves at most one unknown, doesn't count as a step.
 
 These are only tested.
 - That it finds solutions at all, and that its reasons are right. It's tried on 13 systems of Moré, Garbow and Hillstrom, and on flat, noisy, fenced and unsolvable ones.
-- That the search never moves to a rejected point, and that its next step is then at most half as long.
-- That the best point is the best of all those that were tried, and the order of severities that are too large for a float.
-- That it doesn't panic. Indexes and the sizes of lists are checked at run time.
+- The arithmetic of a step's length and of a sum of squares (`length` and `distance` in solver/vector.stet), including that it gives no NaN. The proofs about shorter steps and the best point use the same functions as the code.
+- That the step after a rejection is at most half as long, apart from rounding, and how far a probe moves.
+- The order of severities, and the choice of the best point, where those tie or are too large for a float.
+- Which `InvalidProblem` you get, that your function's own failure is passed on, and that the search doesn't stop short of the default limit on calls.
