@@ -303,3 +303,16 @@ test "the default limit is 200 calls for each unknown, and 1,000 more" {
     and best.reason == :out_of_evaluations
     and best.evaluations == limit
 }
+
+test "a point that meets an easy equation is best, however far off a hopeless one is" {
+  given = Problem { ..starting_at([3.0, 0.0]), tolerances: [1e-12, 1e-3] }
+  var has_met_it = false
+  outcome = solve(given, x => {
+    if (x[1] - 2.0).abs() <= 1e-3 { has_met_it = true }
+    [1.0, x[1] - 2.0]
+  })
+
+  :unsolved(best) = outcome else panic("solved")
+  expect has_met_it
+  expect best.unmet.map(unmet => Int(unmet.equation)) == [0]
+}
