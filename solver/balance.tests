@@ -49,3 +49,12 @@ test "points are compared in tolerances, even where that overflows" {
   expect not is_better([0.0, unit], [50.0 * unit, 0.0], tolerances)
   expect not is_better([0.0, unit], [0.0, -unit], tolerances)
 }
+
+test "an equation that's the same at two points doesn't sway the choice" (pairs: List<(i8, i8)>) {
+  (shared, tolerance) = each((0.0, 1.0), (1e9, 1.0), (1.0, 1e-200), (1e300, 1e-300))
+  a = [shared] + pairs.map(pair => F64(pair.0))
+  b = [-shared] + pairs.map(pair => F64(pair.1))
+  excess = pairs.sum(pair => Int(pair.0).pow(2) - Int(pair.1).pow(2))
+  tolerances = [tolerance] + List.filled(pairs.size, 0.25)
+  if excess != 0 { expect is_better(a, b, tolerances) == (excess < 0) }
+}

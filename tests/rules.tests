@@ -29,6 +29,13 @@ fn log_sum_of_squares(imbalances: [F64], tolerances: [F64]) -> F64 {
 
 const log_rounding = 1e-11
 
+// Whether `a` is nearer balance in an equation that `b` misses, and further in none. This takes no
+// arithmetic, so nothing is lost in rounding.
+fn is_plainly_better(a: [F64], b: [F64], tolerances: [F64]) -> Bool {
+  missed(b, tolerances).any(i => a[i].abs() < b[i].abs())
+    and List.filled_by(a.size, i => a[i].abs() <= b[i].abs()).all(is_no_worse => is_no_worse)
+}
+
 fn solve_and_check(given: Problem, equations: fn([F64]) -> List<F64>?) -> Outcome {
   var calls = List<Call>()
   outcome = nonlinear.solve(given, x => {
@@ -61,6 +68,7 @@ fn check_best_point(best: nonlinear.BestPoint, calls: [Call], tolerances: [F64])
   least = log_sum_of_squares(best.imbalances, tolerances)
   for found in calls.filter_map(call => call.accepted()) {
     expect least <= log_sum_of_squares(found, tolerances) + log_rounding
+    expect not is_plainly_better(found, best.imbalances, tolerances)
   }
 
   listed = best.unmet.map(unmet => Int(unmet.equation))
@@ -88,6 +96,24 @@ test "the rules hold for smooth systems with holes in them" (seed: u32) {
       for j, value in x { total += value * (row[j] + value * row[size + j]) }
       total
     })
+  })
+}
+
+test "the rules hold beside an equation that's any distance from balance" (seed: u32) {
+  var rng = random.new(seed)
+  size = Size(rng.between(2, 4))
+  (hopeless, root) = (rng.below(size), List.filled_by(size, _ => rng.normal()))
+  var given = Problem {
+    guess: List.filled_by(size, _ => rng.normal()),
+    typical_sizes: List.filled(size, 1.0),
+    tolerances: List.filled_by(size, _ => F64(10.0).powi(-rng.between(1, 9))),
+    max_evaluations: 150,
+  }
+
+  given.tolerances[hopeless] = wild_size(edit rng) * 1e-12 + 5e-324
+  gap = 1.0 + 2.0 * given.tolerances[hopeless]
+  _ = solve_and_check(given, x => {
+    List.filled_by(size, i => if i == hopeless { x[i] * x[i] + gap } else { x[i] - root[i] })
   })
 }
 
