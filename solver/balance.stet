@@ -2,6 +2,7 @@
 
 must not panic
 
+import math
 import ./vector
 
 // An equation that is further from balance than its tolerance allows.
@@ -68,13 +69,24 @@ pub fn is_better(a: [F64], b: [F64], tolerances: [F64]) -> Bool {
   claim if result { misfit(a, tolerances) <= misfit(b, tolerances) }
   claim if misfit(a, tolerances) < misfit(b, tolerances) { result }
 
-  first = overall(a, tolerances, (imbalance, tolerance) => imbalance / tolerance)
-  second = overall(b, tolerances, (imbalance, tolerance) => imbalance / tolerance)
+  var first = overall(a, tolerances, (imbalance, tolerance) => imbalance / tolerance)
+  var second = overall(b, tolerances, (imbalance, tolerance) => imbalance / tolerance)
   if first == F64.infinity() and second == F64.infinity() {
-    return overall(a, tolerances, reduced) < overall(b, tolerances, reduced)
+    (first, second) = (overall(a, tolerances, reduced), overall(b, tolerances, reduced))
   }
 
-  first < second
+  if first == second { excess(a, b, tolerances) < 0.0 } else { first < second }
+}
+
+// The first sum of squares less the second. It's taken an equation at a time, since in the sums
+// themselves, one that's far from balance rounds the others away.
+fn excess(a: [F64], b: [F64], tolerances: [F64]) -> F64 {
+  require a.size == tolerances.size, b.size == tolerances.size
+
+  math.exact_sum(List.filled_by(tolerances.size, i => {
+    (first, second, unit) = (a[i].abs(), b[i].abs(), tolerances[i])
+    if first == second { 0.0 } else { (first - second) / unit * (first / unit + second / unit) }
+  }))
 }
 
 fn overall(imbalances: [F64], tolerances: [F64], severity: fn(F64, F64) -> F64) -> F64 {
