@@ -131,6 +131,16 @@ test "a solution among rejected points leaves it blocked at their edge" {
   )
 }
 
+test "an edge doesn't block it when the straight way to the solution is clear" {
+  // Downhill from the guess leads to a negative x[0].
+  outcome = solve(starting_at([1.0, 1.0]), x => {
+    if x.any(value => value < 0.0) { return none }
+    [x[0] - x[1] + 29.0, x[0] - 1.0]
+  })
+
+  expect is_solved_near(outcome, [1.0, 30.0])
+}
+
 test "rejections along the way aren't blamed for a dead end" {
   outcome =
     solve(starting_at([3.0]), x => if x[0] > 0.9 { [(x[0] - 1.0).powi(2) + 5.0] } else { none })
