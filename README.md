@@ -44,7 +44,7 @@ Both outcomes have `x`, the `imbalances` there, and the number of `evaluations`.
 | Reason | What happened | What to try |
 |-|-|-|
 | `dead_end` | No step improves the balance. | Another guess. There may be no solution. |
-| `blocked` | The way downhill leads to rejected points. The search doesn't slide along their edge. | Another guess, or unknowns with no edge, such as the logarithm of a concentration |
+| `blocked` | The way downhill leads to rejected points, and the straight way to where the slopes put a solution doesn't help. The search doesn't slide along their edge. | Another guess, or unknowns with no edge, such as the logarithm of a concentration |
 | `precision_limit` | A solution seems to be right here, but rounding, noise or a jump hides it. | Looser tolerances |
 | `stalled` | There's a way downhill, but progress has all but stopped. | Another guess, or better typical sizes |
 | `out_of_evaluations` | The limit on calls was reached. | Solving again from the best point |

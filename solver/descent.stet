@@ -31,6 +31,9 @@ pub type Descent {
   setbacks: Int = 0,
   // If the latest step was rejected, the distance that the next one has to stay under.
   rejected_distance: F64? = none,
+  // Whether steps head straight for the Newton point. The dogleg's bend can run into an edge that
+  // the straight way clears, so each rejection switches from one to the other.
+  is_going_straight: Bool = false,
   // Whether a point within a fine nudge of here has been rejected.
   is_at_edge: Bool = false,
   stage: Stage,
@@ -186,7 +189,8 @@ fn Descent.adopt_slopes(edit self, survey: Survey) {
 fn Descent.plan_step(edit self) {
   require @has_slopes()
 
-  step = dogleg.step(@slopes, @weighted(@here.imbalances), @region.radius, @pass.downhill_legs)
+  legs = if @is_going_straight { 0 } else { @pass.downhill_legs }
+  step = dogleg.step(@slopes, @weighted(@here.imbalances), @region.radius, legs)
   if 0.0 < vector.length(step) < F64.infinity() and @is_short_enough(step) {
     @stage = :stepping(step)
   } else {
@@ -219,6 +223,7 @@ fn Descent.judge(edit self, step: [F64], imbalances: [F64]) {
   // Updated slopes take the blame for a poor step, and the region only does if they were fresh.
   if @is_fresh or not is_poor { @region.adapt(vector.length(step), gain) }
   if is_poor { @note_setback() } else { @setbacks = 0 }
+  if is_poor { @is_going_straight = false }
 
   // A failed step may have landed somewhere wild, so it's not allowed to spoil fresh slopes.
   if is_accepted or not @is_fresh { @update_slopes(step, vector.difference(after, predicted)) }
@@ -239,6 +244,7 @@ fn Descent.back_off(edit self, step: [F64]) {
   distance = @distance(step)
   @rejected_distance = min(distance, @rejected_distance else F64.infinity())
   @region.shrink_below(min(distance, vector.length(step)))
+  @is_going_straight = not @is_going_straight
   @note_setback()
   if @is_within(step, fine_nudge) { @is_at_edge = true }
   @try_again(step)

@@ -76,6 +76,15 @@ test "updated slopes are rebuilt after two setbacks in a row" {
   expect descent.proposal() == :visit([0.5 + fine_nudge])
 }
 
+test "steps go straight after a rejection, until one is poor or rejected" {
+  var descent = ready_to_step()
+  descent.learn(none)
+  descent.learn([-0.25])
+  expect descent.is_going_straight
+  descent.learn(if each(true, false) { none } else { [0.3] })
+  expect not descent.is_going_straight
+}
+
 test "a rejection shrinks the next step even if a new pass takes it" {
   var descent = ready_to_step()
   descent.learn(none)

@@ -11,7 +11,8 @@ import ./vector
 //
 // Near a dead end the Newton point is far off and useless, and steps that go straight downhill only
 // zigzag. With more than one downhill leg, the later ones follow conjugate gradients, which settle
-// the equations that can be settled before the path turns toward the Newton point.
+// the equations that can be settled before the path turns toward the Newton point. With none,
+// the path goes straight to the Newton point, if there is one.
 pub fn step(slopes: Qr, imbalances: [F64], radius: F64, downhill_legs: Int = 1) -> List<F64> {
   require imbalances.size == slopes.size()
   claim result.size == imbalances.size
@@ -23,7 +24,8 @@ pub fn step(slopes: Qr, imbalances: [F64], radius: F64, downhill_legs: Int = 1) 
   height = vector.length(imbalances)
   var prediction = vector.over(imbalances, height), last_steepness = F64.infinity()
   var point = List.filled(imbalances.size, 0.0), heading = List.filled(imbalances.size, 0.0)
-  for _ in 0..min(downhill_legs, imbalances.size) {
+  legs = if newton is none { max(downhill_legs, 1) } else { downhill_legs }
+  for _ in 0..min(legs, imbalances.size) {
     gradient = slopes.transpose_times(prediction)
     steepness = vector.length(gradient)
     if not (0.0 < steepness < F64.infinity()) { break }

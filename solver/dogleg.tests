@@ -26,6 +26,15 @@ test "a second downhill leg settles what a far Newton point would leave unbalanc
   expect step(slopes, imbalances, 1.0, downhill_legs: 2)[1].is_near(0.5, 1e-6)
 }
 
+test "with no downhill legs it heads for the Newton point, or downhill if there isn't one" {
+  found = step(Qr.from_columns([[1.0, 0.0], [0.0, 2.0]]), [-3.0, -8.0], 1.0, downhill_legs: 0)
+  expect found[0].is_near(0.6, 1e-14) and found[1].is_near(0.8, 1e-14)
+
+  // This Newton point is too far off for a float.
+  slopes = Qr.from_columns([[1.0, 0.0], [0.0, 1e-310]])
+  expect step(slopes, [-3.0, -1.0], 1.0, downhill_legs: 0)[0] == 1.0
+}
+
 test "slopes that are all zero suggest no step" {
   expect step(Qr.from_columns([[0.0, 0.0], [0.0, 0.0]]), [1.0, 2.0], 1.0) == [0.0, 0.0]
 }
