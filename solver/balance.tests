@@ -58,3 +58,9 @@ test "an equation that's the same at two points doesn't sway the choice" (pairs:
   tolerances = [tolerance] + List.filled(pairs.size, 0.25)
   if excess != 0 { expect is_better(a, b, tolerances) == (excess < 0) }
 }
+
+test "small equations don't round up the sum of the better point" {
+  a = [1e9, 3.0, 0.0, 0.0, 2.0, 0.0, 5.0, 0.0]
+  b = [1e9, 0.0, 3.0, 3.0, 2.0, 2.0, 3.0, 2.0]
+  expect is_better(a, b, [1.0] + List.filled(7, 0.25))
+}
