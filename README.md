@@ -52,7 +52,7 @@ Both outcomes have `x`, the `imbalances` there, and the number of `evaluations`.
 The search is local, so no reason shows that there's no solution elsewhere.
 
 ## Speed
-The slopes are a dense matrix. For n unknowns, measuring them takes n calls and n³ work, and each step after that takes one call and n² work. On one core, an easy system of 2 unknowns took 3 microseconds, and fully coupled ones of 1,000 and 3,000 took 0.3 and 9 seconds. bench/main.stet reports how often the standard test systems are solved, and in how many calls.
+The slopes are a dense matrix. For n unknowns, measuring them takes n calls and n³ work, and each step after that takes one call and n² work. On one core, the example above took 6 microseconds, and fully coupled systems of 1,000 and 3,000 unknowns took 0.3 and 9 seconds. bench/main.stet reports how often the standard test systems are solved, and in how many calls.
 
 ## What's proved
 These hold whatever your function returns (proved.stet).
@@ -69,7 +69,7 @@ One rule is checked at every step, and it's proved that no step gets past the ch
 
 These are only tested.
 - That it finds solutions at all, and that its reasons are right. It's tried on 13 systems of Moré, Garbow and Hillstrom, and on flat, noisy, fenced and unsolvable ones.
-- The arithmetic of a step's length and of a sum of squares (`length` and `distance` in solver/vector.stet), including that it gives no NaN. The proofs about shorter steps and the best point use the same functions as the code.
+- The arithmetic of a step's length and of a sum of squares (`distance` and `exact_length` in solver/vector.stet), including that it gives no NaN. The proofs about shorter steps and the best point use the same functions as the code.
 - That the step after a rejection is at most half as long, apart from rounding, and how far a probe moves.
 - The order of severities, and the choice of the best point, where those tie or are too large for a float.
 - Which `InvalidProblem` you get, that your function's own failure is passed on, and that the search doesn't stop short of the default limit on calls.

@@ -92,7 +92,7 @@ fn excess(a: [F64], b: [F64], tolerances: [F64]) -> F64 {
 fn overall(imbalances: [F64], tolerances: [F64], severity: fn(F64, F64) -> F64) -> F64 {
   require imbalances.size == tolerances.size
 
-  vector.length(List.filled_by(tolerances.size, i => severity(imbalances[i], tolerances[i])))
+  vector.exact_length(List.filled_by(tolerances.size, i => severity(imbalances[i], tolerances[i])))
 }
 
 // A fixed fraction of a severity, which still tells apart two that are too large for a float.
@@ -104,7 +104,7 @@ fn reduced(imbalance: F64, tolerance: F64) -> F64 {
 pub spec fn misfit(imbalances: [F64], tolerances: [F64]) -> F64 {
   require imbalances.size == tolerances.size
 
-  vector.length(List.filled_by(tolerances.size, i => imbalances[i] / tolerances[i]))
+  vector.exact_length(List.filled_by(tolerances.size, i => imbalances[i] / tolerances[i]))
 }
 
 // Each unmet equation is listed once, with its own numbers, and no other equation is.

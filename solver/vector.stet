@@ -16,6 +16,21 @@ pub fn length(values: [F64]) -> F64 {
   total
 }
 
+// A slower length, whose sum is rounded only once, so the longer of two never comes out shorter.
+pub fn exact_length(values: [F64]) -> F64 {
+  // The prover can't follow `exact_dot`.
+  tested claim result >= 0.0
+
+  squares = math.exact_dot(values, values)
+  if squares.is_finite() { return squares.sqrt() }
+  if not is_finite(values) { return F64.infinity() }
+
+  // Dividing by a power of two adds no rounding.
+  unit = F64(2.0).powi(600)
+  shrunk = over(values, unit)
+  math.exact_dot(shrunk, shrunk).sqrt() * unit
+}
+
 // The length of the move between two points, with each part counted in its own unit.
 pub fn distance(from: [F64], to: [F64], units: [F64]) -> F64 {
   require from.size == units.size and to.size == units.size

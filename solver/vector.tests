@@ -12,3 +12,13 @@ test "a length matches one made with whole numbers, at any scale" (parts: List<i
   expected = F64(parts.sum(part => Int(part) * Int(part))).sqrt()
   expect (length(parts.map(part => F64(part) * unit)) / unit).is_near(expected, 1e-13 * expected)
 }
+
+test "an exact length is that of the whole-number sum, rounded once" (parts: List<i16>) {
+  unit = F64(2.0).powi(each(0, 481, 482, 990))
+  whole = [1_000_000_000] + parts.map(part => Int(part))
+  expected = F64(whole.sum(part => part * part)).sqrt()
+  expect exact_length(whole.map(part => F64(part) * unit)) == expected * unit
+}
+
+expect exact_length([1.0, -F64.infinity()]) == F64.infinity()
+expect exact_length([F64.max_value(), F64.max_value()]) == F64.infinity()
