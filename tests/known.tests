@@ -2,6 +2,8 @@
 import math
 import nonlinear { Problem }
 import random
+import ../solver/qr { Qr }
+import ../solver/vector
 
 // Linear equations that balance at `root`.
 data Linear { rows: List<List<F64>>, root: List<F64> }
@@ -24,20 +26,44 @@ fn starting_at(guess: List<F64>, edit rng: random.Rng) -> Problem {
   }
 }
 
-test "a linear system is solved from anywhere in a box that holds its solution" (seed: u32) {
-  var rng = random.new(seed)
+fn is_in_box(x: [F64], tops: [F64]) -> Bool {
+  List.filled_by(x.size, j => 0.0 <= x[j] <= tops[j]).all(is_inside => is_inside)
+}
+
+// Where the slopes put the solution, going by the guess and then one probe for each unknown.
+fn Linear.aim(self, points: [List<F64>]) -> List<F64> {
+  (guess, first) = (points[0], @at(points[0]))
+  columns = List.filled_by(guess.size, j => {
+    vector.over(vector.difference(@at(points[j + 1]), first), points[j + 1][j] - guess[j])
+  })
+
+  vector.difference(guess, Qr.from_columns(columns).solve(first) else panic("no slopes"))
+}
+
+type Ending = solved | aimed_outside | unexplained(nonlinear.BestPoint)
+
+fn solve_in_box(seed: u32) -> Ending {
+  var rng = random.new(seed), points = List<List<F64>>()
   tops = List.filled_by(Size(rng.between(1, 6)), _ => F64(10.0).powi(rng.between(0, 3)))
   system = Linear.around(tops.map(top => top * (0.01 + 0.98 * rng.float())), edit rng)
 
   // Many of these are on a wall of the box, or in a corner.
   guess = tops.map(top => top * (2.0 * rng.float() - 0.5).clamp(0.0, 1.0))
   outcome = nonlinear.solve(starting_at(guess, edit rng), x => {
-    for j, top in tops {
-      if not (0.0 <= x[j] <= top) { return none }
-    }
-
+    if not is_in_box(x, tops) { return none }
+    points.push(x)
     system.at(x)
   })
 
-  expect outcome is :solved(_)
+  :unsolved(best) = outcome else return :solved
+  if best.reason == :blocked and not is_in_box(system.aim(points), tops) { return :aimed_outside }
+  :unexplained(best)
+}
+
+test "a linear system is solved from anywhere in a box, if its slopes aim inside" (seed: u32) {
+  expect solve_in_box(seed) is not :unexplained(_)
+}
+
+test "from a wall, it's blocked if rounding makes the slopes aim just beyond that wall" {
+  expect solve_in_box(1967081) is :aimed_outside
 }
