@@ -198,6 +198,11 @@ test "a guess on a flat spot or a saddle isn't taken for a dead end" {
   expect solve(starting_at([0.0, 0.0]), x => [x[0] * x[1] - 4.0, x[0] - x[1]]) is :solved(_)
 }
 
+test "a guess at which the function levels off isn't taken for a dead end" {
+  // A valve does no more once it's fully open.
+  expect is_solved_near(solve(starting_at([1.0]), x => [x[0].clamp(0.0, 1.0) - 0.25]), [0.25])
+}
+
 test "a slope that a fine nudge loses in rounding is still found" {
   outcome = solve(starting_at([0.0], tolerance: 1e-3), x => [x[0] - 1e12])
   expect is_solved_near(outcome, [1e12], margin: 1e-3)
