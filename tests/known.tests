@@ -67,3 +67,16 @@ test "a linear system is solved from anywhere in a box, if its slopes aim inside
 test "from a wall, it's blocked if rounding makes the slopes aim just beyond that wall" {
   expect solve_in_box(1967081) is :aimed_outside
 }
+
+test "a linear system is solved from caps on either side of its unknowns" (seed: u32) {
+  var rng = random.new(seed)
+  size = Size(rng.between(1, 6))
+  system = Linear.around(List.filled_by(size, _ => rng.normal()), edit rng)
+  caps = system.root.map(value => (value - 0.1 - rng.float(), value + 0.1 + rng.float()))
+  guess = caps.map(((low, high)) => if rng.chance(0.5) { low } else { high })
+  outcome = nonlinear.solve(starting_at(guess, edit rng), x => {
+    system.at(List.filled_by(size, j => x[j].clamp(caps[j].0, caps[j].1)))
+  })
+
+  expect outcome is :solved(_)
+}
