@@ -17,7 +17,7 @@
 - An imbalance that equals its tolerance is met. Unmet equations that tie are listed in their own order, and of best points that tie, the earliest is kept.
 - A system with no unknowns is solved, after one call.
 - Besides steps, the function is called at probes, which move one unknown by about 1e-8 of its size, or by 1% in the second pass. A step's length is the distance to the point that the function is given, counted in typical sizes, and rule 2 compares it with the next step, and not with a probe. If rounding leaves no shorter step, none is taken.
-- A rejected probe is tried again on the other side, a quarter as far. It doesn't shrink the steps.
+- A rejected probe is tried again on the other side, a quarter as far. It doesn't shrink the steps. A probe that changes no imbalance is tried once on the other side, in case its unknown is at a cap.
 - A search makes up to three passes (solver/pass.stet), and the reason comes from the last. A blocked pass is always the last, since rule 2 leaves the next one no room to step.
 - The last pass stops once the overall balance stops improving. So at a dead end, an equation that could be met may still be listed as unmet, if it's slight beside the worst one.
 - A point that overflows a float is treated as rejected without a call, but still counts toward `max_evaluations`.

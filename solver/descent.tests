@@ -29,7 +29,7 @@ test "it gives up once its steps are lost in rounding" {
 
 test "slopes that suggest no step stop it, without another call" {
   var descent = Descent.new(Point { x: [0.0], imbalances: [1.0] }, [1.0], [1e-9])
-  descent.learn([1.0])
+  for _ in 0..2 { descent.learn([1.0]) }  // It's level on both sides.
   expect descent.proposal() == :stop(:dead_end)
 }
 

@@ -10,7 +10,7 @@ pub type Survey {
   typical_sizes: List<F64>,
   // A first nudge, as a fraction of its unknown's size.
   width: F64,
-  // The next nudge, in the same terms. It differs from the width after a rejection.
+  // The next nudge, in the same terms. It differs from the width after a rejected or level probe.
   nudge: F64,
   // For each unknown that's done, how much the imbalances change over its typical size.
   pub readonly columns: List<List<F64>> = [],
@@ -44,7 +44,15 @@ pub fn Survey.learn(edit self, answer: List<F64>?) {
   require not @is_done(), if answer is some(imbalances) { imbalances.size == @size() }
 
   if answer is some(imbalances) and @slopes(imbalances) is some(column) {
-    @finish_column(column)
+    // The origin may be at a cap, where the function is level on one side only.
+    is_level = column.all(slope => slope == 0.0)
+    if is_level and @nudge == @width { @nudge = -@width } else { @finish_column(column) }
+    return
+  }
+
+  // One side was level and the other is rejected, so the slopes really are zero.
+  if @nudge == -@width {
+    @finish_column(List.filled(@origin.x.size, 0.0))
     return
   }
 

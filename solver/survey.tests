@@ -29,3 +29,12 @@ test "an unknown that can't move leaves a gap, and the rest are still measured" 
   (survey, _) = run([1.0, 0.0], x => x[0] == 1.0)
   expect survey.columns == [[0.0, 0.0], [24.0, -8.0]] and survey.has_gap
 }
+
+test "a nudge that changes nothing is tried once on the other side" {
+  (answer, slope): (List<F64>?, F64) = each(([4.0], 8.0), ([5.0], 0.0), (none, 0.0))
+  var survey = Survey.new(Point { x: [1.0], imbalances: [5.0] }, [1.0], 0.125)
+  survey.learn([5.0])
+  expect survey.probe() == [0.875]
+  survey.learn(answer)
+  expect survey.columns == [[slope]] and not survey.has_gap
+}
