@@ -152,6 +152,14 @@ test "a tolerance that no float can meet is reported as such" {
   expect ends_near(outcome, :precision_limit, [F64(2.0).sqrt()], margin: 3e-16)
 }
 
+test "an equation that's met doesn't make a matter of precision a dead end" {
+  given = Problem { ..starting_at([1.0, 3.0]), tolerances: [1e-20, 1e-6] }
+  outcome = solve(given, x => [x[0] * x[0] - 2.0, x[1] * x[1] + 1e-7])
+  :unsolved(best) = outcome else panic("solved")
+  expect best.unmet.map(unmet => Int(unmet.equation)) == [0]
+  expect best.reason == :precision_limit
+}
+
 test "a jump across zero isn't taken for a solution" {
   outcome = solve(starting_at([3.0]), x => [if x[0] < 1.0 { x[0] - 1.5 } else { x[0] }])
   expect ends_near(outcome, :precision_limit, [1.0])
