@@ -80,3 +80,22 @@ test "a linear system is solved from caps on either side of its unknowns" (seed:
 
   expect outcome is :solved(_)
 }
+
+test "if only a rounding error is unmet, the reason is precision" (seed: u32) {
+  var rng = random.new(seed)
+  size = Size(rng.between(2, 4))
+  var given = starting_at(List.filled_by(size, _ => 1.0 + rng.float()), edit rng)
+  given.tolerances[0] = 1e-20
+
+  // The other equations can be met, but they have a repeated root, or never quite reach zero.
+  powers = List.filled_by(size, _ => rng.between(1, 4))
+  gaps = given.tolerances.map(tolerance => if rng.chance(0.5) { tolerance / 4.0 } else { 0.0 })
+  outcome = nonlinear.solve(given, x => List.filled_by(size, i => {
+    if i == 0 { x[0] * x[0] - 2.0 } else { (x[i] - 0.3).powi(powers[i]) + gaps[i] }
+  }))
+
+  :unsolved(best) = outcome else panic("no float's square is 2")
+  if best.unmet.size == 1 and best.unmet[0].imbalance.abs() < 1e-15 {
+    expect best.reason == :precision_limit or best.evaluations == 200 * size + 1000
+  }
+}
