@@ -6,6 +6,7 @@
 
 must not panic
 
+import ./balance
 import ./dogleg
 import ./pace { Pace }
 import ./pass { Pass, fine_nudge }
@@ -298,7 +299,11 @@ fn Descent.diagnosis(self, otherwise: Reason) -> Reason {
 fn Descent.predicts_solution_here(self) -> Bool {
   require @has_slopes()
 
-  imbalances = @weighted(@here.imbalances)
+  // An equation that's met can stay as it is, however far off its zero may be.
+  imbalances = @weighted(List.filled_by(@size(), i => {
+    if balance.is_met(@here.imbalances[i], @tolerances[i]) { 0.0 } else { @here.imbalances[i] }
+  }))
+
   step = @slopes.solve(imbalances) else return false
 
   // Singular slopes give a step too, but it doesn't remove the imbalances.
