@@ -34,6 +34,12 @@ test "typical sizes let unknowns differ by thirty orders of magnitude" {
   expect found.x[0].is_near(4e-15, 1e-23) and found.x[1].is_near(3e15, 1e7)
 }
 
+test "equations may differ in scale by more than a float's range" {
+  given = Problem { ..starting_at([1.0, 1.0]), tolerances: [1e190, 1e-210] }
+  outcome = solve(given, x => [1e200 * (x[0] - 2.0), 1e-200 * (x[1] - 2.0)])
+  expect is_solved_near(outcome, [2.0, 2.0])
+}
+
 test "none and NaN both reject a point, and the search goes on" {
   expect is_solved_near(solve(starting_at([9.0]), x => [x[0].ln() + 5.0]), [F64(-5.0).exp()])
   outcome = solve(starting_at([9.0]), x => if x[0] > 0.0 { [x[0].ln() + 5.0] } else { none })
