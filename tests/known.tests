@@ -26,6 +26,21 @@ fn starting_at(guess: List<F64>, edit rng: random.Rng) -> Problem {
   }
 }
 
+test "a linear system is solved whatever units its equations are in" (seed: u32) {
+  var rng = random.new(seed)
+  size = Size(rng.between(1, 6))
+  system = Linear.around(List.filled_by(size, _ => rng.normal()), edit rng)
+  units = List.filled_by(size, _ => F64(10.0).powi(rng.between(-290, 290)))
+  var given = starting_at(List.filled_by(size, _ => 3.0 * rng.normal()), edit rng)
+  for i, unit in units { given.tolerances[i] *= unit }
+  outcome = nonlinear.solve(given, x => {
+    imbalances = system.at(x)
+    List.filled_by(size, i => imbalances[i] * units[i])
+  })
+
+  expect outcome is :solved(_)
+}
+
 fn is_in_box(x: [F64], tops: [F64]) -> Bool {
   List.filled_by(x.size, j => 0.0 <= x[j] <= tops[j]).all(is_inside => is_inside)
 }
