@@ -21,7 +21,7 @@ pub table Pass | weighing: Weighing | nudge: F64 | downhill_legs: Int | drop: F6
 
 pub fn Pass.next(self) -> Pass? { Pass.all.get(Int(self) + 1) }
 
-// No weight is above 1, so weighing an imbalance can't overflow.
+// No weight is above 1, so weighing an imbalance can't overflow. None is 0, which would hide it.
 // allow(slow-guard): it runs once for each pass.
 pub fn Pass.weights(self, columns: [List<F64>], tolerances: [F64]) -> List<F64> {
   require tolerances.size > 0
@@ -34,5 +34,5 @@ pub fn Pass.weights(self, columns: [List<F64>], tolerances: [F64]) -> List<F64> 
   })
 
   least = scales.min() else panic("an empty system is already solved")
-  scales.map(scale => least / scale)
+  scales.map(scale => max(least / scale, F64.smallest_normal()))
 }
