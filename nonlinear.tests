@@ -147,6 +147,17 @@ test "an edge doesn't block it when the straight way to the solution is clear" {
   expect is_solved_near(outcome, [1.0, 30.0])
 }
 
+test "a long step that overshoots an edge doesn't turn it from the way downhill" {
+  // From the guess, the straight way leads into the edge, and not to the solution at (4, 1).
+  outcome = solve(starting_at([1.0, 1.0]), x => {
+    if x.any(value => value <= 0.0) { return none }
+    (a, b) = (x[0] - 4.0, x[1] - 1.0)
+    [a - 2.0 * b + a.powi(3), b - 2.0 * a + b.powi(3)]
+  })
+
+  expect outcome is :solved(_)
+}
+
 test "rejections along the way aren't blamed for a dead end" {
   outcome =
     solve(starting_at([3.0]), x => if x[0] > 0.9 { [(x[0] - 1.0).powi(2) + 5.0] } else { none })
