@@ -33,7 +33,7 @@ pub type Descent {
   // If the latest step was rejected, the distance that the next one has to stay under.
   rejected_distance: F64? = none,
   // Whether steps head straight for the Newton point. The dogleg's bend can run into an edge that
-  // the straight way clears, so each rejection switches from one to the other.
+  // the straight way clears, so close to an edge, each rejection switches from one to the other.
   is_going_straight: Bool = false,
   // Whether a point within a fine nudge of here has been rejected.
   is_at_edge: Bool = false,
@@ -52,6 +52,10 @@ type Stage = surveying(Survey) | stepping(List<F64>) | stopped(Reason)
 pub type Proposal = visit(List<F64>) | stop(Reason)
 
 const max_setbacks = 2
+
+// A rejected step shows that an edge is close if it's within this share of the unknowns' sizes. A
+// longer one has often just overshot, and a shorter dogleg is then the better way.
+const close_to_edge = 0.01
 
 // Ground is level if the height changes by less than this share of itself over an unknown's size.
 const level_grade = 1e-3
@@ -245,7 +249,7 @@ fn Descent.back_off(edit self, step: [F64]) {
   distance = @distance(step)
   @rejected_distance = min(distance, @rejected_distance else F64.infinity())
   @region.shrink_below(min(distance, vector.length(step)))
-  @is_going_straight = not @is_going_straight
+  @is_going_straight = not @is_going_straight and @is_within(step, close_to_edge)
   @note_setback()
   if @is_within(step, fine_nudge) { @is_at_edge = true }
   @try_again(step)

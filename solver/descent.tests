@@ -76,12 +76,18 @@ test "updated slopes are rebuilt after two setbacks in a row" {
   expect descent.proposal() == :visit([0.5 + fine_nudge])
 }
 
-test "steps go straight after a rejection, until one is poor or rejected" {
+test "steps go straight after a short one is rejected, until one is poor or rejected" {
   var descent = ready_to_step()
-  descent.learn(none)
-  descent.learn([-0.25])
+
+  // These go from 1/2 down to 1/128.
+  for _ in 0..7 {
+    expect not descent.is_going_straight
+    descent.learn(none)
+  }
+
+  descent.learn([1.0 / 256.0 - 0.5])
   expect descent.is_going_straight
-  descent.learn(if each(true, false) { none } else { [0.3] })
+  descent.learn(if each(true, false) { none } else { [0.6] })
   expect not descent.is_going_straight
 }
 
