@@ -4,6 +4,11 @@
 - **Must there be as many equations as unknowns?** The spec doesn't say. Newton steps and Broyden updates suppose so, and other shapes are refused.
 - **What are "worst" and "best", when equations have different units?** Each imbalance is counted in its own tolerances. The worst equation is the one that is the most tolerances from zero, and the best point is the one with the least sum of squares of those counts.
 - **What if the function rejects the starting guess?** There is then no best point to return, so the call fails.
+- **Should a blocked search slide along the edge?** It doesn't. With unknowns that must be positive, it can stop at zero although a solution is inside, and then leaves the other equations unmet too. Sliding would need the edge's shape, as from bounds on the unknowns in the `Problem`.
+- **Should easy equations be settled beside a hopeless one?** The last pass stops once the overall balance stops improving, so `unmet` often lists equations that could be met. In trials they were under 1/50 of the worst one's severity at a dead end. A further pass could settle them, at the cost of more calls.
+- **Should coarse noise be told apart from a dead end?** If a function is good to only six or seven places and the tolerances ask for more, the reason is usually `dead_end`, and not `precision_limit`. Telling them apart would take more calls, to measure the noise.
+- **Should a guess where every slope is zero be left in some other way?** Probes move one unknown at a time, so xy = 1, yz = 2, xz = 3 is a dead end from (0, 0, 0). The search could try moving several at once.
+- **Is a probe for a slope a "trial point"?** I took it not to be, so a rejected probe shortens the next probe, and not the next step. Otherwise a guess on an edge would start with steps of about 1e-8.
 
 ## Rules that always hold
 1. A point is called a solution only when every equation meets its own tolerance there, going by what my function returned for that very point.
@@ -17,7 +22,6 @@
 - An imbalance that equals its tolerance is met. Unmet equations that tie are listed in their own order, and of best points that tie, the earliest is kept.
 - A system with no unknowns is solved, after one call.
 - Besides steps, the function is called at probes, which move one unknown by about 1e-8 of its size, or by 1% in the second pass. A step's length is the distance to the point that the function is given, counted in typical sizes, and rule 2 compares it with the next step, and not with a probe. If rounding leaves no shorter step, none is taken.
-- A rejected probe is tried again on the other side, a quarter as far. It doesn't shrink the steps. A probe that changes no imbalance is tried once on the other side, in case its unknown is at a cap.
+- A rejected probe is tried again on the other side, a quarter as far. A probe that changes no imbalance is tried once on the other side, in case its unknown is at a cap.
 - A search makes up to three passes (solver/pass.stet), and the reason comes from the last. A blocked pass is always the last, since rule 2 leaves the next one no room to step.
-- The last pass stops once the overall balance stops improving. So at a dead end, an equation that could be met may still be listed as unmet, if it's slight beside the worst one.
-- A point that overflows a float is treated as rejected without a call, but still counts toward `max_evaluations`.
+- A point that overflows a float is treated as rejected without a call, but still counts toward `max_evaluations`. A probe whose slope overflows is treated as rejected too, so either can end a search as `blocked`.

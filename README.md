@@ -43,13 +43,13 @@ Both outcomes have `x`, the `imbalances` there, and the number of `evaluations`.
 
 | Reason | What happened | What to try |
 |-|-|-|
-| `dead_end` | No step improves the balance. | Another guess. There may be no solution. |
+| `dead_end` | The slopes show no step that improves the balance, as in a hollow, on a flat spot or amid noise. | Another guess, or looser tolerances if the imbalances are as small as your function's noise. There may be no solution. |
 | `blocked` | The way downhill leads to rejected points, and the straight way to where the slopes put a solution doesn't help. The search doesn't slide along their edge. | Another guess, or unknowns with no edge, such as the logarithm of a concentration |
-| `precision_limit` | A solution seems to be right here, but rounding, noise or a jump hides it. | Looser tolerances |
+| `precision_limit` | The slopes put a solution within about 1e-8 of the unknowns' sizes, but rounding, noise or a jump hides it. | Looser tolerances |
 | `stalled` | There's a way downhill, but progress has all but stopped. | Another guess, or better typical sizes |
 | `out_of_evaluations` | The limit on calls was reached. | Solving again from the best point |
 
-The search is local, so no reason shows that there's no solution elsewhere.
+The search is local, so no reason shows that there's no solution elsewhere. Nor is every unmet equation a hard one: the search stops once the overall balance stops improving, so look first at the top of `unmet`.
 
 ## Speed
 The slopes are a dense matrix. For n unknowns, measuring them takes n calls and n³ work, and each step after that takes one call and n² work. On one core, the example above took 6 microseconds, and fully coupled systems of 1,000 and 3,000 unknowns took 0.3 and 9 seconds. bench/main.stet reports how often the standard test systems are solved, and in how many calls.
@@ -59,17 +59,17 @@ These hold whatever your function returns (proved.stet).
 - A point is called a solution only if your function returned imbalances for it that are all within their own tolerances. If it ever returns such imbalances, the outcome isn't `unsolved`.
 - The point that you get, solved or not, is one that your function accepted, and comes with the imbalances that it returned. Every step and probe starts from such a point too, so the search never moves to a rejected one.
 - `unmet` has each unmet equation exactly once and no others, and their severities never rise along the list.
-- The first call is at your guess, and no point that your function accepted has a smaller sum of squared severities than the best point. So you're never left worse off than at the guess.
+- The first call is at your guess, and no point that your function accepted has a smaller sum of squared severities than the best point, once the sums are rounded to floats. So you're never left worse off than at the guess.
 - If your function doesn't fail, `solve` fails exactly in the cases that are listed above, and an invalid problem is refused before any call.
 - The search ends if your function does. It stays within the limit on calls, `evaluations` is their number, and each call gets one finite number for each unknown.
 - It doesn't panic, unless your function does or memory runs out.
 
 One rule is checked at every step, and it's proved that no step gets past the check.
-- After your function rejects a step, the next step is shorter, whatever probes come between. Both are measured to the points that your function is given. A step that isn't shorter isn't taken. A probe, which moves at most one unknown, doesn't count as a step.
+- After your function rejects a step, the next step is shorter, whatever probes come between. Both are measured to the points that your function is given. A step that isn't shorter isn't taken. A probe for a slope doesn't count as a step. That a probe moves at most one unknown is proved, but that no such step passes for a probe is only tested.
 
 These are only tested.
-- That it finds solutions at all, and that its reasons are right. It's tried on 13 systems of Moré, Garbow and Hillstrom, and on flat, noisy, fenced and unsolvable ones.
+- That it finds solutions at all, and that its reasons are right. It's tried on 13 systems of Moré, Garbow and Hillstrom, and on flat, noisy, fenced, capped and unsolvable ones.
 - The arithmetic of a step's length and of a sum of squares (`distance` and `exact_length` in solver/vector.stet), including that it gives no NaN. The proofs about shorter steps and the best point use the same functions as the code.
 - That the step after a rejection is at most half as long, apart from rounding, and how far a probe moves.
-- The order of severities, and the choice of the best point, where those tie or are too large for a float.
+- The order of severities, and the choice of the best point, where those round to a tie or are too large for a float. The sums often do tie, if one equation is far worse than the rest.
 - Which `InvalidProblem` you get, that your function's own failure is passed on, and that the search doesn't stop short of the default limit on calls.
