@@ -1,14 +1,9 @@
 # Notes
 
 ## Open questions
-- **Must there be as many equations as unknowns?** The spec doesn't say. Newton steps and Broyden updates suppose so, and other shapes are refused.
-- **What are "worst" and "best", when equations have different units?** Each imbalance is counted in its own tolerances. The worst equation is the one that is the most tolerances from zero, and the best point is the one with the least sum of squares of those counts.
-- **What if the function rejects the starting guess?** There is then no best point to return, so the call fails.
-- **Should a blocked search slide along the edge?** It doesn't. With unknowns that must be positive, it can stop at zero although a solution is inside, and then leaves the other equations unmet too. Sliding would need the edge's shape, as from bounds on the unknowns in the `Problem`.
 - **Should easy equations be settled beside a hopeless one?** The last pass stops once the overall balance stops improving, so `unmet` often lists equations that could be met. In trials they were under 1/50 of the worst one's severity at a dead end. A further pass could settle them, at the cost of more calls.
 - **Should coarse noise be told apart from a dead end?** If a function is good to only six or seven places and the tolerances ask for more, the reason is usually `dead_end`, and not `precision_limit`. Telling them apart would take more calls, to measure the noise.
 - **Should a guess where every slope is zero be left in some other way?** Probes move one unknown at a time, so xy = 1, yz = 2, xz = 3 is a dead end from (0, 0, 0). The search could try moving several at once.
-- **Is a probe for a slope a "trial point"?** I took it not to be, so a rejected probe shortens the next probe, and not the next step. Otherwise a guess on an edge would start with steps of about 1e-8.
 
 ## Rules that always hold
 1. A point is called a solution only when every equation meets its own tolerance there, going by what my function returned for that very point.
@@ -18,6 +13,11 @@
 5. The search ends, and calls my function no more often than I allow, and only with finite numbers.
 
 ## Other rules that a user would notice
+- There are as many equations as unknowns, and other shapes are refused.
+- "Worst" and "best" are counted in tolerances. The worst equation is the most tolerances from zero, and the best point has the least sum of squares of those counts, even where the sums round to a tie.
+- A guess that my function rejects is refused, since there's then no best point to return.
+- A probe for a slope isn't a trial point, so a rejected one shortens the next probe, and not the next step. A move of several unknowns at once is a trial point.
+- A blocked search doesn't slide along the edge of the points that my function rejects.
 - The search stops at the first point that meets every tolerance, even if that's the guess or a probe for a slope. It doesn't polish further.
 - An imbalance that equals its tolerance is met. Unmet equations that tie are listed in their own order, and of best points that tie, the earliest is kept.
 - A system with no unknowns is solved, after one call.
