@@ -356,3 +356,21 @@ test "a point that meets an easy equation is best, however far off a hopeless on
   expect has_met_it
   expect best.unmet.map(unmet => Int(unmet.equation)) == [0]
 }
+
+test "where the sums round to a tie, the best point is still chosen in tolerances" {
+  given = Problem {
+    ..starting_at([0.0, 0.0, 0.0]),
+    tolerances: [1e-12, 1e-3, 1.0],
+    max_evaluations: 2,
+  }
+
+  var tried = List<List<F64>>()
+  outcome = solve(given, x => {
+    tried.push(x)
+    if x == given.guess { [1.0, 0.003, 0.0] } else { [1.0, 0.0, 2.0] }
+  })
+
+  :unsolved(best) = outcome else panic("solved")
+  expect best.x == tried[1] and best.reason == :out_of_evaluations
+  expect best.unmet.map(unmet => Int(unmet.equation)) == [0, 2]
+}

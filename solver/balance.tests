@@ -64,3 +64,17 @@ test "small equations don't round up the sum of the better point" {
   b = [1e9, 0.0, 3.0, 3.0, 2.0, 2.0, 3.0, 2.0]
   expect is_better(a, b, [1.0] + List.filled(7, 0.25))
 }
+
+test "a tie is broken in tolerances, whatever each one is" (equations: List<(i8, i8, i8)>) {
+  // The first equation rounds the others out of the sums. Powers of two add no rounding.
+  var a: List<F64> = [1e30], b: List<F64> = [1e30], tolerances: List<F64> = [1.0], excess = 0
+  for (first, second, exponent) in equations {
+    tolerance = F64(2.0).powi(exponent)
+    a.push(F64(first) * tolerance)
+    b.push(F64(second) * tolerance)
+    tolerances.push(tolerance)
+    excess += Int(first).pow(2) - Int(second).pow(2)
+  }
+
+  expect is_better(a, b, tolerances) == (excess < 0)
+}
