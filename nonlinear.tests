@@ -374,3 +374,23 @@ test "where the sums round to a tie, the best point is still chosen in tolerance
   expect best.x == tried[1] and best.reason == :out_of_evaluations
   expect best.unmet.map(unmet => Int(unmet.equation)) == [0, 2]
 }
+
+// The reason, and the equations that are listed.
+fn verdict(outcome: Outcome) -> (Reason, List<Int>)? {
+  :unsolved(best) = outcome else return none
+  (best.reason, best.unmet.map(unmet => Int(unmet.equation)))
+}
+
+test "an easy equation isn't blamed for a hopeless one whose unknown it shares" {
+  given = Problem { ..starting_at([0.0, 0.0]), tolerances: [1e-12, 1e-6] }
+  outcome = solve(given, x => [x[0] * x[0] + 1.0, x[1].powi(3) + x[1] - x[0] - 10.0])
+  expect verdict(outcome) == (:dead_end, [0])
+  expect ends_near(outcome, :dead_end, [0.0, 2.0], margin: 1e-4)
+}
+
+test "equations that truly conflict are both listed" {
+  given = starting_at([0.0, 0.0], tolerance: 1e-6)
+  :unsolved(best) = solve(given, x => [x[0] + x[1] - 1.0, x[0] + x[1] - 3.0]) else panic("solved")
+  expect best.reason == :dead_end and (best.x[0] + best.x[1]).is_near(2.0, 1e-3)
+  expect best.unmet.size == 2
+}

@@ -229,3 +229,22 @@ test "whatever came before, the step after a rejected one is at most half as lon
     List.filled(size, height)
   })
 }
+
+test "the rules hold wherever the limit cuts short the settling of easy equations" {
+  given = Problem {
+    guess: [1.0, 1.0, 1.0],
+    typical_sizes: [1.0, 1.0, 1.0],
+    tolerances: [1e-12, 1e-6, 1e-9],
+  }
+
+  :unsolved(best) = solve_and_check(given, hopeless_and_easy) else panic("solved")
+  expect best.reason == :dead_end and best.unmet.map(unmet => Int(unmet.equation)) == [0]
+  for limit in 1..best.evaluations {
+    outcome = solve_and_check(Problem { ..given, max_evaluations: limit }, hopeless_and_easy)
+    expect outcome is :unsolved(cut) and cut.reason == :out_of_evaluations
+  }
+}
+
+fn hopeless_and_easy(x: [F64]) -> List<F64>? {
+  [x[0] * x[0] + 1.0, x[1] * x[1] - 2.0, x[1] * x[2] - 1.0]
+}
