@@ -1,0 +1,71 @@
+// Puts easy equations beside hard ones. Only the hard ones may be listed, whatever the tolerances.
+import math
+import nonlinear { Problem }
+import random
+
+// Each of these has two equations in two unknowns, and `unmet` of them can't be met.
+table Trouble | unmet: Int {
+  hollow      | 1
+  flat_hollow | 1
+  asymptote   | 1
+  constant    | 1
+  bowl        | 1
+  two_hollows | 2
+  one_unknown | 2
+}
+
+fn Trouble.at(self, x: F64, y: F64) -> List<F64> {
+  match self {
+    :hollow => [x * x + 1.0, y - 1.0]
+    :flat_hollow => [x.powi(10) + 1.0, y - x]
+    :asymptote => [x.tanh() + 2.0, y - 1.0]
+    :constant => [1.0, y - 1.0]
+    :bowl => [x * x + y * y + 1.0, 0.0]
+    :two_hollows => [x * x + 1.0, (y - 1.0).cosh()]
+    :one_unknown => [x * x + 1.0, x.cosh()]
+  }
+}
+
+// It rises with its own unknown faster than the others can undo, so it can always be met.
+data Easy { own: Size, cubic: F64, couplings: List<F64>, target: F64 }
+
+fn Easy.draw(own: Size, size: Size, edit rng: random.Rng) -> Easy {
+  density = rng.float()
+  couplings = List.filled_by(size, _ => if rng.chance(density) { rng.float() - 0.5 } else { 0.0 })
+  Easy { own, cubic: rng.float(), couplings, target: 10.0 * rng.normal() }
+}
+
+fn Easy.at(self, x: [F64]) -> F64 {
+  others = math.dot(@couplings, x.map(value => value.asinh())) / F64(x.size)
+  x[@own] + @cubic * x[@own].powi(3) + others - @target
+}
+
+fn shuffled(size: Size, edit rng: random.Rng) -> List<Int> {
+  var order = List.filled_by(size, i => Int(i))
+  rng.shuffle(edit order)
+  order
+}
+
+test "exactly the hard equations are listed" (seed: u32, trouble: Trouble) {
+  var rng = random.new(seed)
+  size = Size(rng.between(3, 8))
+  easy = List.filled_by(size - 2, i => Easy.draw(i + 2, size, edit rng))
+  (unknowns, equations) = (shuffled(size, edit rng), shuffled(size, edit rng))
+  spread = F64(rng.between(0, 1))
+  given = Problem {
+    guess: List.filled_by(size, _ => spread * rng.normal()),
+    typical_sizes: List.filled(size, 1.0),
+    tolerances: List.filled_by(size, _ => F64(10.0).powi(-rng.between(2, 12))),
+  }
+
+  outcome = nonlinear.solve(given, mixed => {
+    x = unknowns.map(j => mixed[j])
+    imbalances = trouble.at(x[0], x[1]) + easy.map(equation => equation.at(x))
+    equations.map(i => imbalances[i])
+  })
+
+  :unsolved(best) = outcome else panic("solved")
+  listed = best.unmet.map(unmet => equations[unmet.equation])
+  expect listed.sorted() == List.filled_by(trouble.unmet, i => Int(i))
+  expect best.reason == :dead_end or best.reason == :stalled
+}
