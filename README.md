@@ -49,7 +49,12 @@ Both outcomes have `x`, the `imbalances` there, and the number of `evaluations`.
 | `stalled` | There's a way downhill, but progress has all but stopped. | Another guess, or better typical sizes |
 | `out_of_evaluations` | The limit on calls was reached. | Solving again from the best point |
 
-The search is local, so no reason shows that there's no solution elsewhere. Nor is every unmet equation a hard one: the search stops once the overall balance stops improving, so look first at the top of `unmet`.
+The search is local, so no reason shows that there's no solution elsewhere.
+
+### Before it gives up
+A search that would end as `dead_end` or `stalled` first makes more calls, within your limit.
+
+**It settles the easy equations.** It splits the system into parts, by which unknowns each equation has been seen to depend on, and solves them in turn. A part that can't be met is hard, and the unknowns that it depends on are held still while the others are solved. So what's listed is hard, or conflicts with something that is. An easy equation can still be listed if the search can't solve it from there even by itself, or if it's in one part with two hard ones, each depending on the others' unknowns. Nothing is settled after any other reason.
 
 ## Speed
 The slopes are a dense matrix. For n unknowns, measuring them takes n calls and n³ work, and each step after that takes one call and n² work. On one core, the example above took 6 microseconds, and fully coupled systems of 1,000 and 3,000 unknowns took 0.3 and 9 seconds. bench/main.stet reports how often the standard test systems are solved, and in how many calls.

@@ -5,10 +5,10 @@ pub module
 must only panic explicitly
 
 import ./solver/balance
-import ./solver/descent { Descent }
 import ./solver/marks
 import ./solver/problem { evaluation_limit, validate }
 import ./solver/reason
+import ./solver/search { Search }
 import ./solver/survey { Point }
 import ./solver/vector
 
@@ -46,18 +46,14 @@ pub fn solve<E>(given: Problem, equations: fn([F64]) -> List<F64>? fails E) -> O
     return :solved(Solution { x: given.guess, imbalances: first, evaluations })
   }
 
-  var search = Descent.new(best, given.typical_sizes, given.tolerances)
+  var search = Search.new(best, given.typical_sizes, given.tolerances)
   var ending = Reason.out_of_evaluations
   for _ in 1..evaluation_limit(given) {
-    invariant search.size() == given.guess.size and search.is_ready()
+    invariant search.size() == given.guess.size
     invariant best.has_size(given.guess.size)
-    invariant identical(search.typical_sizes, given.typical_sizes) and search.is_on_course()
-    invariant vector.is_finite(search.here.imbalances) and vector.is_finite(best.imbalances)
-    invariant if last marks.stepped(_, _, length, is_rejected) returned _ and is_rejected {
-      search.must_stay_within(length)
-    }
+    invariant vector.is_finite(search.here().imbalances) and vector.is_finite(best.imbalances)
 
-    search.restart_if_stopped(best)
+    search.prepare(best)
     x = match search.proposal() {
       :visit(point) => point
       :stop(why) => {
@@ -73,11 +69,11 @@ pub fn solve<E>(given: Problem, equations: fn([F64]) -> List<F64>? fails E) -> O
 
     answer = evaluate(x, equations)
     evaluations += 1
-    if search.is_stepping() {
-      spec length = vector.distance(search.here.x, x, given.typical_sizes)
-      marks.stepped(search.here, x, proof_only(length), answer is none)
+    if search.probed_unknown() is none {
+      spec length = vector.distance(search.here().x, x, given.typical_sizes)
+      marks.stepped(search.here(), x, proof_only(length), answer is none)
     } else {
-      marks.probed(search.here, x)
+      marks.probed(search.here(), x)
     }
 
     if answer is some(imbalances) {

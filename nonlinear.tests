@@ -394,3 +394,53 @@ test "equations that truly conflict are both listed" {
   expect best.reason == :dead_end and (best.x[0] + best.x[1]).is_near(2.0, 1e-3)
   expect best.unmet.size == 2
 }
+
+test "an easy equation is settled even if it's more tolerances off than the hopeless one" {
+  given = Problem { ..starting_at([1.0, -1.2, 1.0]), tolerances: [0.5, 1e-5, 1e-13] }
+  outcome = solve(given, x => [x[0] * x[0] + 1.0, 1.0 - x[1], x[2] - x[1] * x[1] + x[0]])
+  expect verdict(outcome) == (:dead_end, [0])
+}
+
+test "an equation that needs a hard one's unknown stays listed, and the others are settled" {
+  given = Problem { ..starting_at([0.0, 0.0, 0.0]), tolerances: [1e-12, 1e-6, 1e-6] }
+  outcome = solve(given, x => [
+    x[0] * x[0] + x[1] * x[1] + 1.0,
+    x[1] - 3.0,
+    x[2].powi(3) + x[2] - x[1] - 10.0,
+  ])
+
+  expect verdict(outcome) == (:dead_end, [0, 1])
+  expect ends_near(outcome, :dead_end, [0.0, 0.0, 2.0], margin: 1e-4)
+}
+
+test "easy equations that share all their unknowns are settled beside a hopeless one" {
+  given = Problem { ..starting_at([0.0, 0.0, 0.0]), tolerances: [1e-12, 1e-3, 1e-3] }
+  outcome = solve(given, x => [
+    x[0] * x[0] + x[1] * x[1] + 1.0,
+    x[2].powi(3) + x[2] - x[0] - 10.0,
+    x[2] + x[1] - 2.0,
+  ])
+
+  expect verdict(outcome) == (:dead_end, [0])
+}
+
+test "if one unknown can't meet an equation, a spare one is tried" {
+  given = Problem { ..starting_at([0.0, 0.0, 0.0]), tolerances: [1e-12, 1e-12, 1e-3] }
+  outcome = solve(given, x => [x[0] * x[0] + 1.0, 0.5, x[1].tanh() + 0.1 * x[2] - 5.0])
+  expect verdict(outcome) == (:dead_end, [0, 1])
+}
+
+test "an easy equation is settled after one that's blocked" {
+  given = Problem { ..starting_at([0.0, 1.0, 1.0]), tolerances: [1e-12, 1e-3, 1e-3] }
+  outcome = solve(given, x => {
+    if x[1] > 20.0 { return none }
+    [x[0] * x[0] + 1.0, x[1] - 30.0, x[2].powi(3) - x[1] - 7.0]
+  })
+
+  expect verdict(outcome) == (:dead_end, [0, 1])
+}
+
+test "a hundred hopeless equations are a dead end within the default limit" {
+  outcome = solve(starting_at(List.filled(100, 1.0)), x => x.map(value => value * value + 1.0))
+  expect verdict(outcome) is some((:dead_end, listed)) and listed.size == 100
+}

@@ -19,7 +19,9 @@ import ./vector
 pub type Descent {
   pass: Pass,
   pub readonly typical_sizes: List<F64>,
-  tolerances: List<F64>,
+  pub readonly tolerances: List<F64>,
+  // It gives up once a step fails that's within this share of the unknowns' sizes.
+  finest_step: F64,
   // These are set by the first survey. They're then kept, so that heights can be compared.
   weights: List<F64> = [],
   pub readonly here: Point,
@@ -31,7 +33,7 @@ pub type Descent {
   // How many steps in a row have been poor or rejected, up to `max_setbacks`.
   setbacks: Int = 0,
   // If the latest step was rejected, the distance that the next one has to stay under.
-  rejected_distance: F64? = none,
+  pub readonly rejected_distance: F64? = none,
   // Whether steps head straight for the Newton point. The dogleg's bend can run into an edge that
   // the straight way clears, so close to an edge, each rejection switches from one to the other.
   is_going_straight: Bool = false,
@@ -65,6 +67,7 @@ pub fn Descent.new(
   typical_sizes: [F64],
   tolerances: [F64],
   pass: Pass = :quick,
+  finest_step: F64 = F64.epsilon(),
 ) -> Descent {
   require typical_sizes.size > 0, tolerances.size == typical_sizes.size
   require start.has_size(typical_sizes.size)
@@ -74,6 +77,7 @@ pub fn Descent.new(
     pass,
     typical_sizes,
     tolerances,
+    finest_step,
     here: start,
     region: Region.new(vector.length(sizes_at(start.x, typical_sizes))),
     pace: Pace.new(pass.drop, pass.patience),
@@ -84,7 +88,14 @@ pub fn Descent.new(
 // The number of unknowns.
 pub fn Descent.size(self) -> Size { @typical_sizes.size }
 
-pub fn Descent.is_stepping(self) -> Bool { @stage is :stepping(_) }
+// None unless the proposed point is a probe.
+pub fn Descent.probed_unknown(self) -> Size? {
+  if @stage is :surveying(survey) { survey.columns.size } else { none }
+}
+
+pub fn Descent.ending(self) -> Reason? {
+  if @stage is :stopped(reason) { reason } else { none }
+}
 
 pub fn Descent.has_stopped(self) -> Bool { @stage is :stopped(_) }
 
@@ -121,12 +132,18 @@ pub fn Descent.restart_if_stopped(edit self, best: Point) {
 
   // A rejection shrinks the next step even across passes, so a blocked descent has none left.
   if reason == :blocked { return }
-  var next = Descent.new(best, @typical_sizes, @tolerances, pass)
+  var next = Descent.new(best, @typical_sizes, @tolerances, pass, @finest_step)
   if @rejected_distance is some(distance) {
     (next.region, next.rejected_distance) = (@region, distance)
   }
 
   self = next
+}
+
+// Tells a new descent that the step before its first was rejected.
+pub fn Descent.heed_rejection(edit self, distance: F64) {
+  @rejected_distance = distance
+  @region.shrink_below(min(distance, 2.0 * @region.radius))
 }
 
 pub fn Descent.proposal(self) -> Proposal {
@@ -259,11 +276,10 @@ fn Descent.note_setback(edit self) {
   if @setbacks < max_setbacks { @setbacks += 1 }
 }
 
-// There's no point in going on below a step that is lost in rounding.
 fn Descent.try_again(edit self, failed: [F64]) {
   require @has_slopes(), failed.size == @size()
 
-  if @is_within(failed, F64.epsilon()) { @give_up() } else { @carry_on() }
+  if @is_within(failed, @finest_step) { @give_up() } else { @carry_on() }
 }
 
 // Broyden's update: the least change that would have made the slopes predict this step exactly.

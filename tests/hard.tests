@@ -3,15 +3,19 @@ import math
 import nonlinear { Problem }
 import random
 
-// Each of these has two equations in two unknowns, and `unmet` of them can't be met.
-table Trouble | unmet: Int {
-  hollow      | 1
-  flat_hollow | 1
-  asymptote   | 1
-  constant    | 1
-  bowl        | 1
-  two_hollows | 2
-  one_unknown | 2
+// Each of these has two equations in two unknowns. The first `hard` of them are to blame, and at
+// least `unmet` of those can't be met.
+table Trouble | hard: Int | unmet: Int {
+  hollow      | 1         | 1
+  flat_hollow | 1         | 1
+  asymptote   | 1         | 1
+  constant    | 1         | 1
+  bowl        | 1         | 1
+  two_hollows | 2         | 2
+  one_unknown | 2         | 2
+  parallel    | 2         | 1
+  apart       | 2         | 1
+  rivals      | 2         | 1
 }
 
 fn Trouble.at(self, x: F64, y: F64) -> List<F64> {
@@ -23,6 +27,9 @@ fn Trouble.at(self, x: F64, y: F64) -> List<F64> {
     :bowl => [x * x + y * y + 1.0, 0.0]
     :two_hollows => [x * x + 1.0, (y - 1.0).cosh()]
     :one_unknown => [x * x + 1.0, x.cosh()]
+    :parallel => [x + y - 1.0, x + y - 3.0]
+    :apart => [x * x + y * y - 1.0, x + y - 3.0]
+    :rivals => [x - 1.0, x - 3.0]
   }
 }
 
@@ -47,6 +54,14 @@ fn shuffled(size: Size, edit rng: random.Rng) -> List<Int> {
 }
 
 test "exactly the hard equations are listed" (seed: u32, trouble: Trouble) {
+  check_listed(seed, trouble)
+}
+
+test "an unknown is held even if the hard equation was flat wherever it had been probed" {
+  check_listed(18835, :flat_hollow)
+}
+
+fn check_listed(seed: u32, trouble: Trouble) {
   var rng = random.new(seed)
   size = Size(rng.between(3, 8))
   easy = List.filled_by(size - 2, i => Easy.draw(i + 2, size, edit rng))
@@ -56,6 +71,8 @@ test "exactly the hard equations are listed" (seed: u32, trouble: Trouble) {
     guess: List.filled_by(size, _ => spread * rng.normal()),
     typical_sizes: List.filled(size, 1.0),
     tolerances: List.filled_by(size, _ => F64(10.0).powi(-rng.between(2, 12))),
+    // With such tolerances, the passes on the whole system can crawl past the default limit.
+    max_evaluations: 100_000,
   }
 
   outcome = nonlinear.solve(given, mixed => {
@@ -66,6 +83,9 @@ test "exactly the hard equations are listed" (seed: u32, trouble: Trouble) {
 
   :unsolved(best) = outcome else panic("solved")
   listed = best.unmet.map(unmet => equations[unmet.equation])
-  expect listed.sorted() == List.filled_by(trouble.unmet, i => Int(i))
-  expect best.reason == :dead_end or best.reason == :stalled
+  expect listed.all(i => i < trouble.hard) and listed.size >= trouble.unmet
+
+  // The passes on the whole system can drift along parallel lines until rounding hides their gap.
+  has_drifted = trouble == :parallel and best.x.any(value => value.abs() > 1e14)
+  expect best.reason is :dead_end | :stalled or has_drifted and best.reason == :precision_limit
 }

@@ -1,0 +1,85 @@
+// Descends on one part of a system as if it were the whole, with the other unknowns left alone.
+import ./descent { Descent, Proposal }
+import ./parts { Part }
+import ./survey { Point }
+
+pub type Attempt {
+  pub readonly part: Part,
+  // The imbalances of the whole system before the attempt.
+  pub readonly before: List<F64>,
+  descent: Descent,
+}
+  claim @part.fits(@before.size) and @descent.size() == @part.pairs.size and @descent.is_ready()
+
+// A blocked attempt stops this far from its edge, and not at the last bit, because the next
+// attempt's first step has to be shorter still.
+const finest_step = 1e-12
+
+pub fn Attempt.new(
+  take part: Part,
+  here: Point,
+  typical_sizes: [F64],
+  tolerances: [F64],
+  rejected_distance: F64?,
+) -> Attempt {
+  proved require part.fits(tolerances.size) and part.pairs.size > 0
+  require here.has_size(tolerances.size), typical_sizes.size == tolerances.size
+
+  var descent = Descent.new(
+    Point { x: of_unknowns(part, here.x), imbalances: of_equations(part, here.imbalances) },
+    of_unknowns(part, typical_sizes),
+    of_equations(part, tolerances),
+    finest_step: finest_step,
+  )
+
+  if rejected_distance is some(distance) { descent.heed_rejection(distance) }
+  Attempt { part, before: here.imbalances, descent }
+}
+
+// The number of unknowns in the whole system.
+pub fn Attempt.size(self) -> Size { @before.size }
+
+pub fn Attempt.probed_unknown(self) -> Size? {
+  claim if result is some(unknown) { unknown < @size() }
+
+  @part.pairs[try @descent.probed_unknown()].unknown
+}
+
+pub fn Attempt.proposal(self, here: [F64]) -> Proposal {
+  require here.size == @size()
+
+  proposal = @descent.proposal()
+  :visit(values) = proposal else return proposal
+  var x = copy here
+  if @descent.probed_unknown() is some(at) {
+    x[@part.pairs[at].unknown] = values[at]
+  } else {
+    for at, pair in @part.pairs { x[pair.unknown] = values[at] }
+  }
+
+  :visit(x)
+}
+
+// Takes the whole system's imbalances at the proposed point, and returns whether it moved there.
+pub fn Attempt.learn(edit self, answer: List<F64>?) -> Bool {
+  require if answer is some(imbalances) { imbalances.size == @size() }
+  claim @size() == (old self).size()
+
+  if @descent.has_stopped() { return false }
+  from = copy @descent.here.x
+  @descent.learn(answer.map(imbalances => of_equations(@part, imbalances)))
+  @descent.restart_if_stopped(copy @descent.here)
+  @descent.here.x != from
+}
+
+fn of_unknowns(part: Part, values: [F64]) -> List<F64> {
+  proved require part.fits(values.size)
+
+  part.pairs.map(pair => values[pair.unknown])
+}
+
+fn of_equations(part: Part, values: [F64]) -> List<F64> {
+  proved require part.fits(values.size)
+
+  part.pairs.map(pair => values[pair.equation])
+}
