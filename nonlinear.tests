@@ -444,3 +444,18 @@ test "a hundred hopeless equations are a dead end within the default limit" {
   outcome = solve(starting_at(List.filled(100, 1.0)), x => x.map(value => value * value + 1.0))
   expect verdict(outcome) is some((:dead_end, listed)) and listed.size == 100
 }
+
+fn products(x: [F64]) -> List<F64>? { [x[0] * x[1] - 1.0, x[1] * x[2] - 2.0, x[0] * x[2] - 3.0] }
+
+test "products are solved from a guess of all zeros" {
+  outcome = solve(starting_at([0.0, 0.0, 0.0], tolerance: 1e-9), products)
+  root = [1.224745, 0.816497, 2.449490]
+  expect is_solved_near(outcome, root, margin: 1e-6)
+    or is_solved_near(outcome, vector.times(root, -1.0), margin: 1e-6)
+}
+
+test "constant imbalances are a dead end at the guess" {
+  outcome = solve(starting_at([0.0, 0.0], tolerance: 1e-6), _ => [1.0, 2.0])
+  expect ends_near(outcome, :dead_end, [0.0, 0.0], margin: 0.0)
+  expect verdict(outcome) == (:dead_end, [1, 0])
+}
