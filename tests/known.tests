@@ -114,3 +114,38 @@ test "if only a rounding error is unmet, the reason is precision" (seed: u32) {
     expect best.reason == :precision_limit or best.evaluations == 200 * size + 1000
   }
 }
+
+// Each equation is the product of its own unknown, squared or cubed, and another. They balance at
+// `root`, which is positive, and every slope is zero at the origin.
+data Products { partners: List<Int>, powers: List<Int>, root: List<F64> }
+
+fn Products.draw(size: Size, edit rng: random.Rng) -> Products {
+  Products {
+    partners: List.filled_by(size, i => (i + rng.between(1, size - 1)) % size),
+    powers: List.filled_by(size, _ => rng.between(2, 3)),
+    root: List.filled_by(size, _ => 0.5 + 1.5 * rng.float()),
+  }
+}
+
+fn Products.at(self, x: [F64]) -> List<F64> {
+  List.filled_by(@root.size, i => {
+    x[i].powi(@powers[i]) * x[@partners[i]] - @root[i].powi(@powers[i]) * @root[@partners[i]]
+  })
+}
+
+test "products are solved from zeros" (seed: u32) {
+  var rng = random.new(seed)
+  size = Size(rng.between(2, 5))
+  system = Products.draw(size, edit rng)
+  outcome = nonlinear.solve(starting_at(List.filled(size, 0.0), edit rng), x => system.at(x))
+  expect outcome is :solved(_)
+}
+
+test "products are met from zeros beside a hopeless equation" (seed: u32) {
+  var rng = random.new(seed)
+  size = Size(rng.between(2, 5))
+  system = Products.draw(size, edit rng)
+  given = Problem { ..starting_at(List.filled(size + 1, 0.0), edit rng), max_evaluations: 100_000 }
+  outcome = nonlinear.solve(given, x => system.at(x) + [x[size] * x[size] + 1.0])
+  expect outcome is :unsolved(best) and best.unmet.size == 1
+}
