@@ -3,7 +3,6 @@
 ## Open questions
 - **Should the passes be kept from drifting along equations that conflict?** With x + y = 1 and x + y = 3 beside other equations, and very different tolerances, about 1 search in 250 drifts to x = 1e16, where rounding is as large as the conflict, and ends as `precision_limit`. Stopping that would change the paths of problems that are solved today.
 - **Should coarse noise be told apart from a dead end?** If a function is good to only six or seven places and the tolerances ask for more, the reason is usually `dead_end`, and not `precision_limit`. Telling them apart would take more calls, to measure the noise.
-- **Should a guess where every slope is zero be left in some other way?** Probes move one unknown at a time, so xy = 1, yz = 2, xz = 3 is a dead end from (0, 0, 0). The search could try moving several at once.
 
 ## Rules that always hold
 1. A point is called a solution only when every equation meets its own tolerance there, going by what my function returned for that very point.
@@ -25,5 +24,6 @@
 - A rejected probe is tried again on the other side, a quarter as far. A probe that changes no imbalance is tried once on the other side, in case its unknown is at a cap.
 - A search makes up to three passes (solver/pass.stet), and ends there unless the last is a dead end or a stall. A blocked pass is always the last, since rule 2 leaves the next one no room to step.
 - Before a search ends as `dead_end` or `stalled`, it settles the equations that can be met by moving only unknowns that the hard ones don't depend on, whatever the tolerances. This starts only after the last pass, so it never changes how the passes solve a problem. If my limit cuts it short, the reason is `out_of_evaluations`.
+- Then too, unknowns that change no unmet equation one at a time are moved together, as README.md says. If that's rejected, it's tried half as far on the other side, down to a millionth of the first length. If all of those are rejected, the reason isn't changed to `blocked`.
 - After that, the reason is the one for the worst equation that's left, passing over any that's only a matter of precision. So it can be `blocked`, if that equation's own way leads to rejected points.
 - A point that overflows a float is treated as rejected without a call, but still counts toward `max_evaluations`. A probe whose slope overflows is treated as rejected too, so either can end a search as `blocked`.

@@ -56,6 +56,8 @@ A search that would end as `dead_end` or `stalled` first makes more calls, withi
 
 **It settles the easy equations.** It splits the system into parts, by which unknowns each equation has been seen to depend on, and solves them in turn. A part that can't be met is hard, and the unknowns that it depends on are held still while the others are solved. So what's listed is hard, or conflicts with something that is. An easy equation can still be listed if the search can't solve it from there even by itself, or if it's in one part with two hard ones, each depending on the others' unknowns. Nothing is settled after any other reason.
 
+**It moves idle unknowns together.** If two or more unknowns change no unmet equation one at a time, as with xy = 1 from zeros, it moves them all away from zero, each by between half its size and all of it. (An unknown's size is its value or its typical size, whichever is more.) If that changes an unmet equation, it searches on from there. It tries only that one direction, or the opposite if that's rejected, so it can miss a solution that needs unknowns of different signs, or a function that's still flat there.
+
 ## Speed
 The slopes are a dense matrix. For n unknowns, measuring them takes n calls and n³ work, and each step after that takes one call and n² work. On one core, the example above took 6 microseconds, and fully coupled systems of 1,000 and 3,000 unknowns took 0.3 and 9 seconds. bench/main.stet reports how often the standard test systems are solved, and in how many calls.
 

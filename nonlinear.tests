@@ -459,3 +459,40 @@ test "constant imbalances are a dead end at the guess" {
   expect ends_near(outcome, :dead_end, [0.0, 0.0], margin: 0.0)
   expect verdict(outcome) == (:dead_end, [1, 0])
 }
+
+test "unknowns are moved together by unequal amounts, so a difference changes too" {
+  outcome = solve(starting_at([0.0, 0.0, 0.0]), x => [x[2] * (x[0] - x[1]) - 1.0, 0.0, 0.0])
+  expect outcome is :solved(_)
+}
+
+test "a product of many zeros is solved beside equations that are met" {
+  outcome = solve(starting_at(List.filled(12, 0.0)), x => {
+    var product = 1.0
+    for value in x { product *= value }
+    List.filled_by(12, i => if i == 0 { product - 2.0 } else { x[i] - x[i - 1] })
+  })
+
+  expect outcome is :solved(_)
+}
+
+test "if moving together is rejected, it goes half as far the other way" {
+  var moves = List<F64>()
+  outcome = solve(starting_at([0.0, 0.0, 0.0]), x => {
+    if x.count(value => value != 0.0) > 1 and moves.size < 3 {
+      moves.push(x[0])
+      return none
+    }
+
+    products(x)
+  })
+
+  expect moves == [1.0, -0.5, 0.25] and outcome is :solved(_)
+}
+
+test "if every move together is rejected, it's still a dead end" {
+  outcome = solve(starting_at([0.0, 0.0, 0.0]), x => {
+    if x.count(value => value != 0.0) > 1 { none } else { products(x) }
+  })
+
+  expect ends_near(outcome, :dead_end, [0.0, 0.0, 0.0], margin: 0.0)
+}

@@ -1,19 +1,22 @@
 // What a search does before it reports a dead end or a stall. One hard equation can stop a descent
 // on the whole system, so this settles the others a part at a time.
 //
-// Each round surveys the best point, splits the system and attempts the parts in order. A part that
-// can't be met is hard, and the next round holds still the unknowns that it depends on.
+// Each round surveys the best point, leaps with any idle unknowns, splits the system and attempts
+// the parts in order. A part that can't be met is hard, and the next round holds still the unknowns
+// that it depends on.
 
 must not panic
 
 import ./attempt { Attempt }
 import ./balance
 import ./descent { Proposal }
+import ./leap
 import ./links { Links }
 import ./parts { Part, positions }
 import ./pass { Pass }
 import ./reason { Reason }
 import ./survey { Point, Survey }
+import ./trial { Trial }
 import ./vector
 
 pub type FollowUp {
@@ -30,6 +33,10 @@ pub type FollowUp {
   is_first_round: Bool = true,
   has_found_hard_part: Bool = false,
   has_sought_link: Bool = false,
+  // Whether this round goes on from where a leap landed.
+  has_leapt: Bool = false,
+  // False once a leap has been rejected at every length.
+  may_leap: Bool = true,
   // The parts that this round has yet to attempt, with the next one last.
   waiting: List<Part> = [],
   stage: Stage,
@@ -39,14 +46,16 @@ pub type FollowUp {
   claim every part in @waiting { part.fits(@size()) }
   claim match @stage {
     :surveying(survey) => survey.size() == @size()
+    :leaping(trial) => trial.size() == @size()
     :attempting(attempt) => attempt.size() == @size()
-    :stopped(_) => true
+    :between | :stopped(_) => true
   }
 
-type Stage = surveying(Survey) | attempting(Attempt) | stopped(Reason)
+type Stage = surveying(Survey) | leaping(Trial) | attempting(Attempt) | between | stopped(Reason)
 
-// An unknown is moved for some part in this round, or isn't needed, or is held from the next on.
-type Role = moving | spare | held
+// In a round, an unknown is moved for some part or is spare. If its part fails, it's either held
+// from the next round on, or just doubtful.
+type Role = moving | spare | doubtful | held
 
 data Failure { reason: Reason, imbalance: F64 }
 
@@ -79,7 +88,7 @@ pub fn FollowUp.probed_unknown(self) -> Size? {
   match @stage {
     :surveying(survey) => survey.columns.size
     :attempting(attempt) => attempt.probed_unknown()
-    :stopped(_) => none
+    :leaping(_) | :between | :stopped(_) => none
   }
 }
 
@@ -90,13 +99,23 @@ pub fn FollowUp.prepare(edit self, best: Point, links: Links) {
   match @stage {
     :surveying(survey) => {
       if not survey.is_done() { return }
-      @here = best
+      if not @has_leapt { @here = best }
+      trial = @next_leap(survey)
       @plan_round(survey.columns, links)
+      if trial is some(chosen) and @can_try(chosen) {
+        @stage = :leaping(chosen)
+        return
+      }
+    }
+    :leaping(trial) => {
+      if @can_try(trial) { return }
+      @may_leap = false
     }
     :attempting(attempt) => {
       if @should_go_on(attempt) { return }
       @conclude(attempt, best, links)
     }
+    :between => {}
     :stopped(_) => return
   }
 
@@ -106,7 +125,9 @@ pub fn FollowUp.prepare(edit self, best: Point, links: Links) {
 pub fn FollowUp.proposal(self) -> Proposal {
   match @stage {
     :surveying(survey) => :visit(survey.probe())
+    :leaping(trial) => :visit(trial.destination(@here.x))
     :attempting(attempt) => attempt.proposal(@here.x)
+    :between => panic("it wasn't prepared")
     :stopped(reason) => :stop(reason)
   }
 }
@@ -125,7 +146,39 @@ pub fn FollowUp.learn(edit self, answer: List<F64>?) {
     survey.learn(answer)
   } else if edit @stage is :attempting(attempt) {
     if attempt.learn(answer) and answer is some(imbalances) { @here = Point { x, imbalances } }
+  } else if answer is some(imbalances) {
+    @land(Point { x, imbalances })
+  } else if edit @stage is :leaping(trial) {
+    trial.back_off()
   }
+}
+
+// An unknown is idle if its probes changed no unmet equation.
+fn FollowUp.next_leap(self, survey: Survey) -> Trial? {
+  if @has_leapt or not @may_leap { return none }
+  unmet = @unmet(@here)
+  is_idle = List.filled_by(@size(), j => {
+    @roles[j] != :held and unmet.all(i => survey.columns[j][i] == 0.0)
+  })
+
+  direction = try leap.direction(@here.x, @typical_sizes, is_idle)
+  Trial.new(direction, @typical_sizes, @rejected_distance)
+}
+
+fn FollowUp.can_try(self, trial: Trial) -> Bool {
+  not trial.has_given_up() and @is_short_enough(trial.destination(@here.x))
+}
+
+// A leap needn't improve anything. It's enough that the slopes may be of more use where it lands.
+fn FollowUp.land(edit self, take landing: Point) {
+  @stage = :between
+  if @unmet(@here).all(i => landing.imbalances[i] == @here.imbalances[i]) { return }
+  (@here, @has_leapt) = (landing, true)
+  @stage = :surveying(Survey.new(@here, @typical_sizes, Pass.wide.nudge))
+}
+
+fn FollowUp.unmet(self, point: Point) -> List<Size> {
+  positions(@size()).filter(i => not balance.is_met(point.imbalances[i], @tolerances[i]))
 }
 
 // Each equation prefers the unknown that moves it most. Of two that need the same one, the one that
@@ -143,7 +196,7 @@ fn FollowUp.plan_round(edit self, columns: [List<F64>], links: Links) {
 
   @waiting = parts.split(needs, priority).reversed()
   for edit role in @roles {
-    if role == :moving { role = :spare }
+    if role != :held { role = :spare }
   }
 
   for part in @waiting {
@@ -155,8 +208,8 @@ fn FollowUp.start_next_attempt(edit self, best: Point, links: Links) {
   while @waiting.pop() is some(part) {
     if part.pairs.is_empty() or @is_settled(part) { continue }
 
-    // The descent on the whole system has been tried.
-    if part.pairs.size == @size() {
+    // The descent on the whole system has been tried from here.
+    if part.pairs.size == @size() and not @has_leapt {
       @hold_for(part, links)
       continue
     }
@@ -181,7 +234,7 @@ fn FollowUp.end_round(edit self, best: Point, links: Links) {
     return
   }
 
-  (@is_first_round, @has_found_hard_part) = (false, false)
+  (@is_first_round, @has_found_hard_part, @has_leapt) = (false, false, false)
   @stage = :surveying(Survey.new(@here, @typical_sizes, Pass.wide.nudge))
 }
 
@@ -208,6 +261,7 @@ fn FollowUp.is_short_enough(self, x: [F64]) -> Bool {
 fn FollowUp.conclude(edit self, attempt: Attempt, best: Point, links: Links) {
   part = attempt.part
   if part.equations.all(i => balance.is_met(@here.imbalances[i], @tolerances[i])) { return }
+  if @was_upset(part, best, links) { return }
 
   if attempt.proposal(@here.x) is :stop(ending) {
     // Where there are several equations, a conflict among them can pass for a matter of precision.
@@ -226,31 +280,52 @@ fn FollowUp.conclude(edit self, attempt: Attempt, best: Point, links: Links) {
     part.equations.map(i => @tolerances[i]),
   )
 
-  if has_strayed { @here = best }
+  if not has_strayed { return }
+  @here = best
+
+  // That undoes the leap, so the other parts have to wait for the next one.
+  if @has_leapt { @waiting.clear() }
+}
+
+// Whether a hard part left an unknown that this one depends on far from where the next round will
+// hold it. This part's failure then shows nothing.
+fn FollowUp.was_upset(self, part: Part, best: Point, links: Links) -> Bool {
+  positions(@size()).any(j => {
+    reach = Pass.wide.nudge * survey.away_from_zero(best.x[j], @typical_sizes[j]).abs()
+    (@roles[j] is :doubtful | :held)
+      and not @here.x[j].is_near(best.x[j], 2.0 * reach)
+      and part.equations.any(i => links.of(i)[j])
+  })
 }
 
 // At first only a part's worst equation is taken to be hard, which gives the rest another chance.
 // To go on that way could take a round for each equation.
 fn FollowUp.hold_for(edit self, part: Part, links: Links) {
+  for pair in part.pairs {
+    if @roles[pair.unknown] == :moving { @roles[pair.unknown] = :doubtful }
+  }
+
   worst = part.equations.max_by(i => @here.imbalances[i].abs() / @tolerances[i]) else return
   for equation in part.equations {
     if @is_first_round and equation != worst { continue }
 
     // A spare unknown hasn't been tried, and may yet meet the equation.
     for j, is_linked in links.of(equation) {
-      if is_linked and @roles[j] == :moving { (@roles[j], @has_found_hard_part) = (:held, true) }
+      if is_linked and (@roles[j] is :moving | :doubtful) {
+        (@roles[j], @has_found_hard_part) = (:held, true)
+      }
     }
   }
 }
 
 // The reason is that of the worst equation that's more than a matter of precision.
 fn FollowUp.diagnosis(self, best: Point, links: Links) -> Reason {
-  positions(@size())
-      .filter(i => not balance.is_met(best.imbalances[i], @tolerances[i]))
-      .sorted_by(i => -best.imbalances[i].abs() / @tolerances[i])
-      .map(i => @reason_for(i, best.imbalances[i], links))
-      .first_where(reason => reason != :precision_limit)
-    else :precision_limit
+  for i in @unmet(best).sorted_by(i => -best.imbalances[i].abs() / @tolerances[i]) {
+    reason = @reason_for(i, best.imbalances[i], links)
+    if reason != :precision_limit { return reason }
+  }
+
+  :precision_limit
 }
 
 // An attempt's reason only counts if the best point leaves the equation about where it did.

@@ -64,13 +64,17 @@ pub fn Survey.learn(edit self, answer: List<F64>?) {
   }
 }
 
-// Nudges point away from zero at first, since crossing it is the likeliest way to be rejected.
 fn Survey.nudged(self) -> F64 {
   require not @is_done()
 
   value = @origin.x[@columns.size]
-  size = max(value.abs(), @typical_sizes[@columns.size])
-  value + @nudge * if value < 0.0 { -size } else { size }
+  value + @nudge * away_from_zero(value, @typical_sizes[@columns.size])
+}
+
+// A move by an unknown's whole size. Crossing zero would be the likeliest way to be rejected.
+pub fn away_from_zero(value: F64, typical_size: F64) -> F64 {
+  size = max(value.abs(), typical_size)
+  if value < 0.0 { -size } else { size }
 }
 
 // Returns none if the slopes are too steep for a float.

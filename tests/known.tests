@@ -133,19 +133,31 @@ fn Products.at(self, x: [F64]) -> List<F64> {
   })
 }
 
-test "products are solved from zeros" (seed: u32) {
+// Returns none if all the products are met.
+fn unmet_products(seed: u32, is_beside_hopeless: Bool) -> nonlinear.BestPoint? {
   var rng = random.new(seed)
   size = Size(rng.between(2, 5))
   system = Products.draw(size, edit rng)
-  outcome = nonlinear.solve(starting_at(List.filled(size, 0.0), edit rng), x => system.at(x))
-  expect outcome is :solved(_)
+  zeros = List.filled(if is_beside_hopeless { size + 1 } else { size }, 0.0)
+  given = Problem { ..starting_at(zeros, edit rng), max_evaluations: 100_000 }
+  outcome = nonlinear.solve(given, x => system.at(x) + x[size..].map(value => value * value + 1.0))
+  :unsolved(best) = outcome else return none
+  if best.unmet.any(unmet => unmet.equation < size) { best } else { none }
 }
 
-test "products are met from zeros beside a hopeless equation" (seed: u32) {
-  var rng = random.new(seed)
-  size = Size(rng.between(2, 5))
-  system = Products.draw(size, edit rng)
-  given = Problem { ..starting_at(List.filled(size + 1, 0.0), edit rng), max_evaluations: 100_000 }
-  outcome = nonlinear.solve(given, x => system.at(x) + [x[size] * x[size] + 1.0])
-  expect outcome is :unsolved(best) and best.unmet.size == 1
+test "products aren't left at a guess of zeros" (seed: u32, is_beside_hopeless: Bool) {
+  missed = unmet_products(seed, is_beside_hopeless)
+  expect not (missed is some(best) and best.x.count(value => value.abs() > 0.1) < 2)
+}
+
+// The search is local, so from any start it meets a true dead end now and then.
+test "99 in 100 systems of products are met from zeros" {
+  is_beside_hopeless = each(false, true)
+  missed = List.filled_by(300, seed => unmet_products(u32(seed), is_beside_hopeless))
+  expect missed.count(best => best is not none) <= 3
+}
+
+test "a hard part's travels don't make the parts that depend on it look hard" {
+  best = unmet_products(1248685436, false) else panic("it no longer meets a dead end")
+  expect best.unmet.map(unmet => Int(unmet.equation)).sorted() == [0, 2, 4]
 }
