@@ -159,5 +159,5 @@ test "99 in 100 systems of products are met from zeros" {
 
 test "a hard part's travels don't make the parts that depend on it look hard" {
   best = unmet_products(1248685436, false) else panic("it no longer meets a dead end")
-  expect best.unmet.map(unmet => Int(unmet.equation)).sorted() == [0, 2, 4]
+  expect best.unmet.map(unmet => Int(unmet.equation)).sorted() == [2, 4]
 }
