@@ -1,3 +1,5 @@
+import math
+
 fn starting_at(guess: List<F64>, tolerance: F64 = 1e-10) -> Problem {
   Problem {
     guess,
@@ -495,4 +497,27 @@ test "if every move together is rejected, it's still a dead end" {
   })
 
   expect ends_near(outcome, :dead_end, [0.0, 0.0, 0.0], margin: 0.0)
+}
+
+fn rounded_growth(x: [F64]) -> List<F64>? { [x[0].exp().round_to(6) - math.pi] }
+
+test "at the solution of a function that's rounded to six places, the reason is precision" {
+  outcome = solve(starting_at([1.0]), rounded_growth)
+  expect verdict(outcome) == (:precision_limit, [0])
+  expect ends_near(outcome, :precision_limit, [1.144730], margin: 1e-5)
+  expect solve(starting_at([1.0], tolerance: 1e-6), rounded_growth) is :solved(_)
+}
+
+test "at the solution of a function in single precision, the reason is precision" {
+  outcome = solve(starting_at([1.0, 1.0], tolerance: 1e-12), x => [
+    F64(F32(x[0] * x[0] + x[1])) - math.pi,
+    F64(F32(x[0] - x[1])) - 0.1,
+  ])
+
+  expect ends_near(outcome, :precision_limit, [1.368580, 1.268580], margin: 1e-5)
+}
+
+test "a smooth hollow that misses zero by as little as that rounding is a dead end" {
+  outcome = solve(starting_at([1.0], tolerance: 1e-12), x => [x[0] * x[0] + 1e-6])
+  expect verdict(outcome) == (:dead_end, [0])
 }
