@@ -2,7 +2,7 @@
 
 ## Open questions
 - **Should the passes be kept from drifting along equations that conflict?** With x + y = 1 and x + y = 3 beside other equations, and very different tolerances, about 1 search in 250 drifts to x = 1e16, where rounding is as large as the conflict, and ends as `precision_limit`. Stopping that would change the paths of problems that are solved today.
-- **Should coarse noise be told apart from a dead end?** If a function is good to only six or seven places and the tolerances ask for more, the reason is usually `dead_end`, and not `precision_limit`. Telling them apart would take more calls, to measure the noise.
+- **Should a pass give up when it crawls amid noise?** With some equations rounded and others exact, about 1 search in 7,000 takes tiny steps far from the solution until the limit on calls. Stopping that could change those paths too.
 
 ## Rules that always hold
 1. A point is called a solution only when every equation meets its own tolerance there, going by what my function returned for that very point.
@@ -20,10 +20,11 @@
 - The search stops at the first point that meets every tolerance, even if that's the guess or a probe for a slope. It doesn't polish further.
 - An imbalance that equals its tolerance is met. Unmet equations that tie are listed in their own order, and of best points that tie, the earliest is kept.
 - A system with no unknowns is solved, after one call.
-- Besides steps, the function is called at probes, which move one unknown by about 1e-8 of its size, or by 1% in the second pass and after the last. A step's length is the distance to the point that the function is given, counted in typical sizes, and rule 2 compares it with the next step, and not with a probe. If rounding leaves no shorter step, none is taken.
+- Besides steps, the function is called at probes, which move one unknown by about 1e-8 of its size, or by 1% in the second pass and after the last, or by 0.1% in the look for noise. A step's length is the distance to the point that the function is given, counted in typical sizes, and rule 2 compares it with the next step, and not with a probe. If rounding leaves no shorter step, none is taken.
 - A rejected probe is tried again on the other side, a quarter as far. A probe that changes no imbalance is tried once on the other side, in case its unknown is at a cap.
 - A search makes up to three passes (solver/pass.stet), and ends there unless the last is a dead end or a stall. A blocked pass is always the last, since rule 2 leaves the next one no room to step.
 - Before a search ends as `dead_end` or `stalled`, it settles the equations that can be met by moving only unknowns that the hard ones don't depend on, whatever the tolerances. This starts only after the last pass, so it never changes how the passes solve a problem. If my limit cuts it short, the reason is `out_of_evaluations`.
 - Then too, unknowns that change no unmet equation one at a time are moved together, as README.md says. If that's rejected, it's tried half as far on the other side, down to a millionth of the first length. If all of those are rejected, the reason isn't changed to `blocked`.
 - After that, the reason is the one for the worst equation that's left, passing over any that's only a matter of precision. So it can be `blocked`, if that equation's own way leads to rejected points.
+- If that's still `dead_end` or `stalled`, one step looks for noise, as README.md says, and the reason is `precision_limit` if every unmet equation crosses zero as aimed. It's tried once, and not again if it's rejected.
 - A point that overflows a float is treated as rejected without a call, but still counts toward `max_evaluations`. A probe whose slope overflows is treated as rejected too, so either can end a search as `blocked`.

@@ -43,9 +43,9 @@ Both outcomes have `x`, the `imbalances` there, and the number of `evaluations`.
 
 | Reason | What happened | What to try |
 |-|-|-|
-| `dead_end` | The slopes show no step that improves the balance, as in a hollow, on a flat spot or amid noise. | Another guess, or looser tolerances if the imbalances are as small as your function's noise. There may be no solution. |
+| `dead_end` | The slopes show no step that improves the balance, as in a hollow or on a flat spot. | Another guess. There may be no solution. |
 | `blocked` | The way downhill leads to rejected points, and the straight way to where the slopes put a solution doesn't help. The search doesn't slide along their edge. | Another guess, or unknowns with no edge, such as the logarithm of a concentration |
-| `precision_limit` | The slopes put a solution within about 1e-8 of the unknowns' sizes, but rounding, noise or a jump hides it. | Looser tolerances |
+| `precision_limit` | The slopes put a solution within about 1e-8 of the unknowns' sizes, or the step for noise (below) passes through one, but rounding, noise or a jump hides it. | Looser tolerances |
 | `stalled` | There's a way downhill, but progress has all but stopped. | Another guess, or better typical sizes |
 | `out_of_evaluations` | The limit on calls was reached. | Solving again from the best point |
 
@@ -57,6 +57,10 @@ A search that would end as `dead_end` or `stalled` first makes more calls, withi
 **It settles the easy equations.** It splits the system into parts, by which unknowns each equation has been seen to depend on, and solves them in turn. A part that can't be met is hard, and the unknowns that it depends on are held still while the others are solved. So what's listed is hard, or conflicts with something that is. An easy equation can still be listed if the search can't solve it from there even by itself, or if it's in one part with two hard ones, each depending on the others' unknowns. Nothing is settled after any other reason.
 
 **It moves idle unknowns together.** If two or more unknowns change no unmet equation one at a time, as with xy = 1 from zeros, it moves them all away from zero, each by between half its size and all of it. (An unknown's size is its value or its typical size, whichever is more.) If that changes an unmet equation, it searches on from there. It tries only that one direction, or the opposite if that's rejected, so it can miss a solution that needs unknowns of different signs, or a function that's still flat there.
+
+**It looks past noise.** Last, it measures the slopes at the best point over 0.1% of the unknowns' sizes. If they put each unmet equation's zero within that distance, it takes one step that long, aimed to carry all of those across zero and leave the others alone. If that's what happens, the reason is `precision_limit`. A hollow has no other side, so it stays a `dead_end`. The rule has limits both ways.
+- Noise is still a `dead_end` if it's more than about a tenth of what that step changes. That's about four decimal places where slopes and sizes are near 1, and more places where the function is nearly flat or the equations nearly say the same thing. It is too if the step is rejected, or has to be much shorter because the one before it was.
+- Equations that conflict can pass for noise, if they miss by no more than the noise in others does, counted in the unknowns' sizes.
 
 ## Speed
 The slopes are a dense matrix. For n unknowns, measuring them takes n calls and n³ work, and each step after that takes one call and n² work. On one core, the example above took 6 microseconds, and fully coupled systems of 1,000 and 3,000 unknowns took 0.3 and 9 seconds. bench/main.stet reports how often the standard test systems are solved, and in how many calls.

@@ -521,3 +521,37 @@ test "a smooth hollow that misses zero by as little as that rounding is a dead e
   outcome = solve(starting_at([1.0], tolerance: 1e-12), x => [x[0] * x[0] + 1e-6])
   expect verdict(outcome) == (:dead_end, [0])
 }
+
+test "noise is told from a dead end down to four places, but not at two" {
+  (places, reason) = each((4, Reason.precision_limit), (2, Reason.dead_end))
+  outcome = solve(starting_at([1.0]), x => [x[0].exp().round_to(places) - math.pi])
+  expect verdict(outcome) == (reason, [0])
+}
+
+test "noise is found beside equations that are met, though flat or constant" {
+  given = Problem { ..starting_at([1.0, 1.0, 1.0]), tolerances: [1e-6, 1e-6, 1e-10] }
+  outcome = solve(given, x => [0.0, x[1] * x[1] + 1e-7, x[2].exp().round_to(6) - math.pi])
+  expect verdict(outcome) == (:precision_limit, [2])
+}
+
+test "noise beside a hopeless equation is a dead end" {
+  outcome = solve(starting_at([1.0, 1.0]), x => [x[0].exp().round_to(6) - math.pi, x[1].cosh()])
+  expect verdict(outcome) == (:dead_end, [1, 0])
+}
+
+test "if the step for noise is rejected, it's still a dead end" {
+  var last = 0.0
+  :unsolved(best) = solve(starting_at([1.0]), x => {
+    last = x[0]
+    rounded_growth(x)
+  }) else panic("solved")
+
+  expect (last - best.x[0]).abs().is_near(1e-3 * best.x[0], 1e-9)
+  var calls = 0
+  outcome = solve(starting_at([1.0]), x => {
+    calls += 1
+    if calls == best.evaluations { none } else { rounded_growth(x) }
+  })
+
+  expect outcome == :unsolved(BestPoint { ..best, reason: :dead_end })
+}

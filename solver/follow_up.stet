@@ -3,12 +3,14 @@
 //
 // Each round surveys the best point, leaps with any idle unknowns, splits the system and attempts
 // the parts in order. A part that can't be met is hard, and the next round holds still the unknowns
-// that it depends on.
+// that it depends on. Last comes a round that starts with a crossing, to see if what's left is
+// noise.
 
 must not panic
 
 import ./attempt { Attempt }
 import ./balance
+import ./crossing { Crossing }
 import ./descent { Proposal }
 import ./leap
 import ./links { Links }
@@ -33,6 +35,7 @@ pub type FollowUp {
   is_first_round: Bool = true,
   has_found_hard_part: Bool = false,
   has_sought_link: Bool = false,
+  has_sought_noise: Bool = false,
   // Whether this round goes on from where a leap landed.
   has_leapt: Bool = false,
   // False once a leap has been rejected at every length.
@@ -45,13 +48,22 @@ pub type FollowUp {
   claim @roles.size == @size() and @failures.size == @size()
   claim every part in @waiting { part.fits(@size()) }
   claim match @stage {
-    :surveying(survey) => survey.size() == @size()
+    :surveying(survey, _) => survey.size() == @size()
     :leaping(trial) => trial.size() == @size()
+    :crossing(crossing, x) => crossing.size() == @size() and x.size == @size()
     :attempting(attempt) => attempt.size() == @size()
     :between | :stopped(_) => true
   }
 
-type Stage = surveying(Survey) | leaping(Trial) | attempting(Attempt) | between | stopped(Reason)
+type Stage =
+  | surveying(Survey, Purpose)
+  | leaping(Trial)
+  | crossing(Crossing, List<F64>)
+  | attempting(Attempt)
+  | between
+  | stopped(Reason)
+
+type Purpose = to_leap | to_cross
 
 // In a round, an unknown is moved for some part or is spare. If its part fails, it's either held
 // from the next round on, or just doubtful.
@@ -76,7 +88,7 @@ pub fn FollowUp.new(
     rejected_distance,
     roles: List.filled(tolerances.size, :spare),
     failures: List.filled(tolerances.size, none),
-    stage: :surveying(Survey.new(best, typical_sizes, Pass.wide.nudge)),
+    stage: :surveying(Survey.new(best, typical_sizes, Pass.wide.nudge), :to_leap),
   }
 }
 
@@ -86,9 +98,9 @@ pub fn FollowUp.size(self) -> Size { @typical_sizes.size }
 // None if the proposed point is a step.
 pub fn FollowUp.probed_unknown(self) -> Size? {
   match @stage {
-    :surveying(survey) => survey.columns.size
+    :surveying(survey, _) => survey.columns.size
     :attempting(attempt) => attempt.probed_unknown()
-    :leaping(_) | :between | :stopped(_) => none
+    :leaping(_) | :crossing(_, _) | :between | :stopped(_) => none
   }
 }
 
@@ -97,13 +109,17 @@ pub fn FollowUp.prepare(edit self, best: Point, links: Links) {
   require best.has_size(@size()), links.size() == @size()
 
   match @stage {
-    :surveying(survey) => {
+    :surveying(survey, purpose) => {
       if not survey.is_done() { return }
       if not @has_leapt { @here = best }
-      trial = @next_leap(survey)
+      opening = match purpose {
+        :to_leap => @next_leap(survey.columns)
+        :to_cross => @next_crossing(survey.columns)
+      }
+
       @plan_round(survey.columns, links)
-      if trial is some(chosen) and @can_try(chosen) {
-        @stage = :leaping(chosen)
+      if opening is some(stage) {
+        @stage = stage
         return
       }
     }
@@ -115,8 +131,8 @@ pub fn FollowUp.prepare(edit self, best: Point, links: Links) {
       if @should_go_on(attempt) { return }
       @conclude(attempt, best, links)
     }
-    :between => {}
-    :stopped(_) => return
+    :between => @here = best
+    :crossing(_, _) | :stopped(_) => return
   }
 
   @start_next_attempt(best, links)
@@ -124,8 +140,9 @@ pub fn FollowUp.prepare(edit self, best: Point, links: Links) {
 
 pub fn FollowUp.proposal(self) -> Proposal {
   match @stage {
-    :surveying(survey) => :visit(survey.probe())
+    :surveying(survey, _) => :visit(survey.probe())
     :leaping(trial) => :visit(trial.destination(@here.x))
+    :crossing(_, x) => :visit(x)
     :attempting(attempt) => attempt.proposal(@here.x)
     :between => panic("it wasn't prepared")
     :stopped(reason) => :stop(reason)
@@ -142,10 +159,13 @@ pub fn FollowUp.learn(edit self, answer: List<F64>?) {
     @rejected_distance = if answer is none { limit } else { none }
   }
 
-  if edit @stage is :surveying(survey) {
+  if edit @stage is :surveying(survey, _) {
     survey.learn(answer)
   } else if edit @stage is :attempting(attempt) {
     if attempt.learn(answer) and answer is some(imbalances) { @here = Point { x, imbalances } }
+  } else if @stage is :crossing(crossing, _) {
+    is_noise = answer is some(imbalances) and crossing.has_succeeded(imbalances, @tolerances)
+    @stage = if is_noise { :stopped(:precision_limit) } else { :between }
   } else if answer is some(imbalances) {
     @land(Point { x, imbalances })
   } else if edit @stage is :leaping(trial) {
@@ -154,15 +174,21 @@ pub fn FollowUp.learn(edit self, answer: List<F64>?) {
 }
 
 // An unknown is idle if its probes changed no unmet equation.
-fn FollowUp.next_leap(self, survey: Survey) -> Trial? {
+fn FollowUp.next_leap(self, columns: [List<F64>]) -> Stage? {
   if @has_leapt or not @may_leap { return none }
   unmet = @unmet(@here)
-  is_idle = List.filled_by(@size(), j => {
-    @roles[j] != :held and unmet.all(i => survey.columns[j][i] == 0.0)
-  })
+  is_idle =
+    List.filled_by(@size(), j => { @roles[j] != :held and unmet.all(i => columns[j][i] == 0.0) })
 
   direction = try leap.direction(@here.x, @typical_sizes, is_idle)
-  Trial.new(direction, @typical_sizes, @rejected_distance)
+  trial = Trial.new(direction, @typical_sizes, @rejected_distance)
+  if @can_try(trial) { :leaping(trial) } else { none }
+}
+
+fn FollowUp.next_crossing(self, columns: [List<F64>]) -> Stage? {
+  crossing = try Crossing.plan(@here, columns, @typical_sizes, @tolerances)
+  trial = Trial.new(crossing.direction, @typical_sizes, @rejected_distance)
+  if @can_try(trial) { :crossing(crossing, trial.destination(@here.x)) } else { none }
 }
 
 fn FollowUp.can_try(self, trial: Trial) -> Bool {
@@ -174,7 +200,12 @@ fn FollowUp.land(edit self, take landing: Point) {
   @stage = :between
   if @unmet(@here).all(i => landing.imbalances[i] == @here.imbalances[i]) { return }
   (@here, @has_leapt) = (landing, true)
-  @stage = :surveying(Survey.new(@here, @typical_sizes, Pass.wide.nudge))
+  @start_survey(:to_leap)
+}
+
+fn FollowUp.start_survey(edit self, purpose: Purpose) {
+  width = if purpose == :to_cross { crossing.reach } else { Pass.wide.nudge }
+  @stage = :surveying(Survey.new(@here, @typical_sizes, width), purpose)
 }
 
 fn FollowUp.unmet(self, point: Point) -> List<Size> {
@@ -223,6 +254,7 @@ fn FollowUp.start_next_attempt(edit self, best: Point, links: Links) {
 }
 
 fn FollowUp.end_round(edit self, best: Point, links: Links) {
+  var purpose = Purpose.to_leap
   has_lost_ground = balance.is_better(best.imbalances, @here.imbalances, @tolerances)
   if @has_found_hard_part and @roles.any(role => role != :held) {
     @here = best
@@ -230,12 +262,18 @@ fn FollowUp.end_round(edit self, best: Point, links: Links) {
     // An equation depends on an unknown that had seemed not to move it. A survey here may see how.
     @has_sought_link = true
   } else {
-    @stage = :stopped(@diagnosis(best, links))
-    return
+    reason = @diagnosis(best, links)
+    if @has_sought_noise or reason is not (:dead_end | :stalled) {
+      @stage = :stopped(reason)
+      return
+    }
+
+    // This takes a whole round, since its calls may move the best point, and so unsettle a part.
+    (@here, @has_sought_noise, purpose) = (best, true, :to_cross)
   }
 
   (@is_first_round, @has_found_hard_part, @has_leapt) = (false, false, false)
-  @stage = :surveying(Survey.new(@here, @typical_sizes, Pass.wide.nudge))
+  @start_survey(purpose)
 }
 
 // Just meeting the tolerances wouldn't do. A point with one equation barely unmet could then have a

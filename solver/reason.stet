@@ -4,8 +4,8 @@ pub type Reason =
   | dead_end
   // The way downhill leads to points that the function rejects.
   | blocked
-  // The slopes put a solution within about 1e-8 of the unknowns' sizes, but no point that was tried
-  // there balances. The tolerances are finer than the function's rounding, or the function jumps.
+  // There are signs of a solution within 0.1% of the unknowns' sizes, but no point that was tried
+  // there balances. The tolerances are finer than the function's rounding or noise, or it jumps.
   | precision_limit
   // There's still a way downhill, but progress has all but stopped, as in a long, narrow valley.
   | stalled
