@@ -5,6 +5,7 @@ pub module
 must only panic explicitly
 
 import ./solver/balance
+import ./solver/descent
 import ./solver/marks
 import ./solver/problem { evaluation_limit, validate }
 import ./solver/reason
@@ -51,7 +52,11 @@ pub fn solve<E>(given: Problem, equations: fn([F64]) -> List<F64>? fails E) -> O
   for _ in 1..evaluation_limit(given) {
     invariant search.size() == given.guess.size
     invariant best.has_size(given.guess.size)
+    invariant identical(search.typical_sizes(), given.typical_sizes) and search.is_on_course()
     invariant vector.is_finite(search.here().imbalances) and vector.is_finite(best.imbalances)
+    invariant if last marks.stepped(_, _, length, is_rejected) returned _ and is_rejected {
+      descent.must_stay_within(search.rejected_distance(), length)
+    }
 
     search.prepare(best)
     x = match search.proposal() {

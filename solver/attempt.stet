@@ -1,7 +1,7 @@
 // Descends on one part of a system as if it were the whole, with the other unknowns left alone.
 import ./descent { Descent, Proposal }
 import ./parts { Part }
-import ./survey { Point }
+import ./survey { Point, moves_only }
 
 pub type Attempt {
   pub readonly part: Part,
@@ -24,6 +24,7 @@ pub fn Attempt.new(
 ) -> Attempt {
   proved require part.fits(tolerances.size) and part.pairs.size > 0
   require here.has_size(tolerances.size), typical_sizes.size == tolerances.size
+  claim result.size() == tolerances.size and result.probed_unknown() is not none
 
   var descent = Descent.new(
     Point { x: of_unknowns(part, here.x), imbalances: of_equations(part, here.imbalances) },
@@ -47,6 +48,10 @@ pub fn Attempt.probed_unknown(self) -> Size? {
 
 pub fn Attempt.proposal(self, here: [F64]) -> Proposal {
   require here.size == @size()
+  claim if result is :visit(x) { x.size == @size() }
+  claim if @probed_unknown() is some(unknown) and result is :visit(x) {
+    moves_only(unknown, here, x)
+  }
 
   proposal = @descent.proposal()
   :visit(values) = proposal else return proposal

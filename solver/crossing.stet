@@ -44,11 +44,10 @@ pub fn Crossing.plan(
   require tolerances.size == columns.size, every column in columns { column.size == columns.size }
   claim if result is some(crossing) { crossing.size() == columns.size }
 
-  (size, before) = (columns.size, here.imbalances)
+  size = columns.size
+  before = here.imbalances
   sizes = List.filled_by(size, j => survey.away_from_zero(here.x[j], typical_sizes[j]))
-  rows = List.filled_by(size, i => {
-    List.filled_by(size, j => columns[j][i] * (sizes[j] / typical_sizes[j]))
-  })
+  var rows = rows_of(columns, List.filled_by(size, j => sizes[j] / typical_sizes[j]))
 
   steepness = rows.map(row => max(vector.length(row), F64.smallest_normal()))
   gaps = List.filled_by(size, i => {
@@ -60,7 +59,8 @@ pub fn Crossing.plan(
     if 0.0 < aim.abs() < least_aim { aim / aim.abs() * least_aim } else { aim }
   })
 
-  step = try shortest_step(List.filled_by(size, i => vector.over(rows[i], steepness[i])), aims)
+  for i, edit row in rows { row = vector.over(row, steepness[i]) }
+  step = try shortest_step(rows, aims)
   length = vector.length(step)
   direction = List.filled_by(size, j => step[j] / length * reach * sizes[j])
   if vector.is_finite(direction) { Crossing { direction, before, steepness, aims } } else { none }
@@ -85,21 +85,41 @@ pub fn Crossing.has_succeeded(self, after: [F64], tolerances: [F64]) -> Bool {
   true
 }
 
+// Turns columns into rows, with each column times its own factor.
+fn rows_of(columns: [List<F64>], factors: [F64]) -> List<List<F64>> {
+  proved require factors.size == columns.size and is_square(columns)
+  claim result.size == columns.size and is_square(result)
+
+  var rows = List.filled(columns.size, List.filled(columns.size, 0.0))
+  for j, column in columns {
+    for i, slope in column { rows[i][j] = slope * factors[j] }
+  }
+
+  rows
+}
+
+spec fn is_square(rows: [List<F64>]) -> Bool {
+  every row in rows { row.size == rows.size }
+}
+
 fn as_shares(values: [F64]) -> List<F64> {
+  claim result.size == values.size
+
   var largest = 0.0
   for value in values { largest = max(largest, value.abs()) }
   vector.over(values, largest)
 }
 
 // The shortest step that comes as near as any to making these changes.
-// allow(slow-guard): it goes through the rows anyway.
 fn shortest_step(rows: [List<F64>], changes: [F64]) -> List<F64>? {
-  require changes.size == rows.size, every row in rows { row.size == rows.size }
+  proved require changes.size == rows.size and is_square(rows)
   claim if result is some(step) { step.size == rows.size }
 
-  overlaps = List.filled_by(rows.size, i => List.filled_by(rows.size, k => {
-    math.dot(rows[i], rows[k]) + if i == k { damping } else { 0.0 }
-  }))
+  var overlaps = List.filled(rows.size, List.filled(rows.size, 0.0))
+  for i, row in rows {
+    for k, other in rows { overlaps[i][k] = math.dot(row, other) }
+    overlaps[i][i] += damping
+  }
 
   amounts = try Qr.from_columns(overlaps).solve(changes)
   var step = List.filled(rows.size, 0.0)

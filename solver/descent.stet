@@ -112,8 +112,8 @@ pub spec fn Descent.is_on_course(self) -> Bool {
 }
 
 // Whether the next step has to be shorter than this. No step is shorter than a NaN.
-pub spec fn Descent.must_stay_within(self, distance: F64) -> Bool {
-  @rejected_distance is some(limit) and (limit <= distance or limit.is_nan())
+pub spec fn must_stay_within(rejected_distance: F64?, distance: F64) -> Bool {
+  rejected_distance is some(limit) and (limit <= distance or limit.is_nan())
 }
 
 fn Descent.has_slopes(self) -> Bool { @weights.size == @size() and @slopes.size() == @size() }
@@ -174,8 +174,8 @@ pub fn Descent.learn(edit self, answer: List<F64>?) {
   // A rejected step limits the next, and only an answer to a step lifts the limit.
   claim if old @stage is :stepping(step) {
     if answer is none {
-      @must_stay_within((old self).distance(step))
-        and @must_stay_within(old @rejected_distance else F64.infinity())
+      must_stay_within(@rejected_distance, (old self).distance(step))
+        and must_stay_within(@rejected_distance, old @rejected_distance else F64.infinity())
     }
   } else {
     identical(@rejected_distance, old @rejected_distance)

@@ -11,13 +11,13 @@ must not panic
 import ./attempt { Attempt }
 import ./balance
 import ./crossing { Crossing }
-import ./descent { Proposal }
+import ./descent { Proposal, must_stay_within }
 import ./leap
 import ./links { Links }
 import ./parts { Part, positions }
 import ./pass { Pass }
 import ./reason { Reason }
-import ./survey { Point, Survey }
+import ./survey { Point, Survey, moves_only }
 import ./trial { Trial }
 import ./vector
 
@@ -44,7 +44,7 @@ pub type FollowUp {
   waiting: List<Part> = [],
   stage: Stage,
 }
-  claim @tolerances.size == @size() and @here.has_size(@size())
+  claim @size() > 0 and @tolerances.size == @size() and @here.has_size(@size())
   claim @roles.size == @size() and @failures.size == @size()
   claim every part in @waiting { part.fits(@size()) }
   claim match @stage {
@@ -78,7 +78,8 @@ pub fn FollowUp.new(
   tolerances: [F64],
   rejected_distance: F64?,
 ) -> FollowUp {
-  require tolerances.size == typical_sizes.size, best.has_size(typical_sizes.size)
+  require typical_sizes.size > 0, tolerances.size == typical_sizes.size
+  require best.has_size(typical_sizes.size)
 
   FollowUp {
     typical_sizes,
@@ -97,6 +98,8 @@ pub fn FollowUp.size(self) -> Size { @typical_sizes.size }
 
 // None if the proposed point is a step.
 pub fn FollowUp.probed_unknown(self) -> Size? {
+  claim if @is_ready() and result is some(unknown) { unknown < @size() }
+
   match @stage {
     :surveying(survey, _) => survey.columns.size
     :attempting(attempt) => attempt.probed_unknown()
@@ -104,20 +107,51 @@ pub fn FollowUp.probed_unknown(self) -> Size? {
   }
 }
 
+// Whether there's a proposal.
+pub fn FollowUp.is_ready(self) -> Bool {
+  not (@stage is :between or @stage is :surveying(survey, _) and survey.is_done())
+}
+
+// A survey probes around here, and a crossing heeds the latest rejection.
+pub spec fn FollowUp.is_on_course(self) -> Bool {
+  match @stage {
+    :surveying(survey, _) => identical(survey.origin, @here)
+    :crossing(_, x) => @is_short_enough(x)
+    :leaping(_) | :attempting(_) | :between | :stopped(_) => true
+  }
+}
+
+// Whether it's about to probe, or else has stopped.
+spec fn FollowUp.starts_afresh(self) -> Bool {
+  @is_ready() and @is_on_course() and (@probed_unknown() is not none or @stage is :stopped(_))
+}
+
+// What the work between two calls leaves alone. It can only move to the best point.
+pub spec fn FollowUp.follows(self, before: FollowUp, best: Point) -> Bool {
+  identical(@typical_sizes, before.typical_sizes)
+    and identical(@rejected_distance, before.rejected_distance)
+    and (identical(@here, before.here) or identical(@here, best))
+}
+
 // Moves on from whatever is finished. It has to be called before each proposal.
 pub fn FollowUp.prepare(edit self, best: Point, links: Links) {
   require best.has_size(@size()), links.size() == @size()
+  claim @is_ready() and @follows(old self, best)
+  claim if (old self).is_on_course() { @is_on_course() }
+  claim if (old self).is_on_course() and @probed_unknown() is none and @proposal() is :visit(x) {
+    @is_short_enough(x)
+  }
 
   match @stage {
     :surveying(survey, purpose) => {
       if not survey.is_done() { return }
       if not @has_leapt { @here = best }
       opening = match purpose {
-        :to_leap => @next_leap(survey.columns)
-        :to_cross => @next_crossing(survey.columns)
+        :to_leap => @next_leap(survey)
+        :to_cross => @next_crossing(survey)
       }
 
-      @plan_round(survey.columns, links)
+      @plan_round(survey, links)
       if opening is some(stage) {
         @stage = stage
         return
@@ -139,19 +173,44 @@ pub fn FollowUp.prepare(edit self, best: Point, links: Links) {
 }
 
 pub fn FollowUp.proposal(self) -> Proposal {
+  require @is_ready()
+  claim if result is :visit(x) { x.size == @size() }
+  claim if @is_on_course() and @probed_unknown() is some(unknown) and result is :visit(x) {
+    moves_only(unknown, @here.x, x)
+  }
+
   match @stage {
     :surveying(survey, _) => :visit(survey.probe())
     :leaping(trial) => :visit(trial.destination(@here.x))
     :crossing(_, x) => :visit(x)
     :attempting(attempt) => attempt.proposal(@here.x)
-    :between => panic("it wasn't prepared")
+    :between => never
     :stopped(reason) => :stop(reason)
   }
 }
 
 // Takes the imbalances at the proposed point, or none if it was rejected.
 pub fn FollowUp.learn(edit self, answer: List<F64>?) {
-  require if answer is some(imbalances) { imbalances.size == @size() }
+  require @is_ready(), if answer is some(imbalances) { imbalances.size == @size() }
+  claim identical(@typical_sizes, old @typical_sizes)
+  claim if (old self).is_on_course() { @is_on_course() }
+
+  // It only moves to a point that wasn't rejected.
+  claim identical(@here, old @here)
+    or answer is some(imbalances)
+      and (old self).proposal() is :visit(x)
+      and identical(@here.x, x)
+      and identical(@here.imbalances, imbalances)
+
+  // A rejected step limits the next, and only an answer to a step lifts the limit.
+  claim if (old self).probed_unknown() is none {
+    if answer is none and (old self).proposal() is :visit(x) {
+      must_stay_within(@rejected_distance, vector.distance(old @here.x, x, @typical_sizes))
+        and must_stay_within(@rejected_distance, old @rejected_distance else F64.infinity())
+    }
+  } else {
+    identical(@rejected_distance, old @rejected_distance)
+  }
 
   :visit(x) = @proposal() else return
   if @probed_unknown() is none {
@@ -174,29 +233,47 @@ pub fn FollowUp.learn(edit self, answer: List<F64>?) {
 }
 
 // An unknown is idle if its probes changed no unmet equation.
-fn FollowUp.next_leap(self, columns: [List<F64>]) -> Stage? {
+fn FollowUp.next_leap(self, survey: Survey) -> Stage? {
+  require survey.size() == @size(), survey.is_done()
+  claim if result is some(stage) {
+    stage is :leaping(trial) and trial.size() == @size() and @can_try(trial)
+  }
+
   if @has_leapt or not @may_leap { return none }
   unmet = @unmet(@here)
-  is_idle =
-    List.filled_by(@size(), j => { @roles[j] != :held and unmet.all(i => columns[j][i] == 0.0) })
+  is_idle = List.filled_by(@size(), j => {
+    @roles[j] != :held and unmet.all(i => survey.columns[j][i] == 0.0)
+  })
 
   direction = try leap.direction(@here.x, @typical_sizes, is_idle)
   trial = Trial.new(direction, @typical_sizes, @rejected_distance)
   if @can_try(trial) { :leaping(trial) } else { none }
 }
 
-fn FollowUp.next_crossing(self, columns: [List<F64>]) -> Stage? {
-  crossing = try Crossing.plan(@here, columns, @typical_sizes, @tolerances)
+fn FollowUp.next_crossing(self, survey: Survey) -> Stage? {
+  require survey.size() == @size(), survey.is_done()
+  claim if result is some(stage) {
+    stage is :crossing(crossing, x)
+      and crossing.size() == @size()
+      and x.size == @size()
+      and @is_short_enough(x)
+  }
+
+  crossing = try Crossing.plan(@here, survey.columns, @typical_sizes, @tolerances)
   trial = Trial.new(crossing.direction, @typical_sizes, @rejected_distance)
   if @can_try(trial) { :crossing(crossing, trial.destination(@here.x)) } else { none }
 }
 
 fn FollowUp.can_try(self, trial: Trial) -> Bool {
+  require trial.size() == @size()
+
   not trial.has_given_up() and @is_short_enough(trial.destination(@here.x))
 }
 
 // A leap needn't improve anything. It's enough that the slopes may be of more use where it lands.
 fn FollowUp.land(edit self, take landing: Point) {
+  require landing.has_size(@size())
+
   @stage = :between
   if @unmet(@here).all(i => landing.imbalances[i] == @here.imbalances[i]) { return }
   (@here, @has_leapt) = (landing, true)
@@ -209,17 +286,20 @@ fn FollowUp.start_survey(edit self, purpose: Purpose) {
 }
 
 fn FollowUp.unmet(self, point: Point) -> List<Size> {
+  require point.has_size(@size())
+  claim every i in result { i < @size() }
+
   positions(@size()).filter(i => not balance.is_met(point.imbalances[i], @tolerances[i]))
 }
 
 // Each equation prefers the unknown that moves it most. Of two that need the same one, the one that
 // it moves by more tolerances gets it, since the other may then be met as well.
-fn FollowUp.plan_round(edit self, columns: [List<F64>], links: Links) {
-  needs = positions(@size()).map(i => {
-    positions(@size())
-      .filter(j => links.of(i)[j] and @roles[j] != :held)
-      .sorted_by(j => -columns[j][i].abs())
-  })
+fn FollowUp.plan_round(edit self, survey: Survey, links: Links) {
+  require survey.size() == @size(), survey.is_done(), links.size() == @size()
+  claim identical(self, FollowUp { ..old self, roles: @roles, waiting: @waiting })
+
+  columns = survey.columns
+  needs = List.filled_by(@size(), i => @needs(Size(i), survey, links))
 
   priority = positions(@size()).sorted_by(i => {
     if needs[i].first() is some(j) { -columns[j][i].abs() / @tolerances[i] } else { 0.0 }
@@ -235,7 +315,22 @@ fn FollowUp.plan_round(edit self, columns: [List<F64>], links: Links) {
   }
 }
 
+// The unknowns that an equation depends on and that aren't held, steepest first.
+fn FollowUp.needs(self, equation: Size, survey: Survey, links: Links) -> List<Size> {
+  require survey.size() == @size(), survey.is_done(), links.size() == @size(), equation < @size()
+  claim every unknown in result { unknown < @size() }
+
+  is_linked = links.of(equation)
+  slopes = survey.columns.map(column => column[equation])
+  free = positions(@size()).filter(j => is_linked[j] and @roles[j] != :held)
+  prove every j in free { j < slopes.size }
+  free.sorted_by(j => -slopes[j].abs())
+}
+
 fn FollowUp.start_next_attempt(edit self, best: Point, links: Links) {
+  require best.has_size(@size()), links.size() == @size()
+  claim @follows(old self, best) and @starts_afresh()
+
   while @waiting.pop() is some(part) {
     if part.pairs.is_empty() or @is_settled(part) { continue }
 
@@ -254,6 +349,9 @@ fn FollowUp.start_next_attempt(edit self, best: Point, links: Links) {
 }
 
 fn FollowUp.end_round(edit self, best: Point, links: Links) {
+  require best.has_size(@size()), links.size() == @size()
+  claim @follows(old self, best) and @starts_afresh()
+
   var purpose = Purpose.to_leap
   has_lost_ground = balance.is_better(best.imbalances, @here.imbalances, @tolerances)
   if @has_found_hard_part and @roles.any(role => role != :held) {
@@ -279,6 +377,8 @@ fn FollowUp.end_round(edit self, best: Point, links: Links) {
 // Just meeting the tolerances wouldn't do. A point with one equation barely unmet could then have a
 // smaller sum of squares, and stay the best.
 fn FollowUp.is_settled(self, part: Part) -> Bool {
+  proved require part.fits(@size())
+
   margin = F64(@size()).sqrt()
   part.pairs.all(pair => {
     balance.is_met(margin * @here.imbalances[pair.equation], @tolerances[pair.equation])
@@ -286,17 +386,24 @@ fn FollowUp.is_settled(self, part: Part) -> Bool {
 }
 
 fn FollowUp.should_go_on(self, attempt: Attempt) -> Bool {
+  require attempt.size() == @size()
+
   :visit(x) = attempt.proposal(@here.x) else return false
   not @is_settled(attempt.part) and (attempt.probed_unknown() is not none or @is_short_enough(x))
 }
 
 // A point that overflows is never tried, and only shrinks the next step further.
 fn FollowUp.is_short_enough(self, x: [F64]) -> Bool {
+  require x.size == @size()
+
   limit = @rejected_distance else return true
   vector.distance(@here.x, x, @typical_sizes) < limit or not vector.is_finite(x)
 }
 
 fn FollowUp.conclude(edit self, attempt: Attempt, best: Point, links: Links) {
+  require attempt.size() == @size(), best.has_size(@size()), links.size() == @size()
+  claim @follows(old self, best)
+
   part = attempt.part
   if part.equations.all(i => balance.is_met(@here.imbalances[i], @tolerances[i])) { return }
   if @was_upset(part, best, links) { return }
@@ -328,17 +435,31 @@ fn FollowUp.conclude(edit self, attempt: Attempt, best: Point, links: Links) {
 // Whether a hard part left an unknown that this one depends on far from where the next round will
 // hold it. This part's failure then shows nothing.
 fn FollowUp.was_upset(self, part: Part, best: Point, links: Links) -> Bool {
-  positions(@size()).any(j => {
+  require best.has_size(@size()), links.size() == @size()
+  proved require part.fits(@size())
+
+  for j, role in @roles {
     reach = Pass.wide.nudge * survey.away_from_zero(best.x[j], @typical_sizes[j]).abs()
-    (@roles[j] is :doubtful | :held)
-      and not @here.x[j].is_near(best.x[j], 2.0 * reach)
-      and part.equations.any(i => links.of(i)[j])
-  })
+    if role is :moving | :spare or @here.x[j].is_near(best.x[j], 2.0 * reach) { continue }
+    for i in part.equations {
+      if links.of(i)[j] { return true }
+    }
+  }
+
+  false
 }
 
 // At first only a part's worst equation is taken to be hard, which gives the rest another chance.
 // To go on that way could take a round for each equation.
 fn FollowUp.hold_for(edit self, part: Part, links: Links) {
+  require links.size() == @size()
+  proved require part.fits(@size())
+  claim identical(self, FollowUp {
+    ..old self,
+    roles: @roles,
+    has_found_hard_part: @has_found_hard_part,
+  })
+
   for pair in part.pairs {
     if @roles[pair.unknown] == :moving { @roles[pair.unknown] = :doubtful }
   }
@@ -358,6 +479,8 @@ fn FollowUp.hold_for(edit self, part: Part, links: Links) {
 
 // The reason is that of the worst equation that's more than a matter of precision.
 fn FollowUp.diagnosis(self, best: Point, links: Links) -> Reason {
+  require best.has_size(@size()), links.size() == @size()
+
   for i in @unmet(best).sorted_by(i => -best.imbalances[i].abs() / @tolerances[i]) {
     reason = @reason_for(i, best.imbalances[i], links)
     if reason != :precision_limit { return reason }
@@ -368,6 +491,8 @@ fn FollowUp.diagnosis(self, best: Point, links: Links) -> Reason {
 
 // An attempt's reason only counts if the best point leaves the equation about where it did.
 fn FollowUp.reason_for(self, equation: Size, imbalance: F64, links: Links) -> Reason {
+  require equation < @size(), links.size() == @size()
+
   if not links.of(equation).has(true) { return :dead_end }
   failure = @failures[equation] else return @first_reason
   is_current = failure.imbalance.is_near(imbalance, 0.01 * imbalance.abs())

@@ -71,8 +71,12 @@ fn assign(edit owners: [Size?], newcomer: Size, needs: [List<Size>]) {
 
   var askers: List<Size> = [newcomer], asked_by: List<Size?> = List.filled(needs.size, none)
   for at in 0..needs.size {
+    invariant every equation in askers { equation < needs.size }
+
     asker = askers.get(at) else return
     for unknown in needs[asker] {
+      invariant every equation in askers { equation < needs.size }
+
       if asked_by[unknown] is not none { continue }
       asked_by[unknown] = asker
       askers.push(owners[unknown] else return trade(edit owners, unknown, asked_by))

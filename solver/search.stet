@@ -3,14 +3,17 @@
 
 must not panic
 
-import ./descent { Descent, Proposal }
+import ./descent { Descent, Proposal, must_stay_within }
 import ./follow_up { FollowUp }
 import ./links { Links }
-import ./survey { Point }
+import ./survey { Point, moves_only }
+import ./vector
 
 pub type Search { descent: Descent, follow_up: FollowUp? = none, links: Links }
-  claim @links.size() == @size()
-  claim if @follow_up is some(follow_up) { follow_up.size() == @size() }
+  claim @links.size() == @size() and @descent.is_ready()
+  claim if @follow_up is some(follow_up) {
+    identical(follow_up.typical_sizes, @descent.typical_sizes)
+  }
 
 pub fn Search.new(start: Point, typical_sizes: [F64], tolerances: [F64]) -> Search {
   require typical_sizes.size > 0, tolerances.size == typical_sizes.size
@@ -35,9 +38,38 @@ pub fn Search.probed_unknown(self) -> Size? {
   if @follow_up is some(follow_up) { follow_up.probed_unknown() } else { @descent.probed_unknown() }
 }
 
+pub spec fn Search.typical_sizes(self) -> [F64] { @descent.typical_sizes }
+
+pub spec fn Search.rejected_distance(self) -> F64? {
+  if @follow_up is some(follow_up) {
+    follow_up.rejected_distance
+  } else {
+    @descent.rejected_distance
+  }
+}
+
+pub spec fn Search.is_on_course(self) -> Bool {
+  if @follow_up is some(follow_up) { follow_up.is_on_course() } else { @descent.is_on_course() }
+}
+
+pub fn Search.is_ready(self) -> Bool {
+  if @follow_up is some(follow_up) { follow_up.is_ready() } else { true }
+}
+
 // Moves on from whatever is finished. It has to be called before each proposal.
 pub fn Search.prepare(edit self, best: Point) {
   require best.has_size(@size())
+  claim @is_ready() and identical(@typical_sizes(), (old self).typical_sizes())
+  claim identical(@here(), (old self).here()) or identical(@here(), best)
+  claim identical(@rejected_distance(), (old self).rejected_distance())
+  claim if (old self).is_on_course() { @is_on_course() }
+
+  // A step heeds the latest rejection.
+  claim if (old self).is_on_course() and @probed_unknown() is none and @proposal() is :visit(x) {
+    if @rejected_distance() is some(limit) and vector.is_finite(x) {
+      vector.distance(@here().x, x, @typical_sizes()) < limit
+    }
+  }
 
   if edit @follow_up is some(follow_up) {
     follow_up.prepare(best, @links)
@@ -53,12 +85,44 @@ pub fn Search.prepare(edit self, best: Point) {
 }
 
 pub fn Search.proposal(self) -> Proposal {
+  require @is_ready()
+  claim if result is :visit(x) { x.size == @size() }
+  claim if @is_on_course() and @probed_unknown() is some(unknown) and result is :visit(x) {
+    moves_only(unknown, @here().x, x)
+  }
+
   if @follow_up is some(follow_up) { follow_up.proposal() } else { @descent.proposal() }
 }
 
 // Takes the imbalances at the proposed point, or none if it was rejected.
 pub fn Search.learn(edit self, answer: List<F64>?) {
-  require if answer is some(imbalances) { imbalances.size == @size() }
+  require @is_ready(), if answer is some(imbalances) { imbalances.size == @size() }
+  proved require @proposal() is :visit(_)
+  claim identical(@typical_sizes(), (old self).typical_sizes())
+  claim if (old self).is_on_course() { @is_on_course() }
+
+  // It only moves to a point that wasn't rejected.
+  claim identical(@here(), (old self).here())
+    or answer is some(imbalances)
+      and (old self).proposal() is :visit(x)
+      and identical(@here().x, x)
+      and identical(@here().imbalances, imbalances)
+
+  // A rejected step limits the next, and only an answer to a step lifts the limit.
+  claim if (old self).probed_unknown() is none {
+    if answer is none and (old self).proposal() is :visit(x) {
+      must_stay_within(
+        @rejected_distance(),
+        vector.distance((old self).here().x, x, @typical_sizes()),
+      )
+        and must_stay_within(
+          @rejected_distance(),
+          (old self).rejected_distance() else F64.infinity(),
+        )
+    }
+  } else {
+    identical(@rejected_distance(), (old self).rejected_distance())
+  }
 
   if @probed_unknown() is some(unknown) and answer is some(imbalances) {
     @links.note(@here(), unknown, imbalances)

@@ -33,10 +33,15 @@ pub fn Survey.is_done(self) -> Bool { @columns.size == @size() }
 // The point whose imbalances the survey needs next.
 pub fn Survey.probe(self) -> List<F64> {
   require not @is_done()
+  claim moves_only(@columns.size, @origin.x, result)
 
   var x = copy @origin.x
   x[@columns.size] = @nudged()
   x
+}
+
+pub spec fn moves_only(unknown: Int, from: [F64], to: [F64]) -> Bool {
+  from.size == to.size and every j in 0..to.size { j == unknown or identical(from[j], to[j]) }
 }
 
 // Takes the imbalances at the probe, or none if it was rejected.
