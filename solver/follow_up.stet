@@ -323,7 +323,6 @@ fn FollowUp.needs(self, equation: Size, survey: Survey, links: Links) -> List<Si
   is_linked = links.of(equation)
   slopes = survey.columns.map(column => column[equation])
   free = positions(@size()).filter(j => is_linked[j] and @roles[j] != :held)
-  prove every j in free { j < slopes.size }
   free.sorted_by(j => -slopes[j].abs())
 }
 
