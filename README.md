@@ -63,7 +63,7 @@ A search that would end as `dead_end` or `stalled` first makes more calls, withi
 - Equations that conflict can pass for noise, if they miss by no more than the noise in others does, counted in the unknowns' sizes.
 
 ## Speed
-The slopes are a dense matrix. For n unknowns, measuring them takes n calls and n³ work, and each step after that takes one call and n² work. On one core, the example above took 6 microseconds, and fully coupled systems of 1,000 and 3,000 unknowns took 0.3 and 9 seconds. bench/main.stet reports how often the standard test systems are solved, and in how many calls.
+The slopes are a dense matrix. For n unknowns, measuring them takes n calls and n³ work, and each step after that takes one call and n² work. On one core, the example above took 6 microseconds, and fully coupled systems of 1,000 and 3,000 unknowns took 0.3 and 9 seconds. A search that fails takes longer: 6 to 12 seconds for 1,000 unknowns, of which the effort before it gives up was a fifth at most. Each part that's hopeless by itself costs over 100 calls to rule out, so a system with many can reach the default limit. bench/main.stet reports how often the standard test systems are solved, and in how many calls.
 
 ## What's proved
 These hold whatever your function returns (proved.stet).
@@ -80,6 +80,7 @@ One rule is checked at every step, and it's proved that no step gets past the ch
 
 These are only tested.
 - That it finds solutions at all, and that its reasons are right. It's tried on 13 systems of Moré, Garbow and Hillstrom, and on flat, noisy, fenced, capped and unsolvable ones.
+- All of "Before it gives up": that the easy equations get settled, that products are solved from zeros, that noise is told from a narrow miss, and that none of this changes the calls before it. The proved rules above hold throughout it.
 - The arithmetic of a step's length and of a sum of squares (`distance` and `exact_length` in solver/vector.stet), including that it gives no NaN. The proofs about shorter steps and the best point use the same functions as the code.
 - That the step after a rejection is at most half as long, apart from rounding, and how far a probe moves.
 - The order of severities, and the choice of the best point, where those round to a tie or are too large for a float. The sums often do tie, if one equation is far worse than the rest.
