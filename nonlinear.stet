@@ -6,8 +6,9 @@ must only panic explicitly
 
 import ./solver/balance
 import ./solver/descent
+import ./solver/interval { list_on_bounds }
 import ./solver/marks
-import ./solver/problem { evaluation_limit, validate }
+import ./solver/problem { checked_bounds, evaluation_limit, validate }
 import ./solver/reason
 import ./solver/search { Search }
 import ./solver/survey { Point }
@@ -17,11 +18,19 @@ pub type Problem = problem.Problem
 pub type InvalidProblem = problem.InvalidProblem
 pub type Reason = reason.Reason
 pub type Unmet = balance.Unmet
+pub type OnBound = interval.OnBound
+pub type Side = interval.Side
 
 pub type Outcome = solved(Solution) | unsolved(BestPoint)
 
 // A point at which every equation meets its tolerance.
-pub data Solution { x: List<F64>, imbalances: List<F64>, evaluations: Int }
+pub data Solution {
+  x: List<F64>,
+  imbalances: List<F64>,
+  evaluations: Int,
+  // Exactly the unknowns that equal a bound here, in their own order.
+  on_bounds: List<OnBound> = [],
+}
 
 // Of all the points that were tried, the one with the least sum of squared imbalances, with each
 // counted in its own tolerances.
@@ -32,6 +41,8 @@ pub data BestPoint {
   unmet: List<Unmet>,
   reason: Reason,
   evaluations: Int,
+  // Exactly the unknowns that equal a bound here, in their own order.
+  on_bounds: List<OnBound> = [],
 }
 
 // Looks for values of the unknowns that bring every imbalance within its tolerance.
@@ -41,10 +52,12 @@ pub data BestPoint {
 pub fn solve<E>(given: Problem, equations: fn([F64]) -> List<F64>? fails E) -> Outcome
     fails InvalidProblem | E {
   validate(given)
+  bounds = checked_bounds(given)
   first = evaluate(given.guess, equations) else fail InvalidProblem.guess_rejected
   var best = Point { x: given.guess, imbalances: first }, evaluations = 1
   if balance.all_met(first, given.tolerances) {
-    return :solved(Solution { x: given.guess, imbalances: first, evaluations })
+    on_bounds = list_on_bounds(given.guess, bounds)
+    return :solved(Solution { x: given.guess, imbalances: first, evaluations, on_bounds })
   }
 
   var search = Search.new(best, given.typical_sizes, given.tolerances)
@@ -83,7 +96,8 @@ pub fn solve<E>(given: Problem, equations: fn([F64]) -> List<F64>? fails E) -> O
 
     if answer is some(imbalances) {
       if balance.all_met(imbalances, given.tolerances) {
-        return :solved(Solution { x, imbalances, evaluations })
+        on_bounds = list_on_bounds(x, bounds)
+        return :solved(Solution { x, imbalances, evaluations, on_bounds })
       }
 
       if balance.is_better(imbalances, best.imbalances, given.tolerances) {
@@ -101,6 +115,7 @@ pub fn solve<E>(given: Problem, equations: fn([F64]) -> List<F64>? fails E) -> O
     unmet,
     reason: ending,
     evaluations,
+    on_bounds: list_on_bounds(best.x, bounds),
   })
 }
 

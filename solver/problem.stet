@@ -2,6 +2,8 @@
 
 must not panic
 
+import ./interval { Interval }
+
 pub data Problem {
   // Where the search starts, with a value for each unknown.
   guess: List<F64>,
@@ -11,6 +13,10 @@ pub data Problem {
   tolerances: List<F64>,
   // The most calls of the function. The default is 200 for each unknown, and 1,000 more.
   max_evaluations: Int? = none,
+  // For each unknown, the least and the most that it may be. An infinity leaves that side open, and
+  // equal bounds fix the unknown.
+  lower_bounds: List<F64>? = none,
+  upper_bounds: List<F64>? = none,
 }
 
 // Each number in a case is a position in the list that it names, or else the size that was found.
@@ -23,6 +29,12 @@ pub type InvalidProblem =
   | bad_tolerance(Int)
   | no_evaluations_allowed
   | guess_rejected
+  | wrong_lower_bound_count(Int)
+  | wrong_upper_bound_count(Int)
+  | bad_lower_bound(Int)
+  | bad_upper_bound(Int)
+  | crossed_bounds(Int)
+  | guess_out_of_bounds(Int)
 
 InvalidProblem is Shown {
   fn text(self) -> Text {
@@ -36,6 +48,12 @@ InvalidProblem is Shown {
       :bad_tolerance(at) => "tolerances[{at}] isn't positive and finite"
       :no_evaluations_allowed => "max_evaluations must be at least 1"
       :guess_rejected => "the function rejects the guess, or isn't finite there"
+      :wrong_lower_bound_count(n) => "there must be as many lower bounds as unknowns, and not {n}"
+      :wrong_upper_bound_count(n) => "there must be as many upper bounds as unknowns, and not {n}"
+      :bad_lower_bound(at) => "lower_bounds[{at}] is NaN"
+      :bad_upper_bound(at) => "upper_bounds[{at}] is NaN"
+      :crossed_bounds(at) => "lower_bounds[{at}] is above upper_bounds[{at}]"
+      :guess_out_of_bounds(at) => "guess[{at}] is outside its bounds"
     }
   }
 }
@@ -52,6 +70,25 @@ pub fn validate(problem: Problem) fails InvalidProblem {
   if typical_sizes.find_where(is_bad_scale) is some(at) { fail :bad_typical_size(at) }
   if tolerances.find_where(is_bad_scale) is some(at) { fail :bad_tolerance(at) }
   if evaluation_limit(problem) < 1 { fail :no_evaluations_allowed }
+}
+
+// Returns each unknown's bounds, once they're known to make sense and to allow the guess.
+pub fn checked_bounds(problem: Problem) -> List<Interval> fails InvalidProblem {
+  size = problem.guess.size
+  lower = problem.lower_bounds else List.filled(size, -F64.infinity())
+  upper = problem.upper_bounds else List.filled(size, F64.infinity())
+  if lower.size != size { fail :wrong_lower_bound_count(lower.size) }
+  if upper.size != size { fail :wrong_upper_bound_count(upper.size) }
+  if lower.find_where(bound => bound.is_nan()) is some(at) { fail :bad_lower_bound(at) }
+  if upper.find_where(bound => bound.is_nan()) is some(at) { fail :bad_upper_bound(at) }
+
+  bounds = List.filled_by(size, j => Interval { lower: lower[j], upper: upper[j] })
+  if bounds.find_where(ends => ends.lower > ends.upper) is some(at) { fail :crossed_bounds(at) }
+  for at, value in problem.guess {
+    if bounds[at].excludes(value) { fail :guess_out_of_bounds(at) }
+  }
+
+  bounds
 }
 
 fn is_bad_scale(value: F64) -> Bool { not (value > 0.0 and value.is_finite()) }

@@ -1,0 +1,38 @@
+// The values that an unknown may take.
+
+must not panic
+
+// Both ends are allowed, and an infinite one is no bound.
+pub data Interval { lower: F64 = -F64.infinity(), upper: F64 = F64.infinity() }
+
+pub type Side = lower | upper | fixed
+
+// An unknown that equals one of its bounds, or both if it's fixed.
+pub data OnBound {
+  // Its position among the unknowns, from 0.
+  unknown: Size,
+  side: Side,
+}
+
+pub fn Interval.excludes(self, value: F64) -> Bool { value < @lower or value > @upper }
+
+// None unless the value is on a bound.
+pub fn Interval.side(self, value: F64) -> Side? {
+  match (value == @lower, value == @upper) {
+    (true, true) => :fixed
+    (true, false) => :lower
+    (false, true) => :upper
+    (false, false) => none
+  }
+}
+
+pub fn list_on_bounds(x: [F64], bounds: [Interval]) -> List<OnBound> {
+  require x.size == bounds.size
+
+  var found = List<OnBound>()
+  for unknown, value in x {
+    if bounds[unknown].side(value) is some(side) { found.push(OnBound { unknown, side }) }
+  }
+
+  found
+}
