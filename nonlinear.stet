@@ -60,7 +60,7 @@ pub fn solve<E>(given: Problem, equations: fn([F64]) -> List<F64>? fails E) -> O
     return :solved(Solution { x: given.guess, imbalances: first, evaluations, on_bounds })
   }
 
-  var search = Search.new(best, given.typical_sizes, given.tolerances)
+  var search = Search.new(best, given.typical_sizes, given.tolerances, bounds)
   var ending = Reason.out_of_evaluations
   for _ in 1..evaluation_limit(given) {
     invariant search.size() == given.guess.size

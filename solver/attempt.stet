@@ -1,5 +1,6 @@
 // Descends on one part of a system as if it were the whole, with the other unknowns left alone.
 import ./descent { Descent, Proposal }
+import ./interval { Interval }
 import ./parts { Part }
 import ./survey { Point, moves_only }
 
@@ -20,16 +21,20 @@ pub fn Attempt.new(
   here: Point,
   typical_sizes: [F64],
   tolerances: [F64],
+  bounds: [Interval],
   rejected_distance: F64?,
 ) -> Attempt {
   proved require part.fits(tolerances.size) and part.pairs.size > 0
   require here.has_size(tolerances.size), typical_sizes.size == tolerances.size
-  claim result.size() == tolerances.size and result.probed_unknown() is not none
+  require bounds.size == tolerances.size
+  claim result.size() == tolerances.size
+  claim result.probed_unknown() is not none or result.proposal(here.x) is :stop(_)
 
   var descent = Descent.new(
     Point { x: of_unknowns(part, here.x), imbalances: of_equations(part, here.imbalances) },
     of_unknowns(part, typical_sizes),
     of_equations(part, tolerances),
+    part.pairs.map(pair => bounds[pair.unknown]),
     finest_step: finest_step,
   )
 

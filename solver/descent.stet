@@ -8,6 +8,7 @@ must not panic
 
 import ./balance
 import ./dogleg
+import ./interval { Interval }
 import ./pace { Pace }
 import ./pass { Pass, fine_nudge }
 import ./qr { Qr }
@@ -20,6 +21,7 @@ pub type Descent {
   pass: Pass,
   pub readonly typical_sizes: List<F64>,
   pub readonly tolerances: List<F64>,
+  pub readonly bounds: List<Interval>,
   // It gives up once a step fails that's within this share of the unknowns' sizes.
   finest_step: F64,
   // These are set by the first survey. They're then kept, so that heights can be compared.
@@ -42,6 +44,7 @@ pub type Descent {
   stage: Stage,
 }
   claim @size() > 0 and @tolerances.size == @size() and @here.has_size(@size())
+  claim @bounds.size == @size()
   claim @weights.is_empty() or @weights.size == @size()
   claim match @stage {
     :surveying(survey) => survey.size() == @size()
@@ -50,6 +53,11 @@ pub type Descent {
   }
 
 type Stage = surveying(Survey) | stepping(List<F64>) | stopped(Reason)
+
+// A new survey is only done if no unknown can move.
+fn Stage.starting(take survey: Survey) -> Stage {
+  if survey.is_done() { :stopped(:dead_end) } else { :surveying(survey) }
+}
 
 pub type Proposal = visit(List<F64>) | stop(Reason)
 
@@ -66,22 +74,24 @@ pub fn Descent.new(
   start: Point,
   typical_sizes: [F64],
   tolerances: [F64],
+  bounds: [Interval],
   pass: Pass = :quick,
   finest_step: F64 = F64.epsilon(),
 ) -> Descent {
   require typical_sizes.size > 0, tolerances.size == typical_sizes.size
-  require start.has_size(typical_sizes.size)
+  require start.has_size(typical_sizes.size), bounds.size == typical_sizes.size
   claim identical(result.here, start)
 
   Descent {
     pass,
     typical_sizes,
     tolerances,
+    bounds,
     finest_step,
     here: start,
     region: Region.new(vector.length(sizes_at(start.x, typical_sizes))),
     pace: Pace.new(pass.drop, pass.patience),
-    stage: :surveying(Survey.new(start, typical_sizes, pass.nudge)),
+    stage: Stage.starting(Survey.new(start, typical_sizes, bounds, pass.nudge)),
   }
 }
 
@@ -132,7 +142,7 @@ pub fn Descent.restart_if_stopped(edit self, best: Point) {
 
   // A rejection shrinks the next step even across passes, so a blocked descent has none left.
   if reason == :blocked { return }
-  var next = Descent.new(best, @typical_sizes, @tolerances, pass, @finest_step)
+  var next = Descent.new(best, @typical_sizes, @tolerances, @bounds, pass, @finest_step)
   if @rejected_distance is some(distance) {
     (next.region, next.rejected_distance) = (@region, distance)
   }
@@ -345,7 +355,7 @@ fn Descent.is_level(self) -> Bool {
 }
 
 fn Descent.rebuild_slopes(edit self) {
-  @stage = :surveying(Survey.new(@here, @typical_sizes, @pass.nudge))
+  @stage = Stage.starting(Survey.new(@here, @typical_sizes, @bounds, @pass.nudge))
 }
 
 // Whether a step moves no unknown by more than this fraction of its size.

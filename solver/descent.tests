@@ -2,7 +2,7 @@ import random
 
 // Returns a descent on x - 0.5 = 0 that has measured its slope at 0, and is about to step.
 fn ready_to_step() -> Descent {
-  var descent = Descent.new(Point { x: [0.0], imbalances: [-0.5] }, [1.0], [1e-9])
+  var descent = Descent.new(Point { x: [0.0], imbalances: [-0.5] }, [1.0], [1e-9], [Interval {}])
   :visit(probe) = descent.proposal() else panic("it begins with a probe")
   descent.learn([probe[0] - 0.5])
   descent
@@ -28,7 +28,7 @@ test "it gives up once its steps are lost in rounding" {
 }
 
 test "slopes that suggest no step stop it, without another call" {
-  var descent = Descent.new(Point { x: [0.0], imbalances: [1.0] }, [1.0], [1e-9])
+  var descent = Descent.new(Point { x: [0.0], imbalances: [1.0] }, [1.0], [1e-9], [Interval {}])
   for _ in 0..2 { descent.learn([1.0]) }  // It's level on both sides.
   expect descent.proposal() == :stop(:dead_end)
 }
@@ -41,7 +41,8 @@ test "a step that's no shorter than the rejected one isn't taken, whatever the r
 }
 
 test "steps that overflow go on shrinking until one doesn't" {
-  var descent = Descent.new(Point { x: [1.5e308], imbalances: [-9.0] }, [1e308], [1e-9])
+  var descent =
+    Descent.new(Point { x: [1.5e308], imbalances: [-9.0] }, [1e308], [1e-9], [Interval {}])
   descent.learn([-9.0 + 1e-8])
   for _ in 0..3 {
     expect descent.proposal() == :visit([F64.infinity()])
@@ -54,7 +55,7 @@ test "steps that overflow go on shrinking until one doesn't" {
 test "ground that falls away in either direction isn't level" {
   sign = each(1.0, -1.0)
   (slope, is_level) = each((0.0005, true), (0.002, false))
-  var descent = Descent.new(Point { x: [0.0], imbalances: [1.0] }, [1.0], [1e-9])
+  var descent = Descent.new(Point { x: [0.0], imbalances: [1.0] }, [1.0], [1e-9], [Interval {}])
   descent.learn([1.0 + sign * slope * fine_nudge])
   expect descent.is_level() == is_level
 }
@@ -103,7 +104,8 @@ test "a rejection shrinks the next step even if a new pass takes it" {
 test "whatever came before, a rejected step isn't accepted, and halves the next" (seed: u32) {
   var rng = random.new(seed)
   start = Point { x: [rng.normal(), rng.normal()], imbalances: [9.0, 9.0] }
-  var descent = Descent.new(start, [1.0, 30.0], [1e-9, 1e-3]), limit = F64.infinity()
+  var descent = Descent.new(start, [1.0, 30.0], [1e-9, 1e-3], [Interval {}; 2])
+  var limit = F64.infinity()
   for _ in 0..150 {
     descent.restart_if_stopped(descent.here)
     :visit(x) = descent.proposal() else break
@@ -125,7 +127,8 @@ test "after a rejection the next point is nearer, even if steps are lost in roun
   typical_sizes = List.filled_by(2, _ => rng.normal().exp())
   rows = List.filled_by(2, _ => List.filled_by(3, _ => rng.normal()))
   start = Point { x: guess, imbalances: rows.map(row => row[2]) }
-  var descent = Descent.new(start, typical_sizes, [1e-30, 1e-30]), limit = F64.infinity()
+  var descent = Descent.new(start, typical_sizes, [1e-30, 1e-30], [Interval {}; 2])
+  var limit = F64.infinity()
   for _ in 0..200 {
     descent.restart_if_stopped(descent.here)
     :visit(x) = descent.proposal() else break

@@ -12,6 +12,7 @@ import ./attempt { Attempt }
 import ./balance
 import ./crossing { Crossing }
 import ./descent { Proposal, must_stay_within }
+import ./interval { Interval }
 import ./leap
 import ./links { Links }
 import ./parts { Part, positions }
@@ -24,6 +25,7 @@ import ./vector
 pub type FollowUp {
   pub readonly typical_sizes: List<F64>,
   tolerances: List<F64>,
+  pub readonly bounds: List<Interval>,
   // Why the descent on the whole system stopped.
   first_reason: Reason,
   pub readonly here: Point,
@@ -45,7 +47,7 @@ pub type FollowUp {
   stage: Stage,
 }
   claim @size() > 0 and @tolerances.size == @size() and @here.has_size(@size())
-  claim @roles.size == @size() and @failures.size == @size()
+  claim @roles.size == @size() and @failures.size == @size() and @bounds.size == @size()
   claim every part in @waiting { part.fits(@size()) }
   claim match @stage {
     :surveying(survey, _) => survey.size() == @size()
@@ -63,6 +65,11 @@ type Stage =
   | between
   | stopped(Reason)
 
+// A new survey is only done if no unknown can move.
+fn Stage.starting(take survey: Survey, purpose: Purpose) -> Stage {
+  if survey.is_done() { :stopped(:dead_end) } else { :surveying(survey, purpose) }
+}
+
 type Purpose = to_leap | to_cross
 
 // In a round, an unknown is moved for some part or is spare. If its part fails, it's either held
@@ -76,20 +83,22 @@ pub fn FollowUp.new(
   best: Point,
   typical_sizes: [F64],
   tolerances: [F64],
+  bounds: [Interval],
   rejected_distance: F64?,
 ) -> FollowUp {
   require typical_sizes.size > 0, tolerances.size == typical_sizes.size
-  require best.has_size(typical_sizes.size)
+  require best.has_size(typical_sizes.size), bounds.size == typical_sizes.size
 
   FollowUp {
     typical_sizes,
     tolerances,
+    bounds,
     first_reason,
     here: best,
     rejected_distance,
     roles: List.filled(tolerances.size, :spare),
     failures: List.filled(tolerances.size, none),
-    stage: :surveying(Survey.new(best, typical_sizes, Pass.wide.nudge), :to_leap),
+    stage: Stage.starting(Survey.new(best, typical_sizes, bounds, Pass.wide.nudge), :to_leap),
   }
 }
 
@@ -282,7 +291,7 @@ fn FollowUp.land(edit self, take landing: Point) {
 
 fn FollowUp.start_survey(edit self, purpose: Purpose) {
   width = if purpose == :to_cross { crossing.reach } else { Pass.wide.nudge }
-  @stage = :surveying(Survey.new(@here, @typical_sizes, width), purpose)
+  @stage = Stage.starting(Survey.new(@here, @typical_sizes, @bounds, width), purpose)
 }
 
 fn FollowUp.unmet(self, point: Point) -> List<Size> {
@@ -339,7 +348,7 @@ fn FollowUp.start_next_attempt(edit self, best: Point, links: Links) {
       continue
     }
 
-    attempt = Attempt.new(part, @here, @typical_sizes, @tolerances, @rejected_distance)
+    attempt = Attempt.new(part, @here, @typical_sizes, @tolerances, @bounds, @rejected_distance)
     @stage = :attempting(attempt)
     return
   }

@@ -3,7 +3,7 @@
 must not panic
 
 // Both ends are allowed, and an infinite one is no bound.
-pub data Interval { lower: F64 = -F64.infinity(), upper: F64 = F64.infinity() }
+pub data Interval { lower: F64 = -F64.infinity(), upper: F64 = F64.infinity() } where lower <= upper
 
 pub type Side = lower | upper | fixed
 
@@ -15,6 +15,23 @@ pub data OnBound {
 }
 
 pub fn Interval.excludes(self, value: F64) -> Bool { value < @lower or value > @upper }
+
+pub fn Interval.is_fixed(self) -> Bool { @lower == @upper }
+
+// The value itself, or the bound that it's beyond.
+pub fn Interval.nearest(self, value: F64) -> F64 {
+  if value < @lower { @lower } else if value > @upper { @upper } else { value }
+}
+
+// The move from a value to the bound that lies in this direction.
+pub fn Interval.room(self, value: F64, direction: F64) -> F64 {
+  if direction < 0.0 { @lower - value } else { @upper - value }
+}
+
+// The move from a value to its farther bound.
+pub fn Interval.most_room(self, value: F64) -> F64 {
+  if value - @lower > @upper - value { @lower - value } else { @upper - value }
+}
 
 // None unless the value is on a bound.
 pub fn Interval.side(self, value: F64) -> Side? {

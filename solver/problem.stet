@@ -81,9 +81,11 @@ pub fn checked_bounds(problem: Problem) -> List<Interval> fails InvalidProblem {
   if upper.size != size { fail :wrong_upper_bound_count(upper.size) }
   if lower.find_where(bound => bound.is_nan()) is some(at) { fail :bad_lower_bound(at) }
   if upper.find_where(bound => bound.is_nan()) is some(at) { fail :bad_upper_bound(at) }
+  for at in 0..size {
+    if lower[at] > upper[at] { fail :crossed_bounds(at) }
+  }
 
   bounds = List.filled_by(size, j => Interval { lower: lower[j], upper: upper[j] })
-  if bounds.find_where(ends => ends.lower > ends.upper) is some(at) { fail :crossed_bounds(at) }
   for at, value in problem.guess {
     if bounds[at].excludes(value) { fail :guess_out_of_bounds(at) }
   }

@@ -5,6 +5,7 @@ must not panic
 
 import ./descent { Descent, Proposal, must_stay_within }
 import ./follow_up { FollowUp }
+import ./interval { Interval }
 import ./links { Links }
 import ./survey { Point, moves_only }
 import ./vector
@@ -15,12 +16,17 @@ pub type Search { descent: Descent, follow_up: FollowUp? = none, links: Links }
     identical(follow_up.typical_sizes, @descent.typical_sizes)
   }
 
-pub fn Search.new(start: Point, typical_sizes: [F64], tolerances: [F64]) -> Search {
+pub fn Search.new(
+  start: Point,
+  typical_sizes: [F64],
+  tolerances: [F64],
+  bounds: [Interval],
+) -> Search {
   require typical_sizes.size > 0, tolerances.size == typical_sizes.size
-  require start.has_size(typical_sizes.size)
+  require start.has_size(typical_sizes.size), bounds.size == typical_sizes.size
 
   Search {
-    descent: Descent.new(start, typical_sizes, tolerances),
+    descent: Descent.new(start, typical_sizes, tolerances, bounds),
     links: Links.new(typical_sizes.size),
   }
 }
@@ -79,7 +85,8 @@ pub fn Search.prepare(edit self, best: Point) {
   @descent.restart_if_stopped(best)
   if @descent.ending() is some(reason) and reason is :dead_end | :stalled {
     @follow_up = FollowUp.new(
-      reason, best, @descent.typical_sizes, @descent.tolerances, @descent.rejected_distance,
+      reason, best, @descent.typical_sizes, @descent.tolerances, @descent.bounds,
+      @descent.rejected_distance,
     )
   }
 }

@@ -29,8 +29,9 @@ test "it goes just as the passes do, and then a rejection still halves the next 
   tolerances = List.filled_by(size, _ => F64(10.0).powi(-rng.between(2, 12)))
   guess = List.filled_by(size, _ => rng.normal())
   var best = Point { x: guess, imbalances: system.at(guess) }, limit = F64.infinity()
-  var search = Search.new(best, typical_sizes, tolerances)
-  var passes = Descent.new(best, typical_sizes, tolerances)
+  bounds = List.filled(size, Interval {})
+  var search = Search.new(best, typical_sizes, tolerances, bounds)
+  var passes = Descent.new(best, typical_sizes, tolerances, bounds)
   rejection_rate = rng.float()
   for _ in 0..1000 {
     search.prepare(best)

@@ -1,4 +1,5 @@
 // Measures the slopes at a point, by nudging one unknown at a time.
+import ./interval { Interval }
 import ./vector
 
 pub data Point { x: List<F64>, imbalances: List<F64> }
@@ -8,6 +9,7 @@ pub fn Point.has_size(self, size: Int) -> Bool { @x.size == size and @imbalances
 pub type Survey {
   pub readonly origin: Point,
   typical_sizes: List<F64>,
+  bounds: List<Interval>,
   // A first nudge, as a fraction of its unknown's size.
   width: F64,
   // The next nudge, in the same terms. It differs from the width after a rejected or level probe.
@@ -19,11 +21,18 @@ pub type Survey {
 }
   claim @origin.has_size(@typical_sizes.size) and @columns.size <= @typical_sizes.size
   claim every column in @columns { column.size == @typical_sizes.size }
+  claim @bounds.size == @typical_sizes.size
 
-pub fn Survey.new(origin: Point, typical_sizes: [F64], width: F64) -> Survey {
-  require origin.has_size(typical_sizes.size)
+// A move by less than this share of a value is too near its rounding to show a slope.
+const least_move = 1e-12
 
-  Survey { origin, typical_sizes, width, nudge: width }
+// If every unknown is fixed, the survey is done at once.
+pub fn Survey.new(origin: Point, typical_sizes: [F64], bounds: [Interval], width: F64) -> Survey {
+  require origin.has_size(typical_sizes.size), bounds.size == typical_sizes.size
+
+  var survey = Survey { origin, typical_sizes, bounds, width, nudge: width }
+  survey.skip_fixed()
+  survey
 }
 
 pub fn Survey.size(self) -> Size { @typical_sizes.size }
@@ -51,7 +60,8 @@ pub fn Survey.learn(edit self, answer: List<F64>?) {
   if answer is some(imbalances) and @slopes(imbalances) is some(column) {
     // The origin may be at a cap, where the function is level on one side only.
     is_level = column.all(slope => slope == 0.0)
-    if is_level and @nudge == @width { @nudge = -@width } else { @finish_column(column) }
+    has_other_side = @nudge == @width and @has_room(-@width * @unit(@columns.size))
+    if is_level and has_other_side { @nudge = -@width } else { @finish_column(column) }
     return
   }
 
@@ -72,8 +82,31 @@ pub fn Survey.learn(edit self, answer: List<F64>?) {
 fn Survey.nudged(self) -> F64 {
   require not @is_done()
 
-  value = @origin.x[@columns.size]
-  value + @nudge * away_from_zero(value, @typical_sizes[@columns.size])
+  unit = @unit(@columns.size)
+  nudge = if @has_room(@nudge * unit) { @nudge } else { @nudge.abs() }
+  @bounds[@columns.size].nearest(@origin.x[@columns.size] + nudge * unit)
+}
+
+fn Survey.has_room(self, move: F64) -> Bool {
+  require not @is_done()
+
+  not @bounds[@columns.size].excludes(@origin.x[@columns.size] + move)
+}
+
+// The move that an unknown's nudges are fractions of. There's room for the first of them.
+fn Survey.unit(self, unknown: Size) -> F64 {
+  require unknown < @size()
+
+  (value, bounds) = (@origin.x[unknown], @bounds[unknown])
+  size = away_from_zero(value, @typical_sizes[unknown])
+  if not bounds.excludes(value + @width * size) { return size }
+  if not bounds.excludes(value - @width * size) { return -size }
+
+  // The function may bend within so narrow a range, or hardly change. A nudge by the root of the
+  // width, as a share of the room, allows for both.
+  room = bounds.most_room(value)
+  share = min(max(@width.sqrt(), least_move * (value / room).abs()), 1.0)
+  share * room / @width
 }
 
 // A move by an unknown's whole size. Crossing zero would be the likeliest way to be rejected.
@@ -97,4 +130,12 @@ fn Survey.finish_column(edit self, take column: List<F64>) {
 
   @columns.push(column)
   @nudge = @width
+  @skip_fixed()
+}
+
+// A fixed unknown can't be probed, so its slopes are left at zero.
+fn Survey.skip_fixed(edit self) {
+  while not @is_done() and @bounds[@columns.size].is_fixed() {
+    @columns.push(List.filled(@size(), 0.0))
+  }
 }
