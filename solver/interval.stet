@@ -23,10 +23,13 @@ pub fn Interval.nearest(self, value: F64) -> F64 {
   if value < @lower { @lower } else if value > @upper { @upper } else { value }
 }
 
-// The move from a value to the bound that lies in this direction.
-pub fn Interval.room(self, value: F64, direction: F64) -> F64 {
-  if direction < 0.0 { @lower - value } else { @upper - value }
+// The bound that lies in this direction.
+pub fn Interval.end(self, direction: F64) -> F64 {
+  if direction < 0.0 { @lower } else { @upper }
 }
+
+// The move from a value to that bound.
+pub fn Interval.room(self, value: F64, direction: F64) -> F64 { @end(direction) - value }
 
 // The move from a value to its farther bound.
 pub fn Interval.most_room(self, value: F64) -> F64 {

@@ -106,6 +106,34 @@ pub fn Qr.add_outer_product(edit self, left: [F64], right: [F64]) {
   for row in 1..size { @eliminate(row - 1, row, end: 2 * size) }
 }
 
+// Makes these columns zero, so that `solve` comes as near to its target as the others can. Q loses
+// the directions that are then out of reach, so nothing can be added to the matrix afterward.
+pub fn Qr.drop_columns(edit self, is_dropped: [Bool]) {
+  require is_dropped.size == @size()
+  claim @size() == (old self).size()
+
+  size = @size()
+  for i in 0..size {
+    for j in i..size {
+      if is_dropped[j] { @rows[i][j] = 0.0 }
+    }
+  }
+
+  // A dropped column's row has lost its pivot, so what's left of it goes into the later rows.
+  for pivot in 0..size {
+    if is_dropped[pivot] { continue }
+    for row in 0..pivot {
+      if not is_dropped[row] or @rows[row][pivot] == 0.0 { continue }
+      rotation = Rotation.clearing(@rows[pivot][pivot], @rows[row][pivot])
+      @rows.edit_two(pivot, row, (a, b) => rotation.apply(edit a[pivot..], edit b[pivot..]))
+    }
+  }
+
+  for row in 0..size {
+    if is_dropped[row] { @rows[row] = List.filled(2 * size, 0.0) }
+  }
+}
+
 // Makes `row` zero in the pivot's column.
 fn Qr.eliminate(edit self, pivot: Int, row: Int, end: Int) {
   require 0 <= pivot < row < @size() <= end <= 2 * @size()

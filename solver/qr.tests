@@ -54,3 +54,25 @@ test "a singular matrix answers with a direction that it ignores" {
 }
 
 expect Qr.from_columns([[0.0]]).solve([1.0]) is none
+
+test "with columns dropped, in one go or two, the others come as near as they can" (seed: u16) {
+  var rng = random.new(seed)
+  size = Size(rng.between(2, 8))
+  columns = List.filled_by(size, _ => random_vector(edit rng, size))
+  (target, kept) = (random_vector(edit rng, size), rng.below(size))
+  var qr = Qr.from_columns(columns), is_dropped = List.filled(size, false)
+  for _ in 0..2 {
+    for j in 0..size {
+      if j != kept and rng.chance(0.3) { is_dropped[j] = true }
+    }
+
+    qr.drop_columns(is_dropped)
+    x = qr.solve(target) else panic("no answer")
+    margin = 1e-11 * (1.0 + vector.length(x))
+    expect is_close(qr.times(x), plain_times(columns, x), margin)
+    miss = vector.difference(plain_times(columns, x), target)
+    for j, column in columns {
+      expect if is_dropped[j] { x[j] == 0.0 } else { math.dot(column, miss).abs() <= margin }
+    }
+  }
+}
