@@ -14,6 +14,7 @@ import ./pass { Pass, fine_nudge }
 import ./qr { Qr }
 import ./reason { Reason }
 import ./region { Region }
+import ./slide
 import ./survey { Point, Survey }
 import ./vector
 
@@ -222,12 +223,44 @@ fn Descent.plan_step(edit self) {
   require @has_slopes()
 
   legs = if @is_going_straight { 0 } else { @pass.downhill_legs }
-  step = dogleg.step(@slopes, @weighted(@here.imbalances), @region.radius, legs)
+  imbalances = @weighted(@here.imbalances)
+  var step = dogleg.step(@slopes, imbalances, @region.radius, legs)
+  if @crosses_bound(step) {
+    step = slide.step(@slopes, imbalances, @rooms(), @region.radius, legs)
+  }
+
   if 0.0 < vector.length(step) < F64.infinity() and @is_short_enough(step) {
     @stage = :stepping(step)
   } else {
     @give_up()
   }
+}
+
+fn Descent.crosses_bound(self, step: [F64]) -> Bool {
+  require step.size == @size()
+
+  for j, bounds in @bounds {
+    (value, move) = (@here.x[j], step[j] * @typical_sizes[j])
+    if bounds.excludes(value + move) or move != 0.0 and value == bounds.end(move) {
+      // A point that overflows even so is never tried, and only shrinks the region.
+      return vector.is_finite(@destination(step))
+    }
+  }
+
+  false
+}
+
+// The steps that each unknown has room for. They're a hair too long, so that rounding can't leave
+// one short of its bound, and `destination` takes off the excess.
+fn Descent.rooms(self) -> List<Interval> {
+  List.filled_by(@size(), j => {
+    (value, bounds, unit) = (@here.x[j], @bounds[j], @typical_sizes[j])
+    stretch = 1.0 + 4.0 * F64.epsilon()
+    Interval.around_zero(
+      (bounds.lower - value) / unit * stretch,
+      (bounds.upper - value) / unit * stretch,
+    )
+  })
 }
 
 // The region halves the step after a rejection, but rounding could stretch a tiny one back again.
@@ -374,7 +407,7 @@ fn Descent.sizes(self) -> List<F64> { sizes_at(@here.x, @typical_sizes) }
 fn Descent.destination(self, step: [F64]) -> List<F64> {
   require step.size == @size()
 
-  List.filled_by(step.size, j => @here.x[j] + step[j] * @typical_sizes[j])
+  List.filled_by(step.size, j => @bounds[j].nearest(@here.x[j] + step[j] * @typical_sizes[j]))
 }
 
 // How far a step really goes, once each unknown is rounded to a float.

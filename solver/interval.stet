@@ -14,6 +14,11 @@ pub data OnBound {
   side: Side,
 }
 
+// The moves from `down` to `up`, which always include staying still.
+pub fn Interval.around_zero(down: F64, up: F64) -> Interval {
+  Interval { lower: if down < 0.0 { down } else { 0.0 }, upper: if up > 0.0 { up } else { 0.0 } }
+}
+
 pub fn Interval.excludes(self, value: F64) -> Bool { value < @lower or value > @upper }
 
 pub fn Interval.is_fixed(self) -> Bool { @lower == @upper }

@@ -57,3 +57,67 @@ test "either outcome lists exactly the unknowns that equal a bound" {
     OnBound { unknown: 3, side: :lower },
   ]
 }
+
+// Solves it, and checks that no call is outside the bounds.
+fn solve(given: Problem, equations: fn([F64]) -> List<F64>?) -> Outcome {
+  nonlinear.solve(given, x => {
+    for j, value in x {
+      if given.lower_bounds is some(lower) { expect value >= lower[j] }
+      if given.upper_bounds is some(upper) { expect value <= upper[j] }
+    }
+
+    equations(x)
+  })
+}
+
+fn is_solved_near(outcome: Outcome, expected: [F64], margin: F64 = 1e-6) -> Bool {
+  :solved(found) = outcome else return false
+  List.filled_by(expected.size, j => (found.x[j] - expected[j]).abs()).all(gap => gap <= margin)
+}
+
+fn line_and_parabola(x: [F64]) -> List<F64>? {
+  [x[0] + 2.0 * x[1] - 3.0, 3.0 * x[0] * x[0] - x[1] - 2.0]
+}
+
+test "it slides along a bound, where rejecting points leaves it blocked" {
+  outcome = solve(bounded([0.0, 0.0], [0.0, 0.0]), line_and_parabola)
+  expect is_solved_near(outcome, [1.0, 1.0]) and on_bounds(outcome).is_empty()
+
+  rejecting = solve(bounded([0.0, 0.0]), x => {
+    if x.any(value => value < 0.0) { none } else { line_and_parabola(x) }
+  })
+
+  expect rejecting is :unsolved(best) and best.reason == :blocked
+}
+
+test "if the function rejects a point on a bound, the next step is half as far as that point" {
+  var visited = List<F64>()
+  outcome = solve(
+    Problem { ..bounded([1.0], [0.0], [10.0]), typical_sizes: [each(1.0, 8.0)] },
+    x => {
+      visited.push(x[0])
+      [x[0].ln() + 5.0]
+    },
+  )
+
+  expect is_solved_near(outcome, [0.006738], margin: 5e-7)
+  expect visited[2..4] == [0.0, 0.5]
+}
+
+test "a range that's narrower than a probe is solved, even if the function bends in it" {
+  given = Problem { ..bounded([1e-10], [1e-10], [3e-10]), tolerances: [1e-3] }
+  expect is_solved_near(solve(given, x => [1e10 * x[0] - 2.0]), [2e-10], margin: 1e-12)
+  expect solve(given, x => [(1e10 * x[0] - 1.8).powi(2) - 0.25]) is :solved(_)
+}
+
+test "a solution may lie on a bound, or in a corner" {
+  outcome = solve(bounded([0.3, 0.2], [0.0, 0.0], [1.0, each(1.0, 2.0)]), line_and_parabola)
+  expect is_solved_near(outcome, [1.0, 1.0])
+}
+
+test "the other unknowns are solved for beside a fixed one" {
+  given = bounded([2.0, 0.0], [2.0, -infinity], [2.0, infinity])
+  outcome = solve(given, x => [x[0] + x[1] - 5.0, x[0] - x[1] + 1.0])
+  expect is_solved_near(outcome, [2.0, 3.0])
+  expect on_bounds(outcome) == [OnBound { unknown: 0, side: :fixed }]
+}
