@@ -5,8 +5,10 @@ must not panic
 
 import math
 import ./balance
+import ./interval { Interval }
 import ./qr { Qr }
 import ./survey { Point }
+import ./trial { most_of_room }
 import ./vector
 
 // The length of the step, and of the probes for its slopes, as a share of the unknowns' sizes. This
@@ -20,6 +22,9 @@ const most_error = 0.2
 
 // Keeps singular slopes from giving a step in a direction that they ignore.
 const damping = 1e-9
+
+// An unknown is left alone if it has room for less than this share of its move.
+const least_fit = 1e-3
 
 pub type Crossing {
   // How far to move each unknown.
@@ -35,6 +40,50 @@ pub type Crossing {
 // `columns` are the slopes, as a survey gives them. Returns none if they put a zero out of reach.
 // allow(slow-guard): it goes through the columns anyway.
 pub fn Crossing.plan(
+  here: Point,
+  columns: [List<F64>],
+  typical_sizes: [F64],
+  tolerances: [F64],
+  bounds: [Interval],
+) -> Crossing? {
+  require here.has_size(columns.size), typical_sizes.size == columns.size
+  require tolerances.size == columns.size, every column in columns { column.size == columns.size }
+  require bounds.size == columns.size
+  claim if result is some(crossing) { crossing.size() == columns.size }
+
+  size = columns.size
+  var crossing = try Crossing.aim(here, columns, typical_sizes, tolerances)
+  fits = crossing.fits(here.x, bounds)
+  if fits.any(fit => fit < least_fit) {
+    usable = List.filled_by(size, j => if fits[j] < least_fit {
+      List.filled(size, 0.0)
+    } else {
+      columns[j]
+    })
+
+    crossing = try Crossing.aim(here, usable, typical_sizes, tolerances)
+  }
+
+  // Cutting just one unknown's move would spoil the aim.
+  share = try crossing.fits(here.x, bounds).min()
+  if share < least_fit { return none }
+  Crossing { ..crossing, direction: vector.times(crossing.direction, share) }
+}
+
+// For each unknown, the share of its move that it has room for.
+fn Crossing.fits(self, x: [F64], bounds: [Interval]) -> List<F64> {
+  require x.size == @size(), bounds.size == @size()
+
+  List.filled_by(@size(), j => {
+    move = @direction[j]
+    if not bounds[j].excludes(x[j] + move) { return 1.0 }
+    most_of_room * bounds[j].room(x[j], move) / move
+  })
+}
+
+// Plans the step as if there were no bounds.
+// allow(slow-guard): it goes through the columns anyway.
+fn Crossing.aim(
   here: Point,
   columns: [List<F64>],
   typical_sizes: [F64],

@@ -190,7 +190,7 @@ pub fn FollowUp.proposal(self) -> Proposal {
 
   match @stage {
     :surveying(survey, _) => :visit(survey.probe())
-    :leaping(trial) => :visit(trial.destination(@here.x))
+    :leaping(trial) => :visit(trial.destination(@here.x, @bounds))
     :crossing(_, x) => :visit(x)
     :attempting(attempt) => attempt.proposal(@here.x)
     :between => never
@@ -254,7 +254,7 @@ fn FollowUp.next_leap(self, survey: Survey) -> Stage? {
     @roles[j] != :held and unmet.all(i => survey.columns[j][i] == 0.0)
   })
 
-  direction = try leap.direction(@here.x, @typical_sizes, is_idle)
+  direction = try leap.direction(@here.x, @typical_sizes, @bounds, is_idle)
   trial = Trial.new(direction, @typical_sizes, @rejected_distance)
   if @can_try(trial) { :leaping(trial) } else { none }
 }
@@ -268,15 +268,15 @@ fn FollowUp.next_crossing(self, survey: Survey) -> Stage? {
       and @is_short_enough(x)
   }
 
-  crossing = try Crossing.plan(@here, survey.columns, @typical_sizes, @tolerances)
+  crossing = try Crossing.plan(@here, survey.columns, @typical_sizes, @tolerances, @bounds)
   trial = Trial.new(crossing.direction, @typical_sizes, @rejected_distance)
-  if @can_try(trial) { :crossing(crossing, trial.destination(@here.x)) } else { none }
+  if @can_try(trial) { :crossing(crossing, trial.destination(@here.x, @bounds)) } else { none }
 }
 
 fn FollowUp.can_try(self, trial: Trial) -> Bool {
   require trial.size() == @size()
 
-  not trial.has_given_up() and @is_short_enough(trial.destination(@here.x))
+  not trial.has_given_up() and @is_short_enough(trial.destination(@here.x, @bounds))
 }
 
 // A leap needn't improve anything. It's enough that the slopes may be of more use where it lands.

@@ -1,15 +1,30 @@
 // Moves unknowns together when they seem to have no effect one at a time, as in a product of zeros.
+import ./interval { Interval }
 import ./survey
+import ./trial { most_of_room }
 
 // Returns how far to move each unknown, or none if fewer than two are idle.
-pub fn direction(x: [F64], typical_sizes: [F64], is_idle: [Bool]) -> List<F64>? {
-  require x.size == is_idle.size, typical_sizes.size == is_idle.size
+pub fn direction(
+  x: [F64],
+  typical_sizes: [F64],
+  bounds: [Interval],
+  is_idle: [Bool],
+) -> List<F64>? {
+  require x.size == is_idle.size, typical_sizes.size == is_idle.size, bounds.size == is_idle.size
   claim if result is some(moves) { moves.size == x.size }
 
   if is_idle.count(is_it => is_it) < 2 { return none }
   List.filled_by(x.size, j => {
     // The shares are unequal, so that a difference of two unknowns changes too.
     share = if is_idle[j] { 1.0 - F64(j) / F64(2 * x.size) } else { 0.0 }
-    share * survey.away_from_zero(x[j], typical_sizes[j])
+    fitted(share, survey.away_from_zero(x[j], typical_sizes[j]), x[j], bounds[j])
   })
+}
+
+// A share of the whole move. If less than half of that fits, it goes to the side with more room.
+fn fitted(share: F64, whole: F64, value: F64, bounds: Interval) -> F64 {
+  var room = bounds.room(value, whole)
+  if room.abs() < share * whole.abs() / 2.0 { room = bounds.most_room(value) }
+  move = (share * whole).copysign(room)
+  if bounds.excludes(value + move) { share * most_of_room * room } else { move }
 }

@@ -1,5 +1,7 @@
 // Examples of problems with bounds, seeing only what a user can see.
+import math
 import nonlinear { InvalidProblem, OnBound, Outcome, Problem }
+import random
 
 const infinity = F64.infinity()
 
@@ -90,6 +92,25 @@ test "it slides along a bound, where rejecting points leaves it blocked" {
   expect rejecting is :unsolved(best) and best.reason == :blocked
 }
 
+test "95 in 100 systems with small positive roots are solved" {
+  set_time_limit(120s)
+  given = bounded(List.filled(4, each(1.0, 0.0)), List.filled(4, 0.0))
+  var rng = random.new(1), solved = 0
+  for _ in 0..1000 {
+    rows = List.filled_by(4, _ => List.filled_by(4, _ => rng.normal()))
+    root = List.filled_by(4, _ => F64(10.0).pow(-4.0 * rng.float()))
+    outcome =
+      solve(given, x => List.filled_by(4, i => mixture(rows, i, x) - mixture(rows, i, root)))
+    if outcome is :solved(_) { solved += 1 }
+  }
+
+  expect solved >= 950
+}
+
+fn mixture(rows: [List<F64>], i: Int, x: [F64]) -> F64 {
+  math.dot(rows[i], x) + 0.5 * x[i] * x[(i + 3) % 4]
+}
+
 test "if the function rejects a point on a bound, the next step is half as far as that point" {
   var visited = List<F64>()
   outcome = solve(
@@ -120,4 +141,42 @@ test "the other unknowns are solved for beside a fixed one" {
   outcome = solve(given, x => [x[0] + x[1] - 5.0, x[0] - x[1] + 1.0])
   expect is_solved_near(outcome, [2.0, 3.0])
   expect on_bounds(outcome) == [OnBound { unknown: 0, side: :fixed }]
+}
+
+fn products(x: [F64]) -> List<F64>? { [x[0] * x[1] - 1.0, x[1] * x[2] - 2.0, x[0] * x[2] - 3.0] }
+
+test "idle unknowns with no room on their side, or next to none, go the other way" {
+  given = bounded([0.0, 0.0, 0.0], upper: List.filled(3, each(0.0, 1e-9)))
+  expect is_solved_near(solve(given, products), [-1.224745, -0.816497, -2.449490], margin: 5e-7)
+}
+
+test "idle unknowns whose moves are cut to fit still move by unequal amounts" {
+  given = bounded([0.0, 0.0, 0.0], [0.0, 0.0, 0.0], [0.5, 0.5, 0.5])
+  expect solve(given, x => [x[2] * (x[0] - x[1]) - 0.1, 0.0, 0.0]) is :solved(_)
+}
+
+test "if moving together from a bound is rejected, it goes half as far on the same side" {
+  var moves = List<F64>()
+  outcome = solve(bounded([0.0, 0.0, 0.0], [0.0, 0.0, 0.0]), x => {
+    if x.count(value => value != 0.0) > 1 and moves.size < 3 {
+      moves.push(x[0])
+      return none
+    }
+
+    products(x)
+  })
+
+  expect moves == [1.0, 0.5, 0.25] and outcome is :solved(_)
+}
+
+// The reason, and the equations that are listed.
+fn verdict(outcome: Outcome) -> (nonlinear.Reason, List<Int>)? {
+  :unsolved(best) = outcome else return none
+  (best.reason, best.unmet.map(unmet => Int(unmet.equation)))
+}
+
+test "noise is found between close bounds, and beside an unknown that's on one" {
+  given = bounded([1.1447, 0.0], [1.1446, each(0.0, -1.0)], [1.1448, each(0.0, 1.0)])
+  outcome = solve(given, x => [(x[0] + x[1]).exp().round_to(6) - math.pi, x[1]])
+  expect verdict(outcome) == (:precision_limit, [0])
 }
