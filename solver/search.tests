@@ -21,7 +21,10 @@ fn Quadratics.at(self, x: [F64]) -> List<F64> {
   })
 }
 
-test "it goes just as the passes do, and then a rejection still halves the next step" (seed: u32) {
+test "it goes just as the passes do, and then a rejection still halves the next step" (
+  seed: u32,
+  is_bounded: Bool,
+) {
   var rng = random.new(seed)
   size = Size(rng.between(1, 4))
   system = Quadratics.draw(size, edit rng)
@@ -29,7 +32,11 @@ test "it goes just as the passes do, and then a rejection still halves the next 
   tolerances = List.filled_by(size, _ => F64(10.0).powi(-rng.between(2, 12)))
   guess = List.filled_by(size, _ => rng.normal())
   var best = Point { x: guess, imbalances: system.at(guess) }, limit = F64.infinity()
-  bounds = List.filled(size, Interval {})
+  bounds = guess.map(value => {
+    if not is_bounded { return Interval {} }
+    Interval { lower: value + min(rng.normal(), 0.0), upper: value + max(rng.normal(), 0.0) }
+  })
+
   var search = Search.new(best, typical_sizes, tolerances, bounds)
   var passes = Descent.new(best, typical_sizes, tolerances, bounds)
   rejection_rate = rng.float()

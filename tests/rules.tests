@@ -1,5 +1,5 @@
 // Checks the rules in NOTES.md against a log of every call, seeing only what a user can see.
-import nonlinear { Outcome, Problem }
+import nonlinear { OnBound, Outcome, Problem }
 import random
 
 data Call { x: List<F64>, answer: List<F64>? }
@@ -36,6 +36,45 @@ fn is_plainly_better(a: [F64], b: [F64], tolerances: [F64]) -> Bool {
     and List.filled_by(a.size, i => a[i].abs() <= b[i].abs()).all(is_no_worse => is_no_worse)
 }
 
+fn bounds_of(given: Problem) -> (List<F64>, List<F64>) {
+  (
+    given.lower_bounds else given.guess.map(_ => -F64.infinity()),
+    given.upper_bounds else given.guess.map(_ => F64.infinity()),
+  )
+}
+
+fn on_bounds(x: [F64], given: Problem) -> List<OnBound> {
+  (lower, upper) = bounds_of(given)
+  var found = List<OnBound>()
+  for unknown, value in x {
+    if lower[unknown] == upper[unknown] {
+      found.push(OnBound { unknown, side: :fixed })
+    } else if value == lower[unknown] {
+      found.push(OnBound { unknown, side: :lower })
+    } else if value == upper[unknown] {
+      found.push(OnBound { unknown, side: :upper })
+    }
+  }
+
+  found
+}
+
+// Gives each unknown bounds that are at its guess, any distance from it, or infinite.
+fn add_bounds(edit given: Problem, edit rng: random.Rng) {
+  given.lower_bounds = given.guess.map(value => value - some_room(edit rng))
+  given.upper_bounds = given.guess.map(value => value + some_room(edit rng))
+}
+
+fn some_room(edit rng: random.Rng) -> F64 {
+  match rng.below(6) {
+    0 => 0.0
+    1 => F64.infinity()
+    2 => F64(10.0).powi(-rng.between(1, 16))
+    3 => wild_size(edit rng)
+    else => rng.float()
+  }
+}
+
 fn solve_and_check(given: Problem, equations: fn([F64]) -> List<F64>?) -> Outcome {
   var calls = List<Call>()
   outcome = nonlinear.solve(given, x => {
@@ -46,16 +85,22 @@ fn solve_and_check(given: Problem, equations: fn([F64]) -> List<F64>?) -> Outcom
 
   expect calls.size <= (given.max_evaluations else (200 * given.guess.size + 1000))
   expect calls.all(call => call.x.size == given.guess.size and call.x.all(v => v.is_finite()))
+  (lower, upper) = bounds_of(given)
+  for call in calls {
+    for j, value in call.x { expect lower[j] <= value <= upper[j] }
+  }
+
   solutions = calls.filter(
     call => call.accepted() is some(found) and missed(found, given.tolerances).is_empty()
   )
   match outcome {
     :solved(found) => {
-      expect found.evaluations == calls.size
+      expect found.evaluations == calls.size and found.on_bounds == on_bounds(found.x, given)
       expect solutions == [Call { x: found.x, answer: found.imbalances }]
     }
     :unsolved(best) => {
       expect best.evaluations == calls.size and solutions.is_empty()
+      expect best.on_bounds == on_bounds(best.x, given)
       check_best_point(best, calls, given.tolerances)
     }
   }
@@ -78,17 +123,18 @@ fn check_best_point(best: nonlinear.BestPoint, calls: [Call], tolerances: [F64])
 }
 
 // A random system of quadratics, which may have no solution, and which rejects slabs of points.
-test "the rules hold for smooth systems with holes in them" (seed: u32) {
+test "the rules hold for smooth systems with holes in them" (seed: u32, is_bounded: Bool) {
   var rng = random.new(seed)
   size = Size(rng.between(1, 3))
   rows = List.filled_by(size, _ => List.filled_by(2 * size + 1, _ => rng.normal()))
-  given = Problem {
+  var given = Problem {
     guess: List.filled_by(size, _ => rng.normal() / 4.0),
     typical_sizes: List.filled_by(size, _ => rng.normal().exp()),
     tolerances: List.filled_by(size, _ => F64(10.0).powi(-rng.between(0, 17))),
     max_evaluations: rng.between(1, 150),
   }
 
+  if is_bounded { add_bounds(edit given, edit rng) }
   _ = solve_and_check(given, x => {
     if (x[0] - given.guess[0]).floor_mod(0.7) > 0.5 { return none }
     rows.map(row => {
@@ -128,16 +174,20 @@ fn wild_size(edit rng: random.Rng) -> F64 {
 
 fn wild_number(edit rng: random.Rng) -> F64 { wild_size(edit rng) * F64(rng.between(-1, 1)) }
 
-test "the rules hold for a function that answers at random, with extreme numbers" (seed: u32) {
+test "the rules hold for a function that answers at random, with extreme numbers" (
+  seed: u32,
+  is_bounded: Bool,
+) {
   var rng = random.new(seed), is_first = true
   size = Size(rng.between(1, 4))
-  given = Problem {
+  var given = Problem {
     guess: List.filled_by(size, _ => wild_number(edit rng)),
     typical_sizes: List.filled_by(size, _ => wild_size(edit rng)),
     tolerances: List.filled_by(size, _ => wild_size(edit rng)),
     max_evaluations: rng.between(1, 150),
   }
 
+  if is_bounded { add_bounds(edit given, edit rng) }
   _ = solve_and_check(given, _ => {
     var imbalances = List.filled_by(size, _ => wild_number(edit rng))
     if replace(edit is_first, false) { return imbalances }
@@ -247,4 +297,44 @@ test "the rules hold wherever the limit cuts short the settling of easy equation
 
 fn hopeless_and_easy(x: [F64]) -> List<F64>? {
   [x[0] * x[0] + 1.0, x[1] * x[1] - 2.0, x[1] * x[2] - 1.0]
+}
+
+test "the tightest bounds that a search stays strictly inside change nothing" (seed: u32) {
+  var rng = random.new(seed)
+  size = Size(rng.between(1, 3))
+  rows = List.filled_by(size, _ => {
+    List.filled_by(2 * size, _ => if rng.chance(0.4) { rng.normal() } else { 0.0 })
+  })
+
+  places = if rng.chance(0.3) { 6 } else { 15 }
+  var given = Problem {
+    guess: List.filled_by(size, _ => if rng.chance(0.5) { rng.normal() } else { 0.0 }),
+    typical_sizes: List.filled_by(size, _ => rng.normal().exp()),
+    tolerances: List.filled_by(size, _ => F64(10.0).powi(-rng.between(2, 17))),
+  }
+
+  (outcome, points) = solve_products(given, rows, places)
+  visited = List.filled_by(size, j => points.map(x => x[j]).sorted())
+  given.lower_bounds = visited.map(values => values[0].nextafter(-F64.infinity()))
+  given.upper_bounds = visited.map(values => values[values.size - 1].nextafter(F64.infinity()))
+  expect solve_products(given, rows, places) == (outcome, points)
+}
+
+// Solves a rounded system with products and holes in it, and returns the point of each call too.
+fn solve_products(given: Problem, rows: [List<F64>], places: Int) -> (Outcome, List<List<F64>>) {
+  var points = List<List<F64>>()
+  outcome = nonlinear.solve(given, x => {
+    points.push(x)
+    if 0.5 < (x[0] - given.guess[0]).floor_mod(2.0) < 1.0 { return none }
+    rows.map(row => {
+      var total = 0.0
+      for j, value in x {
+        total += value * (row[j] + x[(j + 1) % x.size] * row[x.size + j])
+      }
+
+      total.round_to(places) - 1.0 / 3.0
+    })
+  })
+
+  (outcome, points)
 }
