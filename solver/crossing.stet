@@ -3,10 +3,9 @@
 
 must not panic
 
-import math
 import ./balance
 import ./interval { Interval }
-import ./qr { Qr }
+import ./square { amounts_of, rows_of, sum_of }
 import ./survey { Point }
 import ./trial { most_of_room }
 import ./vector
@@ -19,9 +18,6 @@ pub const reach = 1e-3
 // enough across zero to be sure of crossing it.
 const least_aim = 0.5
 const most_error = 0.2
-
-// Keeps singular slopes from giving a step in a direction that they ignore.
-const damping = 1e-9
 
 // An unknown is left alone if it has room for less than this share of its move.
 const least_fit = 1e-3
@@ -109,7 +105,7 @@ fn Crossing.aim(
   })
 
   for i, edit row in rows { row = vector.over(row, steepness[i]) }
-  step = try shortest_step(rows, aims)
+  step = sum_of(rows, try amounts_of(rows, aims))
   length = vector.length(step)
   direction = List.filled_by(size, j => step[j] / length * reach * sizes[j])
   if vector.is_finite(direction) { Crossing { direction, before, steepness, aims } } else { none }
@@ -134,44 +130,10 @@ pub fn Crossing.has_succeeded(self, after: [F64], tolerances: [F64]) -> Bool {
   true
 }
 
-// Turns columns into rows, with each column times its own factor.
-fn rows_of(columns: [List<F64>], factors: [F64]) -> List<List<F64>> {
-  proved require factors.size == columns.size and is_square(columns)
-  claim result.size == columns.size and is_square(result)
-
-  var rows = List.filled(columns.size, List.filled(columns.size, 0.0))
-  for j, column in columns {
-    for i, slope in column { rows[i][j] = slope * factors[j] }
-  }
-
-  rows
-}
-
-spec fn is_square(rows: [List<F64>]) -> Bool {
-  every row in rows { row.size == rows.size }
-}
-
 fn as_shares(values: [F64]) -> List<F64> {
   claim result.size == values.size
 
   var largest = 0.0
   for value in values { largest = max(largest, value.abs()) }
   vector.over(values, largest)
-}
-
-// The shortest step that comes as near as any to making these changes.
-fn shortest_step(rows: [List<F64>], changes: [F64]) -> List<F64>? {
-  proved require changes.size == rows.size and is_square(rows)
-  claim if result is some(step) { step.size == rows.size }
-
-  var overlaps = List.filled(rows.size, List.filled(rows.size, 0.0))
-  for i, row in rows {
-    for k, other in rows { overlaps[i][k] = math.dot(row, other) }
-    overlaps[i][i] += damping
-  }
-
-  amounts = try Qr.from_columns(overlaps).solve(changes)
-  var step = List.filled(rows.size, 0.0)
-  for i, row in rows { vector.add_multiple(edit step, amounts[i], row) }
-  step
 }

@@ -1,0 +1,47 @@
+// Tells an equation that a bound holds back from one that's at a dead end of its own.
+
+must not panic
+
+import ./interval { Interval }
+import ./square { amounts_of, rows_of, sum_of }
+import ./vector
+
+// A pull that's less than this is put down to rounding.
+const least_pull = 1e-7
+
+// Whether an equation would change if the unknowns that are on bounds could move, while the others
+// made up for that as best they could. So the bounds of unrelated unknowns don't count, and nor do
+// those of unknowns that others can stand in for, as in parallel lines.
+//
+// `columns` are the slopes at x. Only the equations in `rivals` take part.
+// allow(slow-guard): it goes through the columns anyway.
+pub fn is_held_back(
+  equation: Size,
+  rivals: [Size],
+  x: [F64],
+  columns: [List<F64>],
+  bounds: [Interval],
+) -> Bool {
+  require x.size == columns.size, bounds.size == columns.size
+  require every column in columns { column.size == columns.size }
+
+  size = columns.size
+  is_on_bound = List.filled_by(size, j => bounds[j].side(x[j]) is not none)
+  if not is_on_bound.has(true) { return false }
+
+  var rows = rows_of(columns, List.filled(size, 1.0))
+  for i, edit row in rows {
+    steepness = max(vector.length(row), F64.smallest_normal())
+    row = if rivals.has(i) { vector.over(row, steepness) } else { List.filled(size, 0.0) }
+  }
+
+  // The mix of equations around this one that the free unknowns are least able to change.
+  free = rows.map(row => List.filled_by(size, j => if is_on_bound[j] { 0.0 } else { row[j] }))
+  change = List.filled_by(size, i => if i == equation { 1.0 } else { 0.0 })
+  mix = amounts_of(free, change) else return false
+  for j, pull in sum_of(rows, vector.over(mix, vector.length(mix))) {
+    if is_on_bound[j] and pull.abs() > least_pull { return true }
+  }
+
+  false
+}
