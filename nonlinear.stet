@@ -109,14 +109,24 @@ pub fn solve<E>(given: Problem, equations: fn([F64]) -> List<F64>? fails E) -> O
   }
 
   unmet = balance.list_unmet(best.imbalances, given.tolerances)
+  on_bounds = list_on_bounds(best.x, bounds)
   :unsolved(BestPoint {
     x: best.x,
     imbalances: best.imbalances,
     unmet,
-    reason: ending,
+    reason: final_reason(ending, on_bounds),
     evaluations,
-    on_bounds: list_on_bounds(best.x, bounds),
+    on_bounds,
   })
+}
+
+// A fixed unknown is never probed, so nothing can clear it of the blame for a dead end.
+fn final_reason(ending: Reason, on_bounds: [OnBound]) -> Reason {
+  if ending == :dead_end and on_bounds.any(item => item.side == :fixed) {
+    :at_bound
+  } else {
+    ending
+  }
 }
 
 // Returns none if the point is rejected.

@@ -367,10 +367,14 @@ fn Descent.predicts_solution_here(self) -> Bool {
     if balance.is_met(@here.imbalances[i], @tolerances[i]) { 0.0 } else { @here.imbalances[i] }
   }))
 
-  step = @slopes.solve(imbalances) else return false
+  target = vector.times(imbalances, -1.0)
+  var step = @slopes.solve(target) else return false
+  if @crosses_bound(step) {
+    step = slide.step(@slopes, imbalances, @rooms(), F64.max_value(), 0)
+  }
 
   // Singular slopes give a step too, but it doesn't remove the imbalances.
-  remainder = vector.difference(imbalances, @slopes.times(step))
+  remainder = vector.difference(target, @slopes.times(step))
   @is_within(step, fine_nudge) and vector.length(remainder) < vector.length(imbalances) / 2.0
 }
 
@@ -381,6 +385,8 @@ fn Descent.is_level(self) -> Bool {
   height = vector.length(imbalances)
   gradient = @slopes.transpose_times(vector.over(imbalances, height))
   for j, size in @sizes() {
+    // A slope that leads across a bound is no way on.
+    if @here.x[j] == @bounds[j].end(-gradient[j]) { continue }
     if not (gradient[j].abs() * size <= level_grade * height) { return false }
   }
 

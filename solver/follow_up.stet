@@ -4,12 +4,13 @@
 // Each round surveys the best point, leaps with any idle unknowns, splits the system and attempts
 // the parts in order. A part that can't be met is hard, and the next round holds still the unknowns
 // that it depends on. Last comes a round that starts with a crossing, to see if what's left is
-// noise.
+// noise. If it's still a dead end, that round's slopes show whether a bound is to blame.
 
 must not panic
 
 import ./attempt { Attempt }
 import ./balance
+import ./blame
 import ./crossing { Crossing }
 import ./descent { Proposal, must_stay_within }
 import ./interval { Interval }
@@ -18,6 +19,7 @@ import ./links { Links }
 import ./parts { Part, positions }
 import ./pass { Pass }
 import ./reason { Reason }
+import ./square { is_square }
 import ./survey { Point, Survey, moves_only }
 import ./trial { Trial }
 import ./vector
@@ -44,11 +46,16 @@ pub type FollowUp {
   may_leap: Bool = true,
   // The parts that this round has yet to attempt, with the next one last.
   waiting: List<Part> = [],
+  // The latest survey for a leap, and the slopes from the one for a crossing.
+  wide_survey: Survey? = none,
+  close_slopes: List<List<F64>>? = none,
   stage: Stage,
 }
   claim @size() > 0 and @tolerances.size == @size() and @here.has_size(@size())
   claim @roles.size == @size() and @failures.size == @size() and @bounds.size == @size()
   claim every part in @waiting { part.fits(@size()) }
+  claim if @wide_survey is some(survey) { survey.size() == @size() and survey.is_done() }
+  claim if @close_slopes is some(columns) { columns.size == @size() and is_square(columns) }
   claim match @stage {
     :surveying(survey, _) => survey.size() == @size()
     :leaping(trial) => trial.size() == @size()
@@ -76,7 +83,8 @@ type Purpose = to_leap | to_cross
 // from the next round on, or just doubtful.
 type Role = moving | spare | doubtful | held
 
-data Failure { reason: Reason, imbalance: F64 }
+// `rivals` are the equations that may share the blame.
+data Failure { reason: Reason, imbalance: F64, rivals: List<Size> }
 
 pub fn FollowUp.new(
   first_reason: Reason,
@@ -160,7 +168,9 @@ pub fn FollowUp.prepare(edit self, best: Point, links: Links) {
         :to_cross => @next_crossing(survey)
       }
 
-      @plan_round(survey, links)
+      finished = copy survey
+      @plan_round(finished, links)
+      @remember(finished, purpose)
       if opening is some(stage) {
         @stage = stage
         return
@@ -238,6 +248,15 @@ pub fn FollowUp.learn(edit self, answer: List<F64>?) {
     @land(Point { x, imbalances })
   } else if edit @stage is :leaping(trial) {
     trial.back_off()
+  }
+}
+
+fn FollowUp.remember(edit self, take survey: Survey, purpose: Purpose) {
+  require survey.size() == @size(), survey.is_done()
+
+  match purpose {
+    :to_leap => @wide_survey = survey
+    :to_cross => @close_slopes = @wide_survey.map(wider => survey.true_slopes(wider))
   }
 }
 
@@ -419,8 +438,12 @@ fn FollowUp.conclude(edit self, attempt: Attempt, best: Point, links: Links) {
   if attempt.proposal(@here.x) is :stop(ending) {
     // Where there are several equations, a conflict among them can pass for a matter of precision.
     reason = if ending == :precision_limit and part.equations.size > 1 { :dead_end } else { ending }
+
+    // A part that fails clear of its own unknowns' bounds isn't held back by other equations.
+    is_clear = part.pairs.all(pair => @bounds[pair.unknown].side(@here.x[pair.unknown]) is none)
+    rivals = if is_clear { part.equations } else { positions(@size()) }
     for i in part.equations {
-      @failures[i] = Failure { reason, imbalance: @here.imbalances[i] }
+      @failures[i] = Failure { reason, imbalance: @here.imbalances[i], rivals }
     }
   }
 
@@ -491,10 +514,20 @@ fn FollowUp.diagnosis(self, best: Point, links: Links) -> Reason {
 
   for i in @unmet(best).sorted_by(i => -best.imbalances[i].abs() / @tolerances[i]) {
     reason = @reason_for(i, best.imbalances[i], links)
+    if reason == :dead_end and @is_held_back(i, best) { return :at_bound }
     if reason != :precision_limit { return reason }
   }
 
   :precision_limit
+}
+
+// It's false until the look for noise, so all that's done before a dead end is done before this.
+fn FollowUp.is_held_back(self, equation: Size, best: Point) -> Bool {
+  require equation < @size(), best.has_size(@size())
+
+  columns = @close_slopes else return false
+  rivals = @failures[equation]?.rivals else positions(@size())
+  blame.is_held_back(equation, rivals, best.x, columns, @bounds)
 }
 
 // An attempt's reason only counts if the best point leaves the equation about where it did.

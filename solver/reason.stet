@@ -11,6 +11,8 @@ pub type Reason =
   | stalled
   // The limit on calls was reached. Solving again from the best point carries on from there.
   | out_of_evaluations
+  // The way downhill leads across a bound, and no step within the bounds improves the balance.
+  | at_bound
 
 Reason is Shown {
   fn text(self) -> Text {
@@ -20,6 +22,7 @@ Reason is Shown {
       :precision_limit => "the function isn't precise enough here to meet the tolerances"
       :stalled => "progress has all but stopped"
       :out_of_evaluations => "the limit on calls of the function was reached"
+      :at_bound => "the way downhill leads across a bound"
     }
   }
 }

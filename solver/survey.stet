@@ -125,6 +125,25 @@ fn Survey.slopes(self, imbalances: [F64]) -> List<F64>? {
   if vector.is_finite(column) { column } else { none }
 }
 
+// The slopes, less those that only come of curvature, as at the bottom of a hollow. Such a slope
+// shrinks in step with its probe, or faster, which a wider survey from about the same place shows.
+pub fn Survey.true_slopes(self, wider: Survey) -> List<List<F64>> {
+  require @is_done(), wider.is_done(), wider.size() == @size()
+  claim result.size == @size() and every column in result { column.size == @size() }
+
+  var columns = copy @columns
+  for j, edit column in columns {
+    ratio = ((@width * @unit(j)) / (wider.width * wider.unit(j))).abs()
+    if ratio > 0.5 { continue }
+    for i, imbalance in @origin.imbalances {
+      if not imbalance.is_near(wider.origin.imbalances[i], 0.01 * imbalance.abs()) { continue }
+      if column[i].abs() <= 1.02 * ratio * wider.columns[j][i].abs() { column[i] = 0.0 }
+    }
+  }
+
+  columns
+}
+
 fn Survey.finish_column(edit self, take column: List<F64>) {
   require not @is_done(), column.size == @size()
 

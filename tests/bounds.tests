@@ -180,3 +180,87 @@ test "noise is found between close bounds, and beside an unknown that's on one" 
   outcome = solve(given, x => [(x[0] + x[1]).exp().round_to(6) - math.pi, x[1]])
   expect verdict(outcome) == (:precision_limit, [0])
 }
+
+fn best_point(outcome: Outcome) -> List<F64> {
+  :unsolved(best) = outcome else panic("solved")
+  best.x
+}
+
+test "a solution beyond a bound leaves the best point that the bound allows" {
+  given = Problem { ..bounded([2.0, 2.0], [0.0, -infinity]), tolerances: [1e-6, 2e-6] }
+  outcome = solve(given, x => [x[0] + x[1] - 1.0, x[0] - x[1] + 3.0])
+  expect verdict(outcome) == (:at_bound, [1, 0])
+  expect best_point(outcome) is [x, y] and x == 0.0 and y.is_near(1.4, 1e-3)
+  expect on_bounds(outcome) == [OnBound { unknown: 0, side: :lower }]
+}
+
+test "an easy equation is settled beside one that a bound stops" {
+  given = Problem {
+    ..bounded([0.1, 0.0], [0.1, -infinity], [0.3, infinity]),
+    typical_sizes: [3.0, 1.0],
+    tolerances: [1e-12, 1e-6],
+  }
+
+  outcome = solve(given, x => [x[0] - 1.0, x[1].powi(3) + x[1] - 10.0])
+  expect verdict(outcome) == (:at_bound, [0])
+  expect best_point(outcome) is [x, y] and x == 0.3 and y.is_near(2.0, 1e-4)
+  expect on_bounds(outcome) == [OnBound { unknown: 0, side: :upper }]
+}
+
+test "a hollow is a dead end, though an unrelated unknown is on a bound" {
+  outcome = solve(bounded([1.0, 0.0], [-5.0, 0.0], [5.0, infinity]), x => [x[0] * x[0] + 1.0, x[1]])
+  expect verdict(outcome) == (:dead_end, [0])
+  expect on_bounds(outcome) == [OnBound { unknown: 1, side: :lower }]
+}
+
+test "with both a hollow and a bound in the way, the reason is that of the worse" {
+  (coupling, is_hollow_worse) = (each(0.0, 0.1), each(true, false))
+  var given = bounded([1.0, 1.0], [-infinity, 0.0])
+  given.tolerances[if is_hollow_worse { 1 } else { 0 }] = 1e-7
+  outcome = solve(given, x => [x[0] * x[0] + 1.0, x[1] + 1.0 + coupling * x[0].sin()])
+  expect verdict(outcome) == if is_hollow_worse { (:dead_end, [0, 1]) } else { (:at_bound, [1, 0]) }
+}
+
+test "a hollow is a dead end if its bottom is on the bound, but not if it's beyond" {
+  (bottom, reason) = each((0.0, nonlinear.Reason.dead_end), (-1e-3, nonlinear.Reason.at_bound))
+  outcome = solve(bounded([each(0.0, 1.0)], [0.0]), x => [(x[0] - bottom).cosh()])
+  expect verdict(outcome) == (reason, [0])
+}
+
+test "parallel lines are a dead end, though the search follows them to a bound" {
+  given = Problem {
+    ..bounded([0.0, 0.0], [0.0, 0.0], [5.0, 5.0]),
+    tolerances: [1e-9, each(1e-9, 1e-3)],
+  }
+
+  outcome = solve(given, x => [x[0] + x[1] - 1.0, x[0] + x[1] - 3.0])
+  expect verdict(outcome) is some((:dead_end, _))
+}
+
+test "a bound is blamed however near or far beyond it the solution is, even amid noise" {
+  gap = each(1e-12, 1e-5, 1e12)
+  given = Problem { ..bounded([1.0], [0.0]), tolerances: [1e-15] }
+  expect verdict(solve(given, x => [x[0] + gap])) == (:at_bound, [0])
+  expect verdict(solve(given, x => [x[0].round_to(6) + gap])) == (:at_bound, [0])
+}
+
+test "with a fixed unknown, what would be a dead end is put down to it" {
+  given = bounded([2.0, 0.0], [2.0, -infinity], [2.0, infinity])
+  outcome = solve(given, x => [x[0] + x[1] - 5.0, x[0] - x[1] - 1.0])
+  expect verdict(outcome) is some((:at_bound, listed)) and listed.size == 2
+  expect best_point(outcome)[1].is_near(2.0, 1e-3)
+  expect on_bounds(outcome) == [OnBound { unknown: 0, side: :fixed }]
+  expect verdict(solve(given, x => [0.0, x[1].cosh()])) == (:at_bound, [1])
+}
+
+test "with every unknown fixed, there's one call" {
+  given = bounded([2.0, 0.0], [2.0, 0.0], [2.0, 0.0])
+  outcome = solve(given, x => [x[0] + x[1] - 5.0, x[0] - x[1] - 1.0])
+  expect outcome is :unsolved(best) and best.reason == :at_bound and best.evaluations == 1
+}
+
+test "rejected points within the bounds, or on them, still block it" {
+  edge = each(0.0, 0.5)
+  outcome = solve(bounded([1.0], [0.0]), x => if x[0] > edge { [x[0] + 1.0] } else { none })
+  expect verdict(outcome) == (:blocked, [0])
+}

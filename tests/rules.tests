@@ -101,6 +101,7 @@ fn solve_and_check(given: Problem, equations: fn([F64]) -> List<F64>?) -> Outcom
     :unsolved(best) => {
       expect best.evaluations == calls.size and solutions.is_empty()
       expect best.on_bounds == on_bounds(best.x, given)
+      expect best.reason != :at_bound or not best.on_bounds.is_empty()
       check_best_point(best, calls, given.tolerances)
     }
   }
