@@ -439,9 +439,10 @@ fn FollowUp.conclude(edit self, attempt: Attempt, best: Point, links: Links) {
     // Where there are several equations, a conflict among them can pass for a matter of precision.
     reason = if ending == :precision_limit and part.equations.size > 1 { :dead_end } else { ending }
 
-    // A part that fails clear of its own unknowns' bounds isn't held back by other equations.
+    // A part that fails clear of its own unknowns' bounds isn't held back by other equations. In a
+    // later round it may be, since unknowns are then held for them.
     is_clear = part.pairs.all(pair => @bounds[pair.unknown].side(@here.x[pair.unknown]) is none)
-    rivals = if is_clear { part.equations } else { positions(@size()) }
+    rivals = if is_clear and @is_first_round { part.equations } else { positions(@size()) }
     for i in part.equations {
       @failures[i] = Failure { reason, imbalance: @here.imbalances[i], rivals }
     }

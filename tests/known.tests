@@ -83,6 +83,62 @@ test "from a wall, it's blocked if rounding makes the slopes aim just beyond tha
   expect solve_in_box(1967081) is :aimed_outside
 }
 
+// A sparse linear system in a box. `place` turns a number from -0.5 to 1.5 into the share of the
+// way across the box that an unknown's root is.
+fn solve_within_bounds(seed: u32, place: fn(F64) -> F64) -> (Linear, Problem, nonlinear.Outcome) {
+  var rng = random.new(seed)
+  (size, density) = (Size(rng.between(1, 5)), rng.float())
+  tops = List.filled_by(size, _ => rng.normal().exp())
+  var system = Linear.around(tops.map(top => top * place(2.0 * rng.float() - 0.5)), edit rng)
+  for i, edit row in system.rows {
+    for j, edit slope in row {
+      if i != j and not rng.chance(density) { slope = 0.0 }
+    }
+  }
+
+  given = Problem {
+    guess: tops.map(top => top * (2.0 * rng.float() - 0.5).clamp(0.0, 1.0)),
+    typical_sizes: tops.map(_ => rng.normal().exp()),
+    tolerances: tops.map(_ => F64(10.0).powi(-rng.between(9, 11))),
+    lower_bounds: List.filled(size, 0.0),
+    upper_bounds: tops,
+  }
+
+  (system, given, nonlinear.solve(given, x => system.at(x)))
+}
+
+test "a linear system is solved if its root is within the bounds, or on them" (seed: u32) {
+  expect solve_within_bounds(seed, share => share.clamp(0.0, 1.0)).2 is :solved(_)
+}
+
+test "if a linear system's root is beyond the bounds, it ends at their lowest point" (seed: u32) {
+  check_stopped(seed)
+}
+
+test "a bound is blamed even if the worst equation only failed while unknowns were held" {
+  check_stopped(u32(each(0..600)))
+}
+
+fn check_stopped(seed: u32) {
+  (system, given, outcome) = solve_within_bounds(seed, share => share)
+  :unsolved(best) = outcome else return
+  expect best.reason == :at_bound
+
+  // The height is convex, so it's least where no move of one unknown lowers it.
+  tops = given.upper_bounds else panic("no bounds")
+  for j, top in tops {
+    for move in [-1e-3, 1e-3] {
+      var x = copy best.x
+      x[j] = (x[j] + move * top).clamp(0.0, top)
+      expect height(system.at(x), given) >= height(best.imbalances, given) * (1.0 - 1e-9)
+    }
+  }
+}
+
+fn height(imbalances: [F64], given: Problem) -> F64 {
+  vector.length(List.filled_by(imbalances.size, i => imbalances[i] / given.tolerances[i]))
+}
+
 test "a linear system is solved from caps on either side of its unknowns" (seed: u32) {
   var rng = random.new(seed)
   size = Size(rng.between(1, 6))
