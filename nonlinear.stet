@@ -6,7 +6,7 @@ must only panic explicitly
 
 import ./solver/balance
 import ./solver/descent
-import ./solver/interval { list_on_bounds }
+import ./solver/interval { lands_on_bound, list_on_bounds }
 import ./solver/marks
 import ./solver/problem { checked_bounds, evaluation_limit, validate }
 import ./solver/reason
@@ -100,9 +100,15 @@ pub fn solve<E>(given: Problem, equations: fn([F64]) -> List<F64>? fails E) -> O
         return :solved(Solution { x, imbalances, evaluations, on_bounds })
       }
 
-      if balance.is_better(imbalances, best.imbalances, given.tolerances) {
-        best = Point { x, imbalances }
+      // Rounding can leave an unknown a hair from its bound, where the function can't tell the two
+      // apart. The point on the bound wins that tie.
+      is_best = if lands_on_bound(best.x, x, given.typical_sizes, bounds) {
+        not balance.is_better(best.imbalances, imbalances, given.tolerances)
+      } else {
+        balance.is_better(imbalances, best.imbalances, given.tolerances)
       }
+
+      if is_best { best = Point { x, imbalances } }
     }
 
     search.learn(answer)

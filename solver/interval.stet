@@ -2,6 +2,8 @@
 
 must not panic
 
+import ./pass { fine_nudge }
+
 // Both ends are allowed, and an infinite one is no bound.
 pub data Interval { lower: F64 = -F64.infinity(), upper: F64 = F64.infinity() } where lower <= upper
 
@@ -60,4 +62,21 @@ pub fn list_on_bounds(x: [F64], bounds: [Interval]) -> List<OnBound> {
   }
 
   found
+}
+
+// Whether two points are within a fine nudge of each other, and the second is on more bounds.
+pub fn lands_on_bound(from: [F64], to: [F64], typical_sizes: [F64], bounds: [Interval]) -> Bool {
+  require from.size == bounds.size, to.size == bounds.size, typical_sizes.size == bounds.size
+
+  var gained = 0
+  for j, ends in bounds {
+    if not to[j].is_near(from[j], fine_nudge * max(from[j].abs(), typical_sizes[j])) {
+      return false
+    }
+
+    if ends.side(to[j]) is not none { gained += 1 }
+    if ends.side(from[j]) is not none { gained -= 1 }
+  }
+
+  gained > 0
 }

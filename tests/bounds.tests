@@ -264,3 +264,16 @@ test "rejected points within the bounds, or on them, still block it" {
   outcome = solve(bounded([1.0], [0.0]), x => if x[0] > edge { [x[0] + 1.0] } else { none })
   expect verdict(outcome) == (:blocked, [0])
 }
+
+test "a stopped unknown is returned on its bound, though a point a hair away ties with it" {
+  // From 0.9, the first step is as long as the way to zero, but for rounding.
+  (guess, typical_size) = each((1e-17, 1.0), (0.9, 0.3))
+  given = Problem { ..bounded([guess], [0.0]), typical_sizes: [typical_size] }
+  outcome = solve(given, x => [x[0] + 5.0])
+  expect verdict(outcome) == (:at_bound, [0]) and best_point(outcome) == [0.0]
+}
+
+test "other ties still go to the earliest point" {
+  outcome = solve(bounded([0.0, 0.0], upper: [1.0, 1.0]), _ => [1.0, 2.0])
+  expect verdict(outcome) == (:dead_end, [1, 0]) and best_point(outcome) == [0.0, 0.0]
+}
