@@ -369,13 +369,24 @@ fn Descent.predicts_solution_here(self) -> Bool {
 
   target = vector.times(imbalances, -1.0)
   var step = @slopes.solve(target) else return false
-  if @crosses_bound(step) {
+  if @crosses_bound(step) and not @is_mere_rounding(step) {
     step = slide.step(@slopes, imbalances, @rooms(), F64.max_value(), 0)
   }
 
   // Singular slopes give a step too, but it doesn't remove the imbalances.
   remainder = vector.difference(target, @slopes.times(step))
   @is_within(step, fine_nudge) and vector.length(remainder) < vector.length(imbalances) / 2.0
+}
+
+// Rounding can put a solution that's on a bound this little way beyond it.
+fn Descent.is_mere_rounding(self, step: [F64]) -> Bool {
+  require step.size == @size()
+
+  for j, room in @rooms() {
+    if step[j].abs() > fine_nudge * (room.upper - room.lower) { return false }
+  }
+
+  @is_within(step, 16.0 * F64.epsilon())
 }
 
 fn Descent.is_level(self) -> Bool {
