@@ -26,7 +26,7 @@ pub fn is_held_back(
   require every column in columns { column.size == columns.size }
 
   size = columns.size
-  is_on_bound = List.filled_by(size, j => bounds[j].side(x[j]) is not none)
+  is_on_bound = List.filled_by(size, j => bounds[j].has_end(x[j]))
   if not is_on_bound.has(true) { return false }
 
   var rows = rows_of(columns, List.filled(size, 1.0))

@@ -35,6 +35,8 @@ pub type Descent {
   is_fresh: Bool = false,
   // How many steps in a row have been poor or rejected, up to `max_setbacks`.
   setbacks: Int = 0,
+  // How many steps along a bound have promised next to nothing, since the slopes were measured.
+  slight_slides: Int = 0,
   // If the latest step was rejected, the distance that the next one has to stay under.
   pub readonly rejected_distance: F64? = none,
   // Whether steps head straight for the Newton point. The dogleg's bend can run into an edge that
@@ -63,6 +65,11 @@ fn Stage.starting(take survey: Survey) -> Stage {
 pub type Proposal = visit(List<F64>) | stop(Reason)
 
 const max_setbacks = 2
+
+// Along a bound, updated slopes can creep for hundreds of steps toward a lowest point that isn't
+// the true one. So they're rebuilt once a few steps have promised less than this.
+const slight_gain = 1e-6
+const max_slight_slides = 5
 
 // A rejected step shows that an edge is close if it's within this share of the unknowns' sizes. A
 // longer one has often just overshot, and a shorter dogleg is then the better way.
@@ -209,7 +216,7 @@ fn Descent.adopt_slopes(edit self, survey: Survey) {
   if @weights.is_empty() { @weights = @pass.weights(survey.columns, @tolerances) }
   @slopes = Qr.from_columns(survey.columns.map(column => @weighted(column)))
   @is_fresh = true
-  @setbacks = 0
+  (@setbacks, @slight_slides) = (0, 0)
   if survey.has_gap { @is_at_edge = true }
   @pace.note_rebuild(vector.length(@weighted(@here.imbalances)))
   if @pace.has_stalled() {
@@ -227,6 +234,11 @@ fn Descent.plan_step(edit self) {
   var step = dogleg.step(@slopes, imbalances, @region.radius, legs)
   if @crosses_bound(step) {
     step = slide.step(@slopes, imbalances, @rooms(), @region.radius, legs)
+    gain = improvement(imbalances, slide.predicted(@slopes, imbalances, step))
+    if gain < slight_gain and not @is_fresh {
+      if @slight_slides >= max_slight_slides { return @rebuild_slopes() }
+      @slight_slides += 1
+    }
   }
 
   if 0.0 < vector.length(step) < F64.infinity() and @is_short_enough(step) {

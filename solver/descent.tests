@@ -145,3 +145,17 @@ test "after a rejection the next point is nearer, even if steps are lost in roun
     )
   }
 }
+
+test "updated slopes are rebuilt after a few slides that promise next to nothing" {
+  // The imbalances are x + 1 and y - 1e-5, and x is on its bound.
+  start = Point { x: [0.0, 0.0], imbalances: [1.0, -1e-5] }
+  var descent = Descent.new(start, [1.0, 1.0], [1e-9, 1e-9], [Interval { lower: 0.0 }, Interval {}])
+  descent.learn([1.0 + fine_nudge, -1e-5])
+  descent.learn([1.0, fine_nudge - 1e-5])
+  for slides in 0..=max_slight_slides {
+    expect descent.stage is :stepping(_)
+    descent.learn([1.0, -1e-5 * F64(0.7).powi(slides + 1)])
+  }
+
+  expect descent.stage is :surveying(_)
+}

@@ -36,6 +36,8 @@ pub type FollowUp {
   roles: List<Role>,
   // For each equation, how the latest failed attempt on it ended.
   failures: List<Failure?>,
+  // For each unknown, whether a failed attempt has left it on a bound.
+  is_stopped: List<Bool>,
   is_first_round: Bool = true,
   has_found_hard_part: Bool = false,
   has_sought_link: Bool = false,
@@ -52,7 +54,8 @@ pub type FollowUp {
   stage: Stage,
 }
   claim @size() > 0 and @tolerances.size == @size() and @here.has_size(@size())
-  claim @roles.size == @size() and @failures.size == @size() and @bounds.size == @size()
+  claim @roles.size == @size() and @failures.size == @size()
+  claim @bounds.size == @size() and @is_stopped.size == @size()
   claim every part in @waiting { part.fits(@size()) }
   claim if @wide_survey is some(survey) { survey.size() == @size() and survey.is_done() }
   claim if @close_slopes is some(columns) { columns.size == @size() and is_square(columns) }
@@ -106,6 +109,7 @@ pub fn FollowUp.new(
     rejected_distance,
     roles: List.filled(tolerances.size, :spare),
     failures: List.filled(tolerances.size, none),
+    is_stopped: List.filled(tolerances.size, false),
     stage: Stage.starting(Survey.new(best, typical_sizes, bounds, Pass.wide.nudge), :to_leap),
   }
 }
@@ -379,6 +383,7 @@ fn FollowUp.end_round(edit self, best: Point, links: Links) {
   require best.has_size(@size()), links.size() == @size()
   claim @follows(old self, best) and @starts_afresh()
 
+  if @is_first_round { @release_stopped(best) }
   var purpose = Purpose.to_leap
   has_lost_ground = balance.is_better(best.imbalances, @here.imbalances, @tolerances)
   if @has_found_hard_part and @roles.any(role => role != :held) {
@@ -399,6 +404,17 @@ fn FollowUp.end_round(edit self, best: Point, links: Links) {
 
   (@is_first_round, @has_found_hard_part, @has_leapt) = (false, false, false)
   @start_survey(purpose)
+}
+
+// An attempt may have taken an unknown to its bound while another part kept the point from being
+// the best. It gets one more chance, or it would be held short of that bound.
+fn FollowUp.release_stopped(edit self, best: Point) {
+  require best.has_size(@size())
+  claim identical(self, FollowUp { ..old self, roles: @roles })
+
+  for j in 0..@size() {
+    if @is_stopped[j] and not @bounds[j].has_end(best.x[j]) { @roles[j] = :doubtful }
+  }
 }
 
 // Just meeting the tolerances wouldn't do. A point with one equation barely unmet could then have a
@@ -439,11 +455,12 @@ fn FollowUp.conclude(edit self, attempt: Attempt, best: Point, links: Links) {
     // Where there are several equations, a conflict among them can pass for a matter of precision.
     reason = if ending == :precision_limit and part.equations.size > 1 { :dead_end } else { ending }
 
-    // A part that fails clear of its own unknowns' bounds isn't held back by other equations. In a
-    // later round it may be, since unknowns are then held for them.
-    is_clear = part.pairs.all(pair => @bounds[pair.unknown].side(@here.x[pair.unknown]) is none)
-    rivals = if is_clear and @is_first_round { part.equations } else { positions(@size()) }
+    stopped = part.pairs.filter(pair => @bounds[pair.unknown].has_end(@here.x[pair.unknown]))
+    for pair in stopped { @is_stopped[pair.unknown] = true }
     for i in part.equations {
+      // A part that fails clear of its own unknowns' bounds isn't held back by other equations. A
+      // later round can't show that, since unknowns are then held for them.
+      rivals = if stopped.is_empty() and @is_first_round { part.equations } else { @rivals(i) }
       @failures[i] = Failure { reason, imbalance: @here.imbalances[i], rivals }
     }
   }
@@ -527,8 +544,13 @@ fn FollowUp.is_held_back(self, equation: Size, best: Point) -> Bool {
   require equation < @size(), best.has_size(@size())
 
   columns = @close_slopes else return false
-  rivals = @failures[equation]?.rivals else positions(@size())
-  blame.is_held_back(equation, rivals, best.x, columns, @bounds)
+  blame.is_held_back(equation, @rivals(equation), best.x, columns, @bounds)
+}
+
+fn FollowUp.rivals(self, equation: Size) -> List<Size> {
+  require equation < @size()
+
+  @failures[equation]?.rivals else positions(@size())
 }
 
 // An attempt's reason only counts if the best point leaves the equation about where it did.

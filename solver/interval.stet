@@ -43,6 +43,8 @@ pub fn Interval.most_room(self, value: F64) -> F64 {
   if value - @lower > @upper - value { @lower - value } else { @upper - value }
 }
 
+pub fn Interval.has_end(self, value: F64) -> Bool { value == @lower or value == @upper }
+
 // None unless the value is on a bound.
 pub fn Interval.side(self, value: F64) -> Side? {
   match (value == @lower, value == @upper) {
@@ -74,8 +76,8 @@ pub fn lands_on_bound(from: [F64], to: [F64], typical_sizes: [F64], bounds: [Int
       return false
     }
 
-    if ends.side(to[j]) is not none { gained += 1 }
-    if ends.side(from[j]) is not none { gained -= 1 }
+    if ends.has_end(to[j]) { gained += 1 }
+    if ends.has_end(from[j]) { gained -= 1 }
   }
 
   gained > 0

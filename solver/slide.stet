@@ -80,7 +80,8 @@ fn moved(from: [F64], leg: [F64], share: F64, rooms: [Interval]) -> List<F64> {
   })
 }
 
-fn predicted(slopes: Qr, imbalances: [F64], step: [F64]) -> List<F64> {
+// The imbalances that the slopes predict after a step.
+pub fn predicted(slopes: Qr, imbalances: [F64], step: [F64]) -> List<F64> {
   require imbalances.size == slopes.size(), step.size == slopes.size()
   claim result.size == step.size
 

@@ -279,8 +279,6 @@ test "other ties still go to the earliest point" {
 }
 
 test "a bound that the solution lies on isn't blamed for a rounding error" {
-  sign = each(1.0, -1.0)
-  given = Problem { ..bounded([1.0, 1.0], [0.0, 0.0]), tolerances: [1e-20, 1e-20] }
-  outcome = solve(given, x => [x[0] * x[0] + x[1] - 2.0, x[0].powi(4) + sign * 9.0 * x[1] - 4.0])
-  expect outcome is :solved(_) or verdict(outcome) is some((:precision_limit, _))
+  given = Problem { ..bounded([3.0], [F64(2.0).sqrt()]), tolerances: [1e-20] }
+  expect verdict(solve(given, x => [x[0] * x[0] - 2.0])) == (:precision_limit, [0])
 }

@@ -89,3 +89,49 @@ fn check_listed(seed: u32, trouble: Trouble) {
   has_drifted = trouble == :parallel and best.x.any(value => value.abs() > 1e14)
   expect best.reason is :dead_end | :stalled or has_drifted and best.reason == :precision_limit
 }
+
+test "easy equations are settled beside a bound, which is blamed only for its own" (
+  seed: u32,
+  trouble: Trouble,
+) {
+  check_beside_bound(seed, trouble)
+}
+
+test "an unknown reaches its bound even if a conflict undoes its first attempt" {
+  check_beside_bound(216, :apart)
+}
+
+test "a bowl that fails again with its spare unknown is still a dead end" {
+  check_beside_bound(1429, :bowl)
+}
+
+// Unknown 2 is stopped by a bound, and has nothing to do with the trouble.
+fn check_beside_bound(seed: u32, trouble: Trouble) {
+  var rng = random.new(seed)
+  size = Size(rng.between(3, 6))
+  easy = List.filled_by(size - 3, i => Easy.draw(i + 3, size, edit rng))
+  (guess, room) = (List.filled_by(size, _ => rng.normal()), rng.float())
+  top = guess[2] + room
+  given = Problem {
+    guess,
+    typical_sizes: List.filled(size, 1.0),
+    tolerances: List.filled_by(size, _ => F64(10.0).powi(-rng.between(2, 12))),
+    max_evaluations: 100_000,
+    lower_bounds: List.filled(size, -100.0),
+    upper_bounds: List.filled_by(size, j => if j == 2 { top } else { 100.0 }),
+  }
+
+  outcome = nonlinear.solve(given, x => {
+    trouble.at(x[0], x[1]) + [(x[2] - top).exp() - 2.0] + easy.map(equation => equation.at(x))
+  })
+
+  :unsolved(best) = outcome else panic("solved")
+  listed = best.unmet.map(unmet => Int(unmet.equation))
+  expect listed.all(i => i < trouble.hard or i == 2)
+  if listed[0] == 2 {
+    expect best.reason == :at_bound and best.x[2] == top
+  } else {
+    // Rounding in a far worse equation can make a point just short of the bound the better one.
+    expect (best.reason is :dead_end | :stalled) and best.x[2].is_near(top, 1e-4)
+  }
+}
