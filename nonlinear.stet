@@ -6,7 +6,7 @@ must only panic explicitly
 
 import ./solver/balance
 import ./solver/descent
-import ./solver/interval { lands_on_bound, list_on_bounds }
+import ./solver/interval { allow, lands_on_bound, list_on_bounds }
 import ./solver/marks
 import ./solver/problem { checked_bounds, evaluation_limit, validate }
 import ./solver/reason
@@ -66,6 +66,8 @@ pub fn solve<E>(given: Problem, equations: fn([F64]) -> List<F64>? fails E) -> O
     invariant search.size() == given.guess.size
     invariant best.has_size(given.guess.size)
     invariant identical(search.typical_sizes(), given.typical_sizes) and search.is_on_course()
+    invariant identical(search.bounds(), bounds)
+    invariant allow(bounds, search.here().x) and allow(bounds, best.x)
     invariant vector.is_finite(search.here().imbalances) and vector.is_finite(best.imbalances)
     invariant if last marks.stepped(_, _, length, is_rejected) returned _ and is_rejected {
       descent.must_stay_within(search.rejected_distance(), length)
@@ -80,8 +82,12 @@ pub fn solve<E>(given: Problem, equations: fn([F64]) -> List<F64>? fails E) -> O
       }
     }
 
+    spec from = search.here()
+    spec to = x
+    prove allow(bounds, from.x) and allow(bounds, x)
     if not vector.is_finite(x) {
       search.learn(none)
+      prove identical(search.here(), from)
       continue
     }
 
@@ -101,17 +107,18 @@ pub fn solve<E>(given: Problem, equations: fn([F64]) -> List<F64>? fails E) -> O
       }
 
       // Rounding can leave an unknown a hair from its bound, where the function can't tell the two
-      // apart. The point on the bound wins that tie.
-      is_best = if lands_on_bound(best.x, x, given.typical_sizes, bounds) {
-        not balance.is_better(best.imbalances, imbalances, given.tolerances)
-      } else {
-        balance.is_better(imbalances, best.imbalances, given.tolerances)
+      // apart.
+      wins_tie = lands_on_bound(best.x, x, given.typical_sizes, bounds)
+      if balance.is_better(imbalances, best.imbalances, given.tolerances, wins_tie) {
+        best = Point { x, imbalances }
       }
-
-      if is_best { best = Point { x, imbalances } }
     }
 
     search.learn(answer)
+    prove identical(search.here(), from)
+      or answer is some(imbalances)
+        and identical(search.here().x, to)
+        and identical(search.here().imbalances, imbalances)
   }
 
   unmet = balance.list_unmet(best.imbalances, given.tolerances)
@@ -128,11 +135,9 @@ pub fn solve<E>(given: Problem, equations: fn([F64]) -> List<F64>? fails E) -> O
 
 // A fixed unknown is never probed, so nothing can clear it of the blame for a dead end.
 fn final_reason(ending: Reason, on_bounds: [OnBound]) -> Reason {
-  if ending == :dead_end and on_bounds.any(item => item.side == :fixed) {
-    :at_bound
-  } else {
-    ending
-  }
+  if ending is not (:dead_end | :at_bound) { return ending }
+  is_to_blame = on_bounds.any(item => ending == :at_bound or item.side == :fixed)
+  if is_to_blame { :at_bound } else { :dead_end }
 }
 
 // Returns none if the point is rejected.

@@ -1,5 +1,5 @@
 // The package's rules, as claims about a call of `solve`. This file is only here for its proofs.
-import ./nonlinear { Outcome, Problem }
+import ./nonlinear { OnBound, Outcome, Problem }
 import ./solver/balance { is_worst_first, lists_exactly_the_unmet, misfit }
 import ./solver/marks { probed, stepped }
 import ./solver/vector { distance }
@@ -97,6 +97,27 @@ pub fn solve_any(given: Problem) -> Outcome {
   nonlinear.solve(given, x => Equations.at(x))
 }
 
+// The rules of bounds, for the same call. They stand apart to keep each proof small.
+pub fn solve_any_within_bounds(given: Problem) -> Outcome {
+  // Every call is within the bounds. So is the point that's returned, and its list is right.
+  claim before Equations.at(x) { is_within_bounds(x, given) }
+  claim if succeeds and result is :solved(found) {
+    is_within_bounds(found.x, given) and lists_those_on_bounds(found.on_bounds, found.x, given)
+  }
+
+  claim if succeeds and result is :unsolved(best) {
+    is_within_bounds(best.x, given) and lists_those_on_bounds(best.on_bounds, best.x, given)
+  }
+
+  // A bound is only blamed if an unknown is on one, and with a fixed unknown there's no dead end.
+  claim if succeeds and result is :unsolved(best) {
+    (best.reason != :at_bound or best.on_bounds.size > 0)
+      and (best.reason != :dead_end or every item in best.on_bounds { item.side != :fixed })
+  }
+
+  nonlinear.solve(given, x => Equations.at(x))
+}
+
 spec fn is_valid(given: Problem) -> Bool {
   given.typical_sizes.size == given.guess.size
     and given.tolerances.size == given.guess.size
@@ -104,6 +125,37 @@ spec fn is_valid(given: Problem) -> Bool {
     and (every size in given.typical_sizes { 0.0 < size < F64.infinity() })
     and (every tolerance in given.tolerances { 0.0 < tolerance < F64.infinity() })
     and (given.max_evaluations else 1) > 0
+    and (given.lower_bounds?.size else given.guess.size) == given.guess.size
+    and (given.upper_bounds?.size else given.guess.size) == given.guess.size
+    and is_within_bounds(given.guess, given)
+}
+
+// No value is within bounds that cross, or that have a NaN.
+spec fn is_within_bounds(x: [F64], given: Problem) -> Bool {
+  every j in 0..x.size { lower_bound(given, j) <= x[j] <= upper_bound(given, j) }
+}
+
+spec fn lower_bound(given: Problem, unknown: Int) -> F64 {
+  given.lower_bounds?.get(unknown) else -F64.infinity()
+}
+
+spec fn upper_bound(given: Problem, unknown: Int) -> F64 {
+  given.upper_bounds?.get(unknown) else F64.infinity()
+}
+
+// Each item is true, they're in the unknowns' order, and none is missing.
+spec fn lists_those_on_bounds(list: [OnBound], x: [F64], given: Problem) -> Bool {
+  (every item in list {
+    item.unknown < x.size
+      and (x[item.unknown] == lower_bound(given, item.unknown)) == (item.side != :upper)
+      and (x[item.unknown] == upper_bound(given, item.unknown)) == (item.side != :lower)
+  })
+    and (every at in 1..list.size { list[at - 1].unknown < list[at].unknown })
+    and every j in 0..x.size {
+      if x[j] == lower_bound(given, j) or x[j] == upper_bound(given, j) {
+        any item in list { item.unknown == j }
+      }
+    }
 }
 
 // Whether the function rejected the only point that it was given.

@@ -1,6 +1,6 @@
 // Descends on one part of a system as if it were the whole, with the other unknowns left alone.
 import ./descent { Descent, Proposal }
-import ./interval { Interval }
+import ./interval { Interval, allow }
 import ./parts { Part }
 import ./survey { Point, moves_only }
 
@@ -8,9 +8,13 @@ pub type Attempt {
   pub readonly part: Part,
   // The imbalances of the whole system before the attempt.
   pub readonly before: List<F64>,
+  // The bounds of the whole system.
+  pub readonly bounds: List<Interval>,
   descent: Descent,
 }
   claim @part.fits(@before.size) and @descent.size() == @part.pairs.size and @descent.is_ready()
+  claim @bounds.size == @before.size
+  claim every at, pair in @part.pairs { identical(@descent.bounds[at], @bounds[pair.unknown]) }
 
 // A blocked attempt stops this far from its edge, and not at the last bit, because the next
 // attempt's first step has to be shorter still.
@@ -27,8 +31,8 @@ pub fn Attempt.new(
   proved require part.fits(tolerances.size) and part.pairs.size > 0
   require here.has_size(tolerances.size), typical_sizes.size == tolerances.size
   require bounds.size == tolerances.size
-  claim result.size() == tolerances.size
-  claim result.probed_unknown() is not none or result.proposal(here.x) is :stop(_)
+  claim result.size() == tolerances.size and identical(result.bounds, bounds)
+  claim result.probed_unknown() is not none or result.has_stopped()
 
   var descent = Descent.new(
     Point { x: of_unknowns(part, here.x), imbalances: of_equations(part, here.imbalances) },
@@ -39,11 +43,13 @@ pub fn Attempt.new(
   )
 
   if rejected_distance is some(distance) { descent.heed_rejection(distance) }
-  Attempt { part, before: here.imbalances, descent }
+  Attempt { part, before: here.imbalances, bounds, descent }
 }
 
 // The number of unknowns in the whole system.
 pub fn Attempt.size(self) -> Size { @before.size }
+
+pub spec fn Attempt.has_stopped(self) -> Bool { @descent.has_stopped() }
 
 pub fn Attempt.probed_unknown(self) -> Size? {
   claim if result is some(unknown) { unknown < @size() }
@@ -53,7 +59,9 @@ pub fn Attempt.probed_unknown(self) -> Size? {
 
 pub fn Attempt.proposal(self, here: [F64]) -> Proposal {
   require here.size == @size()
+  claim (result is :stop(_)) == @has_stopped()
   claim if result is :visit(x) { x.size == @size() }
+  claim if allow(@bounds, here) and result is :visit(x) { allow(@bounds, x) }
   claim if @probed_unknown() is some(unknown) and result is :visit(x) {
     moves_only(unknown, here, x)
   }
@@ -73,7 +81,7 @@ pub fn Attempt.proposal(self, here: [F64]) -> Proposal {
 // Takes the whole system's imbalances at the proposed point, and returns whether it moved there.
 pub fn Attempt.learn(edit self, answer: List<F64>?) -> Bool {
   require if answer is some(imbalances) { imbalances.size == @size() }
-  claim @size() == (old self).size()
+  claim @size() == (old self).size() and identical(@bounds, old @bounds)
 
   if @descent.has_stopped() { return false }
   from = copy @descent.here.x

@@ -64,7 +64,7 @@ fn rank(unmet: Unmet) -> (F64, u64) {
 }
 
 // Whether the first imbalances have the smaller sum of squares, with each counted in tolerances.
-pub fn is_better(a: [F64], b: [F64], tolerances: [F64]) -> Bool {
+pub fn is_better(a: [F64], b: [F64], tolerances: [F64], wins_tie: Bool = false) -> Bool {
   require a.size == tolerances.size, b.size == tolerances.size
   claim if result { misfit(a, tolerances) <= misfit(b, tolerances) }
   claim if misfit(a, tolerances) < misfit(b, tolerances) { result }
@@ -75,7 +75,9 @@ pub fn is_better(a: [F64], b: [F64], tolerances: [F64]) -> Bool {
     (first, second) = (overall(a, tolerances, reduced), overall(b, tolerances, reduced))
   }
 
-  if first == second { excess(a, b, tolerances) < 0.0 } else { first < second }
+  if first != second { return first < second }
+  difference = excess(a, b, tolerances)
+  difference < 0.0 or wins_tie and difference == 0.0
 }
 
 // The first sum of squares less the second. It's taken an equation at a time, since in the sums

@@ -30,13 +30,16 @@ pub fn is_held_back(
   if not is_on_bound.has(true) { return false }
 
   var rows = rows_of(columns, List.filled(size, 1.0))
+  var free = List.filled(size, List.filled(size, 0.0))
   for i, edit row in rows {
-    steepness = max(vector.length(row), F64.smallest_normal())
-    row = if rivals.has(i) { vector.over(row, steepness) } else { List.filled(size, 0.0) }
+    (steepness, is_rival) = (max(vector.length(row), F64.smallest_normal()), rivals.has(i))
+    for j, edit slope in row {
+      slope = if is_rival { slope / steepness } else { 0.0 }
+      if not is_on_bound[j] { free[i][j] = slope }
+    }
   }
 
   // The mix of equations around this one that the free unknowns are least able to change.
-  free = rows.map(row => List.filled_by(size, j => if is_on_bound[j] { 0.0 } else { row[j] }))
   change = List.filled_by(size, i => if i == equation { 1.0 } else { 0.0 })
   mix = amounts_of(free, change) else return false
   for j, pull in sum_of(rows, vector.over(mix, vector.length(mix))) {

@@ -8,7 +8,7 @@ must not panic
 
 import ./balance
 import ./dogleg
-import ./interval { Interval }
+import ./interval { Interval, allow }
 import ./pace { Pace }
 import ./pass { Pass, fine_nudge }
 import ./qr { Qr }
@@ -50,7 +50,7 @@ pub type Descent {
   claim @bounds.size == @size()
   claim @weights.is_empty() or @weights.size == @size()
   claim match @stage {
-    :surveying(survey) => survey.size() == @size()
+    :surveying(survey) => survey.size() == @size() and identical(survey.bounds, @bounds)
     :stepping(step) => step.size == @size() and @has_slopes()
     :stopped(_) => true
   }
@@ -88,7 +88,7 @@ pub fn Descent.new(
 ) -> Descent {
   require typical_sizes.size > 0, tolerances.size == typical_sizes.size
   require start.has_size(typical_sizes.size), bounds.size == typical_sizes.size
-  claim identical(result.here, start)
+  claim identical(result.here, start) and identical(result.bounds, bounds)
 
   Descent {
     pass,
@@ -141,7 +141,7 @@ pub fn Descent.restart_if_stopped(edit self, best: Point) {
   require best.has_size(@size())
   claim identical(@here, old @here) or identical(@here, best)
   claim identical(@rejected_distance, old @rejected_distance)
-  claim identical(@typical_sizes, old @typical_sizes)
+  claim identical(@typical_sizes, old @typical_sizes) and identical(@bounds, old @bounds)
   claim if (old self).is_ready() { @is_ready() }
   claim if (old self).is_on_course() { @is_on_course() }
 
@@ -168,6 +168,11 @@ pub fn Descent.proposal(self) -> Proposal {
   require @is_ready()
   claim if result is :visit(x) { x.size == @size() }
 
+  // Whatever it moves stays within the bounds.
+  claim if result is :visit(x) {
+    if @probed_unknown() is some(j) { not @bounds[j].excludes(x[j]) } else { allow(@bounds, x) }
+  }
+
   match @stage {
     :surveying(survey) => :visit(survey.probe())
     :stepping(step) => :visit(@destination(step))
@@ -180,6 +185,7 @@ pub fn Descent.learn(edit self, answer: List<F64>?) {
   require not @has_stopped(), if answer is some(imbalances) { imbalances.size == @size() }
   require @is_ready()
   claim @is_ready() and identical(@typical_sizes, old @typical_sizes)
+  claim identical(@bounds, old @bounds)
   claim if (old self).is_on_course() { @is_on_course() }
 
   // It only moves by a step that wasn't rejected.

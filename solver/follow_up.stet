@@ -13,7 +13,7 @@ import ./balance
 import ./blame
 import ./crossing { Crossing }
 import ./descent { Proposal, must_stay_within }
-import ./interval { Interval }
+import ./interval { Interval, allow }
 import ./leap
 import ./links { Links }
 import ./parts { Part, positions }
@@ -60,10 +60,10 @@ pub type FollowUp {
   claim if @wide_survey is some(survey) { survey.size() == @size() and survey.is_done() }
   claim if @close_slopes is some(columns) { columns.size == @size() and is_square(columns) }
   claim match @stage {
-    :surveying(survey, _) => survey.size() == @size()
+    :surveying(survey, _) => survey.size() == @size() and identical(survey.bounds, @bounds)
     :leaping(trial) => trial.size() == @size()
-    :crossing(crossing, x) => crossing.size() == @size() and x.size == @size()
-    :attempting(attempt) => attempt.size() == @size()
+    :crossing(crossing, x) => crossing.size() == @size() and allow(@bounds, x)
+    :attempting(attempt) => attempt.size() == @size() and identical(attempt.bounds, @bounds)
     :between | :stopped(_) => true
   }
 
@@ -144,12 +144,13 @@ pub spec fn FollowUp.is_on_course(self) -> Bool {
 
 // Whether it's about to probe, or else has stopped.
 spec fn FollowUp.starts_afresh(self) -> Bool {
-  @is_ready() and @is_on_course() and (@probed_unknown() is not none or @stage is :stopped(_))
+  @is_ready() and @is_on_course() and (@probed_unknown() is not none or @proposal() is :stop(_))
 }
 
 // What the work between two calls leaves alone. It can only move to the best point.
 pub spec fn FollowUp.follows(self, before: FollowUp, best: Point) -> Bool {
   identical(@typical_sizes, before.typical_sizes)
+    and identical(@bounds, before.bounds)
     and identical(@rejected_distance, before.rejected_distance)
     and (identical(@here, before.here) or identical(@here, best))
 }
@@ -198,6 +199,7 @@ pub fn FollowUp.prepare(edit self, best: Point, links: Links) {
 pub fn FollowUp.proposal(self) -> Proposal {
   require @is_ready()
   claim if result is :visit(x) { x.size == @size() }
+  claim if @is_on_course() and allow(@bounds, @here.x) and result is :visit(x) { allow(@bounds, x) }
   claim if @is_on_course() and @probed_unknown() is some(unknown) and result is :visit(x) {
     moves_only(unknown, @here.x, x)
   }
@@ -215,7 +217,7 @@ pub fn FollowUp.proposal(self) -> Proposal {
 // Takes the imbalances at the proposed point, or none if it was rejected.
 pub fn FollowUp.learn(edit self, answer: List<F64>?) {
   require @is_ready(), if answer is some(imbalances) { imbalances.size == @size() }
-  claim identical(@typical_sizes, old @typical_sizes)
+  claim identical(@typical_sizes, old @typical_sizes) and identical(@bounds, old @bounds)
   claim if (old self).is_on_course() { @is_on_course() }
 
   // It only moves to a point that wasn't rejected.
@@ -287,7 +289,7 @@ fn FollowUp.next_crossing(self, survey: Survey) -> Stage? {
   claim if result is some(stage) {
     stage is :crossing(crossing, x)
       and crossing.size() == @size()
-      and x.size == @size()
+      and allow(@bounds, x)
       and @is_short_enough(x)
   }
 

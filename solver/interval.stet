@@ -55,8 +55,25 @@ pub fn Interval.side(self, value: F64) -> Side? {
   }
 }
 
+// Whether no value is beyond its bounds. That's true of a NaN, which no call is ever given.
+pub spec fn allow(bounds: [Interval], x: [F64]) -> Bool {
+  opaque
+
+  x.size == bounds.size and every j in 0..x.size { not bounds[j].excludes(x[j]) }
+}
+
 pub fn list_on_bounds(x: [F64], bounds: [Interval]) -> List<OnBound> {
   require x.size == bounds.size
+  claim every item in result {
+    item.unknown < x.size and bounds[item.unknown].side(x[item.unknown]) == item.side
+  }
+
+  claim every at in 1..result.size { result[at - 1].unknown < result[at].unknown }
+  claim every j in 0..x.size {
+    if bounds[j].has_end(x[j]) {
+      any item in result { item.unknown == j }
+    }
+  }
 
   var found = List<OnBound>()
   for unknown, value in x {
@@ -69,6 +86,8 @@ pub fn list_on_bounds(x: [F64], bounds: [Interval]) -> List<OnBound> {
 // Whether two points are within a fine nudge of each other, and the second is on more bounds.
 pub fn lands_on_bound(from: [F64], to: [F64], typical_sizes: [F64], bounds: [Interval]) -> Bool {
   require from.size == bounds.size, to.size == bounds.size, typical_sizes.size == bounds.size
+  claim never panics
+  claim terminates
 
   var gained = 0
   for j, ends in bounds {

@@ -2,7 +2,7 @@
 
 must not panic
 
-import ./interval { Interval }
+import ./interval { Interval, allow }
 
 pub data Problem {
   // Where the search starts, with a value for each unknown.
@@ -74,6 +74,10 @@ pub fn validate(problem: Problem) fails InvalidProblem {
 
 // Returns each unknown's bounds, once they're known to make sense and to allow the guess.
 pub fn checked_bounds(problem: Problem) -> List<Interval> fails InvalidProblem {
+  claim if succeeds {
+    result.size == problem.guess.size and allow(result, problem.guess)
+  }
+
   size = problem.guess.size
   lower = problem.lower_bounds else List.filled(size, -F64.infinity())
   upper = problem.upper_bounds else List.filled(size, F64.infinity())

@@ -5,7 +5,7 @@ must not panic
 
 import ./descent { Descent, Proposal, must_stay_within }
 import ./follow_up { FollowUp }
-import ./interval { Interval }
+import ./interval { Interval, allow }
 import ./links { Links }
 import ./survey { Point, moves_only }
 import ./vector
@@ -14,6 +14,7 @@ pub type Search { descent: Descent, follow_up: FollowUp? = none, links: Links }
   claim @links.size() == @size() and @descent.is_ready()
   claim if @follow_up is some(follow_up) {
     identical(follow_up.typical_sizes, @descent.typical_sizes)
+      and identical(follow_up.bounds, @descent.bounds)
   }
 
 pub fn Search.new(
@@ -24,6 +25,9 @@ pub fn Search.new(
 ) -> Search {
   require typical_sizes.size > 0, tolerances.size == typical_sizes.size
   require start.has_size(typical_sizes.size), bounds.size == typical_sizes.size
+  claim identical(result.here(), start) and result.is_on_course()
+  claim result.size() == typical_sizes.size
+  claim identical(result.typical_sizes(), typical_sizes) and identical(result.bounds(), bounds)
 
   Search {
     descent: Descent.new(start, typical_sizes, tolerances, bounds),
@@ -46,6 +50,8 @@ pub fn Search.probed_unknown(self) -> Size? {
 
 pub spec fn Search.typical_sizes(self) -> [F64] { @descent.typical_sizes }
 
+pub spec fn Search.bounds(self) -> [Interval] { @descent.bounds }
+
 pub spec fn Search.rejected_distance(self) -> F64? {
   if @follow_up is some(follow_up) {
     follow_up.rejected_distance
@@ -66,6 +72,7 @@ pub fn Search.is_ready(self) -> Bool {
 pub fn Search.prepare(edit self, best: Point) {
   require best.has_size(@size())
   claim @is_ready() and identical(@typical_sizes(), (old self).typical_sizes())
+  claim identical(@bounds(), (old self).bounds())
   claim identical(@here(), (old self).here()) or identical(@here(), best)
   claim identical(@rejected_distance(), (old self).rejected_distance())
   claim if (old self).is_on_course() { @is_on_course() }
@@ -94,6 +101,10 @@ pub fn Search.prepare(edit self, best: Point) {
 pub fn Search.proposal(self) -> Proposal {
   require @is_ready()
   claim if result is :visit(x) { x.size == @size() }
+  claim if @is_on_course() and allow(@bounds(), @here().x) and result is :visit(x) {
+    allow(@bounds(), x)
+  }
+
   claim if @is_on_course() and @probed_unknown() is some(unknown) and result is :visit(x) {
     moves_only(unknown, @here().x, x)
   }
@@ -106,6 +117,7 @@ pub fn Search.learn(edit self, answer: List<F64>?) {
   require @is_ready(), if answer is some(imbalances) { imbalances.size == @size() }
   proved require @proposal() is :visit(_)
   claim identical(@typical_sizes(), (old self).typical_sizes())
+  claim identical(@bounds(), (old self).bounds())
   claim if (old self).is_on_course() { @is_on_course() }
 
   // It only moves to a point that wasn't rejected.

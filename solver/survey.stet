@@ -9,7 +9,7 @@ pub fn Point.has_size(self, size: Int) -> Bool { @x.size == size and @imbalances
 pub type Survey {
   pub readonly origin: Point,
   typical_sizes: List<F64>,
-  bounds: List<Interval>,
+  pub readonly bounds: List<Interval>,
   // A first nudge, as a fraction of its unknown's size.
   width: F64,
   // The next nudge, in the same terms. It differs from the width after a rejected or level probe.
@@ -43,6 +43,7 @@ pub fn Survey.is_done(self) -> Bool { @columns.size == @size() }
 pub fn Survey.probe(self) -> List<F64> {
   require not @is_done()
   claim moves_only(@columns.size, @origin.x, result)
+  claim not @bounds[@columns.size].excludes(result[@columns.size])
 
   var x = copy @origin.x
   x[@columns.size] = @nudged()

@@ -1,5 +1,5 @@
 // A step that tests the function, and isn't expected to go downhill. Either side will do for it.
-import ./interval { Interval }
+import ./interval { Interval, allow }
 import ./vector
 
 pub type Trial { direction: List<F64>, pub readonly share: F64 }
@@ -31,6 +31,7 @@ pub fn Trial.has_given_up(self) -> Bool { not (@share.abs() >= least_share) }
 // An unknown with no room on the other side stays on the first.
 pub fn Trial.destination(self, from: [F64], bounds: [Interval]) -> List<F64> {
   require from.size == @size(), bounds.size == @size()
+  claim allow(bounds, result)
 
   List.filled_by(from.size, j => {
     has_room = not bounds[j].excludes(from[j] + @share * @direction[j])
