@@ -66,6 +66,7 @@ pub fn solve<E>(given: Problem, equations: fn([F64]) -> List<F64>? fails E) -> O
     invariant search.size() == given.guess.size
     invariant best.has_size(given.guess.size)
     invariant identical(search.typical_sizes(), given.typical_sizes) and search.is_on_course()
+    invariant marks.is_marked_accepted(search.here()) and marks.is_marked_accepted(best)
     invariant identical(search.bounds(), bounds)
     invariant allow(bounds, search.here().x) and allow(bounds, best.x)
     invariant vector.is_finite(search.here().imbalances) and vector.is_finite(best.imbalances)
@@ -73,7 +74,9 @@ pub fn solve<E>(given: Problem, equations: fn([F64]) -> List<F64>? fails E) -> O
       descent.must_stay_within(search.rejected_distance(), length)
     }
 
+    spec before = search.here()
     search.prepare(best)
+    prove identical(search.here(), before) or identical(search.here(), best)
     x = match search.proposal() {
       :visit(point) => point
       :stop(why) => {
@@ -82,12 +85,8 @@ pub fn solve<E>(given: Problem, equations: fn([F64]) -> List<F64>? fails E) -> O
       }
     }
 
-    spec from = search.here()
-    spec to = x
-    prove allow(bounds, from.x) and allow(bounds, x)
     if not vector.is_finite(x) {
       search.learn(none)
-      prove identical(search.here(), from)
       continue
     }
 
@@ -115,10 +114,6 @@ pub fn solve<E>(given: Problem, equations: fn([F64]) -> List<F64>? fails E) -> O
     }
 
     search.learn(answer)
-    prove identical(search.here(), from)
-      or answer is some(imbalances)
-        and identical(search.here().x, to)
-        and identical(search.here().imbalances, imbalances)
   }
 
   unmet = balance.list_unmet(best.imbalances, given.tolerances)
@@ -145,5 +140,7 @@ fn evaluate<E>(x: [F64], equations: fn([F64]) -> List<F64>? fails E) -> List<F64
     fails InvalidProblem | E {
   imbalances = try equations(x)
   if imbalances.size != x.size { fail InvalidProblem.wrong_imbalance_count(imbalances.size) }
-  if vector.is_finite(imbalances) { imbalances } else { none }
+  if not vector.is_finite(imbalances) { return none }
+  marks.accepted(x, imbalances)
+  imbalances
 }

@@ -1,7 +1,7 @@
 // The package's rules, as claims about a call of `solve`. This file is only here for its proofs.
 import ./nonlinear { OnBound, Outcome, Problem }
 import ./solver/balance { is_worst_first, lists_exactly_the_unmet, misfit }
-import ./solver/marks { probed, stepped }
+import ./solver/marks { accepted, is_marked_accepted, probed, stepped }
 import ./solver/vector { distance }
 
 // Stands for any function that returns, even one that gives two answers for the same point.
@@ -40,8 +40,9 @@ pub fn solve_any(given: Problem) -> Outcome {
   }
 
   // The search only ever stands on a point that the function accepted.
-  claim before stepped(from, _, _, _) { was_accepted(from.x, from.imbalances) }
-  claim before probed(from, _) { was_accepted(from.x, from.imbalances) }
+  claim before accepted(x, imbalances) { was_accepted(x, imbalances) }
+  claim before stepped(from, _, _, _) { is_marked_accepted(from) }
+  claim before probed(from, _) { is_marked_accepted(from) }
 
   // After a rejected step the next is shorter, whatever probes or new passes come in between.
   claim before stepped(_, _, length, _) {

@@ -5,3 +5,12 @@ import ./survey { Point }
 pub fn probed(_from: Point, _to: [F64]) {}
 
 pub fn stepped(_from: Point, _to: [F64], _length: ProofOnly<F64>, _is_rejected: Bool) {}
+
+// Each call that doesn't reject its point is followed by this too, even the first.
+pub fn accepted(_x: [F64], _imbalances: [F64]) {}
+
+pub spec fn is_marked_accepted(point: Point) -> Bool {
+  any accepted(x, imbalances) returned _ {
+    identical(x, point.x) and identical(imbalances, point.imbalances)
+  }
+}
