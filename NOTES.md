@@ -1,7 +1,8 @@
 # Notes
 
 ## Open questions
-None.
+- **Should a bound be blamed when the best point is just inside it?** Noise or rounding can make such a point better than the one on the bound. I must get the best point, and `at_bound` needs an unknown on a bound, so today that's a `dead_end`.
+- **May a point on a bound win a tie with an earlier one?** Stopped unknowns are to be exactly on their bounds "unless a better point was tried", but ties used to go to the earliest point, which can be 1e-16 short. Today the bound wins only that kind of tie, as below.
 
 ## Rules that always hold
 1. A point is called a solution only when every equation meets its own tolerance there, going by what my function returned for that very point.
@@ -34,4 +35,5 @@ None.
 - After that, the reason is the one for the worst equation that's left, passing over any that's only a matter of precision. So it can be `blocked`, if that equation's own way leads to rejected points.
 - If that's still `dead_end` or `stalled`, one step looks for noise, as README.md says, and the reason is `precision_limit` if every unmet equation crosses zero as aimed. It's tried once, and not again if it's rejected. It leaves alone an unknown that has no room, and is shortened to fit the others' bounds.
 - What's then still `dead_end` is `at_bound` if an unknown is fixed, or if a bound holds back that worst equation, directly or through the equations that it competes with.
+- A solution that's beyond a bound only by a float's rounding gives `precision_limit`, and not `at_bound`.
 - A point that overflows a float is treated as rejected without a call, but still counts toward `max_evaluations`. A probe whose slope overflows is treated as rejected too, so either can end a search as `blocked`.

@@ -33,37 +33,74 @@ This prints `x = 4.7510, y = 1.5583`. demo/main.stet is a longer example, which 
 | `typical_sizes` | The rough size of each unknown, such as 1e5 for a pressure in pascals. Steps are measured in these, so one that's far too large makes its unknown's slopes inaccurate. |
 | `tolerances` | For each equation, the largest imbalance that counts as met, in that equation's own units. |
 | `max_evaluations` | The most calls of your function. By default it's 200 for each unknown, and 1,000 more. |
+| `lower_bounds`, `upper_bounds` | The least and the most that each unknown may be. Give either, both or neither. See "Bounds". |
 
 There must be as many equations as unknowns. Your function rejects a point by returning `none`, a NaN or an infinity. It may be a closure and use ports, and if it fails, `solve` fails in the same way, which is how to cancel a search.
 
-`solve` fails with an `InvalidProblem` if the lists differ in size, a number in them isn't finite, a size, a tolerance or the limit isn't positive, or your function rejects the guess or returns the wrong number of imbalances.
+`solve` fails with an `InvalidProblem` if the lists differ in size, a number in them isn't finite, a size, a tolerance or the limit isn't positive, or your function rejects the guess or returns the wrong number of imbalances. Bounds may be infinite, but it fails if one is a NaN, a lower one is above its upper one, or the guess is outside them.
+
+## Bounds
+Your function is never called outside the bounds. When a bound stops one unknown the others go on moving, and it leaves the bound again when the way downhill leads inward.
+
+```stet
+import local/nonlinear { Problem }
+
+fn main() {
+  // A concentration can't be negative, and a fraction runs from 0 to 1.
+  problem = Problem {
+    guess: [0.0, 0.0],
+    typical_sizes: [1.0, 1.0],
+    tolerances: [1e-9, 1e-9],
+    lower_bounds: [0.0, 0.0],
+    upper_bounds: [F64.infinity(), 1.0],
+  }
+
+  outcome = nonlinear.solve(problem, x => [x[0] + x[1] - 5.0, x[0] - x[1] - 1.0])
+  if outcome is :unsolved(best) {
+    Console.print("{best.reason}")
+    for item in best.on_bounds { Console.print("unknown {item.unknown}: {item.side.name}") }
+  }
+}
+```
+The fraction would have to be 2, so this prints `the way downhill leads across a bound` and `unknown 1: upper`.
+
+Bounds are inclusive, so a guess or a solution may lie on one. Equal bounds fix an unknown, which still counts toward the number of equations.
+
+**Prefer bounds to rejecting points** whenever an unknown's limit is a plain number. The search slides along a bound, but sticks at the edge of rejected points. Reject what bounds can't describe, such as x + y > 1, or the bound itself for ln(x). You can use both together.
 
 ## The outcome
-Both outcomes have `x`, the `imbalances` there, and the number of `evaluations`. An unsolved one also has `unmet`, which is ordered by `severity()`, the number of tolerances that an equation is from balance. Its `x` is the point with the least sum of squared severities, and its `reason` is one of these.
+Both outcomes have `x`, the `imbalances` there, the number of `evaluations`, and `on_bounds`, which lists the unknowns that equal a bound there, each as `lower`, `upper` or `fixed`. An unsolved one also has `unmet`, which is ordered by `severity()`, the number of tolerances that an equation is from balance. Its `x` is the point with the least sum of squared severities, and its `reason` is one of these.
 
 | Reason | What happened | What to try |
 |-|-|-|
 | `dead_end` | The slopes show no step that improves the balance, as in a hollow or on a flat spot. | Another guess. There may be no solution. |
-| `blocked` | The way downhill leads to rejected points, and the straight way to where the slopes put a solution doesn't help. The search doesn't slide along their edge. | Another guess, or unknowns with no edge, such as the logarithm of a concentration |
+| `at_bound` | The way downhill leads across a bound, and no step within the bounds improves the balance. The stopped unknowns are exactly on their bounds, unless a better point was tried. | Wider bounds for what's in `on_bounds`, or another guess |
+| `blocked` | The way downhill leads to rejected points, and the straight way to where the slopes put a solution doesn't help. The search doesn't slide along their edge. | Bounds, another guess, or unknowns with no edge, such as the logarithm of a concentration |
 | `precision_limit` | The slopes put a solution within about 1e-8 of the unknowns' sizes, or the step for noise (below) passes through one, but rounding, noise or a jump hides it. | Looser tolerances |
 | `stalled` | There's a way downhill, but progress has all but stopped. | Another guess, or better typical sizes |
 | `out_of_evaluations` | The limit on calls was reached. | Solving again from the best point |
 
-The search is local, so no reason shows that there's no solution elsewhere.
+The search is local, so no reason shows that there's no solution elsewhere. The reasons have these limits too.
+- The passes can drift along equations that conflict. With x + y = 1 and x + y = 3 beside others, and very different tolerances, about 1 search in 250 drifts to x = 1e16, where rounding is as large as the conflict, and ends as `precision_limit`.
+- They can crawl amid noise. With some equations rounded and others exact, about 1 search in 7,000 takes tiny steps far from the solution until the limit on calls. They can also crawl along a bound, if tolerances differ by many orders of magnitude.
+- The answers can't show whether a fixed unknown is to blame, so with one, what would be `dead_end` is `at_bound`. That can include rounding errors that the other unknowns are too few to remove.
+- If noise makes a point just inside a bound the best one, that bound isn't blamed.
 
 ### Before it gives up
-A search that would end as `dead_end` or `stalled` first makes more calls, within your limit.
+A search that would end as `dead_end`, `at_bound` or `stalled` first makes more calls, within your limit.
 
 **It settles the easy equations.** It splits the system into parts, by which unknowns each equation has been seen to depend on, and solves them in turn. A part that can't be met is hard, and the unknowns that it depends on are held still while the others are solved. So what's listed is hard, or conflicts with something that is. An easy equation can still be listed if the search can't solve it from there even by itself, or if it's in one part with two hard ones, each depending on the others' unknowns. Nothing is settled after any other reason.
 
-**It moves idle unknowns together.** If two or more unknowns change no unmet equation one at a time, as with xy = 1 from zeros, it moves them all away from zero, each by between half its size and all of it. (An unknown's size is its value or its typical size, whichever is more.) If that changes an unmet equation, it searches on from there. It tries only that one direction, or the opposite if that's rejected, so it can miss a solution that needs unknowns of different signs, or a function that's still flat there.
+**It moves idle unknowns together.** If two or more unknowns change no unmet equation one at a time, as with xy = 1 from zeros, it moves them all away from zero, each by between half its size and all of it. (An unknown's size is its value or its typical size, whichever is more.) One that has room for less than half of its move goes the other way, if there's more room there, and a move that doesn't fit is cut. If that changes an unmet equation, it searches on from there. It tries only that one direction, or the opposite if that's rejected, so it can miss a solution that needs unknowns of different signs, or a function that's still flat there.
 
 **It looks past noise.** Last, it measures the slopes at the best point over 0.1% of the unknowns' sizes. If they put each unmet equation's zero within that distance, it takes one step that long, aimed to carry all of those across zero and leave the others alone. If that's what happens, the reason is `precision_limit`. A hollow has no other side, so it stays a `dead_end`. The rule has limits both ways.
-- Noise is still a `dead_end` if it's more than about a tenth of what that step changes. That's about four decimal places where slopes and sizes are near 1, and more places where the function is nearly flat or the equations nearly say the same thing. It is too if the step is rejected, or has to be much shorter because the one before it was.
+- Noise is still a `dead_end` if it's more than about a tenth of what that step changes. That's about four decimal places where slopes and sizes are near 1, and more places where the function is nearly flat or the equations nearly say the same thing. It is too if the step is rejected, or has to be much shorter because the one before it was, or to fit the bounds.
 - Equations that conflict can pass for noise, if they miss by no more than the noise in others does, counted in the unknowns' sizes.
 
+**It asks whether a bound is to blame.** What's still a dead end is `at_bound` if those same slopes show that a bound holds back the worst equation, directly or through equations that compete with it. A hollow stays a `dead_end`, even with its bottom on a bound, or within about 1e-5 of its unknown's size beyond one. So do parallel lines, though curves that conflict everywhere can be put down to a bound that the search has followed them to.
+
 ## Speed
-The slopes are a dense matrix. For n unknowns, measuring them takes n calls and n³ work, and each step after that takes one call and n² work. On one core, the example above took 6 microseconds, and fully coupled systems of 1,000 and 3,000 unknowns took 0.3 and 9 seconds. A search that fails takes longer: 6 to 12 seconds for 1,000 unknowns, of which the effort before it gives up was a fifth at most. Each part that's hopeless by itself costs over 100 calls to rule out, so a system with many can reach the default limit. bench/main.stet reports how often the standard test systems are solved, and in how many calls.
+The slopes are a dense matrix. For n unknowns, measuring them takes n calls and n³ work, and each step after that takes one call and n² work. On one core, the example above took 6 microseconds, and fully coupled systems of 1,000 and 3,000 unknowns took 0.3 and 9 seconds. A search that fails takes longer: 6 to 12 seconds for 1,000 unknowns, of which the effort before it gives up was a fifth at most. Each part that's hopeless by itself costs over 100 calls to rule out, so a system with many can reach the default limit. A step along bounds can take n³ work too. With 1,000 unknowns, a solution with 300 of them on bounds took 3 seconds, and ending as `at_bound` with 500 took 45. bench/main.stet reports how often the standard test systems are solved, and in how many calls.
 
 ## What's proved
 These hold whatever your function returns (proved.stet).
@@ -73,6 +110,8 @@ These hold whatever your function returns (proved.stet).
 - The first call is at your guess, and no point that your function accepted has a smaller sum of squared severities than the best point, once the sums are rounded to floats. So you're never left worse off than at the guess.
 - If your function doesn't fail, `solve` fails exactly in the cases that are listed above, and an invalid problem is refused before any call.
 - The search ends if your function does. It stays within the limit on calls, `evaluations` is their number, and each call gets one finite number for each unknown.
+- Every point that your function is given, and the point that you get, is within your bounds.
+- `on_bounds` has exactly the unknowns that equal a bound, in order and with the right side. With `at_bound` it isn't empty, and with a fixed unknown the reason isn't `dead_end`.
 - It doesn't panic, unless your function does or memory runs out.
 
 One rule is checked at every step, and it's proved that no step gets past the check.
@@ -80,6 +119,8 @@ One rule is checked at every step, and it's proved that no step gets past the ch
 
 These are only tested.
 - That it finds solutions at all, and that its reasons are right. It's tried on 13 systems of Moré, Garbow and Hillstrom, and on flat, noisy, fenced, capped and unsolvable ones.
+- That it slides along bounds, leaves stopped unknowns exactly on them, and tells `at_bound` from `dead_end` and `blocked`.
+- That bounds which a search stays strictly inside change none of its calls, nor its answer.
 - All of "Before it gives up": that the easy equations get settled, that products are solved from zeros, that noise is told from a narrow miss, and that none of this changes the calls before it. The proved rules above hold throughout it.
 - The arithmetic of a step's length and of a sum of squares (`distance` and `exact_length` in solver/vector.stet), including that it gives no NaN. The proofs about shorter steps and the best point use the same functions as the code.
 - That the step after a rejection is at most half as long, apart from rounding, and how far a probe moves.
