@@ -1,8 +1,8 @@
 # Notes
 
 ## Open questions
-- **Should a bound be blamed when the best point is just inside it?** Noise or rounding can make such a point better than the one on the bound. I must get the best point, and `at_bound` needs an unknown on a bound, so today that's a `dead_end`.
-- **May a point on a bound win a tie with an earlier one?** Stopped unknowns are to be exactly on their bounds "unless a better point was tried", but ties used to go to the earliest point, which can be 1e-16 short. Today the bound wins only that kind of tie, as below.
+- **What should I get when rounding would spoil a solution?** With `decimal_places`, a solution is to come back rounded, but the rounded point can miss a tolerance or be rejected, as with 3x − 1 to 2 places and a tolerance of 1e-9. Rules 1 and 2 come first, so today I get the solution as it was found, with no unknown rounded. So I do if my limit leaves no call to check the rounded point with (rule 5). Nothing but `x` itself shows that this happened.
+- **What should I get when an unknown would round to beyond its bound?** An example is 0.125 to 2 places, with that as its upper bound. Rule 6 comes first, so today that unknown stays as it was found, and the others are rounded. It isn't rounded inward, to 0.12.
 
 ## Rules that always hold
 1. A point is called a solution only when every equation meets its own tolerance there, going by what my function returned for that very point.
@@ -12,7 +12,8 @@
 5. The search ends, and calls my function no more often than I allow, and only with finite numbers.
 6. Every point that my function is given, and the point that I get back, is within my bounds, whatever the function returns.
 7. `on_bounds` lists exactly the unknowns that equal a bound at the returned point, and with `at_bound` it's never empty.
-8. Bounds that the search without them stays strictly inside change none of its calls, nor its answer.
+8. Bounds that the search without them stays strictly inside change none of its calls, nor its answer. The call at a rounded solution counts as part of the search here.
+9. `decimal_places` doesn't change the path of the search, nor an unsolved outcome. Without it, nothing is rounded and no call is added.
 
 ## Other rules that a user would notice
 - There are as many equations as unknowns, and other shapes are refused.
@@ -20,8 +21,10 @@
 - A guess that my function rejects is refused, since there's then no best point to return.
 - A probe for a slope isn't a trial point, so a rejected one shortens the next probe, and not the next step. A move of several unknowns at once is a trial point.
 - A blocked search doesn't slide along the edge of the points that my function rejects. It does slide along bounds, which aren't rejections, and never cause `blocked` by themselves.
-- Bounds are checked after everything else that's refused before a call: first their number, then NaNs, then bounds that cross, and then the guess, which is never moved.
+- Bounds are checked after everything else that's refused before a call, except decimal places: first their number, then NaNs, then bounds that cross, and then the guess, which is never moved. Decimal places are last: first their number, and then the first that's outside 0 to 15.
 - The search stops at the first point that meets every tolerance, even if that's the guess or a probe for a slope. It doesn't polish further.
+- A rounded solution is checked by one more call, unless rounding changed nothing. Turning −0 into 0 is a change. That call isn't a step or a probe, so rule 2 doesn't limit how far away it is. If my function fails there, or returns the wrong number of imbalances, `solve` fails as at any other call.
+- Rule 4 doesn't rank one solution against another. I get the rounded one if it meets every tolerance, even if it's further from balance than the one that was found, or than my guess.
 - An imbalance that equals its tolerance is met. Unmet equations that tie are listed in their own order, and of best points that tie, the earliest is kept. The exception is a later one that has more unknowns on their bounds, and is within about 1e-8 of the unknowns' sizes.
 - A system with no unknowns is solved, after one call.
 - Besides steps, the function is called at probes, which move one unknown by about 1e-8 of its size, or by 1% in the second pass and after the last, or by 0.1% in the look for noise. A step's length is the distance to the point that the function is given, counted in typical sizes, and rule 2 compares it with the next step, and not with a probe. If rounding leaves no shorter step, none is taken.
@@ -35,5 +38,6 @@
 - After that, the reason is the one for the worst equation that's left, passing over any that's only a matter of precision. So it can be `blocked`, if that equation's own way leads to rejected points.
 - If that's still `dead_end` or `stalled`, one step looks for noise, as README.md says, and the reason is `precision_limit` if every unmet equation crosses zero as aimed. It's tried once, and not again if it's rejected. It leaves alone an unknown that has no room, and is shortened to fit the others' bounds.
 - What's then still `dead_end` is `at_bound` if an unknown is fixed, or if a bound holds back that worst equation, directly or through the equations that it competes with.
+- A bound isn't blamed when the best point is just inside it, as noise or rounding can make it. That's a `dead_end`.
 - A solution that's beyond a bound only by a float's rounding gives `precision_limit`, and not `at_bound`.
-- A point that overflows a float is treated as rejected without a call, but still counts toward `max_evaluations`. A probe whose slope overflows is treated as rejected too, so either can end a search as `blocked`.
+- A point that overflows a float is treated as rejected without a call, but still counts toward `max_evaluations` for the search, though not for the call at a rounded solution. A probe whose slope overflows is treated as rejected too, so either can end a search as `blocked`.
