@@ -1,0 +1,26 @@
+// Rounds floats to decimal places, going by their exact values.
+
+must not panic
+
+pub type Places = Int where 0 <= it <= 15
+
+// 2^53, up to which a float holds every whole number.
+const exact_limit = 9007199254740992.0
+
+// The float for the nearest decimal with that many places. An exact half goes away from zero, and
+// the result is never -0. `F64.round_to` won't do, since it takes 2.675 for an exact half.
+pub fn to_places(value: F64, places: Places) -> F64 {
+  scale = F64(Int(10).pow(places))
+  scaled = value.abs() * scale
+
+  // Floats this large are further apart than the decimals, so each is the float for its nearest.
+  if scaled >= exact_limit { return value }
+
+  // The exact product is `scaled + lost`.
+  lost = value.abs().mul_add(scale, -scaled)
+  whole = scaled.floor()
+  digits = if lost >= 0.5 - (scaled - whole) { whole + 1.0 } else { whole }
+
+  // Both sides of the division are exact, so it rounds just as reading the decimal would.
+  if digits == 0.0 { 0.0 } else { (digits / scale).copysign(value) }
+}
