@@ -8,7 +8,7 @@ import ./solver/balance
 import ./solver/descent
 import ./solver/interval { allow, lands_on_bound, list_on_bounds }
 import ./solver/marks
-import ./solver/problem { checked_bounds, evaluation_limit, validate }
+import ./solver/problem { checked_bounds, checked_places, evaluation_limit, validate }
 import ./solver/reason
 import ./solver/search { Search }
 import ./solver/survey { Point }
@@ -53,6 +53,7 @@ pub fn solve<E>(given: Problem, equations: fn([F64]) -> List<F64>? fails E) -> O
     fails InvalidProblem | E {
   validate(given)
   bounds = checked_bounds(given)
+  _ = checked_places(given)
   first = evaluate(given.guess, equations) else fail InvalidProblem.guess_rejected
   var best = Point { x: given.guess, imbalances: first }, evaluations = 1
   if balance.all_met(first, given.tolerances) {

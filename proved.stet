@@ -129,6 +129,9 @@ spec fn is_valid(given: Problem) -> Bool {
     and (given.lower_bounds?.size else given.guess.size) == given.guess.size
     and (given.upper_bounds?.size else given.guess.size) == given.guess.size
     and is_within_bounds(given.guess, given)
+    and if given.decimal_places is some(places) {
+      places.size == given.guess.size and every number in places { 0 <= number <= 15 }
+    }
 }
 
 // No value is within bounds that cross, or that have a NaN.

@@ -3,6 +3,7 @@
 must not panic
 
 import ./interval { Interval, allow }
+import ./rounding { Places }
 
 pub data Problem {
   // Where the search starts, with a value for each unknown.
@@ -17,6 +18,8 @@ pub data Problem {
   // equal bounds fix the unknown.
   lower_bounds: List<F64>? = none,
   upper_bounds: List<F64>? = none,
+  // For each unknown, the decimal places that a solution is rounded to, from 0 to 15.
+  decimal_places: List<Int>? = none,
 }
 
 // Each number in a case is a position in the list that it names, or else the size that was found.
@@ -35,6 +38,8 @@ pub type InvalidProblem =
   | bad_upper_bound(Int)
   | crossed_bounds(Int)
   | guess_out_of_bounds(Int)
+  | wrong_decimal_places_count(Int)
+  | bad_decimal_places(Int)
 
 InvalidProblem is Shown {
   fn text(self) -> Text {
@@ -54,6 +59,9 @@ InvalidProblem is Shown {
       :bad_upper_bound(at) => "upper_bounds[{at}] is NaN"
       :crossed_bounds(at) => "lower_bounds[{at}] is above upper_bounds[{at}]"
       :guess_out_of_bounds(at) => "guess[{at}] is outside its bounds"
+      :wrong_decimal_places_count(n) =>
+        "decimal_places must have as many numbers as there are unknowns, and not {n}"
+      :bad_decimal_places(at) => "decimal_places[{at}] isn't from 0 to 15"
     }
   }
 }
@@ -95,6 +103,19 @@ pub fn checked_bounds(problem: Problem) -> List<Interval> fails InvalidProblem {
   }
 
   bounds
+}
+
+// Returns each unknown's decimal places, or none if no rounding is asked for.
+pub fn checked_places(problem: Problem) -> List<Places>? fails InvalidProblem {
+  asked = try problem.decimal_places
+  if asked.size != problem.guess.size { fail :wrong_decimal_places_count(asked.size) }
+
+  var places = List<Places>()
+  for at, number in asked {
+    places.push(Places.of(number) else fail :bad_decimal_places(at))
+  }
+
+  places
 }
 
 fn is_bad_scale(value: F64) -> Bool { not (value > 0.0 and value.is_finite()) }
