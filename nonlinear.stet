@@ -6,10 +6,11 @@ must only panic explicitly
 
 import ./solver/balance
 import ./solver/descent
-import ./solver/interval { allow, lands_on_bound, list_on_bounds }
+import ./solver/interval { Interval, allow, lands_on_bound, list_on_bounds }
 import ./solver/marks
 import ./solver/problem { checked_bounds, checked_places, evaluation_limit, validate }
 import ./solver/reason
+import ./solver/rounding { Places }
 import ./solver/search { Search }
 import ./solver/survey { Point }
 import ./solver/vector
@@ -23,7 +24,8 @@ pub type Side = interval.Side
 
 pub type Outcome = solved(Solution) | unsolved(BestPoint)
 
-// A point at which every equation meets its tolerance.
+// A point at which every equation meets its tolerance. It's rounded to any `decimal_places`, except
+// where that would cross a bound, or give a point that can't be shown to be a solution too.
 pub data Solution {
   x: List<F64>,
   imbalances: List<F64>,
@@ -53,7 +55,20 @@ pub fn solve<E>(given: Problem, equations: fn([F64]) -> List<F64>? fails E) -> O
     fails InvalidProblem | E {
   validate(given)
   bounds = checked_bounds(given)
-  _ = checked_places(given)
+  asked_places = checked_places(given)
+  outcome = run_search(given, bounds, equations)
+  if outcome is :solved(found) and asked_places is some(places) {
+    return :solved(rounded_solution(found, places, given, bounds, equations))
+  }
+
+  outcome
+}
+
+fn run_search<E>(
+  given: Problem,
+  bounds: [Interval],
+  equations: fn([F64]) -> List<F64>? fails E,
+) -> Outcome fails InvalidProblem | E {
   first = evaluate(given.guess, equations) else fail InvalidProblem.guess_rejected
   var best = Point { x: given.guess, imbalances: first }, evaluations = 1
   if balance.all_met(first, given.tolerances) {
@@ -127,6 +142,27 @@ pub fn solve<E>(given: Problem, equations: fn([F64]) -> List<F64>? fails E) -> O
     evaluations,
     on_bounds,
   })
+}
+
+// The rounded point is a new one, so it takes a call to show that it's a solution too. If that
+// can't be shown, the solution stays as it was found.
+fn rounded_solution<E>(
+  found: Solution,
+  places: [Places],
+  given: Problem,
+  bounds: [Interval],
+  equations: fn([F64]) -> List<F64>? fails E,
+) -> Solution fails InvalidProblem | E {
+  x = rounding.within_bounds(found.x, places, bounds)
+  if vector.is_same(x, found.x) or found.evaluations >= evaluation_limit(given) { return found }
+
+  answer = evaluate(x, equations)
+  evaluations = found.evaluations + 1
+  if answer is some(imbalances) and balance.all_met(imbalances, given.tolerances) {
+    return Solution { x, imbalances, evaluations, on_bounds: list_on_bounds(x, bounds) }
+  }
+
+  Solution { ..found, evaluations }
 }
 
 // A fixed unknown is never probed, so nothing can clear it of the blame for a dead end.

@@ -2,10 +2,22 @@
 
 must not panic
 
+import ./interval { Interval }
+
 pub type Places = Int where 0 <= it <= 15
 
 // 2^53, up to which a float holds every whole number.
 const exact_limit = 9007199254740992.0
+
+// Rounds each unknown to its own places, except one that this would take beyond a bound.
+pub fn within_bounds(x: [F64], places: [Places], bounds: [Interval]) -> List<F64> {
+  require places.size == x.size, bounds.size == x.size
+
+  List.filled_by(x.size, j => {
+    rounded = to_places(x[j], places[j])
+    if bounds[j].excludes(rounded) { x[j] } else { rounded }
+  })
+}
 
 // The float for the nearest decimal with that many places. An exact half goes away from zero, and
 // the result is never -0. `F64.round_to` won't do, since it takes 2.675 for an exact half.

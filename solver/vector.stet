@@ -3,6 +3,17 @@ import math
 
 pub fn is_finite(values: [F64]) -> Bool { values.all(value => value.is_finite()) }
 
+// Unlike `==`, this tells -0 from 0, as a user's function can.
+pub fn is_same(a: [F64], b: [F64]) -> Bool {
+  require a.size == b.size
+
+  for i, value in a {
+    if value.bits() != b[i].bits() { return false }
+  }
+
+  true
+}
+
 // The Euclidean length. It doesn't overflow or underflow unless the answer itself does.
 pub fn length(values: [F64]) -> F64 {
   // The prover can't follow `hypot`.

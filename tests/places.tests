@@ -1,5 +1,5 @@
 // Examples of problems with decimal places, seeing only what a user can see.
-import nonlinear { InvalidProblem, Problem }
+import nonlinear { InvalidProblem, OnBound, Outcome, Problem, Solution }
 
 fn with_places(guess: List<F64>, places: List<Int>?, tolerance: F64 = 1e-9) -> Problem {
   Problem {
@@ -35,4 +35,131 @@ test "a refusal of places says what's wrong and where" {
   expect "{InvalidProblem.bad_decimal_places(1)}" == "decimal_places[1] isn't from 0 to 15"
   expect "{InvalidProblem.wrong_decimal_places_count(1)}"
     == "decimal_places must have as many numbers as there are unknowns, and not 1"
+}
+
+// Solves it, and checks that the solution comes with its own imbalances and a true count of calls.
+fn solution(given: Problem, equations: fn([F64]) -> List<F64>?) -> Solution {
+  (outcome, points) = solve_and_log(given, equations)
+  :solved(found) = outcome else panic("unsolved")
+  expect equations(found.x) == found.imbalances and found.evaluations == points.size
+  found
+}
+
+fn solve_and_log(given: Problem, equations: fn([F64]) -> List<F64>?) -> (Outcome, List<List<F64>>) {
+  var points = List<List<F64>>()
+  outcome = nonlinear.solve(given, x => {
+    points.push(x)
+    equations(x)
+  })
+
+  (outcome, points)
+}
+
+fn line_and_parabola(x: [F64]) -> List<F64>? {
+  [x[0] + 2.0 * x[1] - 3.0, 3.0 * x[0] * x[0] - x[1] - 2.0]
+}
+
+test "a solution is rounded only if that's asked for, at the cost of one call" {
+  given = Problem { ..with_places([0.0, 0.0], [6, 6]), lower_bounds: [0.0, 0.0] }
+  rounded = solution(given, line_and_parabola)
+  plain = solution(Problem { ..given, decimal_places: none }, line_and_parabola)
+  expect rounded.x == [1.0, 1.0] and plain.x == [0.9999999999999958, 1.0000000000000022]
+  expect rounded.evaluations == plain.evaluations + 1
+}
+
+test "each unknown has its own number of places" {
+  given = with_places([0.0, 0.0], [4, 5], 1e-3)
+  expect solution(given, x => [3.0 * x[0] - 2.0, 7.0 * x[1] + 2.0]).x == [0.6667, -0.28571]
+}
+
+test "it rounds where a logarithm crosses a circle" {
+  given = Problem { ..with_places([3.0, 1.0], [4, 4], 1e-3), typical_sizes: [5.0, 1.0] }
+  found = solution(given, x => [x[0] * x[0] + x[1] * x[1] - 25.0, x[1] - x[0].ln()])
+  expect found.x == [4.7509, 1.5583]
+}
+
+test "a guess that's a solution is rounded too, by its exact value" {
+  given = with_places([0.125, -2.5, 2.675, 0.30000000000000004], [2, 0, 2, 1], 1.0)
+  found = solution(given, x => [x[0] - 0.125, x[1] + 2.5, x[2] - 2.675, x[3] - 0.3])
+  expect found.x == [0.13, -3.0, 2.67, 0.3]
+}
+
+test "zero has no minus sign, and a huge number stays as it is" {
+  found = solution(with_places([each(-1e-12, -0.0), 1e300], [3, 15]), x => [x[0], x[1] - 1e300])
+  expect found.x == [0.0, 1e300] and found.x[0].bits() == 0
+}
+
+test "an unsolved outcome isn't rounded, and has the same calls" {
+  (outcome, points) = solve_and_log(with_places([0.0, 1.0], [2, 2]), easy_and_hopeless)
+  expect solve_and_log(with_places([0.0, 1.0], none), easy_and_hopeless) == (outcome, points)
+  :unsolved(best) = outcome else panic("solved")
+  expect best.reason == :dead_end and best.x[0].is_near(1.0 / 3.0, 1e-9)
+  expect best.unmet.map(unmet => Int(unmet.equation)) == [1]
+}
+
+fn easy_and_hopeless(x: [F64]) -> List<F64>? { [3.0 * x[0] - 1.0, x[1] * x[1] + 1.0] }
+
+test "a solution that's round already takes no extra call" {
+  expect solution(with_places([0.3], [1]), x => [x[0] - 0.3]).evaluations == 1
+  expect solution(with_places([], []), _ => []).evaluations == 1
+}
+
+test "a solution stays as it was found if the rounded point misses a tolerance" {
+  plain = solution(with_places([0.0, 0.0], none), thirds)
+  expect solution(with_places([0.0, 0.0], [2, 12]), thirds)
+    == Solution { ..plain, evaluations: plain.evaluations + 1 }
+}
+
+fn thirds(x: [F64]) -> List<F64>? { x.map(value => 3.0 * value - 1.0) }
+
+test "a solution stays as it was found if the rounded point is rejected" {
+  rejection: List<F64>? = if each(true, false) { none } else { [F64.nan()] }
+  found = solution(with_places([1e-5], [2]), x => if x[0] > 0.0 { [0.0] } else { rejection })
+  expect found.x == [1e-5] and found.evaluations == 2
+}
+
+test "even a change from -0 to 0 has to be shown to be a solution" {
+  found = solution(with_places([-0.0], [2]), x => [1.0 + F64(1.0).copysign(x[0])])
+  expect found.x[0].bits() == F64(-0.0).bits()
+}
+
+test "a solution stays as it was found if the limit leaves no call for the rounded point" {
+  plain = solution(with_places([0.0, 0.0], none, 1e-3), thirds)
+  given = with_places([0.0, 0.0], [4, 4], 1e-3)
+  expect solution(Problem { ..given, max_evaluations: plain.evaluations }, thirds) == plain
+  expect solution(Problem { ..given, max_evaluations: plain.evaluations + 1 }, thirds).x
+    == [0.3333, 0.3333]
+}
+
+test "an unknown isn't rounded across its bound, and on_bounds is for the point that's returned" {
+  given = Problem {
+    ..with_places([0.125, 0.333, 0.004, 0.996, 0.004], [2, 2, 2, 2, 2]),
+    lower_bounds: [0.0, 0.333, 0.001, 0.996, 0.0],
+    upper_bounds: [0.125, 0.333, 1.0, 2.0, 1.0],
+  }
+
+  found = solution(given, x => x.map(_ => 0.0))
+  expect found.x == [0.125, 0.333, 0.004, 1.0, 0.0]
+  expect found.on_bounds == [
+    OnBound { unknown: 0, side: :upper },
+    OnBound { unknown: 1, side: :fixed },
+    OnBound { unknown: 4, side: :lower },
+  ]
+}
+
+data Canceled {}
+
+test "the call at the rounded point can fail like any other" {
+  given = with_places([0.25], [0])
+  expect nonlinear.solve(given, x => if x[0] == 0.0 {
+    fail Canceled {}
+  } else {
+    [0.0]
+  }) fails Canceled {}
+
+  expect nonlinear.solve(given, x => if x[0] == 0.0 {
+    []
+  } else {
+    [0.0]
+  }) fails :wrong_imbalance_count(0)
 }
