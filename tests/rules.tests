@@ -1,5 +1,5 @@
 // Checks the rules in NOTES.md against a log of every call, seeing only what a user can see.
-import nonlinear { OnBound, Outcome, Problem }
+import nonlinear { OnBound, Outcome, Problem, Solution }
 import random
 
 data Call { x: List<F64>, answer: List<F64>? }
@@ -201,6 +201,68 @@ test "the rules hold for a function that answers at random, with extreme numbers
 
     imbalances
   })
+}
+
+// The search without places is recorded and played back. Any later call is answered at random.
+test "places add at most a last call, and a rounded solution keeps the rules" (
+  seed: u32,
+  is_bounded: Bool,
+) {
+  var rng = random.new(seed), calls = List<Call>()
+  size = Size(rng.between(1, 3))
+  root = List.filled_by(size, _ => rng.normal().round_to(rng.between(0, 4)))
+  var given = Problem {
+    guess: root.map(value => if rng.chance(0.5) { value } else { value + rng.normal() / 8.0 }),
+    typical_sizes: List.filled(size, 1.0),
+    tolerances: List.filled_by(size, _ => F64(10.0).powi(-rng.between(0, 12))),
+    max_evaluations: rng.between(1, 8),
+  }
+
+  if is_bounded { add_bounds(edit given, edit rng) }
+  var expected = solve_and_check(given, x => {
+    imbalances = List.filled_by(size, i => x[i] - root[i])
+    calls.push(Call { x, answer: imbalances })
+    imbalances
+  })
+
+  places = List.filled_by(size, _ => rng.between(0, if rng.chance(0.5) { 3 } else { 15 }))
+  if expected is :solved(found) and calls.size != given.max_evaluations {
+    x = rounded_by_hand(found.x, places, given)
+    if bits_of(x) != bits_of(found.x) {
+      last = Call { x, answer: some_answer(given.tolerances, edit rng) }
+      calls.push(last)
+      var kept = Solution { ..found, evaluations: calls.size }
+      if last.accepted() is some(imbalances) and missed(imbalances, given.tolerances).is_empty() {
+        kept = Solution { x, imbalances, evaluations: calls.size, on_bounds: on_bounds(x, given) }
+      }
+
+      expected = :solved(kept)
+    }
+  }
+
+  var played = 0
+  outcome = nonlinear.solve(Problem { ..given, decimal_places: places }, x => {
+    expect bits_of(x) == bits_of(calls[played].x)
+    played += 1
+    calls[played - 1].answer
+  })
+
+  expect played == calls.size and outcome == expected
+}
+
+fn rounded_by_hand(x: [F64], places: [Int], given: Problem) -> List<F64> {
+  (lower, upper) = bounds_of(given)
+  List.filled_by(x.size, j => {
+    typed = x[j].to_fixed(places[j]).to_float() else panic("it isn't a number")
+    if typed < lower[j] or typed > upper[j] { x[j] } else if typed == 0.0 { 0.0 } else { typed }
+  })
+}
+
+fn bits_of(x: [F64]) -> List<u64> { x.map(value => value.bits()) }
+
+fn some_answer(tolerances: [F64], edit rng: random.Rng) -> List<F64>? {
+  if rng.chance(0.1) { return none }
+  tolerances.map(tolerance => if rng.chance(0.05) { F64.nan() } else { tolerance * rng.normal() })
 }
 
 test "a solution is taken even if an earlier point had a smaller sum of squares" {
