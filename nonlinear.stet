@@ -64,11 +64,18 @@ pub fn solve<E>(given: Problem, equations: fn([F64]) -> List<F64>? fails E) -> O
   outcome
 }
 
+// Searches from the guess of a valid problem. It takes no notice of the decimal places.
 fn run_search<E>(
   given: Problem,
   bounds: [Interval],
   equations: fn([F64]) -> List<F64>? fails E,
 ) -> Outcome fails InvalidProblem | E {
+  proved require given.typical_sizes.size == given.guess.size
+  proved require given.tolerances.size == given.guess.size
+  proved require every tolerance in given.tolerances { tolerance > 0.0 and tolerance.is_finite() }
+  proved require bounds.size == given.guess.size and allow(bounds, given.guess)
+  claim if succeeds and result is :solved(found) { found.x.size == given.guess.size }
+
   first = evaluate(given.guess, equations) else fail InvalidProblem.guess_rejected
   var best = Point { x: given.guess, imbalances: first }, evaluations = 1
   if balance.all_met(first, given.tolerances) {
@@ -153,11 +160,14 @@ fn rounded_solution<E>(
   bounds: [Interval],
   equations: fn([F64]) -> List<F64>? fails E,
 ) -> Solution fails InvalidProblem | E {
+  proved require given.tolerances.size == found.x.size
+
   x = rounding.within_bounds(found.x, places, bounds)
   if vector.is_same(x, found.x) or found.evaluations >= evaluation_limit(given) { return found }
 
   answer = evaluate(x, equations)
   evaluations = found.evaluations + 1
+  marks.rounded(Point { x: found.x, imbalances: found.imbalances }, x)
   if answer is some(imbalances) and balance.all_met(imbalances, given.tolerances) {
     return Solution { x, imbalances, evaluations, on_bounds: list_on_bounds(x, bounds) }
   }

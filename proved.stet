@@ -1,7 +1,7 @@
 // The package's rules, as claims about a call of `solve`. This file is only here for its proofs.
 import ./nonlinear { OnBound, Outcome, Problem }
 import ./solver/balance { is_worst_first, lists_exactly_the_unmet, misfit }
-import ./solver/marks { accepted, is_marked_accepted, probed, stepped }
+import ./solver/marks { accepted, is_marked_accepted, probed, rounded, stepped }
 import ./solver/vector { distance }
 
 // Stands for any function that returns, even one that gives two answers for the same point.
@@ -54,13 +54,24 @@ pub fn solve_any(given: Problem) -> Outcome {
     identical(length, distance(from.x, to, given.typical_sizes))
   }
 
-  // Each call after the first is marked, and truly: as a step, or as a probe of one unknown.
+  claim before Equations.at(x) { is_finite(x) and x.size == given.guess.size }
+  claim terminates
+  claim never panics
+
+  nonlinear.solve(given, x => Equations.at(x))
+}
+
+// How the calls are counted, for the same call. These rules stand apart to keep each proof small.
+pub fn solve_any_within_limit(given: Problem) -> Outcome {
+  // Each call after the first is marked, and truly: as a step, as a probe of one unknown, or as the
+  // check of a rounded solution.
   claim before Equations.at(_) {
-    stepped.calls.size + probed.calls.size == max(Equations.at.calls.size - 1, 0)
+    stepped.calls.size + probed.calls.size + rounded.calls.size
+      == max(Equations.at.calls.size - 1, 0)
   }
 
   claim if succeeds {
-    stepped.calls.size + probed.calls.size == Equations.at.calls.size - 1
+    stepped.calls.size + probed.calls.size + rounded.calls.size == Equations.at.calls.size - 1
   }
 
   claim before stepped(_, to, _, is_rejected) {
@@ -91,14 +102,10 @@ pub fn solve_any(given: Problem) -> Outcome {
   claim Equations.at.calls.size
     <= max(given.max_evaluations else (200 * given.guess.size + 1000), 0)
 
-  claim before Equations.at(x) { is_finite(x) and x.size == given.guess.size }
-  claim terminates
-  claim never panics
-
   nonlinear.solve(given, x => Equations.at(x))
 }
 
-// The rules of bounds, for the same call. They stand apart to keep each proof small.
+// The rules of bounds, for the same call.
 pub fn solve_any_within_bounds(given: Problem) -> Outcome {
   // Every call is within the bounds. So is the point that's returned, and its list is right.
   claim before Equations.at(x) { is_within_bounds(x, given) }
@@ -114,6 +121,33 @@ pub fn solve_any_within_bounds(given: Problem) -> Outcome {
   claim if succeeds and result is :unsolved(best) {
     (best.reason != :at_bound or best.on_bounds.size > 0)
       and (best.reason != :dead_end or every item in best.on_bounds { item.side != :fixed })
+  }
+
+  nonlinear.solve(given, x => Equations.at(x))
+}
+
+// The rules of rounding, for the same call.
+pub fn solve_any_with_rounding(given: Problem) -> Outcome {
+  // The call that checks a rounded point comes only with places, and once a solution is found.
+  claim before rounded(from, to) {
+    given.decimal_places is not none
+      and was_accepted(from.x, from.imbalances)
+      and is_balanced(from.imbalances, given.tolerances)
+      and last Equations.at(x) returned _
+      and identical(x, to)
+  }
+
+  // It's the last call, and whatever it returns, the problem is still solved.
+  claim before Equations.at(_) { rounded never called }
+  claim if succeeds and result is :unsolved(_) { rounded never called }
+
+  // If it meets every tolerance, the rounded point is the one that's returned.
+  claim if succeeds and result is :solved(found) and rounded called {
+    if last Equations.at(x) returned answer
+        and answer is some(imbalances)
+        and is_balanced(imbalances, given.tolerances) {
+      identical(found.x, x)
+    }
   }
 
   nonlinear.solve(given, x => Equations.at(x))

@@ -107,6 +107,8 @@ pub fn checked_bounds(problem: Problem) -> List<Interval> fails InvalidProblem {
 
 // Returns each unknown's decimal places, or none if no rounding is asked for.
 pub fn checked_places(problem: Problem) -> List<Places>? fails InvalidProblem {
+  claim if succeeds and result is some(places) { places.size == problem.guess.size }
+
   asked = try problem.decimal_places
   if asked.size != problem.guess.size { fail :wrong_decimal_places_count(asked.size) }
 

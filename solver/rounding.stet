@@ -2,7 +2,8 @@
 
 must not panic
 
-import ./interval { Interval }
+import ./interval { Interval, allow }
+import ./vector
 
 pub type Places = Int where 0 <= it <= 15
 
@@ -12,6 +13,8 @@ const exact_limit = 9007199254740992.0
 // Rounds each unknown to its own places, except one that this would take beyond a bound.
 pub fn within_bounds(x: [F64], places: [Places], bounds: [Interval]) -> List<F64> {
   require places.size == x.size, bounds.size == x.size
+  claim if allow(bounds, x) { allow(bounds, result) }
+  claim if vector.is_finite(x) { vector.is_finite(result) }
 
   List.filled_by(x.size, j => {
     rounded = to_places(x[j], places[j])
@@ -22,6 +25,8 @@ pub fn within_bounds(x: [F64], places: [Places], bounds: [Interval]) -> List<F64
 // The float for the nearest decimal with that many places. An exact half goes away from zero, and
 // the result is never -0. `F64.round_to` won't do, since it takes 2.675 for an exact half.
 pub fn to_places(value: F64, places: Places) -> F64 {
+  claim if value.is_finite() { result.is_finite() }
+
   scale = F64(Int(10).pow(places))
   scaled = value.abs() * scale
 
