@@ -86,6 +86,8 @@ fn run_search<E>(
   var search = Search.new(best, given.typical_sizes, given.tolerances, bounds)
   var ending = Reason.out_of_evaluations
   for _ in 1..evaluation_limit(given) {
+    // Without this, the proof that counts the calls takes twice as long.
+    invariant evaluations == marks.stepped.calls.size + marks.probed.calls.size + 1
     invariant search.size() == given.guess.size
     invariant best.has_size(given.guess.size)
     invariant identical(search.typical_sizes(), given.typical_sizes) and search.is_on_course()
