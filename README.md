@@ -34,10 +34,11 @@ This prints `x = 4.7510, y = 1.5583`. demo/main.stet is a longer example, which 
 | `tolerances` | For each equation, the largest imbalance that counts as met, in that equation's own units. |
 | `max_evaluations` | The most calls of your function. By default it's 200 for each unknown, and 1,000 more. |
 | `lower_bounds`, `upper_bounds` | The least and the most that each unknown may be. Give either, both or neither. See "Bounds". |
+| `decimal_places` | For each unknown, the number of places that a solution is rounded to, from 0 to 15. By default nothing is rounded. See "Rounding". |
 
 There must be as many equations as unknowns. Your function rejects a point by returning `none`, a NaN or an infinity. It may be a closure and use ports, and if it fails, `solve` fails in the same way, which is how to cancel a search.
 
-`solve` fails with an `InvalidProblem` if the lists differ in size, a number in them isn't finite, a size, a tolerance or the limit isn't positive, or your function rejects the guess or returns the wrong number of imbalances. Bounds may be infinite, but it fails if one is a NaN, a lower one is above its upper one, or the guess is outside them.
+`solve` fails with an `InvalidProblem` if the lists differ in size, a number in them isn't finite, a size, a tolerance or the limit isn't positive, or your function rejects the guess or returns the wrong number of imbalances. Bounds may be infinite, but it fails if one is a NaN, a lower one is above its upper one, or the guess is outside them. It fails too if a number of decimal places isn't from 0 to 15.
 
 ## Bounds
 Your function is never called outside the bounds. When a bound stops one unknown the others go on moving, and it leaves the bound again when the way downhill leads inward.
@@ -67,6 +68,34 @@ The fraction would have to be 2, so this prints `the way downhill leads across a
 Bounds are inclusive, so a guess or a solution may lie on one. Equal bounds fix an unknown, which still counts toward the number of equations.
 
 **Prefer bounds to rejecting points** whenever an unknown's limit is a plain number. The search slides along a bound, but sticks at the edge of rejected points. Reject what bounds can't describe, such as x + y > 1, or the bound itself for ln(x). You can use both together.
+
+## Rounding
+With `decimal_places`, each unknown of a solution comes back rounded to its own number of places.
+
+```stet
+import local/nonlinear { Problem }
+
+fn main() {
+  problem = Problem {
+    guess: [0.0, 0.0],
+    typical_sizes: [1.0, 1.0],
+    tolerances: [1e-3, 1e-3],
+    decimal_places: [4, 5],
+  }
+
+  outcome = nonlinear.solve(problem, x => [3.0 * x[0] - 2.0, 7.0 * x[1] + 2.0])
+  if outcome is :solved(found) { Console.print("{found.x}") }
+}
+```
+This prints `[0.6667, -0.28571]`.
+
+You get the same number as if you had typed the nearest such decimal. An exact half goes away from zero, so 0.125 becomes 0.13, but 2.675 is stored as a little less, and becomes 2.67. What rounds to zero is 0, never −0. A guess that's already a solution is rounded too, but an unsolved outcome isn't.
+
+The search takes the same path as without places. If rounding then changes the solution, your function is called once more, at the rounded point, and that call counts in `evaluations`. `imbalances` and `on_bounds` are always for the `x` that you get.
+
+**What you get is always a solution within your bounds, so it isn't always rounded.**
+- If the rounded point misses a tolerance or is rejected, or `max_evaluations` leaves no call to check it with, you get the solution as it was found, with no unknown rounded. The example would come back unrounded with tolerances of 1e-9, since 3 × 0.6667 − 2 is 1e-4. So ask for enough places to meet your tolerances.
+- An unknown that would round to beyond one of its bounds stays as it was found, and the others are rounded. That can only happen if the bound has more places than you asked for.
 
 ## The outcome
 Both outcomes have `x`, the `imbalances` there, the number of `evaluations`, and `on_bounds`, which lists the unknowns that equal a bound there, each as `lower`, `upper` or `fixed`. An unsolved one also has `unmet`, which is ordered by `severity()`, the number of tolerances that an equation is from balance. Its `x` is the point with the least sum of squared severities, and its `reason` is one of these.
@@ -112,15 +141,18 @@ These hold whatever your function returns (proved.stet).
 - The search ends if your function does. It stays within the limit on calls, `evaluations` is their number, and each call gets one finite number for each unknown.
 - Every point that your function is given, and the point that you get, is within your bounds.
 - `on_bounds` has exactly the unknowns that equal a bound, in order and with the right side. With `at_bound` it isn't empty, and with a fixed unknown the reason isn't `dead_end`.
+- The call at a rounded point is made only with `decimal_places`, once a solution has been found, and it's the last. If it meets every tolerance, that point is the one that you get, and otherwise the outcome still isn't `unsolved`. The rules above hold with rounding too.
 - It doesn't panic, unless your function does or memory runs out.
 
 One rule is checked at every step, and it's proved that no step gets past the check.
-- After your function rejects a step, the next step is shorter, whatever probes come between. Both are measured to the points that your function is given. A step that isn't shorter isn't taken. A probe for a slope doesn't count as a step. That a probe moves at most one unknown is proved, but that no such step passes for a probe is only tested.
+- After your function rejects a step, the next step is shorter, whatever probes come between. Both are measured to the points that your function is given. A step that isn't shorter isn't taken. A probe for a slope doesn't count as a step, and nor does the call at a rounded point. That a probe moves at most one unknown is proved, but that no such step passes for a probe is only tested.
 
 These are only tested.
 - That it finds solutions at all, and that its reasons are right. It's tried on 13 systems of Moré, Garbow and Hillstrom, and on flat, noisy, fenced, capped and unsolvable ones.
 - That it slides along bounds, leaves stopped unknowns exactly on them, and tells `at_bound` from `dead_end` and `blocked`.
 - That bounds which a search stays strictly inside change none of its calls, nor its answer.
+- That a solution is rounded wherever "Rounding" says so, and to the right numbers, and otherwise stays as it was found. The arithmetic is compared with writing the decimal out and reading it back.
+- That `decimal_places` changes none of the search's calls, nor an unsolved outcome.
 - All of "Before it gives up": that the easy equations get settled, that products are solved from zeros, that noise is told from a narrow miss, and that none of this changes the calls before it. The proved rules above hold throughout it.
 - The arithmetic of a step's length and of a sum of squares (`distance` and `exact_length` in solver/vector.stet), including that it gives no NaN. The proofs about shorter steps and the best point use the same functions as the code.
 - That the step after a rejection is at most half as long, apart from rounding, and how far a probe moves.
