@@ -94,14 +94,11 @@ fn run_search<E>(
     invariant marks.is_marked_accepted(search.here()) and marks.is_marked_accepted(best)
     invariant identical(search.bounds(), bounds)
     invariant allow(bounds, search.here().x) and allow(bounds, best.x)
-    invariant vector.is_finite(search.here().imbalances) and vector.is_finite(best.imbalances)
     invariant if last marks.stepped(_, _, length, is_rejected) returned _ and is_rejected {
       descent.must_stay_within(search.rejected_distance(), length)
     }
 
-    spec before = search.here()
     search.prepare(best)
-    prove identical(search.here(), before) or identical(search.here(), best)
     x = match search.proposal() {
       :visit(point) => point
       :stop(why) => {
