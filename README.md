@@ -132,20 +132,22 @@ A search that would end as `dead_end`, `at_bound` or `stalled` first makes more 
 The slopes are a dense matrix. For n unknowns, measuring them takes n calls and n³ work, and each step after that takes one call and n² work. On one core, the example above took 6 microseconds, and fully coupled systems of 1,000 and 3,000 unknowns took 0.3 and 9 seconds. A search that fails takes longer: 6 to 12 seconds for 1,000 unknowns, of which the effort before it gives up was a fifth at most. Each part that's hopeless by itself costs over 100 calls to rule out, so a system with many can reach the default limit. A step along bounds can take n³ work too. With 1,000 unknowns, a solution with 300 of them on bounds took 3 seconds, and ending as `at_bound` with 500 took 45. bench/main.stet reports how often the standard test systems are solved, and in how many calls.
 
 ## What's proved
-These hold whatever your function returns (proved.stet).
+These hold whatever your function returns, with or without bounds and rounding (proved.stet).
 - A point is called a solution only if your function returned imbalances for it that are all within their own tolerances. If it ever returns such imbalances, the outcome isn't `unsolved`.
 - The point that you get, solved or not, is one that your function accepted, and comes with the imbalances that it returned. Every step and probe starts from such a point too, so the search never moves to a rejected one.
 - `unmet` has each unmet equation exactly once and no others, and their severities never rise along the list.
-- The first call is at your guess, and no point that your function accepted has a smaller sum of squared severities than the best point, once the sums are rounded to floats. So you're never left worse off than at the guess.
-- If your function doesn't fail, `solve` fails exactly in the cases that are listed above, and an invalid problem is refused before any call.
+- The first call is at your guess. If the outcome is `unsolved`, no point that your function accepted, not even the guess, has a smaller sum of squared severities than the one that you get. The sums are compared as floats.
+- If your function doesn't fail, `solve` fails exactly in the cases that "The problem" lists. A mistake in the `Problem` itself is refused before any call.
 - The search ends if your function does. It stays within the limit on calls, `evaluations` is their number, and each call gets one finite number for each unknown.
 - Every point that your function is given, and the point that you get, is within your bounds.
 - `on_bounds` has exactly the unknowns that equal a bound, in order and with the right side. With `at_bound` it isn't empty, and with a fixed unknown the reason isn't `dead_end`.
-- The call at a rounded point is made only with `decimal_places`, once a solution has been found, and it's the last. If it meets every tolerance, that point is the one that you get, and otherwise the outcome still isn't `unsolved`. The rules above hold with rounding too.
+- Rounding never turns a solution into `unsolved`. A rounded point is checked only if you gave `decimal_places` and a solution has been found, and that call is the last. If the point meets every tolerance, it's the one that you get. That a solution gets rounded at all, and to the right numbers, is only tested.
 - It doesn't panic, unless your function does or memory runs out.
 
 One rule is checked at every step, and it's proved that no step gets past the check.
-- After your function rejects a step, the next step is shorter, whatever probes come between. Both are measured to the points that your function is given. A step that isn't shorter isn't taken. A probe for a slope doesn't count as a step, and nor does the call at a rounded point. That a probe moves at most one unknown is proved, but that no such step passes for a probe is only tested.
+- After your function rejects a step, the next step is shorter, or else it isn't taken. Both are measured to the points that your function is given. Probes, which are the calls that measure slopes, don't count as steps, and nor does the check of a rounded point.
+
+The proofs go by the search's own record of which calls are steps, probes or that check, and of where each starts. It's proved that every call after the first is in the record, and that a probe moves at most one unknown. That a step starts where the record says, and that no step passes for a probe, is only tested.
 
 These are only tested.
 - That it finds solutions at all, and that its reasons are right. It's tried on 13 systems of Moré, Garbow and Hillstrom, and on flat, noisy, fenced, capped and unsolvable ones.
