@@ -362,6 +362,23 @@ fn hopeless_and_easy(x: [F64]) -> List<F64>? {
   [x[0] * x[0] + 1.0, x[1] * x[1] - 2.0, x[1] * x[2] - 1.0]
 }
 
+test "the rules hold wherever the limit cuts short a search that goes on from a slope" {
+  given = Problem {
+    guess: [0.0, 1.0],
+    typical_sizes: [1.0, 1.0],
+    tolerances: [1e-9, 1e-9],
+    lower_bounds: [0.0, 0.0],
+  }
+
+  :solved(found) = solve_and_check(given, line_and_curve) else panic("unsolved")
+  for limit in 1..found.evaluations {
+    outcome = solve_and_check(Problem { ..given, max_evaluations: limit }, line_and_curve)
+    expect outcome is :unsolved(cut) and cut.reason == :out_of_evaluations
+  }
+}
+
+fn line_and_curve(x: [F64]) -> List<F64>? { [x[0] - 4.0, 2.0 * x[0] * x[0] - x[0] * x[1] - 20.0] }
+
 test "the tightest bounds that a search stays strictly inside change nothing" (seed: u32) {
   var rng = random.new(seed)
   size = Size(rng.between(1, 3))
