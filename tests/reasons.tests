@@ -1,5 +1,7 @@
 // The reason for giving up has to be true of the point that comes back.
-import nonlinear { Problem }
+import math
+import nonlinear { BestPoint, Problem }
+import random
 import ./helpers { from, is_solved_at, nonnegative_from }
 
 test "it doesn't stop partway down a slope, with bounds" {
@@ -21,4 +23,76 @@ test "it doesn't stop partway down a slope, with bounds" {
 test "it doesn't stop partway down a slope, without bounds" {
   outcome = nonlinear.solve(from([0.0, 0.0]), x => [x[1] * x[1] - 2.0 * x[1], x[0] * x[1] - 6.0])
   expect is_solved_at(outcome, [3.0, 2.0])
+}
+
+// Sums of a few products with small whole factors, which balance at a whole `root`. From a guess
+// with zeros in it, many of their slopes vanish.
+data Polynomials { equations: List<List<Term>>, root: List<F64> }
+
+data Term { factor: F64, unknowns: List<Int> }
+
+fn Polynomials.draw(size: Size, edit rng: random.Rng) -> Polynomials {
+  equations = List.filled_by(size, _ => List.filled_by(Size(rng.between(1, 3)), _ => Term {
+    factor: F64(rng.between(1, 3)) * if rng.chance(0.5) { 1.0 } else { -1.0 },
+    unknowns: List.filled_by(Size(rng.between(1, 3)), _ => rng.below(size)),
+  }))
+
+  Polynomials { equations, root: List.filled_by(size, _ => F64(rng.between(1, 5))) }
+}
+
+fn Polynomials.at(self, x: [F64]) -> List<F64> {
+  @equations.map(terms => math.sum(terms.map(term => term.at(x) - term.at(@root))))
+}
+
+fn Term.at(self, x: [F64]) -> F64 {
+  var product = @factor
+  for j in @unknowns { product *= x[j] }
+  product
+}
+
+// Whether a small move of one unknown, within lower bounds of 0, takes the sum of squares down by
+// 1% over that unknown's size.
+fn is_on_slope(best: BestPoint, equations: fn([F64]) -> List<F64>) -> Bool {
+  here = equations(best.x)
+  for j, value in best.x {
+    for share in [-1e-6, 1e-6] {
+      var x = copy best.x
+      x[j] = max(value + share * max(value, 1.0), 0.0)
+      there = equations(x)
+      if math.dot(there, there) < math.dot(here, here) * (1.0 - 1e-8) { return true }
+    }
+  }
+
+  false
+}
+
+test "at a dead end or a bound, no unknown has a way downhill" {
+  set_time_limit(120s)
+  var rng = random.new(each(0..20))
+  for _ in 0..100 {
+    size = Size(rng.between(2, 3))
+    system = Polynomials.draw(size, edit rng)
+    guess = List.filled_by(size, _ => F64(rng.between(0, 1)))
+    outcome = nonlinear.solve(nonnegative_from(guess), x => system.at(x))
+    if outcome is :unsolved(best) and best.reason is :dead_end | :at_bound {
+      expect not is_on_slope(best, x => system.at(x))
+    }
+  }
+}
+
+// The hopeless equation is so many tolerances off that the whole sum of squares hides any slope.
+test "nor does one beside a hopeless equation" {
+  (square, line) = (F64(each(1..4)), F64(each(0..3)))
+  (a, b) = (F64(each(3..6)), F64(each(1..4)))
+  given = Problem { ..nonnegative_from([0.0, 1.0, 0.0]), tolerances: [1e-3, 1e-3, 1e-15] }
+  outcome = nonlinear.solve(given, x => { curves(x, square, line, a, b) + [x[2] * x[2] + 1.0] })
+
+  :unsolved(best) = outcome else panic("solved")
+  expect best.reason == :dead_end
+  expect best.unmet.size == 1 or not is_on_slope(best, x => curves(x, square, line, a, b))
+}
+
+// These balance at (a, b).
+fn curves(x: [F64], square: F64, line: F64, a: F64, b: F64) -> List<F64> {
+  [square * (x[0] * x[0] - a * a) - line * (x[0] - a), x[0] * x[1] - a * b]
 }
