@@ -5,6 +5,11 @@ must not panic
 import math
 import ./vector
 
+// The balance has shifted if an unmet imbalance changes by the first share, or they all drop by the
+// second, taken together.
+const least_change = 0.01
+const least_drop = 1e-4
+
 // An equation that is further from balance than its tolerance allows.
 pub data Unmet {
   // Its position among the imbalances, from 0.
@@ -78,6 +83,19 @@ pub fn is_better(a: [F64], b: [F64], tolerances: [F64], wins_tie: Bool = false) 
   if first != second { return first < second }
   difference = excess(a, b, tolerances)
   difference < 0.0 or wins_tie and difference == 0.0
+}
+
+// Whether the balance has changed enough to open a new way downhill. An unmet equation's own change
+// counts too, since one that's far worse would hide it in the sum.
+pub fn has_shifted(before: [F64], after: [F64], tolerances: [F64]) -> Bool {
+  require before.size == tolerances.size, after.size == tolerances.size
+
+  for i, imbalance in after {
+    if is_met(imbalance, tolerances[i]) { continue }
+    if not before[i].is_near(imbalance, least_change * imbalance.abs()) { return true }
+  }
+
+  is_better(after, vector.times(before, 1.0 - least_drop), tolerances)
 }
 
 // The first sum of squares less the second. It's taken an equation at a time, since in the sums

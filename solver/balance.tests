@@ -78,3 +78,10 @@ test "a tie is broken in tolerances, whatever each one is" (equations: List<(i8,
 
   expect is_better(a, b, tolerances) == (excess < 0)
 }
+
+test "the balance has shifted if the sum drops, or if any unmet equation changes" {
+  tolerances = [1e-3, 1e-3]
+  expect has_shifted([1.0, 1.0], [1.0, 0.0], tolerances)
+  expect has_shifted([1e9, 1.0], [1e9, each(0.9, 1.1)], tolerances)
+  expect not has_shifted([1e9, 1.0], [1e9, each(0.0, 0.999)], tolerances)
+}

@@ -28,8 +28,9 @@ pub type FollowUp {
   pub readonly typical_sizes: List<F64>,
   tolerances: List<F64>,
   pub readonly bounds: List<Interval>,
-  // Why the descent on the whole system stopped.
+  // Why the descent on the whole system stopped, and the imbalances at the best point then.
   first_reason: Reason,
+  first_imbalances: List<F64>,
   pub readonly here: Point,
   // If the latest step was rejected, the distance that the next one has to stay under.
   pub readonly rejected_distance: F64?,
@@ -54,7 +55,7 @@ pub type FollowUp {
   stage: Stage,
 }
   claim @size() > 0 and @tolerances.size == @size() and @here.has_size(@size())
-  claim @roles.size == @size() and @failures.size == @size()
+  claim @roles.size == @size() and @failures.size == @size() and @first_imbalances.size == @size()
   claim @bounds.size == @size() and @is_stopped.size == @size()
   claim every part in @waiting { part.fits(@size()) }
   claim if @wide_survey is some(survey) { survey.size() == @size() and survey.is_done() }
@@ -105,6 +106,7 @@ pub fn FollowUp.new(
     tolerances,
     bounds,
     first_reason,
+    first_imbalances: best.imbalances,
     here: best,
     rejected_distance,
     roles: List.filled(tolerances.size, :spare),
@@ -255,6 +257,19 @@ pub fn FollowUp.learn(edit self, answer: List<F64>?) {
   } else if edit @stage is :leaping(trial) {
     trial.back_off()
   }
+}
+
+// Whether it has stopped with a best point that the passes know nothing of. Unknowns were held on
+// the way there, so its reason doesn't show that there's no way on.
+pub fn FollowUp.has_ended_on_new_ground(self, best: Point, links: Links) -> Bool {
+  require best.has_size(@size()), links.size() == @size()
+
+  // After a stall, more passes would mostly crawl until the limit on calls.
+  if @stage is not :stopped(:dead_end | :at_bound) { return false }
+
+  // An edge that blocks one equation would block the passes too.
+  if @unmet(best).any(i => @reason_for(i, best.imbalances[i], links) == :blocked) { return false }
+  balance.has_shifted(@first_imbalances, best.imbalances, @tolerances)
 }
 
 fn FollowUp.remember(edit self, take survey: Survey, purpose: Purpose) {

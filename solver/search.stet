@@ -1,5 +1,6 @@
 // A whole search: the descent's passes, and then a follow-up if they end in a dead end or a stall.
-// Like them, it proposes a point, and is then told the imbalances there.
+// If the follow-up finds new ground, the passes start again from there. Like them, it proposes a
+// point, and is then told the imbalances there.
 
 must not panic
 
@@ -86,6 +87,12 @@ pub fn Search.prepare(edit self, best: Point) {
 
   if edit @follow_up is some(follow_up) {
     follow_up.prepare(best, @links)
+    if follow_up.has_ended_on_new_ground(best, @links) {
+      var next = Descent.new(best, @descent.typical_sizes, @descent.tolerances, @descent.bounds)
+      if follow_up.rejected_distance is some(distance) { next.heed_rejection(distance) }
+      (@follow_up, @descent) = (none, next)
+    }
+
     return
   }
 

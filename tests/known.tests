@@ -214,6 +214,7 @@ test "99 in 100 systems of products are met from zeros" {
 }
 
 test "a hard part's travels don't make the parts that depend on it look hard" {
-  best = unmet_products(1248685436, false) else panic("it no longer meets a dead end")
-  expect best.unmet.map(unmet => Int(unmet.equation)).sorted() == [2, 4]
+  expect unmet_products(1248685436, false) is none
+  best = unmet_products(128535, true) else panic("it no longer meets a dead end")
+  expect best.unmet.map(unmet => Int(unmet.equation)).sorted() == [2, 3, 4]
 }

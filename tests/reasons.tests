@@ -81,7 +81,7 @@ test "at a dead end or a bound, no unknown has a way downhill" {
 }
 
 // The hopeless equation is so many tolerances off that the whole sum of squares hides any slope.
-test "nor does one beside a hopeless equation" {
+test "beside a hopeless equation, others are only listed if they can't be solved from there" {
   (square, line) = (F64(each(1..4)), F64(each(0..3)))
   (a, b) = (F64(each(3..6)), F64(each(1..4)))
   given = Problem { ..nonnegative_from([0.0, 1.0, 0.0]), tolerances: [1e-3, 1e-3, 1e-15] }
@@ -89,7 +89,10 @@ test "nor does one beside a hopeless equation" {
 
   :unsolved(best) = outcome else panic("solved")
   expect best.reason == :dead_end
-  expect best.unmet.size == 1 or not is_on_slope(best, x => curves(x, square, line, a, b))
+  if best.unmet.size > 1 {
+    alone = Problem { ..nonnegative_from(copy best.x[..2]), tolerances: [1e-3, 1e-3] }
+    expect nonlinear.solve(alone, x => curves(x, square, line, a, b)) is :unsolved(_)
+  }
 }
 
 // These balance at (a, b).
