@@ -25,6 +25,24 @@ test "it doesn't stop partway down a slope, without bounds" {
   expect is_solved_at(outcome, [3.0, 2.0])
 }
 
+test "an exact system isn't put down to precision" {
+  first = nonlinear.solve(nonnegative_from([0.0, 1.0, 2.0]), x => [
+    4.0 - x[1] * x[2],
+    x[0] * x[2] - 2.0 * x[0].powi(3) + 124.0,
+    8.0 - 2.0 * x[0],
+  ])
+
+  expect is_solved_at(first, [4.0, 4.0, 1.0])
+  second = nonlinear.solve(nonnegative_from([0.0, 0.0, 1.0]), x => [
+    3.0 * x[1] - 9.0,
+    x[1] - 2.0 * x[1].powi(3) + 51.0,
+    x[0] * x[1] + x[2] * x[1] - 15.0,
+  ])
+
+  :solved(found) = second else panic("unsolved")
+  expect found.x[1].is_near(3.0, 1e-5) and (found.x[0] + found.x[2]).is_near(5.0, 1e-5)
+}
+
 // Sums of a few products with small whole factors, which balance at a whole `root`. From a guess
 // with zeros in it, many of their slopes vanish.
 data Polynomials { equations: List<List<Term>>, root: List<F64> }
