@@ -84,7 +84,7 @@ fn is_on_slope(best: BestPoint, equations: fn([F64]) -> List<F64>) -> Bool {
   false
 }
 
-test "at a dead end or a bound, no unknown has a way downhill" {
+test "an exact system ends on no slope, and isn't put down to precision if it can be solved" {
   set_time_limit(120s)
   var rng = random.new(each(0..20))
   for _ in 0..100 {
@@ -92,8 +92,10 @@ test "at a dead end or a bound, no unknown has a way downhill" {
     system = Polynomials.draw(size, edit rng)
     guess = List.filled_by(size, _ => F64(rng.between(0, 1)))
     outcome = nonlinear.solve(nonnegative_from(guess), x => system.at(x))
-    if outcome is :unsolved(best) and best.reason is :dead_end | :at_bound {
-      expect not is_on_slope(best, x => system.at(x))
+    :unsolved(best) = outcome else continue
+    if best.reason is :dead_end | :at_bound { expect not is_on_slope(best, x => system.at(x)) }
+    if best.reason == :precision_limit {
+      expect nonlinear.solve(nonnegative_from(best.x), x => system.at(x)) is :unsolved(_)
     }
   }
 }
@@ -116,4 +118,17 @@ test "beside a hopeless equation, others are only listed if they can't be solved
 // These balance at (a, b).
 fn curves(x: [F64], square: F64, line: F64, a: F64, b: F64) -> List<F64> {
   [square * (x[0] * x[0] - a * a) - line * (x[0] - a), x[0] * x[1] - a * b]
+}
+
+// Both of the first two equations need x, and y has no effect until x has left zero.
+test "no system of whole numbers is put down to precision" {
+  (a, b) = (F64(each(2..6)), F64(each(1..4)))
+  (steepness, cube) = (F64(each(1..5)), F64(each(1..4)))
+  outcome = nonlinear.solve(nonnegative_from([0.0, 0.0, F64(each(0..3))]), x => [
+    steepness * (x[0] - a),
+    x[0] - a - cube * (x[0].powi(3) - a.powi(3)),
+    x[0] * (x[1] + x[2]) - a * (b + 2.0),
+  ])
+
+  expect not (outcome is :unsolved(best) and best.reason == :precision_limit)
 }
