@@ -38,7 +38,7 @@
 - After that, the reason is the one for the worst equation that's left, passing over any that's only a matter of precision. So it can be `blocked`, if that equation's own way leads to rejected points.
 - If that's still `dead_end` or `stalled`, one step looks for noise, as README.md says, and the reason is `precision_limit` if every unmet equation crosses zero as aimed. It's tried once, and not again if it's rejected. It leaves alone an unknown that has no room, and is shortened to fit the others' bounds.
 - What's then still `dead_end` is `at_bound` if an unknown is fixed, or if a bound holds back that worst equation, directly or through the equations that it competes with.
-- If all that ends as `dead_end` or `at_bound`, but has changed an unmet imbalance by 1%, or lowered the root of the sum of squares by 0.01%, the search starts again from the best point, and may do so more than once. It doesn't if an unmet equation is blocked.
+- If all that ends as `dead_end`, `at_bound` or `precision_limit`, but has changed an unmet imbalance by 1%, or lowered the root of the sum of squares by 0.01%, the search starts again from the best point, and may do so more than once. It doesn't if an unmet equation is blocked.
 - A bound isn't blamed when the best point is just inside it, as noise or rounding can make it. That's a `dead_end`.
 - A solution that's beyond a bound only by a float's rounding gives `precision_limit`, and not `at_bound`.
 - A point that overflows a float is treated as rejected without a call, but still counts toward `max_evaluations` for the search, though not for the call at a rounded solution. A probe whose slope overflows is treated as rejected too, so either can end a search as `blocked`.

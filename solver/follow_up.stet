@@ -265,7 +265,7 @@ pub fn FollowUp.has_ended_on_new_ground(self, best: Point, links: Links) -> Bool
   require best.has_size(@size()), links.size() == @size()
 
   // After a stall, more passes would mostly crawl until the limit on calls.
-  if @stage is not :stopped(:dead_end | :at_bound) { return false }
+  if @stage is not :stopped(:dead_end | :at_bound | :precision_limit) { return false }
 
   // An edge that blocks one equation would block the passes too.
   if @unmet(best).any(i => @reason_for(i, best.imbalances[i], links) == :blocked) { return false }
