@@ -33,6 +33,7 @@
 - The passes keep their paths, though they can drift along conflicting equations or crawl amid noise.
 - A search makes up to three passes (solver/pass.stet), and ends there unless the last is a dead end or a stall. A blocked pass is always the last, since rule 2 leaves the next one no room to step.
 - Before a search ends as `dead_end`, `at_bound` or `stalled`, it settles the equations that can be met by moving only unknowns that the hard ones don't depend on, whatever the tolerances. This starts only after the last pass, so it never changes how the passes solve a problem. If my limit cuts it short, the reason is `out_of_evaluations`.
+- If equations have too few unknowns to go around, those that they move by the most tolerances get them first. If that doesn't meet them all, the others get one try.
 - Then too, unknowns that change no unmet equation one at a time are moved together, as README.md says. If that's rejected, it's tried half as far on the other side, down to a millionth of the first length. If all of those are rejected, the reason isn't changed to `blocked`.
 - An idle unknown has no room on its side if less than half of its move fits there, and it then goes the other way if that has more. A move that still doesn't fit is cut to stop short of the bound.
 - After that, the reason is the one for the worst equation that's left, passing over any that's only a matter of precision. So it can be `blocked`, if that equation's own way leads to rejected points.

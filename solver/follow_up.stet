@@ -35,7 +35,7 @@ pub type FollowUp {
   // If the latest step was rejected, the distance that the next one has to stay under.
   pub readonly rejected_distance: F64?,
   roles: List<Role>,
-  // For each equation, how the latest failed attempt on it ended.
+  // For each equation, how the latest failed attempt on it ended, unless one has met it since.
   failures: List<Failure?>,
   // For each unknown, whether a failed attempt has left it on a bound.
   is_stopped: List<Bool>,
@@ -354,7 +354,13 @@ fn FollowUp.plan_round(edit self, survey: Survey, links: Links) {
     if needs[i].first() is some(j) { -columns[j][i].abs() / @tolerances[i] } else { 0.0 }
   })
 
-  @waiting = parts.split(needs, priority).reversed()
+  planned = if @is_first_round {
+    parts.split_with_second_tries(needs, priority)
+  } else {
+    parts.split(needs, priority)
+  }
+
+  @waiting = planned.reversed()
   for edit role in @roles {
     if role != :held { role = :spare }
   }
@@ -465,7 +471,11 @@ fn FollowUp.conclude(edit self, attempt: Attempt, best: Point, links: Links) {
   claim @follows(old self, best)
 
   part = attempt.part
-  if part.equations.all(i => balance.is_met(@here.imbalances[i], @tolerances[i])) { return }
+  if part.equations.all(i => balance.is_met(@here.imbalances[i], @tolerances[i])) {
+    for i in part.equations { @failures[i] = none }
+    return
+  }
+
   if @was_upset(part, best, links) { return }
 
   if attempt.proposal(@here.x) is :stop(ending) {
@@ -507,6 +517,9 @@ fn FollowUp.was_upset(self, part: Part, best: Point, links: Links) -> Bool {
   for j, role in @roles {
     reach = Pass.wide.nudge * survey.away_from_zero(best.x[j], @typical_sizes[j]).abs()
     if role is :moving | :spare or @here.x[j].is_near(best.x[j], 2.0 * reach) { continue }
+
+    // On a second try, the part's own unknowns are no longer marked as moving.
+    if part.pairs.any(pair => pair.unknown == j) { continue }
     for i in part.equations {
       if links.of(i)[j] { return true }
     }

@@ -15,6 +15,8 @@ pub spec fn Part.fits(self, size: Int) -> Bool {
     and every pair in @pairs { pair.equation < size and pair.unknown < size }
 }
 
+pub fn Part.paired_equations(self) -> List<Size> { @pairs.map(pair => pair.equation) }
+
 // `needs` has the unknowns that each equation depends on, with the one that it prefers first. Where
 // there are too few to go around, they go to the equations that are earliest in `priority`.
 pub fn split(needs: [List<Size>], priority: [Size]) -> List<Part> {
@@ -36,6 +38,22 @@ pub fn split(needs: [List<Size>], priority: [Size]) -> List<Part> {
     }
 
     parts.push(Part { equations, pairs })
+  }
+
+  parts
+}
+
+// Like `split`, but a part that has too few unknowns is followed by a second try, in which they go
+// to the equations that are latest in `priority`. The way that one leads may suit them all.
+pub fn split_with_second_tries(needs: [List<Size>], priority: [Size]) -> List<Part> {
+  proved require are_within(needs) and every equation in priority { equation < needs.size }
+  claim every part in result { part.fits(needs.size) }
+
+  var parts = split(needs, priority)
+  if parts.all(part => part.pairs.size == part.equations.size) { return parts }
+  for other in split(needs, priority.reversed()) {
+    at = parts.find_where(part => part.equations == other.equations) else continue
+    if parts[at].paired_equations() != other.paired_equations() { parts.insert(at + 1, other) }
   }
 
   parts

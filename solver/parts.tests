@@ -51,3 +51,9 @@ test "no part disturbs an earlier one, and as many equations as can have unknown
 
   expect done.sorted() == all and moved.size == most_pairs(needs, [])
 }
+
+test "a part with too few unknowns gets a second try with other equations, and no other part does" {
+  parts = split_with_second_tries([[0], [0], [0, 1]], [0, 1, 2])
+  expect parts.map(part => part.paired_equations()) == [[0], [1], [2]]
+  expect parts.map(part => part.equations) == [[0, 1], [0, 1], [2]]
+}

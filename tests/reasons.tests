@@ -43,6 +43,15 @@ test "an exact system isn't put down to precision" {
   expect found.x[1].is_near(3.0, 1e-5) and (found.x[0] + found.x[2]).is_near(5.0, 1e-5)
 }
 
+test "if the steeper of two equations leads their unknown to a bound, the other gets a try" {
+  outcome = nonlinear.solve(nonnegative_from([0.0, 1.0]), x => [
+    3.0 * x[0] - 2.0 * x[0].powi(3) + 116.0,
+    8.0 - 2.0 * x[0],
+  ])
+
+  expect outcome is :solved(found) and found.x[0].is_near(4.0, 1e-5)
+}
+
 // Sums of a few products with small whole factors, which balance at a whole `root`. From a guess
 // with zeros in it, many of their slopes vanish.
 data Polynomials { equations: List<List<Term>>, root: List<F64> }
@@ -94,9 +103,8 @@ test "an exact system ends on no slope, and isn't put down to precision if it ca
     outcome = nonlinear.solve(nonnegative_from(guess), x => system.at(x))
     :unsolved(best) = outcome else continue
     if best.reason is :dead_end | :at_bound { expect not is_on_slope(best, x => system.at(x)) }
-    if best.reason == :precision_limit {
-      expect nonlinear.solve(nonnegative_from(best.x), x => system.at(x)) is :unsolved(_)
-    }
+    expect best.reason != :precision_limit
+      or nonlinear.solve(nonnegative_from(best.x), x => system.at(x)) is :unsolved(_)
   }
 }
 
