@@ -1,8 +1,8 @@
 // Systems whose slopes ignore some direction, because of an unused unknown or a repeated equation.
 import math
-import nonlinear { Problem }
+import nonlinear { Outcome, Problem }
 import random
-import ./helpers { from }
+import ./helpers { from, nonnegative_from }
 
 test "an unused unknown stays near its guess and costs little, wherever it's listed" {
   (x, y, z) = each((0, 1, 2), (1, 0, 2), (0, 2, 1))
@@ -13,6 +13,53 @@ test "an unused unknown stays near its guess and costs little, wherever it's lis
   :solved(found) = outcome else panic("unsolved")
   expect found.x[x].is_near(2.995732, 1e-5) and found.x[z].is_near(2.000356, 1e-5)
   expect found.x[y].abs() <= 1.0
+}
+
+// Whether it's solved within 100 of zero, with these values of x + y and of z.
+fn is_solved_nearby(outcome: Outcome, sum: F64, z: F64) -> Bool {
+  :solved(found) = outcome else return false
+  found.x.all(value => value.abs() <= 100.0)
+    and (found.x[0] + found.x[1]).is_near(sum, 1e-5)
+    and found.x[2].is_near(z, 1e-5)
+}
+
+// Each row has the slopes of an equation, and then its constant.
+fn lines(rows: [[F64; 4]], x: [F64]) -> List<F64> {
+  rows.map(row => row[0] * x[0] + row[1] * x[1] + row[2] * x[2] + row[3])
+}
+
+test "a repeated equation gives a solution of ordinary size" {
+  first = [[1.0, 1.0, 2.0, -11.0], [1.0, 1.0, 2.0, -11.0], [3.0, 3.0, 2.0, -25.0]]
+  expect is_solved_nearby(nonlinear.solve(from([0.0, 2.0, 1.0]), x => lines(first, x)), 7.0, 2.0)
+
+  second = [[2.0, 2.0, 2.0, -6.0], [2.0, 2.0, 2.0, -6.0], [3.0, 3.0, 1.0, -3.0]]
+  expect is_solved_nearby(nonlinear.solve(from([3.0, 0.0, 0.0]), x => lines(second, x)), 0.0, 3.0)
+
+  third = [[1.0, 1.0, 1.0, -10.0], [2.0, 2.0, 2.0, -20.0], [1.0, 1.0, -1.0, -2.0]]
+  expect is_solved_nearby(nonlinear.solve(from([0.0, 0.0, 0.0]), x => lines(third, x)), 6.0, 4.0)
+}
+
+test "lines that conflict are a dead end nearby, and an easy equation beside them is met" {
+  given = Problem { ..from([0.0, 1.0, -3.0]), tolerances: [1e-3, 1e-6, 1e-12] }
+  outcome =
+    nonlinear.solve(given, x => [x[0] + x[1] - 1.0, x[0] + x[1] - 3.0, x[2].powi(3) + x[2] - 2.0])
+
+  :unsolved(best) = outcome else panic("solved")
+  expect best.reason == :dead_end and best.unmet.all(unmet => unmet.equation != 2)
+  expect best.x.all(value => value.abs() <= 100.0)
+}
+
+test "lines that conflict are a dead end within bounds too" {
+  given = nonnegative_from([0.0, 0.0])
+  outcome = nonlinear.solve(given, x => [x[0] + x[1] - 1.0, x[0] + x[1] - 3.0])
+  expect outcome is :unsolved(best) and best.reason == :dead_end
+}
+
+test "lines that nearly repeat are followed to where they cross" {
+  (gap, tolerance) = each((1e-6, 1e-6), (1e-9, 1e-6), (1e-10, 1e-5))
+  given = Problem { ..from([0.0, 0.0]), tolerances: [tolerance, tolerance] }
+  outcome = nonlinear.solve(given, x => [x[0] + x[1] - 1.0, x[0] + (1.0 + gap) * x[1] - 2.0])
+  expect outcome is :solved(found) and found.x[1].is_near(1.0 / gap, 3.0 * tolerance / gap)
 }
 
 // Each equation rises with its own unknown faster than the others can undo, so there's one root.
