@@ -84,10 +84,7 @@ fn check_listed(seed: u32, trouble: Trouble) {
   :unsolved(best) = outcome else panic("solved")
   listed = best.unmet.map(unmet => equations[unmet.equation])
   expect listed.all(i => i < trouble.hard) and listed.size >= trouble.unmet
-
-  // The passes on the whole system can drift along parallel lines until rounding hides their gap.
-  has_drifted = trouble == :parallel and best.x.any(value => value.abs() > 1e14)
-  expect best.reason is :dead_end | :stalled or has_drifted and best.reason == :precision_limit
+  expect best.reason is :dead_end | :stalled
 }
 
 test "easy equations are settled beside a bound, which is blamed only for its own" (

@@ -90,8 +90,6 @@ test "a narrow miss isn't taken for noise, even beside some" (seed: u32, miss: M
     system.at(x, noise, noisy) + miss.at(x[size], x[size + 1], gap)
   })
 
-  // The passes can drift along a line until the gap is far less than the noise, beside x's size.
   :unsolved(best) = outcome else panic("solved")
-  has_drifted = best.x[size].abs() > 1e3
-  expect best.reason is :dead_end | :stalled or has_drifted and best.reason == :precision_limit
+  expect best.reason is :dead_end | :stalled
 }

@@ -115,3 +115,48 @@ test "unused unknowns cost little more than their own probes" {
   counts = List.filled_by(200, seed => check_unused(u32(seed)))
   expect 2 * counts.sum(count => count.1) <= 3 * counts.sum(count => count.0)
 }
+
+// Lines that balance at `root`, of which the last is a mix of two others and then misses by `gap`.
+// They're shuffled together with an easy curve in an unknown of its own.
+fn solve_with_repeat(seed: u32, gap: F64, tolerance: F64 = 1e-9) -> Outcome {
+  var rng = random.new(seed)
+  size = Size(rng.between(2, 5))
+
+  // Whole slopes are measured exactly, and others aren't.
+  unit = if rng.chance(0.5) { 1.0 } else { 0.5 + rng.float() }
+  var rows = List.filled_by(size - 1, i => List.filled_by(size, j => {
+    unit * F64(rng.between(-1, 1) + if i == j { 2 * size } else { 0 })
+  }))
+
+  (a, b) = (rng.below(size - 1), rng.below(size - 1))
+  (first, second) = (F64(rng.between(1, 3)), F64(rng.between(0, 1)))
+  rows.push(List.filled_by(size, j => first * rows[a][j] + second * rows[b][j]))
+  root = List.filled_by(size, _ => 5.0 * rng.float())
+  (unknowns, equations) = (shuffled(size + 1, edit rng), shuffled(size + 1, edit rng))
+  given = Problem {
+    ..from(List.filled_by(size + 1, _ => unit * F64(rng.between(-3, 3)))),
+    tolerances: List.filled(size + 1, tolerance),
+  }
+
+  nonlinear.solve(given, mixed => {
+    x = unknowns.map(j => mixed[j])
+    var imbalances = rows.map(row => math.dot(row, x[..size]) - math.dot(row, root))
+    imbalances[size - 1] += gap
+    imbalances.push(x[size].powi(3) + x[size] - 2.0)
+    equations.map(i => imbalances[i])
+  })
+}
+
+test "a system with a repeat is solved nearby" (seed: u32) {
+  expect solve_with_repeat(seed, 0.0) is :solved(found) and found.x.all(x => x.abs() <= 100.0)
+}
+
+test "a repeat that misses is a dead end nearby" (seed: u32) {
+  :unsolved(best) = solve_with_repeat(seed, each(0.01, 2.0)) else panic("solved")
+  expect best.reason == :dead_end and best.x.all(x => x.abs() <= 100.0)
+}
+
+test "a repeat that only misses by rounding is a matter of precision" (seed: u32) {
+  :unsolved(best) = solve_with_repeat(seed, 0.0, tolerance: 1e-20) else return
+  expect best.reason == :precision_limit
+}
