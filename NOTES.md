@@ -30,7 +30,7 @@
 - Besides steps, the function is called at probes, which move one unknown by about 1e-8 of its size, or by 1% in the second pass and after the last, or by 0.1% in the look for noise. A step's length is the distance to the point that the function is given, counted in typical sizes, and rule 2 compares it with the next step, and not with a probe. If rounding leaves no shorter step, none is taken.
 - A rejected probe is tried again on the other side, a quarter as far. A probe that changes no imbalance is tried once on the other side, in case its unknown is at a cap.
 - A probe that would cross a bound goes the other way. If there's no room for it either way, it goes a share of the way to the farther bound. A fixed unknown is never probed.
-- The passes keep their paths, though they can drift along conflicting equations or crawl amid noise.
+- A pass takes no step for the sake of a direction that its slopes ignore. So where there are many solutions, I get one near my guess, counted in typical sizes. It can still crawl amid noise.
 - A search makes up to three passes (solver/pass.stet), and ends there unless the last is a dead end or a stall. A blocked pass is always the last, since rule 2 leaves the next one no room to step.
 - Before a search ends as `dead_end`, `at_bound` or `stalled`, it settles the equations that can be met by moving only unknowns that the hard ones don't depend on, whatever the tolerances. This starts only after the last pass, so it never changes how the passes solve a problem. If my limit cuts it short, the reason is `out_of_evaluations`.
 - If equations have too few unknowns to go around, those that they move by the most tolerances get them first. If that doesn't meet them all, the others get one try.

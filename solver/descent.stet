@@ -10,6 +10,7 @@ import ./balance
 import ./dogleg
 import ./interval { Interval, allow }
 import ./pace { Pace }
+import ./parts { positions }
 import ./pass { Pass, fine_nudge }
 import ./qr { Qr }
 import ./reason { Reason }
@@ -219,8 +220,13 @@ pub fn Descent.learn(edit self, answer: List<F64>?) {
 fn Descent.adopt_slopes(edit self, survey: Survey) {
   require survey.is_done(), survey.size() == @size()
 
-  if @weights.is_empty() { @weights = @pass.weights(survey.columns, @tolerances) }
-  @slopes = Qr.from_columns(survey.columns.map(column => @weighted(column)))
+  if @weights.is_empty() {
+    @weights = @pass.weights(survey.columns, @here.imbalances, @tolerances)
+  }
+
+  var blur = survey.blur()
+  blur.rows = @weighted(blur.rows)
+  @slopes = Qr.from_columns(survey.columns.map(column => @weighted(column)), blur)
   @is_fresh = true
   (@setbacks, @slight_slides) = (0, 0)
   if survey.has_gap { @is_at_edge = true }
@@ -385,14 +391,23 @@ fn Descent.predicts_solution_here(self) -> Bool {
     if balance.is_met(@here.imbalances[i], @tolerances[i]) { 0.0 } else { @here.imbalances[i] }
   }))
 
+  // Equations that repeat each other can differ by their rounding, which no step removes.
+  if @slopes.blur is some(blur) {
+    if positions(@size()).all(i => imbalances[i].abs() <= 4.0 * blur.rows[i]) { return true }
+  }
+
   target = vector.times(imbalances, -1.0)
   var step = @slopes.solve(target) else return false
   if @crosses_bound(step) and not @is_mere_rounding(step) {
     step = slide.step(@slopes, imbalances, @rooms(), F64.max_value(), 0)
   }
 
-  // Singular slopes give a step too, but it doesn't remove the imbalances.
+  // Singular slopes give a step too, but it doesn't remove every imbalance.
   remainder = vector.difference(target, @slopes.times(step))
+  for i, imbalance in imbalances {
+    if imbalance != 0.0 and remainder[i].abs() > imbalance.abs() / 2.0 { return false }
+  }
+
   @is_within(step, fine_nudge) and vector.length(remainder) < vector.length(imbalances) / 2.0
 }
 

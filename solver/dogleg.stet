@@ -2,7 +2,8 @@
 //
 // The slopes predict that a step s changes the imbalances to `imbalances + slopes * s`. The dogleg
 // is a path that runs straight downhill until that prediction stops improving, and then straight to
-// the Newton point, where it's zero. The step follows the path for as far as the radius allows.
+// the Newton point, which is the nearest where it's least. The step follows the path for as far as
+// the radius allows.
 import math
 import ./qr { Qr }
 import ./vector

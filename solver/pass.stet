@@ -23,13 +23,17 @@ pub fn Pass.next(self) -> Pass? { Pass.all.get(Int(self) + 1) }
 
 // No weight is above 1, so weighing an imbalance can't overflow. None is 0, which would hide it.
 // allow(slow-guard): it runs once for each pass.
-pub fn Pass.weights(self, columns: [List<F64>], tolerances: [F64]) -> List<F64> {
-  require tolerances.size > 0
+pub fn Pass.weights(self, columns: [List<F64>], imbalances: [F64], tolerances: [F64]) -> List<F64> {
+  require tolerances.size > 0, imbalances.size == tolerances.size
   require every column in columns { column.size == tolerances.size }
   claim result.size == tolerances.size
 
   scales = List.filled_by(tolerances.size, i => match @weighing {
-    :by_slope => max(vector.length(columns.map(column => column[i])), tolerances[i])
+    :by_slope => {
+      // An equation with no slope yet would outweigh the rest, and hide all their progress.
+      steepness = vector.length(columns.map(column => column[i]))
+      max(if steepness == 0.0 { imbalances[i].abs() } else { steepness }, tolerances[i])
+    }
     :by_tolerance => tolerances[i]
   })
 

@@ -1,27 +1,44 @@
 // A square matrix that is kept as the product of an orthogonal Q and an upper triangular R.
 //
-// Factoring takes time in proportion to the size cubed, and everything else to the size squared.
-// It's all done by Givens rotations, which stay accurate when rows differ greatly in scale, and
-// which skip the zeros of a banded matrix.
+// Factoring takes time in proportion to the size cubed, and everything else to the size squared,
+// or that much for each redundant column. It's all done by Givens rotations, which stay accurate
+// when rows differ greatly in scale, and which skip the zeros of a banded matrix.
 import math
+import ./parts { positions }
 import ./vector
 
 // Each row holds a row of R and then a row of Q's transpose, so that one rotation turns both.
-pub type Qr { rows: List<List<F64>> }
+pub type Qr {
+  rows: List<List<F64>>,
+  // It's only kept if it made the matrix singular.
+  pub readonly blur: Blur?,
+}
   claim every row in @rows { row.size == 2 * @rows.size }
+  claim if @blur is some(blur) { blur.has_size(@rows.size) }
+
+// How far off the entries may be. For each, that's its row's number times its column's.
+pub data Blur { rows: List<F64>, columns: List<F64> }
+
+pub fn Blur.has_size(self, size: Int) -> Bool { @rows.size == size and @columns.size == size }
 
 type Rotation { cosine: F64, sine: F64 }
 
 // How many rows are eliminated together, so that each pivot row is fetched once for all of them.
 const rows_per_block = 16
 
+// A column is only redundant if the earlier ones leave less than this share of it. One that's
+// merely faint is still the best sign of which way to go.
+const most_left_over = 1e-3
+
+// Without `blur`, the entries are taken to be exact.
 // allow(slow-guard): it goes through the columns anyway.
-pub fn Qr.from_columns(columns: [List<F64>]) -> Qr {
+pub fn Qr.from_columns(columns: [List<F64>], take blur: Blur? = none) -> Qr {
   require every column in columns { column.size == columns.size }
+  require if blur is some(given) { given.has_size(columns.size) }
   claim result.size() == columns.size
 
   size = columns.size
-  var qr = Qr { rows: List.filled(size, List.filled(2 * size, 0.0)) }
+  var qr = Qr { rows: List.filled(size, List.filled(2 * size, 0.0)), blur }
   for i in 0..size {
     for j, column in columns { qr.rows[i][j] = column[i] }
     qr.rows[i][size + i] = 1.0
@@ -35,6 +52,8 @@ pub fn Qr.from_columns(columns: [List<F64>]) -> Qr {
     }
   }
 
+  // Updates can shrink the entries far below their first blur, as they near a repeated root.
+  if not qr.is_singular() { qr.blur = none }
   qr
 }
 
@@ -66,25 +85,107 @@ pub simd fn Qr.transpose_times(self, values: [F64]) -> List<F64> {
   product
 }
 
-// Returns the vector that the matrix takes to `target`, or none if that overflows.
-//
-// A zero pivot is treated as a very small one. So where a singular matrix can't reach the target,
-// the answer is a very long vector in a direction that the matrix ignores.
-pub simd fn Qr.solve(self, target: [F64]) -> List<F64>? {
+// Whether some column is redundant, so that the matrix ignores a direction.
+pub fn Qr.is_singular(self) -> Bool { positions(@size()).any(j => @is_redundant(j)) }
+
+// Returns the shortest vector that the matrix takes as near to `target` as it can, or none if that
+// overflows. So no part of it is in a direction that the matrix ignores.
+pub fn Qr.solve(self, target: [F64]) -> List<F64>? {
+  require target.size == @size()
+  claim if result is some(answer) { answer.size == @size() }
+
+  if positions(@size()).all(j => not @is_redundant(j) or @is_cleared(j)) {
+    return @solve_cleared(target)
+  }
+
+  var cleared = copy self
+  cleared.clear_redundant()
+  cleared.solve_cleared(target)
+}
+
+// Each redundant column's row of R has to be all zeros.
+fn Qr.solve_cleared(self, target: [F64]) -> List<F64>? {
   require target.size == @size()
   claim if result is some(answer) { answer.size == @size() }
 
   size = @size()
-  var largest = 0.0
-  for i, row in @rows { largest = max(largest, row[i].abs()) }
+  var answer = @substitute(@rows.map(row => math.dot(row[size..], target)))
+  var ignored = List<List<F64>>()
+  for j in 0..size {
+    if @rows[j][j] != 0.0 or @rows[..j].all(row => row[j] == 0.0) { continue }
 
-  var answer = List.filled(size, 0.0)
-  for i, row in reverse @rows {
-    rest = math.dot(row[size..], target) - math.dot(row[i + 1..size], answer[i + 1..])
-    answer[i] = rest / if row[i] == 0.0 { largest * F64.epsilon() } else { row[i] }
+    var direction = @offset_move(j)
+    direction.grow_to(size, 0.0)
+    for earlier in ignored { vector.remove_along(edit direction, earlier) }
+    direction = vector.over(direction, vector.length(direction))
+    vector.remove_along(edit answer, direction)
+    ignored.push(direction)
   }
 
   if vector.length(answer).is_finite() { answer } else { none }
+}
+
+// Solves as many of R's first rows as there are values, with 0 wherever there's no pivot.
+simd fn Qr.substitute(self, values: [F64]) -> List<F64> {
+  require values.size <= @size()
+  claim result.size == values.size
+
+  size = values.size
+  var answer = List.filled(size, 0.0)
+  for i in reverse 0..size {
+    row = @rows[i]
+    if row[i] == 0.0 { continue }
+    answer[i] = (values[i] - math.dot(row[i + 1..size], answer[i + 1..])) / row[i]
+  }
+
+  answer
+}
+
+// A move by 1 in column j, after the moves in the earlier columns that best make up for it.
+fn Qr.offset_move(self, j: Int) -> List<F64> {
+  require 0 <= j < @size()
+  claim result.size == j + 1
+
+  var move = @substitute(@rows[..j].map(row => -row[j]))
+  move.push(1.0)
+  move
+}
+
+// Whether the earlier columns can do all that this one does, as far as the blur lets anyone tell.
+fn Qr.is_redundant(self, j: Int) -> Bool {
+  require 0 <= j < @size()
+
+  pivot = @rows[j][j].abs()
+  if pivot == 0.0 { return true }
+  blur = @blur else return false
+  if pivot > most_left_over * vector.length(@rows[..=j].map(row => row[j])) { return false }
+
+  // The pivot is what the offset move does to this row's mix of the matrix's rows.
+  mix = @rows[j][@size()..]
+  pivot <= vector.gross_dot(mix, blur.rows) * vector.gross_dot(@offset_move(j), blur.columns[..=j])
+}
+
+fn Qr.is_cleared(self, row: Int) -> Bool {
+  require 0 <= row < @size()
+
+  @rows[row][row..@size()].all(value => value == 0.0)
+}
+
+// A redundant column's row has no pivot, so what's left of it goes into the later rows.
+fn Qr.clear_redundant(edit self) {
+  claim @size() == (old self).size()
+
+  var is_spare = List.filled(@size(), false)
+  for pivot in 0..@size() {
+    for row in 0..pivot {
+      if not is_spare[row] or @rows[row][pivot] == 0.0 { continue }
+      rotation = Rotation.clearing(@rows[pivot][pivot], @rows[row][pivot])
+      @rows.edit_two(pivot, row, (a, b) => rotation.apply(edit a[pivot..], edit b[pivot..]))
+      @rows[row][pivot] = 0.0
+    }
+
+    if @is_redundant(pivot) { (@rows[pivot][pivot], is_spare[pivot]) = (0.0, true) }
+  }
 }
 
 // Adds `left[i] * right[j]` to the entry in each row i and column j.
@@ -106,8 +207,7 @@ pub fn Qr.add_outer_product(edit self, left: [F64], right: [F64]) {
   for row in 1..size { @eliminate(row - 1, row, end: 2 * size) }
 }
 
-// Makes these columns zero, so that `solve` comes as near to its target as the others can. Q loses
-// the directions that are then out of reach, so nothing can be added to the matrix afterward.
+// Makes these columns zero, so that `solve` comes as near to its target as the others can.
 pub fn Qr.drop_columns(edit self, is_dropped: [Bool]) {
   require is_dropped.size == @size()
   claim @size() == (old self).size()
@@ -119,19 +219,7 @@ pub fn Qr.drop_columns(edit self, is_dropped: [Bool]) {
     }
   }
 
-  // A dropped column's row has lost its pivot, so what's left of it goes into the later rows.
-  for pivot in 0..size {
-    if is_dropped[pivot] { continue }
-    for row in 0..pivot {
-      if not is_dropped[row] or @rows[row][pivot] == 0.0 { continue }
-      rotation = Rotation.clearing(@rows[pivot][pivot], @rows[row][pivot])
-      @rows.edit_two(pivot, row, (a, b) => rotation.apply(edit a[pivot..], edit b[pivot..]))
-    }
-  }
-
-  for row in 0..size {
-    if is_dropped[row] { @rows[row] = List.filled(2 * size, 0.0) }
-  }
+  @clear_redundant()
 }
 
 // Makes `row` zero in the pivot's column.

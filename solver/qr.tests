@@ -16,6 +16,10 @@ fn is_close(a: [F64], b: [F64], tolerance: F64 = 1e-11) -> Bool {
   vector.length(vector.difference(a, b)) <= tolerance
 }
 
+fn even_blur(size: Size, amount: F64) -> Blur {
+  Blur { rows: List.filled(size, amount), columns: List.filled(size, 1.0) }
+}
+
 test "the factors act as a plain matrix does, through a run of updates" (seed: u16) {
   var rng = random.new(seed)
   size = Size(rng.between(1, 2 * rows_per_block + 3))
@@ -24,7 +28,7 @@ test "the factors act as a plain matrix does, through a run of updates" (seed: u
     List.filled_by(size, _ => if rng.chance(density) { rng.normal() } else { 0.0 })
   })
 
-  var qr = Qr.from_columns(columns)
+  var qr = Qr.from_columns(columns, even_blur(size, 1e-14))
   for _ in 0..3 {
     values = random_vector(edit rng, size)
     expect is_close(qr.times(values), plain_times(columns, values))
@@ -33,7 +37,12 @@ test "the factors act as a plain matrix does, through a run of updates" (seed: u
     answer = qr.solve(values)
     if density == 1.0 { expect answer is not none }
     if answer is some(x) {
-      expect is_close(plain_times(columns, x), values, 1e-11 * (1.0 + vector.length(x)))
+      (miss, margin) =
+        (vector.difference(plain_times(columns, x), values), 1e-11 * (1.0 + vector.length(x)))
+
+      // A singular matrix misses, but only in ways that no column can help with.
+      expect vector.length(miss) <= margin
+        or qr.is_singular() and columns.all(column => math.dot(column, miss).abs() <= margin)
     }
 
     left = random_vector(edit rng, size)
@@ -48,12 +57,20 @@ test "rows of very different scales are solved accurately, in either order" {
   expect qr.solve([5.0 * a, b]) is some(x) and is_close(x, [3.0, 2.0], 1e-14)
 }
 
-test "a singular matrix answers with a direction that it ignores" {
+test "a singular matrix comes as near as it can, by the shortest way" {
   qr = Qr.from_columns([[0.0, 1.0], [0.0, -1.0]])
-  expect qr.solve([1.0, 0.0]) is some(x) and x[0] == x[1] and x[0].abs() > 1e15
+  expect qr.is_singular() and qr.solve([1.0, 4.0]) is some(x) and is_close(x, [2.0, -2.0])
 }
 
-expect Qr.from_columns([[0.0]]).solve([1.0]) is none
+test "columns that differ by less than their blur count as the same" {
+  (blur, answer) = each((1e-7, [0.75, 0.75]), (1e-10, [1.0 - 1e8, 1e8]))
+  qr = Qr.from_columns([[1.0, 1.0], [1.0, 1.0 + 1e-8]], even_blur(2, blur))
+  expect qr.solve([1.0, 2.0]) is some(x) and is_close(x, answer, 1e-7 * vector.length(answer))
+}
+
+expect not Qr.from_columns([[1.0, 0.0], [0.0, 1e-9]], even_blur(2, 1e-7)).is_singular()
+expect Qr.from_columns([[0.0]]).solve([1.0]) is some(x) and x == [0.0]
+expect Qr.from_columns([[1e-310]]).solve([1.0]) is none
 
 test "with columns dropped, in one go or two, the others come as near as they can" (seed: u16) {
   var rng = random.new(seed)

@@ -1,5 +1,6 @@
 // Measures the slopes at a point, by nudging one unknown at a time.
 import ./interval { Interval }
+import ./qr { Blur }
 import ./vector
 
 pub data Point { x: List<F64>, imbalances: List<F64> }
@@ -124,6 +125,25 @@ fn Survey.slopes(self, imbalances: [F64]) -> List<F64>? {
   distance = (@nudged() - @origin.x[@columns.size]) / @typical_sizes[@columns.size]
   column = vector.over(vector.difference(imbalances, @origin.imbalances), distance)
   if vector.is_finite(column) { column } else { none }
+}
+
+// How far rounding may have put the slopes off. Each row's number is the rounding in that equation,
+// going by the size of its terms, and each column's is 1 over the length of that unknown's probe.
+pub fn Survey.blur(self) -> Blur {
+  require @is_done()
+  claim result.has_size(@size())
+
+  var terms = @origin.imbalances.map(imbalance => imbalance.abs())
+  for j, column in @columns {
+    size = away_from_zero(@origin.x[j], @typical_sizes[j]) / @typical_sizes[j]
+    for i, slope in column { terms[i] += (slope * size).abs() }
+  }
+
+  columns = List.filled_by(@size(), j => {
+    if @bounds[j].is_fixed() { 0.0 } else { @typical_sizes[j] / (@width * @unit(Size(j))).abs() }
+  })
+
+  Blur { rows: vector.times(terms, F64.epsilon()), columns }
 }
 
 // The slopes, less those that only come of curvature, as at the bottom of a hollow. Such a slope

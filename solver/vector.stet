@@ -66,3 +66,19 @@ pub simd fn add_multiple(edit total: [F64], factor: F64, values: [F64]) {
 
   for i in 0..total.size { total[i] += factor * values[i] }
 }
+
+// Takes away the part that lies along a direction, whose length has to be 1.
+pub fn remove_along(edit values: [F64], direction: [F64]) {
+  require values.size == direction.size
+
+  add_multiple(edit values, -math.dot(values, direction), direction)
+}
+
+// The dot product as it would be if none of its terms canceled.
+pub fn gross_dot(a: [F64], b: [F64]) -> F64 {
+  require a.size == b.size
+
+  var total = 0.0
+  for i, value in a { total += (value * b[i]).abs() }
+  total
+}
