@@ -243,6 +243,7 @@ fn Descent.plan_step(edit self) {
 
   legs = if @is_going_straight { 0 } else { @pass.downhill_legs }
   imbalances = @weighted(@here.imbalances)
+  if not @is_fresh and @needs_ignored_direction(imbalances) { return @rebuild_slopes() }
   var step = dogleg.step(@slopes, imbalances, @region.radius, legs)
   if @crosses_bound(step) {
     step = slide.step(@slopes, imbalances, @rooms(), @region.radius, legs)
@@ -258,6 +259,16 @@ fn Descent.plan_step(edit self) {
   } else {
     @give_up()
   }
+}
+
+// Whether singular slopes leave most of the height out of reach. No step goes the way that they
+// ignore, so an update can't show that it has begun to matter, as y does in xy once x leaves zero.
+fn Descent.needs_ignored_direction(self, imbalances: [F64]) -> Bool {
+  require @has_slopes(), imbalances.size == @size()
+
+  if not @slopes.is_singular() { return false }
+  newton = @slopes.solve(vector.times(imbalances, -1.0)) else return false
+  improvement(imbalances, slide.predicted(@slopes, imbalances, newton)) < 0.5
 }
 
 fn Descent.crosses_bound(self, step: [F64]) -> Bool {

@@ -294,7 +294,13 @@ fn FollowUp.next_leap(self, survey: Survey) -> Stage? {
     @roles[j] != :held and unmet.all(i => survey.columns[j][i] == 0.0)
   })
 
-  direction = try leap.direction(@here.x, @typical_sizes, @bounds, is_idle)
+  // One idle unknown isn't worth a leap, unless no equation at all has shown what it does.
+  is_unseen = positions(@size()).any(j => {
+    is_idle[j] and not @bounds[j].is_fixed() and survey.columns[j].all(slope => slope == 0.0)
+  })
+
+  if is_idle.count(is_it => is_it) < 2 and not is_unseen { return none }
+  direction = leap.direction(@here.x, @typical_sizes, @bounds, is_idle)
   trial = Trial.new(direction, @typical_sizes, @rejected_distance)
   if @can_try(trial) { :leaping(trial) } else { none }
 }

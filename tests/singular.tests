@@ -2,7 +2,7 @@
 import math
 import nonlinear { Outcome, Problem }
 import random
-import ./helpers { from, nonnegative_from }
+import ./helpers { from, is_solved_at, nonnegative_from }
 
 test "an unused unknown stays near its guess and costs little, wherever it's listed" {
   (x, y, z) = each((0, 1, 2), (1, 0, 2), (0, 2, 1))
@@ -13,6 +13,18 @@ test "an unused unknown stays near its guess and costs little, wherever it's lis
   :solved(found) = outcome else panic("unsolved")
   expect found.x[x].is_near(2.995732, 1e-5) and found.x[z].is_near(2.000356, 1e-5)
   expect found.x[y].abs() <= 1.0
+}
+
+test "an unknown that only has an effect once another has moved is soon put to use" {
+  given = Problem { ..from([0.0, 0.0]), max_evaluations: 20 }
+  outcome = nonlinear.solve(given, x => [x[0].powi(3) + x[0] - 10.0, x[0] * x[1] - 6.0])
+  expect is_solved_at(outcome, [2.0, 3.0])
+}
+
+test "an unknown that's flat around its guess isn't taken for unused" {
+  given = from([0.0, 0.0])
+  expect is_solved_at(nonlinear.solve(given, x => [max(x[0], 0.5) - 2.0, x[1] - 1.0]), [2.0, 1.0])
+  expect is_solved_at(nonlinear.solve(given, x => [x[0].powi(9) - 512.0, x[1] - 1.0]), [2.0, 1.0])
 }
 
 // Whether it's solved within 100 of zero, with these values of x + y and of z.
