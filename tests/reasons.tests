@@ -1,6 +1,6 @@
 // The reason for giving up has to be true of the point that comes back.
 import math
-import nonlinear { BestPoint, Problem }
+import nonlinear { BestPoint, OnBound, Outcome, Problem }
 import random
 import ./helpers { from, is_solved_at, nonnegative_from }
 
@@ -139,4 +139,31 @@ test "no system of whole numbers is put down to precision" {
   ])
 
   expect not (outcome is :unsolved(best) and best.reason == :precision_limit)
+}
+
+fn is_blamed_on_y(outcome: Outcome) -> Bool {
+  outcome is :unsolved(best)
+    and best.reason == :at_bound
+    and best.on_bounds.has(OnBound { unknown: 1, side: :lower })
+}
+
+test "a bound that's the only obstacle is blamed, though an equation repeats another" {
+  outcome = nonlinear.solve(nonnegative_from([1.0, 1.0, 1.0, 0.0]), x => [
+    5.0 - x[0],
+    -2.0 * x[1] + 2.0 * x[2] - 2.0,
+    -2.0 * x[0] + 2.0 * x[2] + 10.0,
+    -x[0] + x[2] + 5.0,
+  ])
+
+  expect is_blamed_on_y(outcome)
+}
+
+test "a bound that's the only obstacle is blamed, though it pulls two equations opposite ways" {
+  given = Problem { ..nonnegative_from([2.0, 3.0, 0.0]), tolerances: [1e-3, 1e-9, 1e-6] }
+  outcome = nonlinear.solve(given, x => [
+    -x[1] + 2.0 * x[2] - 3.0,
+    x[1] + 2.0 * x[2] - 1.0,
+    3.0 - 3.0 * x[2],
+  ])
+  expect is_blamed_on_y(outcome)
 }
