@@ -167,3 +167,30 @@ test "a bound that's the only obstacle is blamed, though it pulls two equations 
   ])
   expect is_blamed_on_y(outcome)
 }
+
+// Small whole slopes make many repeats, unused unknowns and symmetries.
+fn check_blame(seed: u32) {
+  var rng = random.new(seed)
+  size = Size(rng.between(3, 4))
+  rows = List.filled_by(size, _ => List.filled_by(size, _ => {
+    if rng.chance(0.6) { F64(rng.between(-1, 1)) } else { 0.0 }
+  }))
+
+  root = List.filled_by(size, _ => F64(rng.between(-2, 5)))
+  given = Problem {
+    ..nonnegative_from(List.filled_by(size, _ => F64(rng.between(0, 3)))),
+    tolerances: List.filled_by(size, _ => F64(10.0).powi(-rng.between(6, 9))),
+  }
+
+  outcome = nonlinear.solve(given, x => rows.map(row => math.dot(row, x) - math.dot(row, root)))
+  :unsolved(best) = outcome else return
+
+  // NOTES.md lets off a bound that rounding has left the best point just inside.
+  expect best.reason == :at_bound or best.x.any(value => 0.0 < value < 1e-9)
+}
+
+test "if lines cross but aren't solved within the bounds, a bound is blamed" {
+  set_time_limit(120s)
+  first = 200 * each(0..20)
+  for seed in first..first + 200 { check_blame(u32(seed)) }
+}
