@@ -51,6 +51,8 @@ pub fn Attempt.size(self) -> Size { @before.size }
 
 pub spec fn Attempt.has_stopped(self) -> Bool { @descent.has_stopped() }
 
+pub fn Attempt.has_singular_slopes(self) -> Bool { @descent.has_singular_slopes() }
+
 pub fn Attempt.probed_unknown(self) -> Size? {
   claim if result is some(unknown) { unknown < @size() }
 

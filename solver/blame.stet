@@ -32,9 +32,11 @@ pub fn is_held_back(
   var rows = rows_of(columns, List.filled(size, 1.0))
   var free = List.filled(size, List.filled(size, 0.0))
   for i, edit row in rows {
-    (steepness, is_rival) = (max(vector.length(row), F64.smallest_normal()), rivals.has(i))
+    // No two rows weigh the same, or a bound that pulls them opposite ways would seem not to pull.
+    weight = if rivals.has(i) { (F64(i) / F64(size)).exp() } else { 0.0 }
+    steepness = max(vector.length(row), F64.smallest_normal())
     for j, edit slope in row {
-      slope = if is_rival { slope / steepness } else { 0.0 }
+      slope = slope / steepness * weight
       if not is_on_bound[j] { free[i][j] = slope }
     }
   }

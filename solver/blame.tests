@@ -18,3 +18,9 @@ test "it doesn't hold back an unrelated equation, or parallel lines" {
   expect not is_first_held_back([1.0, 2.0], [3.0, 6.0])
   expect is_first_held_back([1.0, 2.0], [3.0, 6.001])
 }
+
+test "it holds one back though it pulls two rivals opposite ways" {
+  bounds = [Interval {}, Interval { lower: 0.0 }, Interval {}]
+  columns: List<List<F64>> = [[1.0, 1.0, 1.0], [0.0, 1.0, -1.0], [0.0, 0.0, 0.0]]
+  expect is_held_back(0, [0, 1, 2], [1.0, 0.0, 1.0], columns, bounds)
+}

@@ -118,6 +118,8 @@ pub fn Descent.ending(self) -> Reason? {
 
 pub fn Descent.has_stopped(self) -> Bool { @stage is :stopped(_) }
 
+pub fn Descent.has_singular_slopes(self) -> Bool { @slopes.is_singular() }
+
 // What holds between calls, though not always while a method is at work.
 pub fn Descent.is_ready(self) -> Bool { not (@stage is :surveying(survey) and survey.is_done()) }
 

@@ -490,10 +490,13 @@ fn FollowUp.conclude(edit self, attempt: Attempt, best: Point, links: Links) {
 
     stopped = part.pairs.filter(pair => @bounds[pair.unknown].has_end(@here.x[pair.unknown]))
     for pair in stopped { @is_stopped[pair.unknown] = true }
+
+    // A part that fails clear of its own unknowns' bounds isn't held back by later parts. A later
+    // round can't show that, since unknowns are then held for them.
+    is_own_fault = stopped.is_empty() and @is_first_round and @was_fair_try(attempt, links)
+    so_far = @equations_up_to(part)
     for i in part.equations {
-      // A part that fails clear of its own unknowns' bounds isn't held back by other equations. A
-      // later round can't show that, since unknowns are then held for them.
-      rivals = if stopped.is_empty() and @is_first_round { part.equations } else { @rivals(i) }
+      rivals = if is_own_fault { so_far } else { @rivals(i) }
       @failures[i] = Failure { reason, imbalance: @here.imbalances[i], rivals }
     }
   }
@@ -512,6 +515,27 @@ fn FollowUp.conclude(edit self, attempt: Attempt, best: Point, links: Links) {
 
   // That undoes the leap, so the other parts have to wait for the next one.
   if @has_leapt { @waiting.clear() }
+}
+
+// If the pairs turn out to repeat each other, another choice of them might have met the part. There
+// is one if an equation went without an unknown, or depends on a spare one.
+fn FollowUp.was_fair_try(self, attempt: Attempt, links: Links) -> Bool {
+  require attempt.size() == @size(), links.size() == @size()
+
+  if not attempt.has_singular_slopes() { return true }
+  part = attempt.part
+  for j, role in @roles {
+    if role == :spare and part.equations.any(i => links.of(i)[j]) { return false }
+  }
+
+  part.pairs.size == part.equations.size
+}
+
+// The equations of this part and the earlier ones, which set the other unknowns that it depends on.
+fn FollowUp.equations_up_to(self, part: Part) -> List<Size> {
+  positions(@size()).filter(i => {
+    part.equations.has(i) or not @waiting.any(later => later.equations.has(i))
+  })
 }
 
 // Whether a hard part left an unknown that this one depends on far from where the next round will

@@ -168,6 +168,26 @@ test "a bound that's the only obstacle is blamed, though it pulls two equations 
   expect is_blamed_on_y(outcome)
 }
 
+test "a bound is blamed though a part fails for want of a spare unknown, or of an earlier part's" {
+  spare = nonlinear.solve(nonnegative_from([1.0, 3.0, 2.0, 0.0]), x => [
+    x[3] - x[0] - 2.0,
+    0.0,
+    x[1] - x[0] + x[3],
+    x[3] - x[0] - x[2] + 3.0,
+  ])
+
+  expect is_blamed_on_y(spare)
+  given = Problem { ..nonnegative_from([0.0, 0.0, 3.0, 2.0]), tolerances: [1e-7, 1e-7, 1e-3, 1e-4] }
+  earlier = nonlinear.solve(given, x => [
+    12.0 - 3.0 * x[2],
+    x[0] + x[3] - 2.0 * x[2] + 2.0 * x[1] + 6.0,
+    x[2] - 2.0 * x[1] - 8.0,
+    x[0] + x[3] + x[2] - 10.0,
+  ])
+
+  expect is_blamed_on_y(earlier)
+}
+
 // Small whole slopes make many repeats, unused unknowns and symmetries.
 fn check_blame(seed: u32) {
   var rng = random.new(seed)
