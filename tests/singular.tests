@@ -16,15 +16,15 @@ test "an unused unknown stays near its guess and costs little, wherever it's lis
 }
 
 test "an unknown that only has an effect once another has moved is soon put to use" {
-  given = Problem { ..from([0.0, 0.0]), max_evaluations: 20 }
-  outcome = nonlinear.solve(given, x => [x[0].powi(3) + x[0] - 10.0, x[0] * x[1] - 6.0])
-  expect is_solved_at(outcome, [2.0, 3.0])
+  given = Problem { ..nonnegative_from([0.0, 1.0]), max_evaluations: 20 }
+  outcome = nonlinear.solve(given, x => [x[0] * x[0] - 2.0 * x[0] - 8.0, x[0] * x[1] - 16.0])
+  expect is_solved_at(outcome, [4.0, 4.0])
 }
 
 test "an unknown that's flat around its guess isn't taken for unused" {
-  given = from([0.0, 0.0])
-  expect is_solved_at(nonlinear.solve(given, x => [max(x[0], 0.5) - 2.0, x[1] - 1.0]), [2.0, 1.0])
-  expect is_solved_at(nonlinear.solve(given, x => [x[0].powi(9) - 512.0, x[1] - 1.0]), [2.0, 1.0])
+  share = each(0.0, 1.0)
+  outcome = nonlinear.solve(from([0.0, 0.0]), x => [max(x[0], 0.5) + share * x[1] - 2.0, x[1]])
+  expect is_solved_at(outcome, [2.0, 0.0])
 }
 
 // Whether it's solved within 100 of zero, with these values of x + y and of z.
