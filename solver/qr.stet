@@ -3,6 +3,9 @@
 // Factoring takes time in proportion to the size cubed, and everything else to the size squared,
 // or that much for each redundant column. It's all done by Givens rotations, which stay accurate
 // when rows differ greatly in scale, and which skip the zeros of a banded matrix.
+
+must not panic
+
 import math
 import ./parts { positions }
 import ./vector
@@ -112,6 +115,8 @@ fn Qr.solve_cleared(self, target: [F64]) -> List<F64>? {
   var answer = @substitute(@rows.map(row => math.dot(row[size..], target)))
   var ignored = List<List<F64>>()
   for j in 0..size {
+    invariant every earlier in ignored { earlier.size == size }
+
     if @rows[j][j] != 0.0 or @rows[..j].all(row => row[j] == 0.0) { continue }
 
     var direction = @offset_move(j)

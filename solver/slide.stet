@@ -2,6 +2,9 @@
 //
 // It's a chain of doglegs. Each goes until bounds stop some unknowns, and the next moves only the
 // rest. Every link improves what the slopes predict.
+
+must not panic
+
 import ./dogleg
 import ./interval { Interval }
 import ./qr { Qr }
