@@ -111,23 +111,47 @@ fn Qr.solve_cleared(self, target: [F64]) -> List<F64>? {
   require target.size == @size()
   claim if result is some(answer) { answer.size == @size() }
 
-  size = @size()
-  var answer = @substitute(@rows.map(row => math.dot(row[size..], target)))
-  var ignored = List<List<F64>>()
-  for j in 0..size {
-    invariant every earlier in ignored { earlier.size == size }
+  ignored = @ignored_directions()
+  var answer = @solve_across(ignored, target)
+
+  // Taking those directions away can cancel most of the digits, so what's missed is solved for too.
+  if not ignored.is_empty() {
+    missed = vector.difference(target, @times(answer))
+    vector.add_multiple(edit answer, 1.0, @solve_across(ignored, missed))
+  }
+
+  if vector.length(answer).is_finite() { answer } else { none }
+}
+
+// An answer with no part along these directions.
+fn Qr.solve_across(self, ignored: [List<F64>], target: [F64]) -> List<F64> {
+  require target.size == @size()
+  proved require every direction in ignored { direction.size == @size() }
+  claim result.size == @size()
+
+  var answer = @substitute(@rows.map(row => math.dot(row[@size()..], target)))
+  for direction in ignored { vector.remove_along(edit answer, direction) }
+  answer
+}
+
+// They have length 1, and are at right angles. A column of zeros needs none, since `substitute`
+// leaves it alone.
+fn Qr.ignored_directions(self) -> List<List<F64>> {
+  claim every direction in result { direction.size == @size() }
+
+  var found = List<List<F64>>()
+  for j in 0..@size() {
+    invariant every earlier in found { earlier.size == @size() }
 
     if @rows[j][j] != 0.0 or @rows[..j].all(row => row[j] == 0.0) { continue }
 
     var direction = @offset_move(j)
-    direction.grow_to(size, 0.0)
-    for earlier in ignored { vector.remove_along(edit direction, earlier) }
-    direction = vector.over(direction, vector.length(direction))
-    vector.remove_along(edit answer, direction)
-    ignored.push(direction)
+    direction.grow_to(@size(), 0.0)
+    for earlier in found { vector.remove_along(edit direction, earlier) }
+    found.push(vector.over(direction, vector.length(direction)))
   }
 
-  if vector.length(answer).is_finite() { answer } else { none }
+  found
 }
 
 // Solves as many of R's first rows as there are values, with 0 wherever there's no pivot.

@@ -21,6 +21,14 @@ fn even_blur(size: Size, amount: F64) -> Blur {
 }
 
 test "the factors act as a plain matrix does, through a run of updates" (seed: u16) {
+  check_updates(seed)
+}
+
+test "the shortest answer is accurate though a far longer one is found first" {
+  check_updates(19007)
+}
+
+fn check_updates(seed: u16) {
   var rng = random.new(seed)
   size = Size(rng.between(1, 2 * rows_per_block + 3))
   density = if rng.chance(0.5) { 1.0 } else { 0.2 }
