@@ -205,7 +205,7 @@ fn check_blame(seed: u32) {
   outcome = nonlinear.solve(given, x => rows.map(row => math.dot(row, x) - math.dot(row, root)))
   :unsolved(best) = outcome else return
 
-  // NOTES.md lets off a bound that rounding has left the best point just inside.
+  // README.md lets off a bound that rounding has left the best point just inside.
   expect best.reason == :at_bound or best.x.any(value => 0.0 < value < 1e-9)
 }
 

@@ -1,0 +1,45 @@
+// The limits that README.md gives, each with its remedy.
+import nonlinear { Outcome, Problem, Reason }
+import ./helpers { from }
+
+fn reason(outcome: Outcome) -> Reason? {
+  if outcome is :unsolved(best) { best.reason } else { none }
+}
+
+fn cubic(d: F64) -> List<F64>? { [d.powi(3) - 2.0 * d + 2.0] }
+
+test "a turn within 0.1% of its unknown's size passes for noise, unless the offset is solved for" {
+  expect reason(nonlinear.solve(from([10_001.0]), x => cubic(x[0] - 10_000.0))) == :precision_limit
+  expect reason(nonlinear.solve(from([1.0]), x => cubic(x[0]))) == :dead_end
+}
+
+test "a very steep hollow passes for noise, unless its unknown is stretched" {
+  steep = nonlinear.solve(from([3.0]), x => [1e9 * (x[0] - 1.0).abs() + 1.0])
+  expect reason(steep) == :precision_limit
+  expect reason(nonlinear.solve(from([2e9]), x => [x[0].abs() + 1.0])) == :dead_end
+}
+
+test "a straight line is a dead end if its typical size is far too small" {
+  given = Problem { ..from([1.0]), tolerances: [1e6] }
+  expect reason(nonlinear.solve(given, x => [x[0] - 1e15])) == :dead_end
+  sized = Problem { ..given, typical_sizes: [1e15] }
+  expect nonlinear.solve(sized, x => [x[0] - 1e15]) is :solved(_)
+}
+
+test "lines whose slopes agree to 14 digits are taken to be parallel, but not those to 12" {
+  given = Problem { ..from([0.0, 0.0]), tolerances: [0.1, 0.1] }
+  (gap, expected): (F64, Reason?) = each((1e-12, none), (1e-14, :dead_end))
+  outcome = nonlinear.solve(given, x => [x[0] + x[1] - 1.0, x[0] + (1.0 + gap) * x[1] - 2.0])
+  expect reason(outcome) == expected
+}
+
+fn square_root(given: Problem) -> List<F64> {
+  :solved(found) = nonlinear.solve(given, x => [x[0] * x[0] - 28.0]) else panic("unsolved")
+  found.x
+}
+
+test "a solution near the edge of its tolerance isn't rounded, unless it's found more closely first" {
+  given = Problem { ..from([1.0]), tolerances: [1e-3], decimal_places: [4] }
+  expect square_root(given)[0].round_to(4) != square_root(given)[0]
+  expect square_root(Problem { ..given, guess: square_root(from([1.0])) }) == [5.2915]
+}
