@@ -1,8 +1,7 @@
 # Notes
 
 ## Open questions
-- **What should I get when rounding would spoil a solution?** With `decimal_places`, a solution is to come back rounded, but the rounded point can miss a tolerance or be rejected, as with 3x − 1 to 2 places and a tolerance of 1e-9. Rules 1 and 2 come first, so today I get the solution as it was found, with no unknown rounded. So I do if my limit leaves no call to check the rounded point with (rule 5). Nothing but `x` itself shows that this happened.
-- **What should I get when an unknown would round to beyond its bound?** An example is 0.125 to 2 places, with that as its upper bound. Rule 6 comes first, so today that unknown stays as it was found, and the others are rounded. It isn't rounded inward, to 0.12.
+None.
 
 ## Rules that always hold
 1. A point is called a solution only when every equation meets its own tolerance there, going by what my function returned for that very point.
@@ -30,16 +29,15 @@
 - Besides steps, the function is called at probes, which move one unknown by about 1e-8 of its size, or by 1% in the second pass and after the last, or by 0.1% in the look for noise. A step's length is the distance to the point that the function is given, counted in typical sizes, and rule 2 compares it with the next step, and not with a probe. If rounding leaves no shorter step, none is taken.
 - A rejected probe is tried again on the other side, a quarter as far. A probe that changes no imbalance is tried once on the other side, in case its unknown is at a cap.
 - A probe that would cross a bound goes the other way. If there's no room for it either way, it goes a share of the way to the farther bound. A fixed unknown is never probed.
-- A pass takes no step for the sake of a direction that its slopes ignore. So where there are many solutions, I get one near my guess, counted in typical sizes. It can still crawl amid noise.
-- A search makes up to three passes (solver/pass.stet), and ends there unless the last is a dead end or a stall. A blocked pass is always the last, since rule 2 leaves the next one no room to step.
+- Repeated equations that differ only by a float's rounding give `precision_limit`, and not `dead_end`.
+- A search makes up to three passes (solver/pass.stet) each time it starts, and ends there unless the last is a dead end or a stall. A blocked pass is always the last, since rule 2 leaves the next one no room to step.
 - Before a search ends as `dead_end`, `at_bound` or `stalled`, it settles the equations that can be met by moving only unknowns that the hard ones don't depend on, whatever the tolerances. This starts only after the last pass, so it never changes how the passes solve a problem. If my limit cuts it short, the reason is `out_of_evaluations`.
 - If equations have too few unknowns to go around, those that they move by the most tolerances get them first. If that doesn't meet them all, the others get one try.
-- Then too, unknowns that change no unmet equation one at a time are moved together, as README.md says. If that's rejected, it's tried half as far on the other side, down to a millionth of the first length. If all of those are rejected, the reason isn't changed to `blocked`.
+- Then too, idle unknowns are moved together, as README.md says. If that's rejected, it's tried half as far on the other side, down to a millionth of the first length. If all of those are rejected, the reason isn't changed to `blocked`.
 - An idle unknown has no room on its side if less than half of its move fits there, and it then goes the other way if that has more. A move that still doesn't fit is cut to stop short of the bound.
 - After that, the reason is the one for the worst equation that's left, passing over any that's only a matter of precision. So it can be `blocked`, if that equation's own way leads to rejected points.
 - If that's still `dead_end` or `stalled`, one step looks for noise, as README.md says, and the reason is `precision_limit` if every unmet equation crosses zero as aimed. It's tried once, and not again if it's rejected. It leaves alone an unknown that has no room, and is shortened to fit the others' bounds.
 - What's then still `dead_end` is `at_bound` if an unknown is fixed, or if a bound holds back that worst equation, directly or through the equations that it competes with.
 - If all that ends as `dead_end`, `at_bound` or `precision_limit`, but has changed an unmet imbalance by 1%, or lowered the root of the sum of squares by 0.01%, the search starts again from the best point, and may do so more than once. It doesn't if an unmet equation is blocked.
-- A bound isn't blamed when the best point is just inside it, as noise or rounding can make it. That's a `dead_end`.
 - A solution that's beyond a bound only by a float's rounding gives `precision_limit`, and not `at_bound`.
 - A point that overflows a float is treated as rejected without a call, but still counts toward `max_evaluations` for the search, though not for the call at a rounded solution. A probe whose slope overflows is treated as rejected too, so either can end a search as `blocked`.

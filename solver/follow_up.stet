@@ -4,7 +4,8 @@
 // Each round surveys the best point, leaps with any idle unknowns, splits the system and attempts
 // the parts in order. A part that can't be met is hard, and the next round holds still the unknowns
 // that it depends on. Last comes a round that starts with a crossing, to see if what's left is
-// noise. If it's still a dead end, that round's slopes show whether a bound is to blame.
+// noise. If it's still a dead end, that round's slopes show whether a bound is to blame. The
+// search then starts again if all this has led to new ground.
 
 must not panic
 
