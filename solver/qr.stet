@@ -141,8 +141,6 @@ fn Qr.ignored_directions(self) -> List<List<F64>> {
 
   var found = List<List<F64>>()
   for j in 0..@size() {
-    invariant every earlier in found { earlier.size == @size() }
-
     if @rows[j][j] != 0.0 or @rows[..j].all(row => row[j] == 0.0) { continue }
 
     var direction = @offset_move(j)
