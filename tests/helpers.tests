@@ -15,6 +15,18 @@ pub fn nonnegative_from(guess: List<F64>) -> Problem {
   Problem { ..from(guess), lower_bounds: List.filled(guess.size, 0.0) }
 }
 
+// A tank that starts full of its feed. Tolerances are 1e-6, and lower bounds are 0.
+pub fn from_feed(feed: List<F64>) -> Problem {
+  Problem { ..nonnegative_from(feed), tolerances: List.filled(feed.size, 1e-6) }
+}
+
+// A stirred tank in which two of x join into one of y, `k` times as fast as the flow. By default,
+// its steady state is (1, 1).
+pub fn dimer_tank(x: [F64], k: F64, feed: F64 = 3.0, c: F64 = 1.0) -> List<F64> {
+  r = k * (x[0] * x[0] - c * x[1])
+  [feed - x[0] - 2.0 * r, r - x[1]]
+}
+
 pub fn is_solved_at(outcome: Outcome, expected: [F64]) -> Bool {
   :solved(found) = outcome else return false
   List.filled_by(expected.size, j => (found.x[j] - expected[j]).abs()).all(gap => gap <= 1e-5)

@@ -1,6 +1,7 @@
 // Checks the rules in NOTES.md against a log of every call, seeing only what a user can see.
 import nonlinear { OnBound, Outcome, Problem, Solution }
 import random
+import ./helpers { dimer_tank, from_feed }
 
 data Call { x: List<F64>, answer: List<F64>? }
 
@@ -378,6 +379,15 @@ test "the rules hold wherever the limit cuts short a search that goes on from a 
 }
 
 fn line_and_curve(x: [F64]) -> List<F64>? { [x[0] - 4.0, 2.0 * x[0] * x[0] - x[0] * x[1] - 20.0] }
+
+test "the rules hold wherever the limit cuts short the search for a fast reaction" {
+  given = from_feed([3.0, 0.0])
+  :solved(found) = solve_and_check(given, x => dimer_tank(x, 1e8)) else panic("unsolved")
+  for limit in 1..found.evaluations {
+    outcome = solve_and_check(Problem { ..given, max_evaluations: limit }, x => dimer_tank(x, 1e8))
+    expect outcome is :unsolved(cut) and cut.reason == :out_of_evaluations
+  }
+}
 
 test "the tightest bounds that a search stays strictly inside change nothing" (seed: u32) {
   var rng = random.new(seed)

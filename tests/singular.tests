@@ -61,6 +61,25 @@ test "lines that conflict are a dead end nearby, and an easy equation beside the
   expect best.x.all(value => value.abs() <= 100.0)
 }
 
+fn squared_radius(x: [F64]) -> F64 { x[0] * x[0] + x[1] * x[1] }
+
+test "a repeated circle is solved nearby" {
+  outcome = nonlinear.solve(from([1.0, 2.0]), x => {
+    [squared_radius(x) - 25.0, 2.0 * squared_radius(x) - 50.0]
+  })
+
+  expect outcome is :solved(found) and found.x.all(value => value.abs() <= 100.0)
+}
+
+test "circles that conflict are a dead end nearby, with both listed" {
+  outcome =
+    nonlinear.solve(from([1.0, 2.0]), x => [squared_radius(x) - 25.0, squared_radius(x) - 27.0])
+
+  :unsolved(best) = outcome else panic("solved")
+  expect best.reason == :dead_end and best.unmet.size == 2
+  expect best.x.all(value => value.abs() <= 100.0)
+}
+
 test "lines that conflict are a dead end within bounds too" {
   given = nonnegative_from([0.0, 0.0])
   outcome = nonlinear.solve(given, x => [x[0] + x[1] - 1.0, x[0] + x[1] - 3.0])

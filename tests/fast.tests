@@ -1,0 +1,62 @@
+// Stirred tanks in which a reaction is far faster than the flow. Its rate swamps the other terms,
+// so the equations seem to repeat each other, though they don't.
+import nonlinear { Outcome, Problem }
+import ./helpers { dimer_tank, from_feed, is_solved_at }
+
+// The calls that it took, if it was solved.
+fn cost(outcome: Outcome) -> Int? {
+  if outcome is :solved(found) { found.evaluations } else { none }
+}
+
+test "a fast reaction is solved cheaply, with or without bounds" {
+  var given = Problem { ..from_feed([3.0, 0.0]), max_evaluations: 20 }
+  if each(true, false) { given.lower_bounds = none }
+  k = each(1e6, 1e7, 1e8)
+  expect is_solved_at(nonlinear.solve(given, x => dimer_tank(x, k)), [1.0, 1.0])
+}
+
+test "a fast reaction between two species is solved" {
+  outcome = nonlinear.solve(Problem { ..from_feed([2.0, 3.0, 0.0]), max_evaluations: 100 }, x => {
+    r = 1e7 * (x[0] * x[1] - x[2])
+    [2.0 - x[0] - r, 3.0 - x[1] - r, r - x[2]]
+  })
+
+  expect is_solved_at(outcome, [0.732051, 1.732051, 1.267949])
+}
+
+test "a fast reaction beside a slow one is solved" {
+  outcome = nonlinear.solve(Problem { ..from_feed([5.0, 0.0, 0.0]), max_evaluations: 100 }, x => {
+    (r, slow) = (1e6 * (x[0] * x[0] - x[1]), x[0] * x[1])
+    [5.0 - x[0] - 2.0 * r - slow, r - x[1] - slow, slow - x[2]]
+  })
+
+  expect is_solved_at(outcome, [0.924144, 0.854041, 0.789258])
+}
+
+test "a range of feeds and equilibria is solved, in about 15 calls each" {
+  var costs = List<Int>()
+  for feed in 1..=10 {
+    for c in [0.25, 0.5, 1.0, 2.0, 4.0] {
+      for k in [1e7, 1e8] {
+        given = from_feed([F64(feed), 0.0])
+        outcome = nonlinear.solve(given, x => dimer_tank(x, k, F64(feed), c))
+        if cost(outcome) is some(calls) { costs.push(calls) }
+      }
+    }
+  }
+
+  expect costs.size == 100 and costs.sum() <= 17 * costs.size
+}
+
+test "an unused unknown beside a fast reaction stays at its guess, wherever it's listed" {
+  (x, y, unused) = each((0, 1, 2), (1, 2, 0))
+  var given = Problem { ..from_feed([0.0, 0.0, 0.0]), lower_bounds: none }
+  given.guess[x] = 3.0
+  outcome = nonlinear.solve(given, v => {
+    var imbalances = dimer_tank([v[x], v[y]], 1e7)
+    imbalances.insert(unused, 0.0)
+    imbalances
+  })
+
+  expect outcome is :solved(found) and found.x[unused] == 0.0
+}
