@@ -1,6 +1,7 @@
 // Stirred tanks in which a reaction is far faster than the flow. Its rate swamps the other terms,
 // so the equations seem to repeat each other, though they don't.
 import nonlinear { Outcome, Problem }
+import random
 import ./helpers { dimer_tank, from_feed, is_solved_at }
 
 // The calls that it took, if it was solved.
@@ -59,4 +60,54 @@ test "an unused unknown beside a fast reaction stays at its guess, wherever it's
   })
 
   expect outcome is :solved(found) and found.x[unused] == 0.0
+}
+
+// Two species join into a third, and part again. `speed` is a share of the tank's, if it's fast.
+data Reaction { from: [Int; 2], to: Int, equilibrium: F64, speed: F64, is_fast: Bool }
+
+data Tank { feed: List<F64>, reactions: List<Reaction> }
+
+// One or two species are fed, and each reaction makes a new one. The first is always fast.
+fn Tank.draw(seed: Int) -> Tank {
+  var rng = random.new(seed)
+  var tank = Tank {
+    feed: List.filled_by(rng.between(1, 2), _ => 0.5 + 5.0 * rng.float()),
+    reactions: [],
+  }
+
+  for _ in 0..rng.between(1, 3) {
+    to = tank.feed.size
+    tank.feed.push(0.0)
+    tank.reactions.push(Reaction {
+      from: [rng.below(to), rng.below(to)],
+      to,
+      equilibrium: 0.25 + 4.0 * rng.float(),
+      speed: 0.1 + rng.float(),
+      is_fast: tank.reactions.is_empty() or rng.chance(0.5),
+    })
+  }
+
+  tank
+}
+
+fn Tank.imbalances(self, x: [F64], k: F64) -> List<F64> {
+  var imbalances = List.filled_by(x.size, i => @feed[i] - x[i])
+  for reaction in @reactions {
+    drive = x[reaction.from[0]] * x[reaction.from[1]] - reaction.equilibrium * x[reaction.to]
+    rate = drive * reaction.speed * if reaction.is_fast { k } else { 1.0 }
+    for i in reaction.from { imbalances[i] -= rate }
+    imbalances[reaction.to] += rate
+  }
+
+  imbalances
+}
+
+test "99 in 100 drawn tanks are solved in about 20 calls, however fast their reactions are" {
+  k = each(1e3, 1e5, 1e6, 1e7, 1e8)
+  costs = List.filled_by(200, seed => Tank.draw(seed)).filter_map(tank => {
+    given = Problem { ..from_feed(tank.feed), max_evaluations: 100 }
+    cost(nonlinear.solve(given, x => tank.imbalances(x, k)))
+  })
+
+  expect costs.size >= 198 and costs.sum() <= 20 * costs.size
 }
