@@ -8,6 +8,7 @@ must not panic
 
 import ./balance
 import ./dogleg
+import ./faint
 import ./interval { Interval, allow }
 import ./pace { Pace }
 import ./parts { positions }
@@ -45,11 +46,13 @@ pub type Descent {
   is_going_straight: Bool = false,
   // Whether a point within a fine nudge of here has been rejected.
   is_at_edge: Bool = false,
+  look: Look = :not_due,
   stage: Stage,
 }
   claim @size() > 0 and @tolerances.size == @size() and @here.has_size(@size())
   claim @bounds.size == @size()
   claim @weights.is_empty() or @weights.size == @size()
+  claim if @look is :measuring(miss) { miss.size == @size() and @has_slopes() }
   claim match @stage {
     :surveying(survey) => survey.size() == @size() and identical(survey.bounds, @bounds)
     :stepping(step) => step.size == @size() and @has_slopes()
@@ -62,6 +65,11 @@ type Stage = surveying(Survey) | stepping(List<F64>) | stopped(Reason)
 fn Stage.starting(take survey: Survey) -> Stage {
   if survey.is_done() { :stopped(:dead_end) } else { :surveying(survey) }
 }
+
+// How far the look for a faint slope has come. While it's `due`, each step is checked for a miss
+// that one could cause. It's then `measuring` with wide probes, and if they confirm the slope, they
+// stay wide for the rest of the pass.
+type Look = not_due | due | measuring(List<F64>) | found
 
 pub type Proposal = visit(List<F64>) | stop(Reason)
 
@@ -228,11 +236,25 @@ fn Descent.adopt_slopes(edit self, survey: Survey) {
 
   var blur = survey.blur()
   blur.rows = @weighted(blur.rows)
-  @slopes = Qr.from_columns(survey.columns.map(column => @weighted(column)), blur)
+  slopes = Qr.from_columns(survey.columns.map(column => @weighted(column)), blur)
+  if @look is :measuring(miss) {
+    // Curvature can hide a true repeat from wide probes, so their slopes aren't kept without need.
+    if not faint.is_confirmed(miss, @slopes, slopes, @sizes()) {
+      @look = :not_due
+      return @plan_step()
+    }
+
+    @look = :found
+  }
+
+  @slopes = slopes
   @is_fresh = true
   (@setbacks, @slight_slides) = (0, 0)
   if survey.has_gap { @is_at_edge = true }
   @pace.note_rebuild(vector.length(@weighted(@here.imbalances)))
+
+  // The second pass has wide probes anyway, and the last needs fine ones to declare a dead end.
+  if @look is :not_due and @pass == :quick and @pace.has_just_dropped() { @look = :due }
   if @pace.has_stalled() {
     @stage = :stopped(@diagnosis(otherwise: if @is_level() { :dead_end } else { :stalled }))
   } else {
@@ -315,6 +337,11 @@ fn Descent.judge(edit self, step: [F64], imbalances: [F64]) {
 
   @rejected_distance = none
   (before, after) = (@weighted(@here.imbalances), @weighted(imbalances))
+
+  // The step isn't taken before the look, since one that ignores a faint slope can lead far astray.
+  @check_for_miss(before, after)
+  if @look is :measuring(_) { return @rebuild_slopes() }
+
   var predicted = @slopes.times(step)
   vector.add_multiple(edit predicted, 1.0, before)
   progress = improvement(before, after)
@@ -330,6 +357,17 @@ fn Descent.judge(edit self, step: [F64], imbalances: [F64]) {
   // A failed step may have landed somewhere wild, so it's not allowed to spoil fresh slopes.
   if is_accepted or not @is_fresh { @update_slopes(step, vector.difference(after, predicted)) }
   if is_accepted { @accept(step, imbalances) } else { @try_again(step) }
+}
+
+fn Descent.check_for_miss(edit self, before: [F64], after: [F64]) {
+  require @has_slopes(), before.size == @size(), after.size == @size()
+
+  if @look is not :due { return }
+  @look = match faint.likely_cause(@slopes, before, after, @sizes()) {
+    :blur => :due
+    :faint_slope(miss) => :measuring(miss)
+    :conflict => :not_due
+  }
 }
 
 fn Descent.accept(edit self, step: [F64], imbalances: [F64]) {
@@ -451,7 +489,8 @@ fn Descent.is_level(self) -> Bool {
 }
 
 fn Descent.rebuild_slopes(edit self) {
-  @stage = Stage.starting(Survey.new(@here, @typical_sizes, @bounds, @pass.nudge))
+  nudge = if @look is :not_due | :due { @pass.nudge } else { Pass.wide.nudge }
+  @stage = Stage.starting(Survey.new(@here, @typical_sizes, @bounds, nudge))
 }
 
 // Whether a step moves no unknown by more than this fraction of its size.

@@ -19,4 +19,6 @@ pub fn Pace.note_rebuild(edit self, height: F64) {
   }
 }
 
+pub fn Pace.has_just_dropped(self) -> Bool { @waited == 0 }
+
 pub fn Pace.has_stalled(self) -> Bool { @waited >= @patience }

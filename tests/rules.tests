@@ -389,6 +389,16 @@ test "the rules hold wherever the limit cuts short the search for a fast reactio
   }
 }
 
+test "the rules hold for a fast reaction with bounds, holes and any limit" (seed: u32) {
+  var rng = random.new(seed)
+  (k, feed, hole) = (F64(10.0).powi(rng.between(6, 10)), 1.0 + 9.0 * rng.float(), rng.float())
+  var given = Problem { ..from_feed([feed, 0.0]), max_evaluations: rng.between(1, 150) }
+  if rng.chance(0.7) { add_bounds(edit given, edit rng) }
+  _ = solve_and_check(given, x => {
+    if hole < (feed - x[0]).floor_mod(1.5) { none } else { dimer_tank(x, k, feed) }
+  })
+}
+
 test "the tightest bounds that a search stays strictly inside change nothing" (seed: u32) {
   var rng = random.new(seed)
   size = Size(rng.between(1, 3))

@@ -183,11 +183,36 @@ test "a system with a repeat is solved nearby" (seed: u32) {
 }
 
 test "a repeat that misses is a dead end nearby" (seed: u32) {
-  :unsolved(best) = solve_with_repeat(seed, each(0.01, 2.0)) else panic("solved")
+  :unsolved(best) = solve_with_repeat(seed, each(1e-7, 1e-5, 0.01, 2.0)) else panic("solved")
   expect best.reason == :dead_end and best.x.all(x => x.abs() <= 100.0)
 }
 
 test "a repeat that only misses by rounding is a matter of precision" (seed: u32) {
   :unsolved(best) = solve_with_repeat(seed, 0.0, tolerance: 1e-20) else return
   expect best.reason == :precision_limit
+}
+
+// So narrow a miss could come of a faint slope, and the large terms add noise that could pass for
+// one.
+test "curves that conflict narrowly don't drift" (seed: u32) {
+  var rng = random.new(seed)
+  (level, factor, gap) = (1.0 + 4.0 * rng.float(), 0.5 + rng.float(), each(1e-7, 1e-5))
+  outcome = nonlinear.solve(from([0.5 + 3.0 * rng.float(), 3.0 * rng.float()]), x => {
+    curve = x[0] * x[0] + x[1]
+    [curve - level, (factor * curve + 300.0) - factor * level - 300.0 + gap]
+  })
+
+  expect outcome is :unsolved(best) and best.x.all(x => x.abs() <= 100.0)
+}
+
+// A look would add three calls.
+test "curves that repeat are solved without a look for a faint slope" {
+  circle = nonlinear.solve(from([1.0, 2.0]), x => {
+    [squared_radius(x) - 9.0, 0.7 * squared_radius(x) - 6.3]
+  })
+
+  expect circle is :solved(found) and found.evaluations <= 8
+
+  product = nonlinear.solve(from([1.0, 2.0]), x => [x[0] * x[1] - 3.0, (x[0] * x[1]).powi(2) - 9.0])
+  expect product is :solved(found) and found.evaluations <= 9
 }
