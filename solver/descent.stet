@@ -68,8 +68,8 @@ fn Stage.starting(take survey: Survey) -> Stage {
 
 // How far the look for a faint slope has come. While it's `due`, each step is checked for a miss
 // that one could cause. It's then `measuring` with wide probes, and if they confirm the slope, they
-// stay wide for the rest of the pass.
-type Look = not_due | due | measuring(List<F64>) | found
+// stay wide for the rest of the pass. The first step by their slopes is spent `climbing`.
+type Look = not_due | due | measuring(List<F64>) | climbing | found
 
 pub type Proposal = visit(List<F64>) | stop(Reason)
 
@@ -83,6 +83,10 @@ const max_slight_slides = 5
 // A rejected step shows that an edge is close if it's within this share of the unknowns' sizes. A
 // longer one has often just overshot, and a shorter dogleg is then the better way.
 const close_to_edge = 0.01
+
+// A faint slope runs along a narrow valley. If that bends, steps that keep to its floor only crawl,
+// so one may go straight on and up its side, for this many of the unknowns' sizes.
+const longest_climb = 10.0
 
 // Ground is level if the height changes by less than this share of itself over an unknown's size.
 const level_grade = 1e-3
@@ -244,7 +248,7 @@ fn Descent.adopt_slopes(edit self, survey: Survey) {
       return @plan_step()
     }
 
-    @look = :found
+    (@look, @region) = (:climbing, Region.new(longest_climb * vector.length(@sizes())))
   }
 
   @slopes = slopes
@@ -344,6 +348,12 @@ fn Descent.judge(edit self, step: [F64], imbalances: [F64]) {
 
   var predicted = @slopes.times(step)
   vector.add_multiple(edit predicted, 1.0, before)
+  if @look is :climbing {
+    (@look, @region) = (:found, Region.new(vector.length(@sizes())))
+    @update_slopes(step, vector.difference(after, predicted))
+    return @accept(step, imbalances)
+  }
+
   progress = improvement(before, after)
   is_accepted = progress > 0.0
   gain = if is_accepted { progress / improvement(before, predicted) } else { 0.0 }

@@ -62,6 +62,31 @@ test "an unused unknown beside a fast reaction stays at its guess, wherever it's
   expect outcome is :solved(found) and found.x[unused] == 0.0
 }
 
+test "a very fast reaction is solved beside an easy curve that depends on it" {
+  (k, feed) = (each(1e9, 1e10), F64(each(1..=5)))
+  given = Problem { ..from_feed([feed, 0.0, 5.0]), tolerances: [1e-4, 1e-4, 1e-4] }
+  outcome =
+    nonlinear.solve(given, x => { dimer_tank(x, k, feed) + [x[2].powi(3) + x[2] - 2.0 - x[1]] })
+
+  expect cost(outcome) is some(calls) and calls <= 40
+}
+
+test "a fast reaction is settled beside lines that conflict, and they don't drift" {
+  k = each(1e8, 1e9)
+  outcome = nonlinear.solve(from_feed([3.0, 0.0, 1.0, 1.0]), x => {
+    dimer_tank(x, k) + [x[2] + x[3] - 7.0, x[2] + x[3] - 8.0]
+  })
+
+  :unsolved(best) = outcome else panic("solved")
+  expect best.reason == :dead_end and best.unmet.all(unmet => unmet.equation >= 2)
+  expect best.x.all(value => value <= 100.0)
+}
+
+test "a fast reaction is solved from a guess that's at first too high to show the flow" {
+  given = from_feed([each(300.0, 1000.0), 1.0])
+  expect is_solved_at(nonlinear.solve(given, x => dimer_tank(x, 1e8)), [1.0, 1.0])
+}
+
 // Two species join into a third, and part again. `speed` is a share of the tank's, if it's fast.
 data Reaction { from: [Int; 2], to: Int, equilibrium: F64, speed: F64, is_fast: Bool }
 
