@@ -271,8 +271,8 @@ fn Descent.plan_step(edit self) {
 
   legs = if @is_going_straight { 0 } else { @pass.downhill_legs }
   imbalances = @weighted(@here.imbalances)
-  if not @is_fresh and @needs_ignored_direction(imbalances) { return @rebuild_slopes() }
   var step = dogleg.step(@slopes, imbalances, @region.radius, legs)
+  if not @is_fresh and @needs_ignored_direction(imbalances, step) { return @rebuild_slopes() }
   if @crosses_bound(step) {
     step = slide.step(@slopes, imbalances, @rooms(), @region.radius, legs)
     gain = improvement(imbalances, slide.predicted(@slopes, imbalances, step))
@@ -291,12 +291,19 @@ fn Descent.plan_step(edit self) {
 
 // Whether singular slopes leave most of the height out of reach. No step goes the way that they
 // ignore, so an update can't show that it has begun to matter, as y does in xy once x leaves zero.
-fn Descent.needs_ignored_direction(self, imbalances: [F64]) -> Bool {
-  require @has_slopes(), imbalances.size == @size()
+fn Descent.needs_ignored_direction(self, imbalances: [F64], step: [F64]) -> Bool {
+  require @has_slopes(), imbalances.size == @size(), step.size == @size()
 
-  if not @slopes.is_singular() { return false }
+  // If the step will do, so will the Newton point, which is costly to find among many repeats.
+  if not @slopes.is_singular() or not @leaves_most(imbalances, step) { return false }
   newton = @slopes.solve(vector.times(imbalances, -1.0)) else return false
-  improvement(imbalances, slide.predicted(@slopes, imbalances, newton)) < 0.5
+  @leaves_most(imbalances, newton)
+}
+
+fn Descent.leaves_most(self, imbalances: [F64], step: [F64]) -> Bool {
+  require @has_slopes(), imbalances.size == @size(), step.size == @size()
+
+  improvement(imbalances, slide.predicted(@slopes, imbalances, step)) < 0.5
 }
 
 fn Descent.crosses_bound(self, step: [F64]) -> Bool {
