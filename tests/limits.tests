@@ -1,6 +1,6 @@
 // The limits that README.md gives, each with its remedy.
 import nonlinear { Outcome, Problem, Reason }
-import ./helpers { from }
+import ./helpers { dimer_tank, from, from_feed, is_solved_at }
 
 fn reason(outcome: Outcome) -> Reason? {
   if outcome is :unsolved(best) { best.reason } else { none }
@@ -31,6 +31,23 @@ test "lines whose slopes agree to 14 digits are taken to be parallel, but not th
   (gap, expected): (F64, Reason?) = each((1e-12, none), (1e-14, :dead_end))
   outcome = nonlinear.solve(given, x => [x[0] + x[1] - 1.0, x[0] + (1.0 + gap) * x[1] - 2.0])
   expect reason(outcome) == expected
+}
+
+test "a reaction can be too fast, or start balanced, unless its rate is left in one equation" {
+  (k, x, expected): (F64, F64, Reason?) =
+    each((1e10, 3.0, none), (1e13, 3.0, :dead_end), (1e6, 0.0, :out_of_evaluations))
+
+  given = from_feed([x, 0.0])
+  expect reason(nonlinear.solve(given, v => dimer_tank(v, k))) == expected
+  rewritten = nonlinear.solve(given, v => [3.0 - v[0] - 2.0 * v[1], v[0] * v[0] - v[1] - v[1] / k])
+  expect is_solved_at(rewritten, [1.0, 1.0])
+}
+
+test "a tolerance that's finer than the rounding of a fast rate is a matter of precision" {
+  given = from_feed([3.1, 0.0])
+  expect reason(nonlinear.solve(given, x => dimer_tank(x, 1e11, 3.1))) == :precision_limit
+  loose = Problem { ..given, tolerances: [1e-3, 1e-3] }
+  expect nonlinear.solve(loose, x => dimer_tank(x, 1e11, 3.1)) is :solved(_)
 }
 
 fn square_root(given: Problem) -> List<F64> {
