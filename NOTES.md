@@ -26,9 +26,11 @@ None.
 - Rule 4 doesn't rank one solution against another. I get the rounded one if it meets every tolerance, even if it's further from balance than the one that was found, or than my guess.
 - An imbalance that equals its tolerance is met. Unmet equations that tie are listed in their own order, and of best points that tie, the earliest is kept. The exception is a later one that has more unknowns on their bounds, and is within about 1e-8 of the unknowns' sizes.
 - A system with no unknowns is solved, after one call.
-- Besides steps, the function is called at probes, which move one unknown by about 1e-8 of its size, or by 1% in the second pass and after the last, or by 0.1% in the look for noise. A step's length is the distance to the point that the function is given, counted in typical sizes, and rule 2 compares it with the next step, and not with a probe. If rounding leaves no shorter step, none is taken.
+- Besides steps, the function is called at probes, which move one unknown by about 1e-8 of its size, or by 1% in the second pass, after the last and for a faint slope, or by 0.1% in the look for noise. A step's length is the distance to the point that the function is given, counted in typical sizes, and rule 2 compares it with the next step, and not with a probe. If rounding leaves no shorter step, none is taken.
 - A rejected probe is tried again on the other side, a quarter as far. A probe that changes no imbalance is tried once on the other side, in case its unknown is at a cap.
 - A probe that would cross a bound goes the other way. If there's no room for it either way, it goes a share of the way to the farther bound. A fixed unknown is never probed.
+- In the first pass, a step may show that seeming repeats miss each other by more than rounding, but by so little that a faint slope could be the cause, as with a fast reaction. The search then stays where it is, and measures the slopes again. If there's no such slope, it makes the same step again and goes on, and only looks again once the imbalances have shrunk by a tenth.
+- If there is one, the rest of that pass has probes of 1%. Its next step may be up to 10 times the unknowns' sizes, and is accepted even if it's further from balance. Rules 2 and 4 hold for it as for any other.
 - Repeated equations that differ only by a float's rounding give `precision_limit`, and not `dead_end`.
 - A search makes up to three passes (solver/pass.stet) each time it starts, and ends there unless the last is a dead end or a stall. A blocked pass is always the last, since rule 2 leaves the next one no room to step.
 - Before a search ends as `dead_end`, `at_bound` or `stalled`, it settles the equations that can be met by moving only unknowns that the hard ones don't depend on, whatever the tolerances. This starts only after the last pass, so it never changes how the passes solve a problem. If my limit cuts it short, the reason is `out_of_evaluations`.

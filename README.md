@@ -44,8 +44,18 @@ There must be as many equations as unknowns. Your function rejects a point by re
 An equation may repeat others, or always be 0, and an unknown may go unused, as when part of a model is switched off. Where many steps would do equally well, the search takes the shortest, counted in typical sizes. So you get a solution near your guess, and lines that conflict are a `dead_end` near it too. An unused unknown costs two calls each time the slopes are measured. It stays at its guess, unless it's moved as an idle unknown (see "Before it gives up").
 
 **Slopes that agree to within their rounding count as repeats.** Where an equation's terms are about as large as its slopes times the unknowns' sizes, that's about 7 digits, or 13 in the second of the search's three passes, whose probes are longer. With larger terms it's fewer, but never under 3. The rule has limits both ways.
-- Near repeats can be missed. Straight lines are followed to their crossing if their slopes differ by 1e-12, but are a `dead_end` at 1e-14. Curves need a difference of about 1e-7, or they can end as `dead_end` or use up the calls. Replace one of the equations by their difference, worked out by hand.
+- Near repeats can be missed. Straight lines are followed to their crossing if their slopes differ by 1e-12, but are a `dead_end` at 1e-14. Curves need a difference of about 1e-10, and a crossing within a few times the unknowns' sizes (see "Fast reactions"), or they can end as `dead_end` or use up the calls. Replace one of the equations by their difference, worked out by hand.
 - Noise beyond a float's rounding, or curvature, can hide a repeat. Equations that conflict can then still drift far from the guess, as about 1 in 50 did whose curves depended only on a sum of two unknowns. Bounds stop that.
+
+## Fast reactions
+In a stirred tank, a reaction that's far faster than the flow swamps the other terms. With r = 1e8(x² − y), the equations 3 − x − 2r and r − y have slopes that agree to 8 digits, so they look like repeats. But repeats can be balanced together, and these leave a tiny miss. When the search sees one, it measures the slopes again with longer probes, and follows the difference if they show it. From the feed, (3, 0), that tank is solved in 15 calls. Equations that truly conflict by a hair get the same look, which costs them about a tenth more calls.
+
+These limits remain.
+- **A reaction can be too fast.** Where its forward or backward rate at your guess is over about 1e11 times the flow terms, the tank can be a `dead_end`, though it has a steady state. The limit is lower with hundreds of tanks in series, or with typical sizes that are far from the concentrations.
+- **A guess can be at equilibrium already,** as an empty tank is, or be far below the steady state. From about 1e5 times the flow, the search can then crawl until it's `stalled` or `out_of_evaluations`. Start from the feed.
+- **A tolerance can be finer than the rate's rounding,** which is about 1e-16 of the forward rate. That gives `precision_limit`, so loosen the tolerance.
+
+**One remedy serves for all three: leave each fast rate in only one equation.** Add the balances by hand so that it cancels from the others, and divide the one that keeps it by the rate constant k. The tank above becomes 3 − x − 2y and x² − y − y/k. That last tolerance is then on the equilibrium, and not on the rate.
 
 ## Bounds
 Your function is never called outside the bounds. When a bound stops one unknown the others go on moving, and it leaves the bound again when the way downhill leads inward.
@@ -165,6 +175,7 @@ These are only tested.
 - That it finds solutions at all, and that its reasons are right. It's tried on 13 systems of Moré, Garbow and Hillstrom, and on flat, noisy, fenced, capped and unsolvable ones.
 - That `dead_end` and `at_bound` leave no unknown a way downhill, and that an exact system isn't put down to precision where solving again would succeed.
 - That unused unknowns stay at their guesses, and that repeated or conflicting lines don't drift.
+- That tanks with fast reactions are solved, and in how many calls. The proved rules above hold throughout the look for them.
 - That it slides along bounds, leaves stopped unknowns exactly on them, and tells `at_bound` from `dead_end` and `blocked`.
 - That bounds which a search stays strictly inside change none of its calls, nor its answer.
 - That a solution is rounded wherever "Rounding" says so, and to the right numbers, and otherwise stays as it was found. The arithmetic is compared with writing the decimal out and reading it back.
