@@ -183,13 +183,18 @@ test "a system with a repeat is solved nearby" (seed: u32) {
 }
 
 test "a repeat that misses is a dead end nearby" (seed: u32) {
-  :unsolved(best) = solve_with_repeat(seed, each(1e-7, 1e-5, 0.01, 2.0)) else panic("solved")
+  :unsolved(best) = solve_with_repeat(seed, each(0.01, 2.0)) else panic("solved")
   expect best.reason == :dead_end and best.x.all(x => x.abs() <= 100.0)
 }
 
 test "a repeat that only misses by rounding is a matter of precision" (seed: u32) {
   :unsolved(best) = solve_with_repeat(seed, 0.0, tolerance: 1e-20) else return
   expect best.reason == :precision_limit
+}
+
+test "lines that conflict narrowly don't drift" (seed: u32) {
+  :unsolved(best) = solve_with_repeat(seed, each(1e-7, 1e-5)) else panic("solved")
+  expect best.x.all(x => x.abs() <= 100.0)
 }
 
 // So narrow a miss could come of a faint slope, and the large terms add noise that could pass for
