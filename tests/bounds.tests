@@ -32,6 +32,17 @@ test "bounds that make no sense are refused before any call" {
   expect refusal(bounded(guess, upper: [1.0, 0.4])) == :guess_out_of_bounds(1)
 }
 
+fn complaint(lower: List<F64>, upper: List<F64>) -> Text? {
+  refusal(bounded([0.5, 0.5], lower, upper)).map(mistake => "{mistake}")
+}
+
+test "bounds are checked for their number, then for NaNs, then for crossing, and then the guess" {
+  expect complaint([2.0, F64.nan()], [1.0])
+    == "there must be as many upper bounds as unknowns, and not 1"
+  expect complaint([2.0, 0.0], [1.0, F64.nan()]) == "upper_bounds[1] is NaN"
+  expect complaint([0.6, 2.0], [1.0, 1.0]) == "lower_bounds[1] is above upper_bounds[1]"
+}
+
 test "the other refusals come before those of bounds" {
   expect refusal(bounded([infinity], [], [1.0])) == :bad_guess(0)
   expect refusal(Problem { ..bounded([0.5], []), max_evaluations: 0 }) == :no_evaluations_allowed

@@ -33,14 +33,29 @@ test "lines whose slopes agree to 14 digits are taken to be parallel, but not th
   expect reason(outcome) == expected
 }
 
+// The balances of `dimer_tank`, with its rate left in only the second.
+fn rewritten_tank(x: [F64], k: F64) -> List<F64> {
+  [3.0 - x[0] - 2.0 * x[1], x[0] * x[0] - x[1] - x[1] / k]
+}
+
 test "a reaction can be too fast, or start balanced, unless its rate is left in one equation" {
   (k, x, expected): (F64, F64, Reason?) =
     each((1e10, 3.0, none), (1e13, 3.0, :dead_end), (1e6, 0.0, :out_of_evaluations))
 
   given = from_feed([x, 0.0])
   expect reason(nonlinear.solve(given, v => dimer_tank(v, k))) == expected
-  rewritten = nonlinear.solve(given, v => [3.0 - v[0] - 2.0 * v[1], v[0] * v[0] - v[1] - v[1] / k])
-  expect is_solved_at(rewritten, [1.0, 1.0])
+  expect is_solved_at(nonlinear.solve(given, v => rewritten_tank(v, k)), [1.0, 1.0])
+}
+
+fn repeated_curves(sum: F64) -> List<F64> { [sum * sum - 4.0, sum * sum * sum - 8.0] }
+
+test "a fast reaction beside repeated curves uses up the calls, unless its rate is in one equation" {
+  given = from_feed([3.0, 0.0, 2.0, 2.0])
+  outcome = nonlinear.solve(given, v => { dimer_tank(v, 1e6) + repeated_curves(v[2] + v[3]) })
+  expect reason(outcome) == :out_of_evaluations
+
+  rewritten = nonlinear.solve(given, v => { rewritten_tank(v, 1e6) + repeated_curves(v[2] + v[3]) })
+  expect is_solved_at(rewritten, [1.0, 1.0, 1.0, 1.0])
 }
 
 test "a tolerance that's finer than the rounding of a fast rate is a matter of precision" {

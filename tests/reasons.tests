@@ -1,8 +1,18 @@
 // The reason for giving up has to be true of the point that comes back.
 import math
-import nonlinear { BestPoint, OnBound, Outcome, Problem }
+import nonlinear { BestPoint, OnBound, Outcome, Problem, Reason }
 import random
 import ./helpers { from, is_solved_at, nonnegative_from }
+
+test "each reason is printed as a plain statement" {
+  expect "{Reason.dead_end}" == "no step improves the balance"
+  expect "{Reason.at_bound}" == "the way downhill leads across a bound"
+  expect "{Reason.blocked}" == "the way downhill leads to points that the function rejects"
+  expect "{Reason.precision_limit}"
+    == "the function isn't precise enough here to meet the tolerances"
+  expect "{Reason.stalled}" == "progress has all but stopped"
+  expect "{Reason.out_of_evaluations}" == "the limit on calls of the function was reached"
+}
 
 test "it doesn't stop partway down a slope, with bounds" {
   given = nonnegative_from([0.0, 1.0])
@@ -23,6 +33,16 @@ test "it doesn't stop partway down a slope, with bounds" {
 test "it doesn't stop partway down a slope, without bounds" {
   outcome = nonlinear.solve(from([0.0, 0.0]), x => [x[1] * x[1] - 2.0 * x[1], x[0] * x[1] - 6.0])
   expect is_solved_at(outcome, [3.0, 2.0])
+}
+
+test "it goes on from zeros to a solution, though points on one side are rejected" {
+  outcome = nonlinear.solve(from([0.0, 0.0, 0.0]), v => {
+    (x, y, z) = (v[0], v[1], v[2])
+    if x < 0.0 { return none }
+    [3.0 * y * z - 1.0, -y * y - 2.0 * x * y - 4.0, -y * y + 3.0 * x * z - 3.0 * x * y - 1.0]
+  })
+
+  expect is_solved_at(outcome, [3.395664, -0.651482, -0.511654])
 }
 
 test "an exact system isn't put down to precision" {

@@ -192,6 +192,16 @@ test "a repeat that only misses by rounding is a matter of precision" (seed: u32
   expect best.reason == :precision_limit
 }
 
+test "lines that conflict narrowly are given up on cheaply" {
+  outcome = nonlinear.solve(from([4.0, 2.0]), x => {
+    sum = x[0] + x[1]
+    [sum - 8.0, 3.0 * sum - 24.0 + 1e-4]
+  })
+
+  :unsolved(best) = outcome else panic("solved")
+  expect best.reason == :dead_end and best.unmet.size == 2 and best.evaluations <= 35
+}
+
 test "lines that conflict narrowly don't drift" (seed: u32) {
   :unsolved(best) = solve_with_repeat(seed, each(1e-7, 1e-5)) else panic("solved")
   expect best.x.all(x => x.abs() <= 100.0)
