@@ -2,18 +2,9 @@
 import math
 import nonlinear { InvalidProblem, OnBound, Outcome, Problem }
 import random
+import ./helpers { from }
 
 const infinity = F64.infinity()
-
-fn bounded(guess: List<F64>, lower: List<F64>? = none, upper: List<F64>? = none) -> Problem {
-  Problem {
-    guess,
-    typical_sizes: List.filled(guess.size, 1.0),
-    tolerances: List.filled(guess.size, 1e-9),
-    lower_bounds: lower,
-    upper_bounds: upper,
-  }
-}
 
 fn refusal(given: Problem) -> InvalidProblem? {
   _ = nonlinear.solve(given, _ => panic("it was called")) catch e { return e }
@@ -22,18 +13,18 @@ fn refusal(given: Problem) -> InvalidProblem? {
 
 test "bounds that make no sense are refused before any call" {
   guess: List<F64> = [0.5, 0.5]
-  expect refusal(bounded(guess, [0.0])) == :wrong_lower_bound_count(1)
-  expect refusal(bounded(guess, upper: [])) == :wrong_upper_bound_count(0)
-  expect refusal(bounded(guess, [F64.nan(), 0.0])) == :bad_lower_bound(0)
-  expect refusal(bounded(guess, upper: [1.0, F64.nan()])) == :bad_upper_bound(1)
-  expect refusal(bounded(guess, [0.0, 2.0], [1.0, 1.0])) == :crossed_bounds(1)
-  expect refusal(bounded(guess, [0.6, 0.0])) == :guess_out_of_bounds(0)
-  expect refusal(bounded(guess, [0.0, infinity])) == :guess_out_of_bounds(1)
-  expect refusal(bounded(guess, upper: [1.0, 0.4])) == :guess_out_of_bounds(1)
+  expect refusal(from(guess, lower: [0.0])) == :wrong_lower_bound_count(1)
+  expect refusal(from(guess, upper: [])) == :wrong_upper_bound_count(0)
+  expect refusal(from(guess, lower: [F64.nan(), 0.0])) == :bad_lower_bound(0)
+  expect refusal(from(guess, upper: [1.0, F64.nan()])) == :bad_upper_bound(1)
+  expect refusal(from(guess, lower: [0.0, 2.0], upper: [1.0, 1.0])) == :crossed_bounds(1)
+  expect refusal(from(guess, lower: [0.6, 0.0])) == :guess_out_of_bounds(0)
+  expect refusal(from(guess, lower: [0.0, infinity])) == :guess_out_of_bounds(1)
+  expect refusal(from(guess, upper: [1.0, 0.4])) == :guess_out_of_bounds(1)
 }
 
 fn complaint(lower: List<F64>, upper: List<F64>) -> Text? {
-  refusal(bounded([0.5, 0.5], lower, upper)).map(mistake => "{mistake}")
+  refusal(from([0.5, 0.5], lower: lower, upper: upper)).map(mistake => "{mistake}")
 }
 
 test "bounds are checked for their number, then for NaNs, then for crossing, and then the guess" {
@@ -44,8 +35,9 @@ test "bounds are checked for their number, then for NaNs, then for crossing, and
 }
 
 test "the other refusals come before those of bounds" {
-  expect refusal(bounded([infinity], [], [1.0])) == :bad_guess(0)
-  expect refusal(Problem { ..bounded([0.5], []), max_evaluations: 0 }) == :no_evaluations_allowed
+  expect refusal(from([infinity], lower: [], upper: [1.0])) == :bad_guess(0)
+  expect refusal(Problem { ..from([0.5], lower: []), max_evaluations: 0 })
+    == :no_evaluations_allowed
 }
 
 test "a refusal of bounds says what's wrong and where" {
@@ -62,7 +54,8 @@ fn on_bounds(outcome: Outcome) -> List<OnBound> {
 }
 
 test "either outcome lists exactly the unknowns that equal a bound" {
-  given = bounded([1.0, 5e-324, 2.0, -0.0], [0.0, 0.0, 2.0, 0.0], [1.0, 1.0, 2.0, infinity])
+  given =
+    from([1.0, 5e-324, 2.0, -0.0], lower: [0.0, 0.0, 2.0, 0.0], upper: [1.0, 1.0, 2.0, infinity])
   imbalances = List.filled(4, each(0.0, 1.0))
   expect on_bounds(nonlinear.solve(Problem { ..given, max_evaluations: 1 }, _ => imbalances)) == [
     OnBound { unknown: 0, side: :upper },
@@ -93,10 +86,10 @@ fn line_and_parabola(x: [F64]) -> List<F64>? {
 }
 
 test "it slides along a bound, where rejecting points leaves it blocked" {
-  outcome = solve(bounded([0.0, 0.0], [0.0, 0.0]), line_and_parabola)
+  outcome = solve(from([0.0, 0.0], lower: [0.0, 0.0]), line_and_parabola)
   expect is_solved_near(outcome, [1.0, 1.0]) and on_bounds(outcome).is_empty()
 
-  rejecting = solve(bounded([0.0, 0.0]), x => {
+  rejecting = solve(from([0.0, 0.0]), x => {
     if x.any(value => value < 0.0) { none } else { line_and_parabola(x) }
   })
 
@@ -105,7 +98,7 @@ test "it slides along a bound, where rejecting points leaves it blocked" {
 
 test "95 in 100 systems with small positive roots are solved" {
   set_time_limit(120s)
-  given = bounded(List.filled(4, each(1.0, 0.0)), List.filled(4, 0.0))
+  given = from(List.filled(4, each(1.0, 0.0)), lower: List.filled(4, 0.0))
   var rng = random.new(1), solved = 0
   for _ in 0..1000 {
     rows = List.filled_by(4, _ => List.filled_by(4, _ => rng.normal()))
@@ -125,7 +118,7 @@ fn mixture(rows: [List<F64>], i: Int, x: [F64]) -> F64 {
 test "if the function rejects a point on a bound, the next step is half as far as that point" {
   var visited = List<F64>()
   outcome = solve(
-    Problem { ..bounded([1.0], [0.0], [10.0]), typical_sizes: [each(1.0, 8.0)] },
+    Problem { ..from([1.0], lower: [0.0], upper: [10.0]), typical_sizes: [each(1.0, 8.0)] },
     x => {
       visited.push(x[0])
       [x[0].ln() + 5.0]
@@ -137,18 +130,19 @@ test "if the function rejects a point on a bound, the next step is half as far a
 }
 
 test "a range that's narrower than a probe is solved, even if the function bends in it" {
-  given = Problem { ..bounded([1e-10], [1e-10], [3e-10]), tolerances: [1e-3] }
+  given = Problem { ..from([1e-10], lower: [1e-10], upper: [3e-10]), tolerances: [1e-3] }
   expect is_solved_near(solve(given, x => [1e10 * x[0] - 2.0]), [2e-10], margin: 1e-12)
   expect solve(given, x => [(1e10 * x[0] - 1.8).powi(2) - 0.25]) is :solved(_)
 }
 
 test "a solution may lie on a bound, or in a corner" {
-  outcome = solve(bounded([0.3, 0.2], [0.0, 0.0], [1.0, each(1.0, 2.0)]), line_and_parabola)
+  outcome =
+    solve(from([0.3, 0.2], lower: [0.0, 0.0], upper: [1.0, each(1.0, 2.0)]), line_and_parabola)
   expect is_solved_near(outcome, [1.0, 1.0])
 }
 
 test "the other unknowns are solved for beside a fixed one" {
-  given = bounded([2.0, 0.0], [2.0, -infinity], [2.0, infinity])
+  given = from([2.0, 0.0], lower: [2.0, -infinity], upper: [2.0, infinity])
   outcome = solve(given, x => [x[0] + x[1] - 5.0, x[0] - x[1] + 1.0])
   expect is_solved_near(outcome, [2.0, 3.0])
   expect on_bounds(outcome) == [OnBound { unknown: 0, side: :fixed }]
@@ -157,18 +151,18 @@ test "the other unknowns are solved for beside a fixed one" {
 fn products(x: [F64]) -> List<F64>? { [x[0] * x[1] - 1.0, x[1] * x[2] - 2.0, x[0] * x[2] - 3.0] }
 
 test "idle unknowns with no room on their side, or next to none, go the other way" {
-  given = bounded([0.0, 0.0, 0.0], upper: List.filled(3, each(0.0, 1e-9)))
+  given = from([0.0, 0.0, 0.0], upper: List.filled(3, each(0.0, 1e-9)))
   expect is_solved_near(solve(given, products), [-1.224745, -0.816497, -2.449490], margin: 5e-7)
 }
 
 test "idle unknowns whose moves are cut to fit still move by unequal amounts" {
-  given = bounded([0.0, 0.0, 0.0], [0.0, 0.0, 0.0], [0.5, 0.5, 0.5])
+  given = from([0.0, 0.0, 0.0], lower: [0.0, 0.0, 0.0], upper: [0.5, 0.5, 0.5])
   expect solve(given, x => [x[2] * (x[0] - x[1]) - 0.1, 0.0, 0.0]) is :solved(_)
 }
 
 test "if moving together from a bound is rejected, it goes half as far on the same side" {
   var moves = List<F64>()
-  outcome = solve(bounded([0.0, 0.0, 0.0], [0.0, 0.0, 0.0]), x => {
+  outcome = solve(from([0.0, 0.0, 0.0], lower: [0.0, 0.0, 0.0]), x => {
     if x.count(value => value != 0.0) > 1 and moves.size < 3 {
       moves.push(x[0])
       return none
@@ -187,7 +181,7 @@ fn verdict(outcome: Outcome) -> (nonlinear.Reason, List<Int>)? {
 }
 
 test "noise is found between close bounds, and beside an unknown that's on one" {
-  given = bounded([1.1447, 0.0], [1.1446, each(0.0, -1.0)], [1.1448, each(0.0, 1.0)])
+  given = from([1.1447, 0.0], lower: [1.1446, each(0.0, -1.0)], upper: [1.1448, each(0.0, 1.0)])
   outcome = solve(given, x => [(x[0] + x[1]).exp().round_to(6) - math.pi, x[1]])
   expect verdict(outcome) == (:precision_limit, [0])
 }
@@ -198,7 +192,7 @@ fn best_point(outcome: Outcome) -> List<F64> {
 }
 
 test "a solution beyond a bound leaves the best point that the bound allows" {
-  given = Problem { ..bounded([2.0, 2.0], [0.0, -infinity]), tolerances: [1e-6, 2e-6] }
+  given = Problem { ..from([2.0, 2.0], lower: [0.0, -infinity]), tolerances: [1e-6, 2e-6] }
   outcome = solve(given, x => [x[0] + x[1] - 1.0, x[0] - x[1] + 3.0])
   expect verdict(outcome) == (:at_bound, [1, 0])
   expect best_point(outcome) is [x, y] and x == 0.0 and y.is_near(1.4, 1e-3)
@@ -207,7 +201,7 @@ test "a solution beyond a bound leaves the best point that the bound allows" {
 
 test "an easy equation is settled beside one that a bound stops" {
   given = Problem {
-    ..bounded([0.1, 0.0], [0.1, -infinity], [0.3, infinity]),
+    ..from([0.1, 0.0], lower: [0.1, -infinity], upper: [0.3, infinity]),
     typical_sizes: [3.0, 1.0],
     tolerances: [1e-12, 1e-6],
   }
@@ -219,14 +213,17 @@ test "an easy equation is settled beside one that a bound stops" {
 }
 
 test "a hollow is a dead end, though an unrelated unknown is on a bound" {
-  outcome = solve(bounded([1.0, 0.0], [-5.0, 0.0], [5.0, infinity]), x => [x[0] * x[0] + 1.0, x[1]])
+  outcome = solve(from([1.0, 0.0], lower: [-5.0, 0.0], upper: [5.0, infinity]), x => [
+    x[0] * x[0] + 1.0,
+    x[1],
+  ])
   expect verdict(outcome) == (:dead_end, [0])
   expect on_bounds(outcome) == [OnBound { unknown: 1, side: :lower }]
 }
 
 test "with both a hollow and a bound in the way, the reason is that of the worse" {
   (coupling, is_hollow_worse) = (each(0.0, 0.1), each(true, false))
-  var given = bounded([1.0, 1.0], [-infinity, 0.0])
+  var given = from([1.0, 1.0], lower: [-infinity, 0.0])
   given.tolerances[if is_hollow_worse { 1 } else { 0 }] = 1e-7
   outcome = solve(given, x => [x[0] * x[0] + 1.0, x[1] + 1.0 + coupling * x[0].sin()])
   expect verdict(outcome) == if is_hollow_worse { (:dead_end, [0, 1]) } else { (:at_bound, [1, 0]) }
@@ -234,13 +231,13 @@ test "with both a hollow and a bound in the way, the reason is that of the worse
 
 test "a hollow is a dead end if its bottom is on the bound, but not if it's beyond" {
   (bottom, reason) = each((0.0, nonlinear.Reason.dead_end), (-1e-3, nonlinear.Reason.at_bound))
-  outcome = solve(bounded([each(0.0, 1.0)], [0.0]), x => [(x[0] - bottom).cosh()])
+  outcome = solve(from([each(0.0, 1.0)], lower: [0.0]), x => [(x[0] - bottom).cosh()])
   expect verdict(outcome) == (reason, [0])
 }
 
 test "parallel lines are a dead end, though the search follows them to a bound" {
   given = Problem {
-    ..bounded([0.0, 0.0], [0.0, 0.0], [5.0, 5.0]),
+    ..from([0.0, 0.0], lower: [0.0, 0.0], upper: [5.0, 5.0]),
     tolerances: [1e-9, each(1e-9, 1e-3)],
   }
 
@@ -250,13 +247,13 @@ test "parallel lines are a dead end, though the search follows them to a bound" 
 
 test "a bound is blamed however near or far beyond it the solution is, even amid noise" {
   gap = each(1e-12, 1e-5, 1e12)
-  given = Problem { ..bounded([1.0], [0.0]), tolerances: [1e-15] }
+  given = Problem { ..from([1.0], lower: [0.0]), tolerances: [1e-15] }
   expect verdict(solve(given, x => [x[0] + gap])) == (:at_bound, [0])
   expect verdict(solve(given, x => [x[0].round_to(6) + gap])) == (:at_bound, [0])
 }
 
 test "with a fixed unknown, what would be a dead end is put down to it" {
-  given = bounded([2.0, 0.0], [2.0, -infinity], [2.0, infinity])
+  given = from([2.0, 0.0], lower: [2.0, -infinity], upper: [2.0, infinity])
   outcome = solve(given, x => [x[0] + x[1] - 5.0, x[0] - x[1] - 1.0])
   expect verdict(outcome) is some((:at_bound, listed)) and listed.size == 2
   expect best_point(outcome)[1].is_near(2.0, 1e-3)
@@ -265,31 +262,31 @@ test "with a fixed unknown, what would be a dead end is put down to it" {
 }
 
 test "with every unknown fixed, there's one call" {
-  given = bounded([2.0, 0.0], [2.0, 0.0], [2.0, 0.0])
+  given = from([2.0, 0.0], lower: [2.0, 0.0], upper: [2.0, 0.0])
   outcome = solve(given, x => [x[0] + x[1] - 5.0, x[0] - x[1] - 1.0])
   expect outcome is :unsolved(best) and best.reason == :at_bound and best.evaluations == 1
 }
 
 test "rejected points within the bounds, or on them, still block it" {
   edge = each(0.0, 0.5)
-  outcome = solve(bounded([1.0], [0.0]), x => if x[0] > edge { [x[0] + 1.0] } else { none })
+  outcome = solve(from([1.0], lower: [0.0]), x => if x[0] > edge { [x[0] + 1.0] } else { none })
   expect verdict(outcome) == (:blocked, [0])
 }
 
 test "a stopped unknown is returned on its bound, though a point a hair away ties with it" {
   // From 0.9, the first step is as long as the way to zero, but for rounding.
   (guess, typical_size) = each((1e-17, 1.0), (0.9, 0.3))
-  given = Problem { ..bounded([guess], [0.0]), typical_sizes: [typical_size] }
+  given = Problem { ..from([guess], lower: [0.0]), typical_sizes: [typical_size] }
   outcome = solve(given, x => [x[0] + 5.0])
   expect verdict(outcome) == (:at_bound, [0]) and best_point(outcome) == [0.0]
 }
 
 test "other ties still go to the earliest point" {
-  outcome = solve(bounded([0.0, 0.0], upper: [1.0, 1.0]), _ => [1.0, 2.0])
+  outcome = solve(from([0.0, 0.0], upper: [1.0, 1.0]), _ => [1.0, 2.0])
   expect verdict(outcome) == (:dead_end, [1, 0]) and best_point(outcome) == [0.0, 0.0]
 }
 
 test "a bound that the solution lies on isn't blamed for a rounding error" {
-  given = Problem { ..bounded([3.0], [F64(2.0).sqrt()]), tolerances: [1e-20] }
+  given = Problem { ..from([3.0], lower: [F64(2.0).sqrt()]), tolerances: [1e-20] }
   expect verdict(solve(given, x => [x[0] * x[0] - 2.0])) == (:precision_limit, [0])
 }

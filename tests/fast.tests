@@ -2,7 +2,7 @@
 // so the equations seem to repeat each other, though they don't.
 import nonlinear { Outcome, Problem }
 import random
-import ./helpers { dimer_tank, from, from_feed, is_solved_at }
+import ./helpers { dimer_tank, from, from_feed, is_solved_at, nonnegative_from }
 
 // The calls that it took, if it was solved.
 fn cost(outcome: Outcome) -> Int? {
@@ -88,21 +88,21 @@ test "a fast reaction is solved from a guess that's at first too high to show th
 }
 
 test "a fast reaction is solved cheaply from far below its feed" {
-  given = Problem { ..from_feed([1.0, 0.0]), lower_bounds: none }
+  given = from([1.0, 0.0], 1e-6)
   outcome = nonlinear.solve(given, x => dimer_tank(x, 1e7, feed: 9.0))
   expect is_solved_at(outcome, [1.886001, 3.556999])
   expect cost(outcome) is some(calls) and calls <= 20
 }
 
 test "a fast reaction is solved cheaply from a tank that holds only its product" {
-  given = Problem { ..from_feed([0.0, 1.0]), tolerances: [1e-3, 1e-3] }
+  given = nonnegative_from([0.0, 1.0], 1e-3)
   outcome = nonlinear.solve(given, x => dimer_tank(x, 1e9, feed: 2.0))
   expect is_solved_at(outcome, [0.780776, 0.609612])
   expect cost(outcome) is some(calls) and calls <= 30
 }
 
 test "a fast reaction is settled beside a hopeless equation" {
-  given = Problem { ..from([7.0, 0.0, 3.0]), tolerances: [1e-3, 1e-3, 1e-3] }
+  given = from([7.0, 0.0, 3.0], 1e-3)
   outcome =
     nonlinear.solve(given, x => { dimer_tank(x, 1e8, feed: 7.0, c: 2.0) + [x[2] * x[2] + 1.0] })
 

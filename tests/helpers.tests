@@ -1,24 +1,31 @@
 // What several files of examples share.
 import nonlinear { Outcome, Problem }
 
-// Typical sizes are 1, and tolerances are 1e-9.
-pub fn from(guess: List<F64>) -> Problem {
+// Typical sizes are 1, and every equation has the same tolerance.
+pub fn from(
+  guess: List<F64>,
+  tolerance: F64 = 1e-9,
+  lower: List<F64>? = none,
+  upper: List<F64>? = none,
+  places: List<Int>? = none,
+) -> Problem {
   Problem {
     guess,
     typical_sizes: List.filled(guess.size, 1.0),
-    tolerances: List.filled(guess.size, 1e-9),
+    tolerances: List.filled(guess.size, tolerance),
+    lower_bounds: lower,
+    upper_bounds: upper,
+    decimal_places: places,
   }
 }
 
 // The same, with lower bounds of 0.
-pub fn nonnegative_from(guess: List<F64>) -> Problem {
-  Problem { ..from(guess), lower_bounds: List.filled(guess.size, 0.0) }
+pub fn nonnegative_from(guess: List<F64>, tolerance: F64 = 1e-9) -> Problem {
+  from(guess, tolerance, lower: List.filled(guess.size, 0.0))
 }
 
 // A tank that starts full of its feed. Tolerances are 1e-6, and lower bounds are 0.
-pub fn from_feed(feed: List<F64>) -> Problem {
-  Problem { ..nonnegative_from(feed), tolerances: List.filled(feed.size, 1e-6) }
-}
+pub fn from_feed(feed: List<F64>) -> Problem { nonnegative_from(feed, 1e-6) }
 
 // A stirred tank in which two of x join into one of y, `k` times as fast as the flow. By default,
 // its steady state is (1, 1).

@@ -4,6 +4,7 @@ import nonlinear { Problem }
 import random
 import ../solver/qr { Qr }
 import ../solver/vector
+import ./helpers { from }
 
 // Linear equations that balance at `root`.
 data Linear { rows: List<List<F64>>, root: List<F64> }
@@ -18,12 +19,8 @@ fn Linear.at(self, x: [F64]) -> List<F64> {
   @rows.map(row => math.dot(row, offset))
 }
 
-fn starting_at(guess: List<F64>, edit rng: random.Rng) -> Problem {
-  Problem {
-    guess,
-    typical_sizes: List.filled(guess.size, 1.0),
-    tolerances: List.filled_by(guess.size, _ => F64(10.0).powi(-rng.between(2, 9))),
-  }
+fn with_drawn_tolerances(guess: List<F64>, edit rng: random.Rng) -> Problem {
+  Problem { ..from(guess), tolerances: guess.map(_ => F64(10.0).powi(-rng.between(2, 9))) }
 }
 
 test "a linear system is solved whatever units its equations are in" (seed: u32) {
@@ -31,7 +28,7 @@ test "a linear system is solved whatever units its equations are in" (seed: u32)
   size = Size(rng.between(1, 6))
   system = Linear.around(List.filled_by(size, _ => rng.normal()), edit rng)
   units = List.filled_by(size, _ => F64(10.0).powi(rng.between(-290, 290)))
-  var given = starting_at(List.filled_by(size, _ => 3.0 * rng.normal()), edit rng)
+  var given = with_drawn_tolerances(List.filled_by(size, _ => 3.0 * rng.normal()), edit rng)
   for i, unit in units { given.tolerances[i] *= unit }
   outcome = nonlinear.solve(given, x => {
     imbalances = system.at(x)
@@ -64,7 +61,7 @@ fn solve_in_box(seed: u32) -> Ending {
 
   // Many of these are on a wall of the box, or in a corner.
   guess = tops.map(top => top * (2.0 * rng.float() - 0.5).clamp(0.0, 1.0))
-  outcome = nonlinear.solve(starting_at(guess, edit rng), x => {
+  outcome = nonlinear.solve(with_drawn_tolerances(guess, edit rng), x => {
     if not is_in_box(x, tops) { return none }
     points.push(x)
     system.at(x)
@@ -145,7 +142,7 @@ test "a linear system is solved from caps on either side of its unknowns" (seed:
   system = Linear.around(List.filled_by(size, _ => rng.normal()), edit rng)
   caps = system.root.map(value => (value - 0.1 - rng.float(), value + 0.1 + rng.float()))
   guess = caps.map(((low, high)) => if rng.chance(0.5) { low } else { high })
-  outcome = nonlinear.solve(starting_at(guess, edit rng), x => {
+  outcome = nonlinear.solve(with_drawn_tolerances(guess, edit rng), x => {
     system.at(List.filled_by(size, j => x[j].clamp(caps[j].0, caps[j].1)))
   })
 
@@ -155,7 +152,7 @@ test "a linear system is solved from caps on either side of its unknowns" (seed:
 test "if only a rounding error is unmet, the reason is precision" (seed: u32) {
   var rng = random.new(seed)
   size = Size(rng.between(2, 4))
-  var given = starting_at(List.filled_by(size, _ => 1.0 + rng.float()), edit rng)
+  var given = with_drawn_tolerances(List.filled_by(size, _ => 1.0 + rng.float()), edit rng)
   given.tolerances[0] = 1e-20
 
   // The other equations can be met, but they have a repeated root, or never quite reach zero.
@@ -195,7 +192,7 @@ fn unmet_products(seed: u32, is_beside_hopeless: Bool) -> nonlinear.BestPoint? {
   size = Size(rng.between(2, 5))
   system = Products.draw(size, edit rng)
   zeros = List.filled(if is_beside_hopeless { size + 1 } else { size }, 0.0)
-  given = Problem { ..starting_at(zeros, edit rng), max_evaluations: 100_000 }
+  given = Problem { ..with_drawn_tolerances(zeros, edit rng), max_evaluations: 100_000 }
   outcome = nonlinear.solve(given, x => system.at(x) + x[size..].map(value => value * value + 1.0))
   :unsolved(best) = outcome else return none
   if best.unmet.any(unmet => unmet.equation < size) { best } else { none }

@@ -3,6 +3,7 @@ import math
 import nonlinear { Problem }
 import random
 import ../solver/vector
+import ./helpers { from }
 
 type Noise = six_places | single_precision | jitter
 
@@ -47,8 +48,7 @@ fn Curves.at(self, x: [F64], noise: Noise, noisy: Int) -> List<F64> {
 
 fn problem(size: Size, edit rng: random.Rng) -> Problem {
   Problem {
-    guess: List.filled_by(size, _ => rng.normal()),
-    typical_sizes: List.filled(size, 1.0),
+    ..from(List.filled_by(size, _ => rng.normal())),
     tolerances: List.filled_by(size, _ => F64(10.0).powi(-rng.between(9, 12))),
     max_evaluations: 100_000,
   }
