@@ -1,14 +1,10 @@
 import math
-import ./tests/helpers { from }
-
-fn is_solved_near(outcome: Outcome, expected: [F64], margin: F64 = 1e-8) -> Bool {
-  outcome is :solved(found) and vector.length(vector.difference(found.x, expected)) <= margin
-}
+import ./tests/helpers { Canceled, ends_near, from, is_solved_near, products, refusal, verdict }
 
 fn circle_and_line(x: [F64]) -> List<F64>? { [x[0] * x[0] + x[1] * x[1] - 25.0, x[0] - x[1] - 1.0] }
 
 test "it finds where a circle meets a line" {
-  expect is_solved_near(solve(from([1.0, 1.0], 1e-10), circle_and_line), [4.0, 3.0])
+  expect is_solved_near(solve(from([1.0, 1.0], 1e-10), circle_and_line), [4.0, 3.0], margin: 1e-8)
 }
 
 test "a guess that already balances is returned after one call" {
@@ -19,7 +15,7 @@ test "a guess that already balances is returned after one call" {
 expect solve(from([], 1e-10), _ => []) is :solved(_)
 
 test "it converges where plain Newton steps would run away" {
-  expect is_solved_near(solve(from([30.0], 1e-10), x => [x[0].atan()]), [0.0])
+  expect is_solved_near(solve(from([30.0], 1e-10), x => [x[0].atan()]), [0.0], margin: 1e-8)
 }
 
 test "typical sizes let unknowns differ by thirty orders of magnitude" {
@@ -32,13 +28,17 @@ test "typical sizes let unknowns differ by thirty orders of magnitude" {
 test "equations may differ in scale by more than a float's range" {
   given = Problem { ..from([1.0, 1.0]), tolerances: [1e190, 1e-210] }
   outcome = solve(given, x => [1e200 * (x[0] - 2.0), 1e-200 * (x[1] - 2.0)])
-  expect is_solved_near(outcome, [2.0, 2.0])
+  expect is_solved_near(outcome, [2.0, 2.0], margin: 1e-8)
 }
 
 test "none and NaN both reject a point, and the search goes on" {
-  expect is_solved_near(solve(from([9.0], 1e-10), x => [x[0].ln() + 5.0]), [F64(-5.0).exp()])
+  expect is_solved_near(
+    solve(from([9.0], 1e-10), x => [x[0].ln() + 5.0]),
+    [F64(-5.0).exp()],
+    margin: 1e-8,
+  )
   outcome = solve(from([9.0], 1e-10), x => if x[0] > 0.0 { [x[0].ln() + 5.0] } else { none })
-  expect is_solved_near(outcome, [F64(-5.0).exp()])
+  expect is_solved_near(outcome, [F64(-5.0).exp()], margin: 1e-8)
 }
 
 test "with no solution, it returns the best point and the unmet equations, worst first" {
@@ -62,19 +62,12 @@ test "it stops at the limit on calls" {
   expect calls == limit
 }
 
-data Canceled {}
-
 test "the function's own failure ends the search" {
   expect solve(from([1.0], 1e-10), x => if x[0] > 1.5 {
     fail Canceled {}
   } else {
     [x[0] - 9.0]
   }) fails Canceled {}
-}
-
-fn refusal(given: Problem, equations: fn([F64]) -> List<F64>?) -> InvalidProblem? {
-  _ = solve(given, equations) catch e { return e }
-  none
 }
 
 test "a problem that makes no sense is refused" {
@@ -101,21 +94,20 @@ test "a refusal's message says which number is wrong" {
   expect "{InvalidProblem.bad_tolerance(0)}" == "tolerances[0] isn't positive and finite"
 }
 
-fn ends_near(outcome: Outcome, why: Reason, expected: [F64], margin: F64 = 1e-6) -> Bool {
-  outcome is :unsolved(best)
-    and best.reason == why
-    and vector.length(vector.difference(best.x, expected)) <= margin
-}
-
 test "a hollow that doesn't reach zero is a dead end, however close it comes" {
   gap = each(1.0, 1e-4, 2e-10)
   outcome = solve(from([3.0], 1e-10), x => [(x[0] - 1.0).powi(2) + gap])
-  expect ends_near(outcome, :dead_end, [1.0])
+  expect ends_near(outcome, :dead_end, [1.0], margin: 1e-6)
 }
 
 test "a sharp corner, level ground and equations that disagree are dead ends" {
-  expect ends_near(solve(from([3.0], 1e-10), x => [(x[0] - 1.0).abs() + 1.0]), :dead_end, [1.0])
-  expect ends_near(solve(from([3.0], 1e-10), _ => [1.0]), :dead_end, [3.0])
+  expect ends_near(
+    solve(from([3.0], 1e-10), x => [(x[0] - 1.0).abs() + 1.0]),
+    :dead_end,
+    [1.0],
+    margin: 1e-6,
+  )
+  expect ends_near(solve(from([3.0], 1e-10), _ => [1.0]), :dead_end, [3.0], margin: 1e-6)
   outcome = solve(from([0.0, 0.0], 1e-10), x => [x[0] + x[1] - 1.0, x[0] + x[1] - 3.0])
   expect outcome is :unsolved(best)
     and best.reason == :dead_end
@@ -124,11 +116,12 @@ test "a sharp corner, level ground and equations that disagree are dead ends" {
 
 test "a solution among rejected points leaves it blocked at their edge" {
   outcome = solve(from([3.0], 1e-10), x => if x[0] >= 1.0 { [x[0]] } else { none })
-  expect ends_near(outcome, :blocked, [1.0])
+  expect ends_near(outcome, :blocked, [1.0], margin: 1e-6)
   expect ends_near(
     solve(from([3.0], 1e-10), x => if x[0] == 3.0 { [1.0] } else { none }),
     :blocked,
     [3.0],
+    margin: 1e-6,
   )
 }
 
@@ -139,7 +132,7 @@ test "an edge doesn't block it when the straight way to the solution is clear" {
     [x[0] - x[1] + 29.0, x[0] - 1.0]
   })
 
-  expect is_solved_near(outcome, [1.0, 30.0])
+  expect is_solved_near(outcome, [1.0, 30.0], margin: 1e-8)
 }
 
 test "a long step that overshoots an edge doesn't turn it from the way downhill" {
@@ -156,7 +149,7 @@ test "a long step that overshoots an edge doesn't turn it from the way downhill"
 test "rejections along the way aren't blamed for a dead end" {
   outcome =
     solve(from([3.0], 1e-10), x => if x[0] > 0.9 { [(x[0] - 1.0).powi(2) + 5.0] } else { none })
-  expect ends_near(outcome, :dead_end, [1.0])
+  expect ends_near(outcome, :dead_end, [1.0], margin: 1e-6)
 }
 
 test "a tolerance that no float can meet is reported as such" {
@@ -174,7 +167,7 @@ test "an equation that's met doesn't make a matter of precision a dead end" {
 
 test "a jump across zero isn't taken for a solution" {
   outcome = solve(from([3.0], 1e-10), x => [if x[0] < 1.0 { x[0] - 1.5 } else { x[0] }])
-  expect ends_near(outcome, :precision_limit, [1.0])
+  expect ends_near(outcome, :precision_limit, [1.0], margin: 1e-6)
 }
 
 test "a crawl along a narrow valley ends as stalled, and not as a dead end" {
@@ -213,14 +206,18 @@ test "very different tolerances don't make an easy problem hard" {
 }
 
 test "a guess on a flat spot or a saddle isn't taken for a dead end" {
-  expect is_solved_near(solve(from([0.0], 1e-10), x => [x[0].powi(3) - 8.0]), [2.0])
-  expect is_solved_near(solve(from([0.0], 1e-10), x => [x[0].powi(3) + 8.0]), [-2.0])
+  expect is_solved_near(solve(from([0.0], 1e-10), x => [x[0].powi(3) - 8.0]), [2.0], margin: 1e-8)
+  expect is_solved_near(solve(from([0.0], 1e-10), x => [x[0].powi(3) + 8.0]), [-2.0], margin: 1e-8)
   expect solve(from([0.0, 0.0], 1e-10), x => [x[0] * x[1] - 4.0, x[0] - x[1]]) is :solved(_)
 }
 
 test "a guess at which the function levels off isn't taken for a dead end" {
   // A valve does no more once it's fully open.
-  expect is_solved_near(solve(from([1.0], 1e-10), x => [x[0].clamp(0.0, 1.0) - 0.25]), [0.25])
+  expect is_solved_near(
+    solve(from([1.0], 1e-10), x => [x[0].clamp(0.0, 1.0) - 0.25]),
+    [0.25],
+    margin: 1e-8,
+  )
 }
 
 test "a slope that a fine nudge loses in rounding is still found" {
@@ -243,7 +240,7 @@ test "noise in a loose equation doesn't keep a tight one from being met" {
 
 test "a constant equation beside a very steep one is a dead end, and not a matter of precision" {
   given = Problem { ..from([0.0, 0.0]), tolerances: [1e-15, 1.0] }
-  expect ends_near(solve(given, x => [1e10 * x[0], 2.0]), :dead_end, [0.0, 0.0])
+  expect ends_near(solve(given, x => [1e10 * x[0], 2.0]), :dead_end, [0.0, 0.0], margin: 1e-6)
 }
 
 test "the function may solve a system of its own" {
@@ -265,7 +262,7 @@ test "a blocked pass is the last" {
     [0.0]
   })
 
-  expect ends_near(outcome, :blocked, [1.0])
+  expect ends_near(outcome, :blocked, [1.0], margin: 1e-6)
 }
 
 test "an edge that was left behind isn't blamed for a dead end" {
@@ -275,7 +272,7 @@ test "an edge that was left behind isn't blamed for a dead end" {
     [(x[0] - 1.0).powi(2) + 5.0, x[1]]
   })
 
-  expect ends_near(outcome, :dead_end, [1.0, 0.0])
+  expect ends_near(outcome, :dead_end, [1.0, 0.0], margin: 1e-6)
 }
 
 test "a stall on level ground is a dead end" {
@@ -366,12 +363,6 @@ test "where the sums round to a tie, the best point is still chosen in tolerance
   expect best.unmet.map(unmet => Int(unmet.equation)) == [0, 2]
 }
 
-// The reason, and the equations that are listed.
-fn verdict(outcome: Outcome) -> (Reason, List<Int>)? {
-  :unsolved(best) = outcome else return none
-  (best.reason, best.unmet.map(unmet => Int(unmet.equation)))
-}
-
 test "an easy equation isn't blamed for a hopeless one whose unknown it shares" {
   given = Problem { ..from([0.0, 0.0]), tolerances: [1e-12, 1e-6] }
   outcome = solve(given, x => [x[0] * x[0] + 1.0, x[1].powi(3) + x[1] - x[0] - 10.0])
@@ -435,8 +426,6 @@ test "a hundred hopeless equations are a dead end within the default limit" {
   outcome = solve(from(List.filled(100, 1.0), 1e-10), x => x.map(value => value * value + 1.0))
   expect verdict(outcome) is some((:dead_end, listed)) and listed.size == 100
 }
-
-fn products(x: [F64]) -> List<F64>? { [x[0] * x[1] - 1.0, x[1] * x[2] - 2.0, x[0] * x[2] - 3.0] }
 
 test "products are solved from a guess of all zeros" {
   outcome = solve(from([0.0, 0.0, 0.0], 1e-9), products)

@@ -2,14 +2,9 @@
 import math
 import nonlinear { InvalidProblem, OnBound, Outcome, Problem }
 import random
-import ./helpers { from }
+import ./helpers { from, is_solved_near, line_and_parabola, products, refusal, verdict }
 
 const infinity = F64.infinity()
-
-fn refusal(given: Problem) -> InvalidProblem? {
-  _ = nonlinear.solve(given, _ => panic("it was called")) catch e { return e }
-  none
-}
 
 test "bounds that make no sense are refused before any call" {
   guess: List<F64> = [0.5, 0.5]
@@ -76,18 +71,9 @@ fn solve(given: Problem, equations: fn([F64]) -> List<F64>?) -> Outcome {
   })
 }
 
-fn is_solved_near(outcome: Outcome, expected: [F64], margin: F64 = 1e-6) -> Bool {
-  :solved(found) = outcome else return false
-  List.filled_by(expected.size, j => (found.x[j] - expected[j]).abs()).all(gap => gap <= margin)
-}
-
-fn line_and_parabola(x: [F64]) -> List<F64>? {
-  [x[0] + 2.0 * x[1] - 3.0, 3.0 * x[0] * x[0] - x[1] - 2.0]
-}
-
 test "it slides along a bound, where rejecting points leaves it blocked" {
   outcome = solve(from([0.0, 0.0], lower: [0.0, 0.0]), line_and_parabola)
-  expect is_solved_near(outcome, [1.0, 1.0]) and on_bounds(outcome).is_empty()
+  expect is_solved_near(outcome, [1.0, 1.0], margin: 1e-6) and on_bounds(outcome).is_empty()
 
   rejecting = solve(from([0.0, 0.0]), x => {
     if x.any(value => value < 0.0) { none } else { line_and_parabola(x) }
@@ -138,21 +124,20 @@ test "a range that's narrower than a probe is solved, even if the function bends
 test "a solution may lie on a bound, or in a corner" {
   outcome =
     solve(from([0.3, 0.2], lower: [0.0, 0.0], upper: [1.0, each(1.0, 2.0)]), line_and_parabola)
-  expect is_solved_near(outcome, [1.0, 1.0])
+  expect is_solved_near(outcome, [1.0, 1.0], margin: 1e-6)
 }
 
 test "the other unknowns are solved for beside a fixed one" {
   given = from([2.0, 0.0], lower: [2.0, -infinity], upper: [2.0, infinity])
   outcome = solve(given, x => [x[0] + x[1] - 5.0, x[0] - x[1] + 1.0])
-  expect is_solved_near(outcome, [2.0, 3.0])
+  expect is_solved_near(outcome, [2.0, 3.0], margin: 1e-6)
   expect on_bounds(outcome) == [OnBound { unknown: 0, side: :fixed }]
 }
 
-fn products(x: [F64]) -> List<F64>? { [x[0] * x[1] - 1.0, x[1] * x[2] - 2.0, x[0] * x[2] - 3.0] }
-
 test "idle unknowns with no room on their side, or next to none, go the other way" {
   given = from([0.0, 0.0, 0.0], upper: List.filled(3, each(0.0, 1e-9)))
-  expect is_solved_near(solve(given, products), [-1.224745, -0.816497, -2.449490], margin: 5e-7)
+  root = [-1.2247448714, -0.8164965809, -2.4494897428]
+  expect is_solved_near(solve(given, products), root, margin: 5e-8)
 }
 
 test "idle unknowns whose moves are cut to fit still move by unequal amounts" {
@@ -172,12 +157,6 @@ test "if moving together from a bound is rejected, it goes half as far on the sa
   })
 
   expect moves == [1.0, 0.5, 0.25] and outcome is :solved(_)
-}
-
-// The reason, and the equations that are listed.
-fn verdict(outcome: Outcome) -> (nonlinear.Reason, List<Int>)? {
-  :unsolved(best) = outcome else return none
-  (best.reason, best.unmet.map(unmet => Int(unmet.equation)))
 }
 
 test "noise is found between close bounds, and beside an unknown that's on one" {

@@ -2,7 +2,9 @@
 // so the equations seem to repeat each other, though they don't.
 import nonlinear { Outcome, Problem }
 import random
-import ./helpers { dimer_tank, from, from_feed, is_solved_at, nonnegative_from }
+import ./helpers {
+  dimer_tank, ends_near, from, from_feed, is_solved_near, nonnegative_from, verdict,
+}
 
 // The calls that it took, if it was solved.
 fn cost(outcome: Outcome) -> Int? {
@@ -13,7 +15,7 @@ test "a fast reaction is solved cheaply, with or without bounds" {
   var given = Problem { ..from_feed([3.0, 0.0]), max_evaluations: 20 }
   if each(true, false) { given.lower_bounds = none }
   k = each(1e6, 1e7, 1e8)
-  expect is_solved_at(nonlinear.solve(given, x => dimer_tank(x, k)), [1.0, 1.0])
+  expect is_solved_near(nonlinear.solve(given, x => dimer_tank(x, k)), [1.0, 1.0], margin: 1e-5)
 }
 
 test "a fast reaction between two species is solved" {
@@ -22,7 +24,7 @@ test "a fast reaction between two species is solved" {
     [2.0 - x[0] - r, 3.0 - x[1] - r, r - x[2]]
   })
 
-  expect is_solved_at(outcome, [0.732051, 1.732051, 1.267949])
+  expect is_solved_near(outcome, [0.732051, 1.732051, 1.267949], margin: 1e-5)
 }
 
 test "a fast reaction beside a slow one is solved" {
@@ -31,7 +33,7 @@ test "a fast reaction beside a slow one is solved" {
     [5.0 - x[0] - 2.0 * r - slow, r - x[1] - slow, slow - x[2]]
   })
 
-  expect is_solved_at(outcome, [0.924144, 0.854041, 0.789258])
+  expect is_solved_near(outcome, [0.924144, 0.854041, 0.789258], margin: 1e-5)
 }
 
 test "a range of feeds and equilibria is solved, in about 15 calls each" {
@@ -84,20 +86,20 @@ test "a fast reaction is settled beside lines that conflict, and they don't drif
 
 test "a fast reaction is solved from a guess that's at first too high to show the flow" {
   given = from_feed([each(300.0, 1000.0), 1.0])
-  expect is_solved_at(nonlinear.solve(given, x => dimer_tank(x, 1e8)), [1.0, 1.0])
+  expect is_solved_near(nonlinear.solve(given, x => dimer_tank(x, 1e8)), [1.0, 1.0], margin: 1e-5)
 }
 
 test "a fast reaction is solved cheaply from far below its feed" {
   given = from([1.0, 0.0], 1e-6)
   outcome = nonlinear.solve(given, x => dimer_tank(x, 1e7, feed: 9.0))
-  expect is_solved_at(outcome, [1.886001, 3.556999])
+  expect is_solved_near(outcome, [1.886001, 3.556999], margin: 1e-5)
   expect cost(outcome) is some(calls) and calls <= 20
 }
 
 test "a fast reaction is solved cheaply from a tank that holds only its product" {
   given = nonnegative_from([0.0, 1.0], 1e-3)
   outcome = nonlinear.solve(given, x => dimer_tank(x, 1e9, feed: 2.0))
-  expect is_solved_at(outcome, [0.780776, 0.609612])
+  expect is_solved_near(outcome, [0.780776, 0.609612], margin: 1e-5)
   expect cost(outcome) is some(calls) and calls <= 30
 }
 
@@ -106,10 +108,9 @@ test "a fast reaction is settled beside a hopeless equation" {
   outcome =
     nonlinear.solve(given, x => { dimer_tank(x, 1e8, feed: 7.0, c: 2.0) + [x[2] * x[2] + 1.0] })
 
-  :unsolved(best) = outcome else panic("solved")
-  expect best.reason == :dead_end and best.unmet.map(unmet => Int(unmet.equation)) == [2]
-  expect (best.x[0] - 2.192582).hypot(best.x[1] - 2.403709).hypot(best.x[2]) <= 1e-5
-  expect best.evaluations <= 600
+  expect verdict(outcome) == (:dead_end, [2])
+  expect ends_near(outcome, :dead_end, [2.192582, 2.403709, 0.0], margin: 1e-5)
+  expect outcome is :unsolved(best) and best.evaluations <= 600
 }
 
 // Two species join into a third, and part again. `speed` is a share of the tank's, if it's fast.

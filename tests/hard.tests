@@ -2,6 +2,7 @@
 import math
 import nonlinear { Problem }
 import random
+import ./helpers { shuffled }
 
 // Each of these has two equations in two unknowns. The first `hard` of them are to blame, and at
 // least `unmet` of those can't be met.
@@ -45,12 +46,6 @@ fn Easy.draw(own: Size, size: Size, edit rng: random.Rng) -> Easy {
 fn Easy.at(self, x: [F64]) -> F64 {
   others = math.dot(@couplings, x.map(value => value.asinh())) / F64(x.size)
   x[@own] + @cubic * x[@own].powi(3) + others - @target
-}
-
-fn shuffled(size: Size, edit rng: random.Rng) -> List<Int> {
-  var order = List.filled_by(size, i => Int(i))
-  rng.shuffle(edit order)
-  order
 }
 
 test "exactly the hard equations are listed" (seed: u32, trouble: Trouble) {

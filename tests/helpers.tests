@@ -1,5 +1,6 @@
 // What several files of examples share.
-import nonlinear { Outcome, Problem }
+import nonlinear { InvalidProblem, Outcome, Problem, Reason }
+import random
 
 // Typical sizes are 1, and every equation has the same tolerance.
 pub fn from(
@@ -34,7 +35,55 @@ pub fn dimer_tank(x: [F64], k: F64, feed: F64 = 3.0, c: F64 = 1.0) -> List<F64> 
   [feed - x[0] - 2.0 * r, r - x[1]]
 }
 
-pub fn is_solved_at(outcome: Outcome, expected: [F64]) -> Bool {
-  :solved(found) = outcome else return false
-  List.filled_by(expected.size, j => (found.x[j] - expected[j]).abs()).all(gap => gap <= 1e-5)
+pub fn line_and_parabola(x: [F64]) -> List<F64>? {
+  [x[0] + 2.0 * x[1] - 3.0, 3.0 * x[0] * x[0] - x[1] - 2.0]
+}
+
+// Every slope is zero at the origin.
+pub fn products(x: [F64]) -> List<F64>? {
+  [x[0] * x[1] - 1.0, x[1] * x[2] - 2.0, x[0] * x[2] - 3.0]
+}
+
+// A failure of the user's own function.
+pub data Canceled {}
+
+// The numbers from 0 up to `size`, in a drawn order.
+pub fn shuffled(size: Size, edit rng: random.Rng) -> List<Int> {
+  var order = List.filled_by(size, i => Int(i))
+  rng.shuffle(edit order)
+  order
+}
+
+// Without `equations`, the problem has to be refused before any call.
+pub fn refusal(
+  given: Problem,
+  equations: fn([F64]) -> List<F64>? = never_called,
+) -> InvalidProblem? {
+  _ = nonlinear.solve(given, equations) catch e { return e }
+  none
+}
+
+pub fn never_called(_x: [F64]) -> List<F64>? { panic("it was called") }
+
+// The reason, and the equations that are listed.
+pub fn verdict(outcome: Outcome) -> (Reason, List<Int>)? {
+  :unsolved(best) = outcome else return none
+  (best.reason, best.unmet.map(unmet => Int(unmet.equation)))
+}
+
+pub fn is_solved_near(outcome: Outcome, expected: [F64], margin: F64) -> Bool {
+  outcome is :solved(found) and distance(found.x, expected) <= margin
+}
+
+pub fn ends_near(outcome: Outcome, why: Reason, expected: [F64], margin: F64) -> Bool {
+  outcome is :unsolved(best) and best.reason == why and distance(best.x, expected) <= margin
+}
+
+// It's measured in a straight line, so no single unknown is further off than this.
+fn distance(a: [F64], b: [F64]) -> F64 {
+  require a.size == b.size
+
+  var total = 0.0
+  for j, value in a { total = total.hypot(value - b[j]) }
+  total
 }

@@ -1,6 +1,6 @@
 // The limits that README.md gives, each with its remedy.
 import nonlinear { Outcome, Problem, Reason }
-import ./helpers { dimer_tank, from, from_feed, is_solved_at }
+import ./helpers { dimer_tank, from, from_feed, is_solved_near }
 
 fn reason(outcome: Outcome) -> Reason? {
   if outcome is :unsolved(best) { best.reason } else { none }
@@ -44,7 +44,7 @@ test "a reaction can be too fast, or start balanced, unless its rate is left in 
 
   given = from_feed([x, 0.0])
   expect reason(nonlinear.solve(given, v => dimer_tank(v, k))) == expected
-  expect is_solved_at(nonlinear.solve(given, v => rewritten_tank(v, k)), [1.0, 1.0])
+  expect is_solved_near(nonlinear.solve(given, v => rewritten_tank(v, k)), [1.0, 1.0], margin: 1e-5)
 }
 
 fn repeated_curves(sum: F64) -> List<F64> { [sum * sum - 4.0, sum * sum * sum - 8.0] }
@@ -55,7 +55,7 @@ test "a fast reaction beside repeated curves uses up the calls, unless its rate 
   expect reason(outcome) == :out_of_evaluations
 
   rewritten = nonlinear.solve(given, v => { rewritten_tank(v, 1e6) + repeated_curves(v[2] + v[3]) })
-  expect is_solved_at(rewritten, [1.0, 1.0, 1.0, 1.0])
+  expect is_solved_near(rewritten, [1.0, 1.0, 1.0, 1.0], margin: 1e-5)
 }
 
 test "a tolerance that's finer than the rounding of a fast rate is a matter of precision" {

@@ -1,11 +1,6 @@
 // Examples of problems with decimal places, seeing only what a user can see.
 import nonlinear { InvalidProblem, OnBound, Outcome, Problem, Solution }
-import ./helpers { from }
-
-fn refusal(given: Problem) -> InvalidProblem? {
-  _ = nonlinear.solve(given, _ => panic("it was called")) catch e { return e }
-  none
-}
+import ./helpers { Canceled, from, line_and_parabola, refusal }
 
 test "places that make no sense are refused before any call" {
   guess: List<F64> = [0.5, 0.5]
@@ -45,10 +40,6 @@ fn solve_and_log(given: Problem, equations: fn([F64]) -> List<F64>?) -> (Outcome
   })
 
   (outcome, points)
-}
-
-fn line_and_parabola(x: [F64]) -> List<F64>? {
-  [x[0] + 2.0 * x[1] - 3.0, 3.0 * x[0] * x[0] - x[1] - 2.0]
 }
 
 test "a solution is rounded only if that's asked for, at the cost of one call" {
@@ -138,8 +129,6 @@ test "an unknown isn't rounded across its bound, and on_bounds is for the point 
     OnBound { unknown: 4, side: :lower },
   ]
 }
-
-data Canceled {}
 
 test "the call at the rounded point can fail like any other" {
   given = from([0.25], places: [0])

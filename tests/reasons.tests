@@ -2,7 +2,7 @@
 import math
 import nonlinear { BestPoint, OnBound, Outcome, Problem, Reason }
 import random
-import ./helpers { from, is_solved_at, nonnegative_from }
+import ./helpers { from, is_solved_near, nonnegative_from }
 
 test "each reason is printed as a plain statement" {
   expect "{Reason.dead_end}" == "no step improves the balance"
@@ -17,22 +17,22 @@ test "each reason is printed as a plain statement" {
 test "it doesn't stop partway down a slope, with bounds" {
   given = nonnegative_from([0.0, 1.0])
   line = nonlinear.solve(given, x => [x[0] - 4.0, 2.0 * x[0] * x[0] - x[0] * x[1] - 20.0])
-  expect is_solved_at(line, [4.0, 3.0])
+  expect is_solved_near(line, [4.0, 3.0], margin: 1e-5)
 
   cubic = nonlinear.solve(given, x => [2.0 * x[0].powi(3) - x[0] - 14.0, x[0] * x[1] - 8.0])
-  expect is_solved_at(cubic, [2.0, 4.0])
+  expect is_solved_near(cubic, [2.0, 4.0], margin: 1e-5)
 
   parabolas = nonlinear.solve(Problem { ..given, tolerances: [1e-6, 1e-6] }, x => [
     3.0 * x[0] - 2.0 * x[1] * x[1] - 2.0,
     3.0 * x[0] - 3.0 * x[0] * x[0] + 2.0,
   ])
 
-  expect is_solved_at(parabolas, [1.457427, 1.089101])
+  expect is_solved_near(parabolas, [1.457427, 1.089101], margin: 1e-5)
 }
 
 test "it doesn't stop partway down a slope, without bounds" {
   outcome = nonlinear.solve(from([0.0, 0.0]), x => [x[1] * x[1] - 2.0 * x[1], x[0] * x[1] - 6.0])
-  expect is_solved_at(outcome, [3.0, 2.0])
+  expect is_solved_near(outcome, [3.0, 2.0], margin: 1e-5)
 }
 
 test "it goes on from zeros to a solution, though points on one side are rejected" {
@@ -42,7 +42,7 @@ test "it goes on from zeros to a solution, though points on one side are rejecte
     [3.0 * y * z - 1.0, -y * y - 2.0 * x * y - 4.0, -y * y + 3.0 * x * z - 3.0 * x * y - 1.0]
   })
 
-  expect is_solved_at(outcome, [3.395664, -0.651482, -0.511654])
+  expect is_solved_near(outcome, [3.395664, -0.651482, -0.511654], margin: 1e-5)
 }
 
 test "an exact system isn't put down to precision" {
@@ -52,7 +52,7 @@ test "an exact system isn't put down to precision" {
     8.0 - 2.0 * x[0],
   ])
 
-  expect is_solved_at(first, [4.0, 4.0, 1.0])
+  expect is_solved_near(first, [4.0, 4.0, 1.0], margin: 1e-5)
   second = nonlinear.solve(nonnegative_from([0.0, 0.0, 1.0]), x => [
     3.0 * x[1] - 9.0,
     x[1] - 2.0 * x[1].powi(3) + 51.0,

@@ -2,7 +2,7 @@
 import math
 import nonlinear { Outcome, Problem }
 import random
-import ./helpers { from, is_solved_at, nonnegative_from }
+import ./helpers { from, is_solved_near, nonnegative_from, shuffled }
 
 test "an unused unknown stays near its guess and costs little, wherever it's listed" {
   (x, y, z) = each((0, 1, 2), (1, 0, 2), (0, 2, 1))
@@ -18,13 +18,13 @@ test "an unused unknown stays near its guess and costs little, wherever it's lis
 test "an unknown that only has an effect once another has moved is soon put to use" {
   given = Problem { ..nonnegative_from([0.0, 1.0]), max_evaluations: 20 }
   outcome = nonlinear.solve(given, x => [x[0] * x[0] - 2.0 * x[0] - 8.0, x[0] * x[1] - 16.0])
-  expect is_solved_at(outcome, [4.0, 4.0])
+  expect is_solved_near(outcome, [4.0, 4.0], margin: 1e-5)
 }
 
 test "an unknown that's flat around its guess isn't taken for unused" {
   share = each(0.0, 1.0)
   outcome = nonlinear.solve(from([0.0, 0.0]), x => [max(x[0], 0.5) + share * x[1] - 2.0, x[1]])
-  expect is_solved_at(outcome, [2.0, 0.0])
+  expect is_solved_near(outcome, [2.0, 0.0], margin: 1e-5)
 }
 
 // Whether it's solved within 100 of zero, with these values of x + y and of z.
@@ -109,12 +109,6 @@ fn Curves.at(self, x: [F64]) -> List<F64> {
 
 fn Curves.value(self, i: Int, x: [F64]) -> F64 {
   x[i] + x[i].powi(3) + math.dot(@couplings[i], x) / F64(x.size)
-}
-
-fn shuffled(size: Size, edit rng: random.Rng) -> List<Int> {
-  var order = List.filled_by(size, i => Int(i))
-  rng.shuffle(edit order)
-  order
 }
 
 // Returns the calls that a drawn system takes by itself, and with unused unknowns mixed in.
