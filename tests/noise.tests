@@ -1,8 +1,8 @@
 // Asks for more precision than a function has. That has to be told apart from a narrow miss.
-import math
 import nonlinear { Problem }
 import random
 import ../solver/vector
+import ./curves { Curves }
 import ./helpers { from }
 
 type Noise = six_places | single_precision | jitter
@@ -19,30 +19,11 @@ fn Noise.imbalance(self, value: F64, target: F64) -> F64 {
   }
 }
 
-// Each value rises with its own unknown faster than the others can undo, so there's one root.
-data Curves { cubics: List<F64>, couplings: List<List<F64>>, root: List<F64> }
-
-fn Curves.draw(size: Size, edit rng: random.Rng) -> Curves {
-  density = rng.float()
-  Curves {
-    cubics: List.filled_by(size, _ => rng.float()),
-    couplings: List.filled_by(size, _ => {
-      List.filled_by(size, _ => if rng.chance(density) { rng.float() - 0.5 } else { 0.0 })
-    }),
-    root: List.filled_by(size, _ => rng.normal()),
-  }
-}
-
-fn Curves.value(self, i: Int, x: [F64]) -> F64 {
-  others = math.dot(@couplings[i], x[..@root.size].map(value => value.asinh())) / F64(@root.size)
-  x[i] + @cubics[i] * x[i].powi(3) + others
-}
-
 // The equations from `noisy` on are exact.
-fn Curves.at(self, x: [F64], noise: Noise, noisy: Int) -> List<F64> {
-  List.filled_by(@root.size, i => {
-    (value, target) = (@value(i, x), @value(i, @root))
-    if i < noisy { noise.imbalance(value, target) } else { value - target }
+fn Noise.imbalances(self, system: Curves, x: [F64], noisy: Int) -> List<F64> {
+  List.filled_by(system.root.size, i => {
+    (value, target) = (system.value(i, x), system.value(i, system.root))
+    if i < noisy { @imbalance(value, target) } else { value - target }
   })
 }
 
@@ -57,8 +38,8 @@ fn problem(size: Size, edit rng: random.Rng) -> Problem {
 test "if only noise is left unmet, the reason is precision" (seed: u32, noise: Noise) {
   var rng = random.new(seed)
   size = Size(rng.between(1, 5))
-  (system, noisy) = (Curves.draw(size, edit rng), rng.between(1, size))
-  outcome = nonlinear.solve(problem(size, edit rng), x => system.at(x, noise, noisy))
+  (system, noisy) = (Curves.draw_sparse(size, edit rng), rng.between(1, size))
+  outcome = nonlinear.solve(problem(size, edit rng), x => noise.imbalances(system, x, noisy))
 
   // A rounded value is within a tolerance of its target now and then.
   :unsolved(best) = outcome else return
@@ -84,10 +65,10 @@ fn Miss.at(self, x: F64, y: F64, gap: F64) -> List<F64> {
 test "a narrow miss isn't taken for noise, even beside some" (seed: u32, miss: Miss, noise: Noise) {
   var rng = random.new(seed)
   size = Size(rng.between(0, 3))
-  (system, noisy) = (Curves.draw(size, edit rng), rng.between(0, size))
+  (system, noisy) = (Curves.draw_sparse(size, edit rng), rng.between(0, size))
   gap = F64(10.0).powi(-rng.between(2, 6))
   outcome = nonlinear.solve(problem(size + 2, edit rng), x => {
-    system.at(x, noise, noisy) + miss.at(x[size], x[size + 1], gap)
+    noise.imbalances(system, x, noisy) + miss.at(x[size], x[size + 1], gap)
   })
 
   :unsolved(best) = outcome else panic("solved")

@@ -2,6 +2,7 @@
 import math
 import nonlinear { Outcome, Problem }
 import random
+import ./curves { Curves }
 import ./helpers { from, is_solved_near, nonnegative_from, shuffled }
 
 test "an unused unknown stays near its guess and costs little, wherever it's listed" {
@@ -93,30 +94,12 @@ test "lines that nearly repeat are followed to where they cross" {
   expect outcome is :solved(found) and found.x[1].is_near(1.0 / gap, 3.0 * tolerance / gap)
 }
 
-// Each equation rises with its own unknown faster than the others can undo, so there's one root.
-data Curves { couplings: List<List<F64>>, root: List<F64> }
-
-fn Curves.draw(size: Size, edit rng: random.Rng) -> Curves {
-  Curves {
-    couplings: List.filled_by(size, _ => List.filled_by(size, _ => rng.float() - 0.5)),
-    root: List.filled_by(size, _ => 2.0 * rng.normal()),
-  }
-}
-
-fn Curves.at(self, x: [F64]) -> List<F64> {
-  List.filled_by(x.size, i => @value(i, x) - @value(i, @root))
-}
-
-fn Curves.value(self, i: Int, x: [F64]) -> F64 {
-  x[i] + x[i].powi(3) + math.dot(@couplings[i], x) / F64(x.size)
-}
-
 // Returns the calls that a drawn system takes by itself, and with unused unknowns mixed in.
 fn check_unused(seed: u32) -> (Int, Int) {
   var rng = random.new(seed)
   used = Size(rng.between(1, 4))
   size = Size(used + rng.between(1, 2))
-  system = Curves.draw(used, edit rng)
+  system = Curves.draw_dense(used, edit rng)
   (unknowns, equations) = (shuffled(size, edit rng), shuffled(size, edit rng))
   guess = List.filled_by(size, _ => rng.normal())
   outcome = nonlinear.solve(from(guess), x => {
