@@ -1,7 +1,6 @@
-import math
-import ./tests/helpers { Canceled, ends_near, from, is_solved_near, products, refusal, verdict }
-
-fn circle_and_line(x: [F64]) -> List<F64>? { [x[0] * x[0] + x[1] * x[1] - 25.0, x[0] - x[1] - 1.0] }
+import ./tests/helpers {
+  Canceled, circle_and_line, ends_near, from, is_solved_near, products, refusal, verdict,
+}
 
 test "it finds where a circle meets a line" {
   expect is_solved_near(solve(from([1.0, 1.0], 1e-10), circle_and_line), [4.0, 3.0], margin: 1e-8)
@@ -94,26 +93,6 @@ test "a refusal's message says which number is wrong" {
   expect "{InvalidProblem.bad_tolerance(0)}" == "tolerances[0] isn't positive and finite"
 }
 
-test "a hollow that doesn't reach zero is a dead end, however close it comes" {
-  gap = each(1.0, 1e-4, 2e-10)
-  outcome = solve(from([3.0], 1e-10), x => [(x[0] - 1.0).powi(2) + gap])
-  expect ends_near(outcome, :dead_end, [1.0], margin: 1e-6)
-}
-
-test "a sharp corner, level ground and equations that disagree are dead ends" {
-  expect ends_near(
-    solve(from([3.0], 1e-10), x => [(x[0] - 1.0).abs() + 1.0]),
-    :dead_end,
-    [1.0],
-    margin: 1e-6,
-  )
-  expect ends_near(solve(from([3.0], 1e-10), _ => [1.0]), :dead_end, [3.0], margin: 1e-6)
-  outcome = solve(from([0.0, 0.0], 1e-10), x => [x[0] + x[1] - 1.0, x[0] + x[1] - 3.0])
-  expect outcome is :unsolved(best)
-    and best.reason == :dead_end
-    and (best.x[0] + best.x[1]).is_near(2.0, 1e-6)
-}
-
 test "a solution among rejected points leaves it blocked at their edge" {
   outcome = solve(from([3.0], 1e-10), x => if x[0] >= 1.0 { [x[0]] } else { none })
   expect ends_near(outcome, :blocked, [1.0], margin: 1e-6)
@@ -150,31 +129,6 @@ test "rejections along the way aren't blamed for a dead end" {
   outcome =
     solve(from([3.0], 1e-10), x => if x[0] > 0.9 { [(x[0] - 1.0).powi(2) + 5.0] } else { none })
   expect ends_near(outcome, :dead_end, [1.0], margin: 1e-6)
-}
-
-test "a tolerance that no float can meet is reported as such" {
-  outcome = solve(from([1.0], 1e-20), x => [x[0] * x[0] - 2.0])
-  expect ends_near(outcome, :precision_limit, [F64(2.0).sqrt()], margin: 3e-16)
-}
-
-test "an equation that's met doesn't make a matter of precision a dead end" {
-  given = Problem { ..from([1.0, 3.0]), tolerances: [1e-20, 1e-6] }
-  outcome = solve(given, x => [x[0] * x[0] - 2.0, x[1] * x[1] + 1e-7])
-  :unsolved(best) = outcome else panic("solved")
-  expect best.unmet.map(unmet => Int(unmet.equation)) == [0]
-  expect best.reason == :precision_limit
-}
-
-test "a jump across zero isn't taken for a solution" {
-  outcome = solve(from([3.0], 1e-10), x => [if x[0] < 1.0 { x[0] - 1.5 } else { x[0] }])
-  expect ends_near(outcome, :precision_limit, [1.0], margin: 1e-6)
-}
-
-test "a crawl along a narrow valley ends as stalled, and not as a dead end" {
-  // The valley is the unit circle, whose lowest point is at (1, 0).
-  given = Problem { ..from([-0.6, 0.8], 1e-10), max_evaluations: 100_000 }
-  outcome = solve(given, x => [1e9 * (x[0] * x[0] + x[1] * x[1] - 1.0), x[0] - 50.0])
-  expect outcome is :unsolved(best) and best.reason == :stalled and best.evaluations < 2000
 }
 
 test "a change of an unknown's unit or sign changes nothing else" {
@@ -225,24 +179,6 @@ test "a slope that a fine nudge loses in rounding is still found" {
   expect is_solved_near(outcome, [1e12], margin: 1e-3)
 }
 
-test "a function that is only good to five places can be solved" {
-  given = from([1.0, 1.0], 1e-4)
-  outcome = solve(given, x => (try circle_and_line(x)).map(value => value.round_to(5)))
-  expect is_solved_near(outcome, [4.0, 3.0], margin: 1e-3)
-}
-
-test "noise in a loose equation doesn't keep a tight one from being met" {
-  given = Problem { ..from([5.0, 5.0]), tolerances: [0.01, 1e-13] }
-  outcome =
-    solve(given, x => [x[0] - 1.0 + 1e-3 * (1e9 * x[1]).sin_full_range(), x[1].powi(3) - 2.0])
-  expect outcome is :solved(_)
-}
-
-test "a constant equation beside a very steep one is a dead end, and not a matter of precision" {
-  given = Problem { ..from([0.0, 0.0]), tolerances: [1e-15, 1.0] }
-  expect ends_near(solve(given, x => [1e10 * x[0], 2.0]), :dead_end, [0.0, 0.0], margin: 1e-6)
-}
-
 test "the function may solve a system of its own" {
   outcome = solve(from([1.0], 1e-6), outer => {
     inner = solve(from([1.0], 1e-13), x => [x[0].powi(3) - outer[0]])
@@ -273,38 +209,6 @@ test "an edge that was left behind isn't blamed for a dead end" {
   })
 
   expect ends_near(outcome, :dead_end, [1.0, 0.0], margin: 1e-6)
-}
-
-test "a stall on level ground is a dead end" {
-  // The last pass creeps along the valley's floor, where the height barely changes.
-  (steepness, height) = each((1e7, 1e5), (1e8, 1e6))
-  outcome = solve(from([-0.6, 0.8], 1e-10), x => [
-    steepness * (x[0] * x[0] + x[1] * x[1] - 1.0),
-    x[0] - height,
-  ])
-
-  expect ends_near(outcome, :dead_end, [1.0, 0.0], margin: 0.01)
-}
-
-// The first equation has no solution, and the rest are linear.
-fn chain(x: [F64]) -> List<F64>? {
-  List.filled_by(x.size, i => {
-    if i == 0 { x[0] * x[0] + 1.0 } else { 2.0 * x[i] - x[i - 1] - (x.get(i + 1) else 0.0) - 1.0 }
-  })
-}
-
-test "easy equations are settled beside one that has no solution" {
-  outcome = solve(from(List.filled(each(6, 9), 3.0), 1e-4), chain)
-  :unsolved(best) = outcome else panic("solved")
-  expect best.unmet.map(unmet => Int(unmet.equation)) == [0]
-  expect best.reason == :dead_end
-}
-
-test "if an easy equation is left unmet at a dead end, it's slight beside the worst" {
-  outcome = solve(from(List.filled(12, 3.0), each(1e-4, 1e-6)), chain)
-  :unsolved(best) = outcome else panic("solved")
-  expect best.reason == :dead_end and best.unmet[0].equation == 0
-  expect best.unmet[1..].all(unmet => unmet.severity() < best.unmet[0].severity() / 1000.0)
 }
 
 test "a probe or a step that overflows is rejected, and the search goes on" {
@@ -363,70 +267,6 @@ test "where the sums round to a tie, the best point is still chosen in tolerance
   expect best.unmet.map(unmet => Int(unmet.equation)) == [0, 2]
 }
 
-test "an easy equation isn't blamed for a hopeless one whose unknown it shares" {
-  given = Problem { ..from([0.0, 0.0]), tolerances: [1e-12, 1e-6] }
-  outcome = solve(given, x => [x[0] * x[0] + 1.0, x[1].powi(3) + x[1] - x[0] - 10.0])
-  expect verdict(outcome) == (:dead_end, [0])
-  expect ends_near(outcome, :dead_end, [0.0, 2.0], margin: 1e-4)
-}
-
-test "equations that truly conflict are both listed" {
-  given = from([0.0, 0.0], 1e-6)
-  :unsolved(best) = solve(given, x => [x[0] + x[1] - 1.0, x[0] + x[1] - 3.0]) else panic("solved")
-  expect best.reason == :dead_end and (best.x[0] + best.x[1]).is_near(2.0, 1e-3)
-  expect best.unmet.size == 2
-}
-
-test "an easy equation is settled even if it's more tolerances off than the hopeless one" {
-  given = Problem { ..from([1.0, -1.2, 1.0]), tolerances: [0.5, 1e-5, 1e-13] }
-  outcome = solve(given, x => [x[0] * x[0] + 1.0, 1.0 - x[1], x[2] - x[1] * x[1] + x[0]])
-  expect verdict(outcome) == (:dead_end, [0])
-}
-
-test "an equation that needs a hard one's unknown stays listed, and the others are settled" {
-  given = Problem { ..from([0.0, 0.0, 0.0]), tolerances: [1e-12, 1e-6, 1e-6] }
-  outcome = solve(given, x => [
-    x[0] * x[0] + x[1] * x[1] + 1.0,
-    x[1] - 3.0,
-    x[2].powi(3) + x[2] - x[1] - 10.0,
-  ])
-
-  expect verdict(outcome) == (:dead_end, [0, 1])
-  expect ends_near(outcome, :dead_end, [0.0, 0.0, 2.0], margin: 1e-4)
-}
-
-test "easy equations that share all their unknowns are settled beside a hopeless one" {
-  given = Problem { ..from([0.0, 0.0, 0.0]), tolerances: [1e-12, 1e-3, 1e-3] }
-  outcome = solve(given, x => [
-    x[0] * x[0] + x[1] * x[1] + 1.0,
-    x[2].powi(3) + x[2] - x[0] - 10.0,
-    x[2] + x[1] - 2.0,
-  ])
-
-  expect verdict(outcome) == (:dead_end, [0])
-}
-
-test "if one unknown can't meet an equation, a spare one is tried" {
-  given = Problem { ..from([0.0, 0.0, 0.0]), tolerances: [1e-12, 1e-12, 1e-3] }
-  outcome = solve(given, x => [x[0] * x[0] + 1.0, 0.5, x[1].tanh() + 0.1 * x[2] - 5.0])
-  expect verdict(outcome) == (:dead_end, [0, 1])
-}
-
-test "an easy equation is settled after one that's blocked" {
-  given = Problem { ..from([0.0, 1.0, 1.0]), tolerances: [1e-12, 1e-3, 1e-3] }
-  outcome = solve(given, x => {
-    if x[1] > 20.0 { return none }
-    [x[0] * x[0] + 1.0, x[1] - 30.0, x[2].powi(3) - x[1] - 7.0]
-  })
-
-  expect verdict(outcome) == (:dead_end, [0, 1])
-}
-
-test "a hundred hopeless equations are a dead end within the default limit" {
-  outcome = solve(from(List.filled(100, 1.0), 1e-10), x => x.map(value => value * value + 1.0))
-  expect verdict(outcome) is some((:dead_end, listed)) and listed.size == 100
-}
-
 test "products are solved from a guess of all zeros" {
   outcome = solve(from([0.0, 0.0, 0.0], 1e-9), products)
   root = [1.224745, 0.816497, 2.449490]
@@ -475,61 +315,4 @@ test "if every move together is rejected, it's still a dead end" {
   })
 
   expect ends_near(outcome, :dead_end, [0.0, 0.0, 0.0], margin: 0.0)
-}
-
-fn rounded_growth(x: [F64]) -> List<F64>? { [x[0].exp().round_to(6) - math.pi] }
-
-test "at the solution of a function that's rounded to six places, the reason is precision" {
-  outcome = solve(from([1.0], 1e-10), rounded_growth)
-  expect verdict(outcome) == (:precision_limit, [0])
-  expect ends_near(outcome, :precision_limit, [1.144730], margin: 1e-5)
-  expect solve(from([1.0], 1e-6), rounded_growth) is :solved(_)
-}
-
-test "at the solution of a function in single precision, the reason is precision" {
-  outcome = solve(from([1.0, 1.0], 1e-12), x => [
-    F64(F32(x[0] * x[0] + x[1])) - math.pi,
-    F64(F32(x[0] - x[1])) - 0.1,
-  ])
-
-  expect ends_near(outcome, :precision_limit, [1.368580, 1.268580], margin: 1e-5)
-}
-
-test "a smooth hollow that misses zero by as little as that rounding is a dead end" {
-  outcome = solve(from([1.0], 1e-12), x => [x[0] * x[0] + 1e-6])
-  expect verdict(outcome) == (:dead_end, [0])
-}
-
-test "noise is told from a dead end down to four places, but not at two" {
-  (places, reason) = each((4, Reason.precision_limit), (2, Reason.dead_end))
-  outcome = solve(from([1.0], 1e-10), x => [x[0].exp().round_to(places) - math.pi])
-  expect verdict(outcome) == (reason, [0])
-}
-
-test "noise is found beside equations that are met, though flat or constant" {
-  given = Problem { ..from([1.0, 1.0, 1.0]), tolerances: [1e-6, 1e-6, 1e-10] }
-  outcome = solve(given, x => [0.0, x[1] * x[1] + 1e-7, x[2].exp().round_to(6) - math.pi])
-  expect verdict(outcome) == (:precision_limit, [2])
-}
-
-test "noise beside a hopeless equation is a dead end" {
-  outcome = solve(from([1.0, 1.0], 1e-10), x => [x[0].exp().round_to(6) - math.pi, x[1].cosh()])
-  expect verdict(outcome) == (:dead_end, [1, 0])
-}
-
-test "if the step for noise is rejected, it's still a dead end" {
-  var last = 0.0
-  :unsolved(best) = solve(from([1.0], 1e-10), x => {
-    last = x[0]
-    rounded_growth(x)
-  }) else panic("solved")
-
-  expect (last - best.x[0]).abs().is_near(1e-3 * best.x[0], 1e-9)
-  var calls = 0
-  outcome = solve(from([1.0], 1e-10), x => {
-    calls += 1
-    if calls == best.evaluations { none } else { rounded_growth(x) }
-  })
-
-  expect outcome == :unsolved(BestPoint { ..best, reason: :dead_end })
 }

@@ -2,7 +2,7 @@
 import math
 import nonlinear { Problem }
 import random
-import ./helpers { shuffled }
+import ./helpers { ends_near, from, shuffled, verdict }
 
 // Each of these has two equations in two unknowns. The first `hard` of them are to blame, and at
 // least `unmet` of those can't be met.
@@ -126,4 +126,91 @@ fn check_beside_bound(seed: u32, trouble: Trouble) {
     // Rounding in a far worse equation can make a point just short of the bound the better one.
     expect (best.reason is :dead_end | :stalled) and best.x[2].is_near(top, 1e-4)
   }
+}
+
+// The first equation has no solution, and the rest are linear.
+fn chain(x: [F64]) -> List<F64>? {
+  List.filled_by(x.size, i => {
+    if i == 0 { x[0] * x[0] + 1.0 } else { 2.0 * x[i] - x[i - 1] - (x.get(i + 1) else 0.0) - 1.0 }
+  })
+}
+
+test "easy equations are settled beside one that has no solution" {
+  outcome = nonlinear.solve(from(List.filled(each(6, 9), 3.0), 1e-4), chain)
+  :unsolved(best) = outcome else panic("solved")
+  expect best.unmet.map(unmet => Int(unmet.equation)) == [0]
+  expect best.reason == :dead_end
+}
+
+test "if an easy equation is left unmet at a dead end, it's slight beside the worst" {
+  outcome = nonlinear.solve(from(List.filled(12, 3.0), each(1e-4, 1e-6)), chain)
+  :unsolved(best) = outcome else panic("solved")
+  expect best.reason == :dead_end and best.unmet[0].equation == 0
+  expect best.unmet[1..].all(unmet => unmet.severity() < best.unmet[0].severity() / 1000.0)
+}
+
+test "an easy equation isn't blamed for a hopeless one whose unknown it shares" {
+  given = Problem { ..from([0.0, 0.0]), tolerances: [1e-12, 1e-6] }
+  outcome = nonlinear.solve(given, x => [x[0] * x[0] + 1.0, x[1].powi(3) + x[1] - x[0] - 10.0])
+  expect verdict(outcome) == (:dead_end, [0])
+  expect ends_near(outcome, :dead_end, [0.0, 2.0], margin: 1e-4)
+}
+
+test "equations that truly conflict are both listed" {
+  given = from([0.0, 0.0], 1e-6)
+  :unsolved(best) =
+    nonlinear.solve(given, x => [x[0] + x[1] - 1.0, x[0] + x[1] - 3.0]) else panic("solved")
+  expect best.reason == :dead_end and (best.x[0] + best.x[1]).is_near(2.0, 1e-3)
+  expect best.unmet.size == 2
+}
+
+test "an easy equation is settled even if it's more tolerances off than the hopeless one" {
+  given = Problem { ..from([1.0, -1.2, 1.0]), tolerances: [0.5, 1e-5, 1e-13] }
+  outcome = nonlinear.solve(given, x => [x[0] * x[0] + 1.0, 1.0 - x[1], x[2] - x[1] * x[1] + x[0]])
+  expect verdict(outcome) == (:dead_end, [0])
+}
+
+test "an equation that needs a hard one's unknown stays listed, and the others are settled" {
+  given = Problem { ..from([0.0, 0.0, 0.0]), tolerances: [1e-12, 1e-6, 1e-6] }
+  outcome = nonlinear.solve(given, x => [
+    x[0] * x[0] + x[1] * x[1] + 1.0,
+    x[1] - 3.0,
+    x[2].powi(3) + x[2] - x[1] - 10.0,
+  ])
+
+  expect verdict(outcome) == (:dead_end, [0, 1])
+  expect ends_near(outcome, :dead_end, [0.0, 0.0, 2.0], margin: 1e-4)
+}
+
+test "easy equations that share all their unknowns are settled beside a hopeless one" {
+  given = Problem { ..from([0.0, 0.0, 0.0]), tolerances: [1e-12, 1e-3, 1e-3] }
+  outcome = nonlinear.solve(given, x => [
+    x[0] * x[0] + x[1] * x[1] + 1.0,
+    x[2].powi(3) + x[2] - x[0] - 10.0,
+    x[2] + x[1] - 2.0,
+  ])
+
+  expect verdict(outcome) == (:dead_end, [0])
+}
+
+test "if one unknown can't meet an equation, a spare one is tried" {
+  given = Problem { ..from([0.0, 0.0, 0.0]), tolerances: [1e-12, 1e-12, 1e-3] }
+  outcome = nonlinear.solve(given, x => [x[0] * x[0] + 1.0, 0.5, x[1].tanh() + 0.1 * x[2] - 5.0])
+  expect verdict(outcome) == (:dead_end, [0, 1])
+}
+
+test "an easy equation is settled after one that's blocked" {
+  given = Problem { ..from([0.0, 1.0, 1.0]), tolerances: [1e-12, 1e-3, 1e-3] }
+  outcome = nonlinear.solve(given, x => {
+    if x[1] > 20.0 { return none }
+    [x[0] * x[0] + 1.0, x[1] - 30.0, x[2].powi(3) - x[1] - 7.0]
+  })
+
+  expect verdict(outcome) == (:dead_end, [0, 1])
+}
+
+test "a hundred hopeless equations are a dead end within the default limit" {
+  outcome =
+    nonlinear.solve(from(List.filled(100, 1.0), 1e-10), x => x.map(value => value * value + 1.0))
+  expect verdict(outcome) is some((:dead_end, listed)) and listed.size == 100
 }

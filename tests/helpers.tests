@@ -35,6 +35,10 @@ pub fn dimer_tank(x: [F64], k: F64, feed: F64 = 3.0, c: F64 = 1.0) -> List<F64> 
   [feed - x[0] - 2.0 * r, r - x[1]]
 }
 
+pub fn circle_and_line(x: [F64]) -> List<F64>? {
+  [x[0] * x[0] + x[1] * x[1] - 25.0, x[0] - x[1] - 1.0]
+}
+
 pub fn line_and_parabola(x: [F64]) -> List<F64>? {
   [x[0] + 2.0 * x[1] - 3.0, 3.0 * x[0] * x[0] - x[1] - 2.0]
 }

@@ -1,9 +1,10 @@
 // Asks for more precision than a function has. That has to be told apart from a narrow miss.
-import nonlinear { Problem }
+import math
+import nonlinear { BestPoint, Problem, Reason }
 import random
 import ../solver/vector
 import ./curves { Curves }
-import ./helpers { from }
+import ./helpers { circle_and_line, ends_near, from, is_solved_near, verdict }
 
 type Noise = six_places | single_precision | jitter
 
@@ -73,4 +74,77 @@ test "a narrow miss isn't taken for noise, even beside some" (seed: u32, miss: M
 
   :unsolved(best) = outcome else panic("solved")
   expect best.reason is :dead_end | :stalled
+}
+
+test "a function that is only good to five places can be solved" {
+  given = from([1.0, 1.0], 1e-4)
+  outcome = nonlinear.solve(given, x => (try circle_and_line(x)).map(value => value.round_to(5)))
+  expect is_solved_near(outcome, [4.0, 3.0], margin: 1e-3)
+}
+
+test "noise in a loose equation doesn't keep a tight one from being met" {
+  given = Problem { ..from([5.0, 5.0]), tolerances: [0.01, 1e-13] }
+  outcome = nonlinear.solve(given, x => [
+    x[0] - 1.0 + 1e-3 * (1e9 * x[1]).sin_full_range(),
+    x[1].powi(3) - 2.0,
+  ])
+  expect outcome is :solved(_)
+}
+
+fn rounded_growth(x: [F64]) -> List<F64>? { [x[0].exp().round_to(6) - math.pi] }
+
+test "at the solution of a function that's rounded to six places, the reason is precision" {
+  outcome = nonlinear.solve(from([1.0], 1e-10), rounded_growth)
+  expect verdict(outcome) == (:precision_limit, [0])
+  expect ends_near(outcome, :precision_limit, [1.144730], margin: 1e-5)
+  expect nonlinear.solve(from([1.0], 1e-6), rounded_growth) is :solved(_)
+}
+
+test "at the solution of a function in single precision, the reason is precision" {
+  outcome = nonlinear.solve(from([1.0, 1.0], 1e-12), x => [
+    F64(F32(x[0] * x[0] + x[1])) - math.pi,
+    F64(F32(x[0] - x[1])) - 0.1,
+  ])
+
+  expect ends_near(outcome, :precision_limit, [1.368580, 1.268580], margin: 1e-5)
+}
+
+test "a smooth hollow that misses zero by as little as that rounding is a dead end" {
+  outcome = nonlinear.solve(from([1.0], 1e-12), x => [x[0] * x[0] + 1e-6])
+  expect verdict(outcome) == (:dead_end, [0])
+}
+
+test "noise is told from a dead end down to four places, but not at two" {
+  (places, reason) = each((4, Reason.precision_limit), (2, Reason.dead_end))
+  outcome = nonlinear.solve(from([1.0], 1e-10), x => [x[0].exp().round_to(places) - math.pi])
+  expect verdict(outcome) == (reason, [0])
+}
+
+test "noise is found beside equations that are met, though flat or constant" {
+  given = Problem { ..from([1.0, 1.0, 1.0]), tolerances: [1e-6, 1e-6, 1e-10] }
+  outcome = nonlinear.solve(given, x => [0.0, x[1] * x[1] + 1e-7, x[2].exp().round_to(6) - math.pi])
+  expect verdict(outcome) == (:precision_limit, [2])
+}
+
+test "noise beside a hopeless equation is a dead end" {
+  outcome =
+    nonlinear.solve(from([1.0, 1.0], 1e-10), x => [x[0].exp().round_to(6) - math.pi, x[1].cosh()])
+  expect verdict(outcome) == (:dead_end, [1, 0])
+}
+
+test "if the step for noise is rejected, it's still a dead end" {
+  var last = 0.0
+  :unsolved(best) = nonlinear.solve(from([1.0], 1e-10), x => {
+    last = x[0]
+    rounded_growth(x)
+  }) else panic("solved")
+
+  expect (last - best.x[0]).abs().is_near(1e-3 * best.x[0], 1e-9)
+  var calls = 0
+  outcome = nonlinear.solve(from([1.0], 1e-10), x => {
+    calls += 1
+    if calls == best.evaluations { none } else { rounded_growth(x) }
+  })
+
+  expect outcome == :unsolved(BestPoint { ..best, reason: :dead_end })
 }

@@ -2,7 +2,7 @@
 import math
 import nonlinear { BestPoint, OnBound, Outcome, Problem, Reason }
 import random
-import ./helpers { from, is_solved_near, nonnegative_from }
+import ./helpers { ends_near, from, is_solved_near, nonnegative_from }
 
 test "each reason is printed as a plain statement" {
   expect "{Reason.dead_end}" == "no step improves the balance"
@@ -233,4 +233,70 @@ test "if lines cross but aren't solved within the bounds, a bound is blamed" {
   set_time_limit(120s)
   first = 200 * each(0..20)
   for seed in first..first + 200 { check_blame(u32(seed)) }
+}
+
+test "a hollow that doesn't reach zero is a dead end, however close it comes" {
+  gap = each(1.0, 1e-4, 2e-10)
+  outcome = nonlinear.solve(from([3.0], 1e-10), x => [(x[0] - 1.0).powi(2) + gap])
+  expect ends_near(outcome, :dead_end, [1.0], margin: 1e-6)
+}
+
+test "a sharp corner, level ground and equations that disagree are dead ends" {
+  expect ends_near(
+    nonlinear.solve(from([3.0], 1e-10), x => [(x[0] - 1.0).abs() + 1.0]),
+    :dead_end,
+    [1.0],
+    margin: 1e-6,
+  )
+  expect ends_near(nonlinear.solve(from([3.0], 1e-10), _ => [1.0]), :dead_end, [3.0], margin: 1e-6)
+  outcome = nonlinear.solve(from([0.0, 0.0], 1e-10), x => [x[0] + x[1] - 1.0, x[0] + x[1] - 3.0])
+  expect outcome is :unsolved(best)
+    and best.reason == :dead_end
+    and (best.x[0] + best.x[1]).is_near(2.0, 1e-6)
+}
+
+test "a tolerance that no float can meet is reported as such" {
+  outcome = nonlinear.solve(from([1.0], 1e-20), x => [x[0] * x[0] - 2.0])
+  expect ends_near(outcome, :precision_limit, [F64(2.0).sqrt()], margin: 3e-16)
+}
+
+test "an equation that's met doesn't make a matter of precision a dead end" {
+  given = Problem { ..from([1.0, 3.0]), tolerances: [1e-20, 1e-6] }
+  outcome = nonlinear.solve(given, x => [x[0] * x[0] - 2.0, x[1] * x[1] + 1e-7])
+  :unsolved(best) = outcome else panic("solved")
+  expect best.unmet.map(unmet => Int(unmet.equation)) == [0]
+  expect best.reason == :precision_limit
+}
+
+test "a jump across zero isn't taken for a solution" {
+  outcome = nonlinear.solve(from([3.0], 1e-10), x => [if x[0] < 1.0 { x[0] - 1.5 } else { x[0] }])
+  expect ends_near(outcome, :precision_limit, [1.0], margin: 1e-6)
+}
+
+test "a crawl along a narrow valley ends as stalled, and not as a dead end" {
+  // The valley is the unit circle, whose lowest point is at (1, 0).
+  given = Problem { ..from([-0.6, 0.8], 1e-10), max_evaluations: 100_000 }
+  outcome = nonlinear.solve(given, x => [1e9 * (x[0] * x[0] + x[1] * x[1] - 1.0), x[0] - 50.0])
+  expect outcome is :unsolved(best) and best.reason == :stalled and best.evaluations < 2000
+}
+
+test "a constant equation beside a very steep one is a dead end, and not a matter of precision" {
+  given = Problem { ..from([0.0, 0.0]), tolerances: [1e-15, 1.0] }
+  expect ends_near(
+    nonlinear.solve(given, x => [1e10 * x[0], 2.0]),
+    :dead_end,
+    [0.0, 0.0],
+    margin: 1e-6,
+  )
+}
+
+test "a stall on level ground is a dead end" {
+  // The last pass creeps along the valley's floor, where the height barely changes.
+  (steepness, height) = each((1e7, 1e5), (1e8, 1e6))
+  outcome = nonlinear.solve(from([-0.6, 0.8], 1e-10), x => [
+    steepness * (x[0] * x[0] + x[1] * x[1] - 1.0),
+    x[0] - height,
+  ])
+
+  expect ends_near(outcome, :dead_end, [1.0, 0.0], margin: 0.01)
 }
