@@ -8,11 +8,11 @@ import ./solver/balance
 import ./solver/descent
 import ./solver/interval { Interval, allow, lands_on_bound, list_on_bounds }
 import ./solver/marks
+import ./solver/point { Point }
 import ./solver/problem { checked_bounds, checked_places, evaluation_limit, validate }
 import ./solver/reason
 import ./solver/rounding { Places }
 import ./solver/search { Search }
-import ./solver/survey { Point }
 import ./solver/vector
 
 pub type Problem = problem.Problem

@@ -2,7 +2,8 @@
 import ./descent { Descent, Proposal }
 import ./interval { Interval, allow }
 import ./parts { Part }
-import ./survey { Point, moves_only }
+import ./point { Point }
+import ./survey { moves_only }
 
 pub type Attempt {
   pub readonly part: Part,

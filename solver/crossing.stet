@@ -5,8 +5,9 @@ must not panic
 
 import ./balance
 import ./interval { Interval }
+import ./point { Point }
 import ./square { amounts_of, rows_of, sum_of }
-import ./survey { Point }
+import ./survey
 import ./trial { most_of_room }
 import ./vector
 

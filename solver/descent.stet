@@ -10,14 +10,16 @@ import ./balance
 import ./dogleg
 import ./faint
 import ./interval { Interval, allow }
+import ./lists { positions }
 import ./pace { Pace }
-import ./parts { positions }
 import ./pass { Pass, fine_nudge }
+import ./point { Point }
+import ./prediction { improvement, predicted }
 import ./qr { Qr }
 import ./reason { Reason }
 import ./region { Region }
 import ./slide
-import ./survey { Point, Survey }
+import ./survey { Survey }
 import ./vector
 
 pub type Descent {
@@ -275,7 +277,7 @@ fn Descent.plan_step(edit self) {
   if not @is_fresh and @needs_ignored_direction(imbalances, step) { return @rebuild_slopes() }
   if @crosses_bound(step) {
     step = slide.step(@slopes, imbalances, @rooms(), @region.radius, legs)
-    gain = improvement(imbalances, slide.predicted(@slopes, imbalances, step))
+    gain = improvement(imbalances, predicted(@slopes, imbalances, step))
     if gain < slight_gain and not @is_fresh {
       if @slight_slides >= max_slight_slides { return @rebuild_slopes() }
       @slight_slides += 1
@@ -303,7 +305,7 @@ fn Descent.needs_ignored_direction(self, imbalances: [F64], step: [F64]) -> Bool
 fn Descent.leaves_most(self, imbalances: [F64], step: [F64]) -> Bool {
   require @has_slopes(), imbalances.size == @size(), step.size == @size()
 
-  improvement(imbalances, slide.predicted(@slopes, imbalances, step)) < 0.5
+  improvement(imbalances, predicted(@slopes, imbalances, step)) < 0.5
 }
 
 fn Descent.crosses_bound(self, step: [F64]) -> Bool {
@@ -353,17 +355,16 @@ fn Descent.judge(edit self, step: [F64], imbalances: [F64]) {
   @check_for_miss(before, after)
   if @look is :measuring(_) { return @rebuild_slopes() }
 
-  var predicted = @slopes.times(step)
-  vector.add_multiple(edit predicted, 1.0, before)
+  expected = predicted(@slopes, before, step)
   if @look is :climbing {
     (@look, @region) = (:found, Region.new(vector.length(@sizes())))
-    @update_slopes(step, vector.difference(after, predicted))
+    @update_slopes(step, vector.difference(after, expected))
     return @accept(step, imbalances)
   }
 
   progress = improvement(before, after)
   is_accepted = progress > 0.0
-  gain = if is_accepted { progress / improvement(before, predicted) } else { 0.0 }
+  gain = if is_accepted { progress / improvement(before, expected) } else { 0.0 }
   is_poor = gain < region.poor_gain
 
   // Updated slopes take the blame for a poor step, and the region only does if they were fresh.
@@ -372,7 +373,7 @@ fn Descent.judge(edit self, step: [F64], imbalances: [F64]) {
   if is_poor { @is_going_straight = false }
 
   // A failed step may have landed somewhere wild, so it's not allowed to spoil fresh slopes.
-  if is_accepted or not @is_fresh { @update_slopes(step, vector.difference(after, predicted)) }
+  if is_accepted or not @is_fresh { @update_slopes(step, vector.difference(after, expected)) }
   if is_accepted { @accept(step, imbalances) } else { @try_again(step) }
 }
 
@@ -547,9 +548,4 @@ fn sizes_at(x: [F64], typical_sizes: [F64]) -> List<F64> {
   require x.size == typical_sizes.size
 
   List.filled_by(x.size, j => max(x[j].abs() / typical_sizes[j], 1.0))
-}
-
-// The share of the squared height that is lost.
-fn improvement(before: [F64], after: [F64]) -> F64 {
-  1.0 - (vector.length(after) / vector.length(before)).powi(2)
 }

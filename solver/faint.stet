@@ -9,8 +9,8 @@
 
 must not panic
 
+import ./prediction { predicted }
 import ./qr { Blur, Qr }
-import ./slide
 import ./vector
 
 // What a miss comes of. The blur may have made it up, or may hide a slope that would remove it, or
@@ -39,7 +39,7 @@ pub fn likely_cause(slopes: Qr, before: [F64], after: [F64], sizes: [F64]) -> Ca
   vector.remove_along(edit rest, vector.over(change, vector.length(change)))
 
   newton = slopes.solve(vector.times(rest, -1.0)) else return :blur
-  miss = slide.predicted(slopes, rest, newton)
+  miss = predicted(slopes, rest, newton)
   roundings = in_roundings(miss, blur)
   if not (roundings > least_miss + in_probes(newton, blur)) { return :blur }
   if roundings <= farthest * in_probes(sizes, blur) { :faint_slope(miss) } else { :conflict }

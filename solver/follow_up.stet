@@ -17,11 +17,13 @@ import ./descent { Proposal, must_stay_within }
 import ./interval { Interval, allow }
 import ./leap
 import ./links { Links }
-import ./parts { Part, positions }
+import ./lists { positions }
+import ./parts { Part }
 import ./pass { Pass }
+import ./point { Point }
 import ./reason { Reason }
 import ./square { is_square }
-import ./survey { Point, Survey, moves_only }
+import ./survey { Survey, moves_only }
 import ./trial { Trial }
 import ./vector
 

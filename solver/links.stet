@@ -1,6 +1,6 @@
 // Remembers which unknowns each equation has been seen to depend on. One survey isn't enough, since
 // a search tends to end where a hard equation has gone flat.
-import ./survey { Point }
+import ./point { Point }
 
 pub type Links { rows: List<List<Bool>> }
   claim every row in @rows { row.size == @rows.size }

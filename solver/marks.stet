@@ -1,6 +1,6 @@
 // The user's function can't tell a probe from a step, and doesn't know where either comes from.
 // `solve` follows each call after the first with one of these, so that proved.stet can say so.
-import ./survey { Point }
+import ./point { Point }
 
 pub fn probed(_from: Point, _to: [F64]) {}
 

@@ -1,5 +1,6 @@
 // Splits a system into parts that can be solved one after another, going by which unknowns each
 // equation depends on. This is Dulmage and Mendelsohn's decomposition.
+import ./lists { positions }
 
 pub data Pair { equation: Size, unknown: Size }
 
@@ -57,12 +58,6 @@ pub fn split_with_second_tries(needs: [List<Size>], priority: [Size]) -> List<Pa
   }
 
   parts
-}
-
-pub fn positions(size: Size) -> List<Size> {
-  claim result.size == size and every position in result { position < size }
-
-  List.filled_by(size, i => Size(i))
 }
 
 spec fn are_within(needs: [List<Size>]) -> Bool {

@@ -7,7 +7,7 @@
 must not panic
 
 import math
-import ./parts { positions }
+import ./lists { positions }
 import ./vector
 
 // Each row holds a row of R and then a row of Q's transpose, so that one rotation turns both.

@@ -8,7 +8,8 @@ import ./descent { Descent, Proposal, must_stay_within }
 import ./follow_up { FollowUp }
 import ./interval { Interval, allow }
 import ./links { Links }
-import ./survey { Point, moves_only }
+import ./point { Point }
+import ./survey { moves_only }
 import ./vector
 
 pub type Search { descent: Descent, follow_up: FollowUp? = none, links: Links }

@@ -7,6 +7,7 @@ must not panic
 
 import ./dogleg
 import ./interval { Interval }
+import ./prediction { predicted }
 import ./qr { Qr }
 import ./vector
 
@@ -81,14 +82,4 @@ fn moved(from: [F64], leg: [F64], share: F64, rooms: [Interval]) -> List<F64> {
     has_arrived = leg[j] != 0.0 and share >= rooms[j].room(from[j], leg[j]) / leg[j]
     if has_arrived { rooms[j].end(leg[j]) } else { rooms[j].nearest(from[j] + share * leg[j]) }
   })
-}
-
-// The imbalances that the slopes predict after a step.
-pub fn predicted(slopes: Qr, imbalances: [F64], step: [F64]) -> List<F64> {
-  require imbalances.size == slopes.size(), step.size == slopes.size()
-  claim result.size == step.size
-
-  var prediction = slopes.times(step)
-  vector.add_multiple(edit prediction, 1.0, imbalances)
-  prediction
 }

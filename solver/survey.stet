@@ -1,11 +1,8 @@
 // Measures the slopes at a point, by nudging one unknown at a time.
 import ./interval { Interval }
+import ./point { Point }
 import ./qr { Blur }
 import ./vector
-
-pub data Point { x: List<F64>, imbalances: List<F64> }
-
-pub fn Point.has_size(self, size: Int) -> Bool { @x.size == size and @imbalances.size == size }
 
 pub type Survey {
   pub readonly origin: Point,
