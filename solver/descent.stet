@@ -382,7 +382,7 @@ fn Descent.check_for_miss(edit self, before: [F64], after: [F64]) {
 
   if @look is not :due { return }
   @look = match faint.likely_cause(@slopes, before, after, @sizes()) {
-    :blur => :due
+    :no_miss | :blur => :due
     :faint_slope(miss) => :measuring(miss)
     :conflict => :not_due
   }
@@ -461,7 +461,7 @@ fn Descent.predicts_solution_here(self) -> Bool {
   }))
 
   // Equations that repeat each other can differ by their rounding, which no step removes.
-  if @slopes.blur is some(blur) {
+  if @slopes.when_measured is :singular(blur) {
     if positions(@size()).all(i => imbalances[i].abs() <= 4.0 * blur.rows[i]) { return true }
   }
 

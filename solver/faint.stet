@@ -13,9 +13,9 @@ import ./prediction { predicted }
 import ./qr { Blur, Qr }
 import ./vector
 
-// What a miss comes of. The blur may have made it up, or may hide a slope that would remove it, or
-// is too small to have done either.
-pub type Cause = blur | faint_slope(List<F64>) | conflict
+// What a miss comes of, if there is one. The blur may have made it up, or may hide a slope that
+// would remove it, or is too small to have done either.
+pub type Cause = no_miss | blur | faint_slope(List<F64>) | conflict
 
 // A miss is only rounding unless it's this many times that of its equations.
 const least_miss = 100.0
@@ -31,7 +31,8 @@ pub fn likely_cause(slopes: Qr, before: [F64], after: [F64], sizes: [F64]) -> Ca
   require before.size == slopes.size(), after.size == slopes.size(), sizes.size == slopes.size()
   claim if result is :faint_slope(miss) { miss.size == slopes.size() }
 
-  blur = slopes.blur else return :blur
+  // Only slopes that were singular when they were measured have a blur for a slope to hide in.
+  :singular(blur) = slopes.when_measured else return :no_miss
 
   // More of the change that the step made is surely within reach, however blurred the slopes are.
   change = vector.difference(after, before)
@@ -50,7 +51,7 @@ pub fn likely_cause(slopes: Qr, before: [F64], after: [F64], sizes: [F64]) -> Ca
 pub fn is_confirmed(miss: [F64], blurred: Qr, sharper: Qr, sizes: [F64]) -> Bool {
   require miss.size == blurred.size(), sharper.size() == blurred.size()
 
-  blur = blurred.blur else return false
+  :singular(blur) = blurred.when_measured else return false
   step = sharper.solve(miss) else return false
   vector.length(step) <= farthest * vector.length(sizes)
     and in_roundings(miss, blur) <= blur_margin * in_probes(step, blur)

@@ -14,12 +14,17 @@ test "a miss is put down to the blur, a faint slope or a conflict, by its size" 
     [1.0, 1.0 + miss],
     unit_sizes,
   ) {
+    :no_miss => "none"
     :blur => "blur"
     :faint_slope(_) => "faint"
     :conflict => "conflict"
   }
 
   expect found == expected
+}
+
+test "slopes that weren't singular when they were measured leave no miss" {
+  expect likely_cause(slopes_with(0.5, 1e-8), [4.0, 5.0], [1.0, 2.0], unit_sizes) == :no_miss
 }
 
 test "blurred slopes don't make a true repeat seem to miss" {

@@ -11,13 +11,16 @@ import ./lists { positions }
 import ./vector
 
 // Each row holds a row of R and then a row of Q's transpose, so that one rotation turns both.
-pub type Qr {
-  rows: List<List<F64>>,
-  // It's only kept if it made the matrix singular.
-  pub readonly blur: Blur?,
-}
+pub type Qr { rows: List<List<F64>>, pub readonly when_measured: Measured }
   claim every row in @rows { row.size == 2 * @rows.size }
-  claim if @blur is some(blur) { blur.has_size(@rows.size) }
+  claim if @when_measured is :singular(blur) { blur.has_size(@rows.size) }
+
+// What the matrix was found to be when it was factored. Updates don't change this.
+pub type Measured =
+  // Its entries are taken to be exact, since it came with no blur, or wasn't singular even with it.
+  | exact
+  // Some column was redundant, as far as this blur lets anyone tell.
+  | singular(Blur)
 
 // How far off the entries may be. For each, that's its row's number times its column's.
 pub data Blur { rows: List<F64>, columns: List<F64> }
@@ -41,7 +44,7 @@ pub fn Qr.from_columns(columns: [List<F64>], take blur: Blur? = none) -> Qr {
   claim result.size() == columns.size
 
   size = columns.size
-  var qr = Qr { rows: List.filled(size, List.filled(2 * size, 0.0)), blur }
+  var qr = Qr { rows: List.filled(size, List.filled(2 * size, 0.0)), when_measured: :exact }
   for i in 0..size {
     for j, column in columns { qr.rows[i][j] = column[i] }
     qr.rows[i][size + i] = 1.0
@@ -55,8 +58,10 @@ pub fn Qr.from_columns(columns: [List<F64>], take blur: Blur? = none) -> Qr {
     }
   }
 
-  // Updates can shrink the entries far below their first blur, as they near a repeated root.
-  if not qr.is_singular() { qr.blur = none }
+  // The blur is only kept if the matrix is singular with it, since updates can shrink the entries
+  // far below their first blur, as they near a repeated root.
+  if take blur is some(given) { qr.when_measured = :singular(given) }
+  if not qr.is_singular() { qr.when_measured = :exact }
   qr
 }
 
@@ -184,7 +189,7 @@ fn Qr.is_redundant(self, j: Int) -> Bool {
 
   pivot = @rows[j][j].abs()
   if pivot == 0.0 { return true }
-  blur = @blur else return false
+  :singular(blur) = @when_measured else return false
   if pivot > most_left_over * vector.length(@rows[..=j].map(row => row[j])) { return false }
 
   // The pivot is what the offset move does to this row's mix of the matrix's rows.
