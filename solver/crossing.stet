@@ -6,8 +6,8 @@ must not panic
 import ./balance
 import ./interval { Interval }
 import ./point { Point }
+import ./sizing { away_from_zero }
 import ./square { amounts_of, rows_of, sum_of }
-import ./survey
 import ./trial { most_of_room }
 import ./vector
 
@@ -92,7 +92,7 @@ fn Crossing.aim(
 
   size = columns.size
   before = here.imbalances
-  sizes = List.filled_by(size, j => survey.away_from_zero(here.x[j], typical_sizes[j]))
+  sizes = List.filled_by(size, j => away_from_zero(here.x[j], typical_sizes[j]))
   var rows = rows_of(columns, List.filled_by(size, j => sizes[j] / typical_sizes[j]))
 
   steepness = rows.map(row => max(vector.length(row), F64.smallest_normal()))

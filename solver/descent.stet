@@ -18,6 +18,7 @@ import ./prediction { improvement, predicted }
 import ./qr { Qr }
 import ./reason { Reason }
 import ./region { Region }
+import ./sizing { sizes_at }
 import ./slide
 import ./survey { Survey }
 import ./vector
@@ -541,11 +542,4 @@ fn Descent.weighted(self, values: [F64]) -> List<F64> {
   require values.size == @weights.size
 
   List.filled_by(values.size, i => values[i] * @weights[i])
-}
-
-// An unknown's size is its value or its typical size, whichever is more, counted in typical sizes.
-fn sizes_at(x: [F64], typical_sizes: [F64]) -> List<F64> {
-  require x.size == typical_sizes.size
-
-  List.filled_by(x.size, j => max(x[j].abs() / typical_sizes[j], 1.0))
 }

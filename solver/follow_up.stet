@@ -22,6 +22,7 @@ import ./parts { Part }
 import ./pass { Pass }
 import ./point { Point }
 import ./reason { Reason }
+import ./sizing { size_of }
 import ./square { is_square }
 import ./survey { Survey, moves_only }
 import ./trial { Trial }
@@ -548,7 +549,7 @@ fn FollowUp.was_upset(self, part: Part, best: Point, links: Links) -> Bool {
   proved require part.fits(@size())
 
   for j, role in @roles {
-    reach = Pass.wide.nudge * survey.away_from_zero(best.x[j], @typical_sizes[j]).abs()
+    reach = Pass.wide.nudge * size_of(best.x[j], @typical_sizes[j])
     if role is :moving | :spare or @here.x[j].is_near(best.x[j], 2.0 * reach) { continue }
 
     // On a second try, the part's own unknowns are no longer marked as moving.

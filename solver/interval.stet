@@ -3,6 +3,7 @@
 must not panic
 
 import ./pass { fine_nudge }
+import ./sizing { size_of }
 
 // Both ends are allowed, and an infinite one is no bound.
 pub data Interval { lower: F64 = -F64.infinity(), upper: F64 = F64.infinity() } where lower <= upper
@@ -91,9 +92,7 @@ pub fn lands_on_bound(from: [F64], to: [F64], typical_sizes: [F64], bounds: [Int
 
   var gained = 0
   for j, ends in bounds {
-    if not to[j].is_near(from[j], fine_nudge * max(from[j].abs(), typical_sizes[j])) {
-      return false
-    }
+    if not to[j].is_near(from[j], fine_nudge * size_of(from[j], typical_sizes[j])) { return false }
 
     if ends.has_end(to[j]) { gained += 1 }
     if ends.has_end(from[j]) { gained -= 1 }

@@ -1,6 +1,6 @@
 // Moves unknowns together when they seem to have no effect one at a time, as in a product of zeros.
 import ./interval { Interval }
-import ./survey
+import ./sizing { away_from_zero }
 import ./trial { most_of_room }
 
 // Returns how far to move each unknown.
@@ -11,7 +11,7 @@ pub fn direction(x: [F64], typical_sizes: [F64], bounds: [Interval], is_idle: [B
   List.filled_by(x.size, j => {
     // The shares are unequal, so that a difference of two unknowns changes too.
     share = if is_idle[j] { 1.0 - F64(j) / F64(2 * x.size) } else { 0.0 }
-    fitted(share, survey.away_from_zero(x[j], typical_sizes[j]), x[j], bounds[j])
+    fitted(share, away_from_zero(x[j], typical_sizes[j]), x[j], bounds[j])
   })
 }
 

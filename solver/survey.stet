@@ -2,6 +2,7 @@
 import ./interval { Interval }
 import ./point { Point }
 import ./qr { Blur }
+import ./sizing { away_from_zero, relative_size }
 import ./vector
 
 pub type Survey {
@@ -108,12 +109,6 @@ fn Survey.unit(self, unknown: Size) -> F64 {
   share * room / @width
 }
 
-// A move by an unknown's whole size. Crossing zero would be the likeliest way to be rejected.
-pub fn away_from_zero(value: F64, typical_size: F64) -> F64 {
-  size = max(value.abs(), typical_size)
-  if value < 0.0 { -size } else { size }
-}
-
 // Returns none if the slopes are too steep for a float.
 fn Survey.slopes(self, imbalances: [F64]) -> List<F64>? {
   require not @is_done(), imbalances.size == @size()
@@ -132,7 +127,7 @@ pub fn Survey.blur(self) -> Blur {
 
   var terms = @origin.imbalances.map(imbalance => imbalance.abs())
   for j, column in @columns {
-    size = away_from_zero(@origin.x[j], @typical_sizes[j]) / @typical_sizes[j]
+    size = relative_size(@origin.x[j], @typical_sizes[j])
     for i, slope in column { terms[i] += (slope * size).abs() }
   }
 
