@@ -5,9 +5,10 @@ must not panic
 import math
 import ./vector
 
-// The balance has shifted if an unmet imbalance changes by the first share, or they all drop by the
-// second, taken together.
+// An imbalance is about the same unless it changes by more than this share of itself.
 const least_change = 0.01
+
+// The balance has shifted if the imbalances drop by this share, taken together.
 const least_drop = 1e-4
 
 // An equation that is further from balance than its tolerance allows.
@@ -19,7 +20,14 @@ pub data Unmet {
 }
 
 // How many tolerances the equation is from balance.
-pub fn Unmet.severity(self) -> F64 { @imbalance.abs() / @tolerance }
+pub fn Unmet.severity(self) -> F64 { severity_of(@imbalance, @tolerance) }
+
+pub fn severity_of(imbalance: F64, tolerance: F64) -> F64 { imbalance.abs() / tolerance }
+
+// Whether `other` is about the same as an imbalance, going by the size of that imbalance.
+pub fn is_about_the_same(imbalance: F64, other: F64) -> Bool {
+  other.is_near(imbalance, least_change * imbalance.abs())
+}
 
 pub fn is_met(imbalance: F64, tolerance: F64) -> Bool { imbalance.abs() <= tolerance }
 
@@ -92,7 +100,7 @@ pub fn has_shifted(before: [F64], after: [F64], tolerances: [F64]) -> Bool {
 
   for i, imbalance in after {
     if is_met(imbalance, tolerances[i]) { continue }
-    if not before[i].is_near(imbalance, least_change * imbalance.abs()) { return true }
+    if not is_about_the_same(imbalance, before[i]) { return true }
   }
 
   is_better(after, vector.times(before, 1.0 - least_drop), tolerances)

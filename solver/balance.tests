@@ -79,6 +79,12 @@ test "a tie is broken in tolerances, whatever each one is" (equations: List<(i8,
   expect is_better(a, b, tolerances) == (excess < 0)
 }
 
+test "an imbalance is about the same as another that's within 1% of it" {
+  expect is_about_the_same(-100.0, each(-99.0, -101.0))
+  expect not is_about_the_same(-100.0, each(-98.9, -101.1, 100.0))
+  expect not is_about_the_same(99.0, 100.0)
+}
+
 test "the balance has shifted if the sum drops, or if any unmet equation changes" {
   tolerances = [1e-3, 1e-3]
   expect has_shifted([1.0, 1.0], [1.0, 0.0], tolerances)

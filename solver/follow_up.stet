@@ -10,7 +10,7 @@
 must not panic
 
 import ./attempt { Attempt }
-import ./balance
+import ./balance { severity_of }
 import ./blame
 import ./crossing { Crossing }
 import ./descent { Proposal, must_stay_within }
@@ -577,7 +577,7 @@ fn FollowUp.hold_for(edit self, part: Part, links: Links) {
     if @roles[pair.unknown] == :moving { @roles[pair.unknown] = :doubtful }
   }
 
-  worst = part.equations.max_by(i => @here.imbalances[i].abs() / @tolerances[i]) else return
+  worst = part.equations.max_by(i => severity_of(@here.imbalances[i], @tolerances[i])) else return
   for equation in part.equations {
     if @is_first_round and equation != worst { continue }
 
@@ -594,7 +594,7 @@ fn FollowUp.hold_for(edit self, part: Part, links: Links) {
 fn FollowUp.diagnosis(self, best: Point, links: Links) -> Reason {
   require best.has_size(@size()), links.size() == @size()
 
-  for i in @unmet(best).sorted_by(i => -best.imbalances[i].abs() / @tolerances[i]) {
+  for i in @unmet(best).sorted_by(i => -severity_of(best.imbalances[i], @tolerances[i])) {
     reason = @reason_for(i, best.imbalances[i], links)
     if reason == :dead_end and @is_held_back(i, best) { return :at_bound }
     if reason != :precision_limit { return reason }
@@ -623,6 +623,9 @@ fn FollowUp.reason_for(self, equation: Size, imbalance: F64, links: Links) -> Re
 
   if not links.of(equation).has(true) { return :dead_end }
   failure = @failures[equation] else return @first_reason
-  is_current = failure.imbalance.is_near(imbalance, 0.01 * imbalance.abs())
-  if is_current { failure.reason } else { @first_reason }
+  if balance.is_about_the_same(imbalance, failure.imbalance) {
+    failure.reason
+  } else {
+    @first_reason
+  }
 }

@@ -1,4 +1,5 @@
 // Measures the slopes at a point, by nudging one unknown at a time.
+import ./balance
 import ./interval { Interval }
 import ./point { Point }
 import ./qr { Blur }
@@ -24,6 +25,11 @@ pub type Survey {
 
 // A move by less than this share of a value is too near its rounding to show a slope.
 const least_move = 1e-12
+
+// At the very bottom of a hollow, a slope shrinks exactly in step with its probe, so rounding or a
+// slight offset could tip that comparison. This much more still counts as curvature. With probes of
+// 0.1% and 1%, it covers a bottom that's up to about 1e-5 of the unknown's size away.
+const curvature_margin = 1.02
 
 // If every unknown is fixed, the survey is done at once.
 pub fn Survey.new(origin: Point, typical_sizes: [F64], bounds: [Interval], width: F64) -> Survey {
@@ -149,8 +155,8 @@ pub fn Survey.true_slopes(self, wider: Survey) -> List<List<F64>> {
     ratio = ((@width * @unit(j)) / (wider.width * wider.unit(j))).abs()
     if ratio > 0.5 { continue }
     for i, imbalance in @origin.imbalances {
-      if not imbalance.is_near(wider.origin.imbalances[i], 0.01 * imbalance.abs()) { continue }
-      if column[i].abs() <= 1.02 * ratio * wider.columns[j][i].abs() { column[i] = 0.0 }
+      if not balance.is_about_the_same(imbalance, wider.origin.imbalances[i]) { continue }
+      if column[i].abs() <= curvature_margin * ratio * wider.columns[j][i].abs() { column[i] = 0.0 }
     }
   }
 

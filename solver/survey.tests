@@ -74,3 +74,17 @@ test "a fixed unknown isn't probed, and leaves no gap" {
   expect probes == [[1.0, 1.0]]
   expect survey.columns == [[0.0, 0.0], [24.0, -8.0]] and not survey.has_gap
 }
+
+// Surveys a parabola from 0, where it's this far from its bottom.
+fn survey_of_hollow(offset: F64, width: F64) -> Survey {
+  origin = Point { x: [0.0], imbalances: [1.0 + offset * offset] }
+  var survey = Survey.new(origin, [1.0], [Interval {}], width)
+  survey.learn([1.0 + (survey.probe()[0] + offset).powi(2)])
+  survey
+}
+
+test "a slope is put down to curvature within about 1e-5 of a hollow's bottom" {
+  (offset, is_curvature) = each((0.0, true), (1e-5, true), (1.2e-5, false))
+  slopes = survey_of_hollow(offset, 1e-3).true_slopes(survey_of_hollow(offset, 0.01))
+  expect (slopes[0][0] == 0.0) == is_curvature
+}
