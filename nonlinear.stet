@@ -5,12 +5,12 @@ pub module
 must only panic explicitly
 
 import ./solver/balance
-import ./solver/descent
 import ./solver/interval { Interval, allow, lands_on_bound, list_on_bounds }
 import ./solver/marks
 import ./solver/point { Point }
 import ./solver/problem { checked_bounds, checked_places, evaluation_limit, validate }
 import ./solver/reason
+import ./solver/rejection
 import ./solver/rounding { Places }
 import ./solver/search { Search }
 import ./solver/vector
@@ -95,7 +95,7 @@ fn run_search<E>(
     invariant identical(search.bounds(), bounds)
     invariant allow(bounds, search.here().x) and allow(bounds, best.x)
     invariant if last marks.stepped(_, _, length, is_rejected) returned _ and is_rejected {
-      descent.must_stay_within(search.rejected_distance(), length)
+      rejection.must_stay_within(search.rejected_distance(), length)
     }
 
     search.prepare(best)

@@ -18,6 +18,7 @@ import ./prediction { improvement, predicted }
 import ./qr { Qr }
 import ./reason { Reason }
 import ./region { Region }
+import ./rejection { must_stay_within }
 import ./sizing { sizes_at }
 import ./slide
 import ./survey { Survey }
@@ -142,14 +143,9 @@ pub fn Descent.is_ready(self) -> Bool { not (@stage is :surveying(survey) and su
 pub spec fn Descent.is_on_course(self) -> Bool {
   match @stage {
     :surveying(survey) => identical(survey.origin, @here)
-    :stepping(step) => @is_short_enough(step)
+    :stepping(step) => @may_take(step)
     :stopped(_) => true
   }
-}
-
-// Whether the next step has to be shorter than this. No step is shorter than a NaN.
-pub spec fn must_stay_within(rejected_distance: F64?, distance: F64) -> Bool {
-  rejected_distance is some(limit) and (limit <= distance or limit.is_nan())
 }
 
 fn Descent.has_slopes(self) -> Bool { @weights.size == @size() and @slopes.size() == @size() }
@@ -169,17 +165,23 @@ pub fn Descent.restart_if_stopped(edit self, best: Point) {
   // A rejection shrinks the next step even across passes, so a blocked descent has none left.
   if reason == :blocked { return }
   var next = Descent.new(best, @typical_sizes, @tolerances, @bounds, pass, @finest_step)
-  if @rejected_distance is some(distance) {
-    (next.region, next.rejected_distance) = (@region, distance)
-  }
-
+  if @rejected_distance is some(distance) { next.heed_rejection(distance, shrunk: @region) }
   self = next
 }
 
 // Tells a new descent that the step before its first was rejected.
-pub fn Descent.heed_rejection(edit self, distance: F64) {
+//
+// A pass hands on the region that the rejection has `shrunk`, so the next one steps as far as it
+// would have itself. A leap, a crossing or an attempt on other unknowns has no region that fits
+// this descent, which then cuts its own to half the distance. The two give different steps, since a
+// region that's handed on can be wider than a new one, or narrower than half the distance.
+pub fn Descent.heed_rejection(edit self, distance: F64, shrunk: Region? = none) {
   @rejected_distance = distance
-  @region.shrink_below(min(distance, 2.0 * @region.radius))
+  if shrunk is some(region) {
+    @region = region
+  } else {
+    @region.shrink_below(min(distance, 2.0 * @region.radius))
+  }
 }
 
 pub fn Descent.proposal(self) -> Proposal {
@@ -285,7 +287,7 @@ fn Descent.plan_step(edit self) {
     }
   }
 
-  if 0.0 < vector.length(step) < F64.infinity() and @is_short_enough(step) {
+  if 0.0 < vector.length(step) < F64.infinity() and @may_take(step) {
     @stage = :stepping(step)
   } else {
     @give_up()
@@ -337,13 +339,12 @@ fn Descent.rooms(self) -> List<Interval> {
 }
 
 // The region halves the step after a rejection, but rounding could stretch a tiny one back again.
-fn Descent.is_short_enough(self, step: [F64]) -> Bool {
+// Most steps follow no rejection, so their destinations aren't worked out here.
+fn Descent.may_take(self, step: [F64]) -> Bool {
   require step.size == @size()
 
-  limit = @rejected_distance else return true
-
-  // A point that overflows is never tried, and only shrinks the region further.
-  @distance(step) < limit or not vector.is_finite(@destination(step))
+  @rejected_distance is none
+    or rejection.is_short_enough(@here.x, @destination(step), @typical_sizes, @rejected_distance)
 }
 
 fn Descent.judge(edit self, step: [F64], imbalances: [F64]) {
@@ -401,7 +402,7 @@ fn Descent.back_off(edit self, step: [F64]) {
   require @has_slopes(), step.size == @size()
 
   distance = @distance(step)
-  @rejected_distance = min(distance, @rejected_distance else F64.infinity())
+  @rejected_distance = rejection.tightened(@rejected_distance, distance)
   @region.shrink_below(min(distance, vector.length(step)))
   @is_going_straight = not @is_going_straight and @is_within(step, close_to_edge)
   @note_setback()

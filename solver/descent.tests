@@ -101,6 +101,19 @@ test "a rejection shrinks the next step even if a new pass takes it" {
   expect descent.pass == :wide and descent.proposal() == :visit([0.25])
 }
 
+test "a new pass takes over a rejected step's region, and any other descent only cuts its own" {
+  var descent = ready_to_step()
+  (descent.region, descent.rejected_distance) = (Region.new(4.0), 8.0)
+  descent.stage = :stopped(:stalled)
+  descent.restart_if_stopped(descent.here)
+  expect descent.pass == :wide and descent.region.radius == 4.0
+
+  (distance, radius) = each((8.0, 1.0), (0.5, 0.25))
+  var other = Descent.new(descent.here, [1.0], [1e-9], [Interval {}])
+  other.heed_rejection(distance)
+  expect other.region.radius == radius
+}
+
 test "whatever came before, a rejected step isn't accepted, and halves the next" (seed: u32) {
   var rng = random.new(seed)
   start = Point { x: [rng.normal(), rng.normal()], imbalances: [9.0, 9.0] }

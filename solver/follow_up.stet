@@ -13,7 +13,7 @@ import ./attempt { Attempt }
 import ./balance { severity_of }
 import ./blame
 import ./crossing { Crossing }
-import ./descent { Proposal, must_stay_within }
+import ./descent { Proposal }
 import ./interval { Interval, allow }
 import ./leap
 import ./links { Links }
@@ -22,6 +22,7 @@ import ./parts { Part }
 import ./pass { Pass }
 import ./point { Point }
 import ./reason { Reason }
+import ./rejection { must_stay_within }
 import ./sizing { size_of }
 import ./square { is_square }
 import ./survey { Survey, moves_only }
@@ -143,7 +144,7 @@ pub fn FollowUp.is_ready(self) -> Bool {
 pub spec fn FollowUp.is_on_course(self) -> Bool {
   match @stage {
     :surveying(survey, _) => identical(survey.origin, @here)
-    :crossing(_, x) => @is_short_enough(x)
+    :crossing(_, x) => @may_step_to(x)
     :leaping(_) | :attempting(_) | :between | :stopped(_) => true
   }
 }
@@ -167,7 +168,7 @@ pub fn FollowUp.prepare(edit self, best: Point, links: Links) {
   claim @is_ready() and @follows(old self, best)
   claim if (old self).is_on_course() { @is_on_course() }
   claim if (old self).is_on_course() and @probed_unknown() is none and @proposal() is :visit(x) {
-    @is_short_enough(x)
+    @may_step_to(x)
   }
 
   match @stage {
@@ -245,7 +246,7 @@ pub fn FollowUp.learn(edit self, answer: List<F64>?) {
 
   :visit(x) = @proposal() else return
   if @probed_unknown() is none {
-    limit = min(vector.distance(@here.x, x, @typical_sizes), @rejected_distance else F64.infinity())
+    limit = rejection.tightened(@rejected_distance, vector.distance(@here.x, x, @typical_sizes))
     @rejected_distance = if answer is none { limit } else { none }
   }
 
@@ -315,7 +316,7 @@ fn FollowUp.next_crossing(self, survey: Survey) -> Stage? {
     stage is :crossing(crossing, x)
       and crossing.size() == @size()
       and allow(@bounds, x)
-      and @is_short_enough(x)
+      and @may_step_to(x)
   }
 
   crossing = try Crossing.plan(@here, survey.columns, @typical_sizes, @tolerances, @bounds)
@@ -326,7 +327,7 @@ fn FollowUp.next_crossing(self, survey: Survey) -> Stage? {
 fn FollowUp.can_try(self, trial: Trial) -> Bool {
   require trial.size() == @size()
 
-  not trial.has_given_up() and @is_short_enough(trial.destination(@here.x, @bounds))
+  not trial.has_given_up() and @may_step_to(trial.destination(@here.x, @bounds))
 }
 
 // A leap needn't improve anything. It's enough that the slopes may be of more use where it lands.
@@ -465,15 +466,13 @@ fn FollowUp.should_go_on(self, attempt: Attempt) -> Bool {
   require attempt.size() == @size()
 
   :visit(x) = attempt.proposal(@here.x) else return false
-  not @is_settled(attempt.part) and (attempt.probed_unknown() is not none or @is_short_enough(x))
+  not @is_settled(attempt.part) and (attempt.probed_unknown() is not none or @may_step_to(x))
 }
 
-// A point that overflows is never tried, and only shrinks the next step further.
-fn FollowUp.is_short_enough(self, x: [F64]) -> Bool {
+fn FollowUp.may_step_to(self, x: [F64]) -> Bool {
   require x.size == @size()
 
-  limit = @rejected_distance else return true
-  vector.distance(@here.x, x, @typical_sizes) < limit or not vector.is_finite(x)
+  rejection.is_short_enough(@here.x, x, @typical_sizes, @rejected_distance)
 }
 
 fn FollowUp.conclude(edit self, attempt: Attempt, best: Point, links: Links) {

@@ -4,11 +4,12 @@
 
 must not panic
 
-import ./descent { Descent, Proposal, must_stay_within }
+import ./descent { Descent, Proposal }
 import ./follow_up { FollowUp }
 import ./interval { Interval, allow }
 import ./links { Links }
 import ./point { Point }
+import ./rejection { must_stay_within }
 import ./survey { moves_only }
 import ./vector
 
