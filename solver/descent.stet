@@ -8,7 +8,7 @@ must not panic
 
 import ./balance
 import ./dogleg
-import ./faint
+import ./faint { Look }
 import ./interval { Interval, allow }
 import ./lists { positions }
 import ./pace { Pace }
@@ -50,6 +50,7 @@ pub type Descent {
   is_going_straight: Bool = false,
   // Whether a point within a fine nudge of here has been rejected.
   is_at_edge: Bool = false,
+  // The look for a faint slope, which is told of each survey and step, and says what to do with it.
   look: Look = :not_due,
   stage: Stage,
 }
@@ -70,11 +71,6 @@ fn Stage.starting(take survey: Survey) -> Stage {
   if survey.is_done() { :stopped(:dead_end) } else { :surveying(survey) }
 }
 
-// How far the look for a faint slope has come. While it's `due`, each step is checked for a miss
-// that one could cause. It's then `measuring` with wide probes, and if they confirm the slope, they
-// stay wide for the rest of the pass. The first step by their slopes is spent `climbing`.
-type Look = not_due | due | measuring(List<F64>) | climbing | found
-
 pub type Proposal = visit(List<F64>) | stop(Reason)
 
 const max_setbacks = 2
@@ -87,10 +83,6 @@ const max_slight_slides = 5
 // A rejected step shows that an edge is close if it's within this share of the unknowns' sizes. A
 // longer one has often just overshot, and a shorter dogleg is then the better way.
 const close_to_edge = 0.01
-
-// A faint slope runs along a narrow valley. If that bends, steps that keep to its floor only crawl,
-// so one may go straight on and up its side, for this many of the unknowns' sizes.
-const longest_climb = 10.0
 
 // Ground is level if the height changes by less than this share of itself over an unknown's size.
 const level_grade = 1e-3
@@ -228,15 +220,15 @@ pub fn Descent.learn(edit self, answer: List<F64>?) {
   // A survey is as large as the slopes, so it's only copied out once it's done.
   if edit @stage is :surveying(survey) {
     survey.learn(answer)
-    if survey.is_done() { @adopt_slopes(copy survey) }
+    if survey.is_done() { @finish_survey(copy survey) }
     return
   }
 
   :stepping(step) = @stage else panic("nothing was proposed")
-  if answer is some(imbalances) { @judge(step, imbalances) } else { @back_off(step) }
+  if answer is some(imbalances) { @finish_step(step, imbalances) } else { @back_off(step) }
 }
 
-fn Descent.adopt_slopes(edit self, survey: Survey) {
+fn Descent.finish_survey(edit self, survey: Survey) {
   require survey.is_done(), survey.size() == @size()
 
   if @weights.is_empty() {
@@ -246,24 +238,25 @@ fn Descent.adopt_slopes(edit self, survey: Survey) {
   var blur = survey.blur()
   blur.rows = @weighted(blur.rows)
   slopes = Qr.from_columns(survey.columns.map(column => @weighted(column)), blur)
-  if @look is :measuring(miss) {
-    // Curvature can hide a true repeat from wide probes, so their slopes aren't kept without need.
-    if not faint.is_confirmed(miss, @slopes, slopes, @sizes()) {
-      @look = :not_due
-      return @plan_step()
+  match @look.note_survey(@slopes, slopes, @here.x, @typical_sizes) {
+    :adopt => @adopt_slopes(slopes, survey.has_gap)
+    :adopt_and_climb => {
+      @region = Region.new(faint.longest_climb * vector.length(@sizes()))
+      @adopt_slopes(slopes, survey.has_gap)
     }
-
-    (@look, @region) = (:climbing, Region.new(longest_climb * vector.length(@sizes())))
+    :discard => @plan_step()
   }
+}
+
+fn Descent.adopt_slopes(edit self, take slopes: Qr, has_gap: Bool) {
+  require slopes.size() == @size(), @weights.size == @size()
 
   @slopes = slopes
   @is_fresh = true
   (@setbacks, @slight_slides) = (0, 0)
-  if survey.has_gap { @is_at_edge = true }
+  if has_gap { @is_at_edge = true }
   @pace.note_rebuild(vector.length(@weighted(@here.imbalances)))
-
-  // The second pass has wide probes anyway, and the last needs fine ones to declare a dead end.
-  if @look is :not_due and @pass == :quick and @pace.has_just_dropped() { @look = :due }
+  if @pace.has_just_dropped() { @look.note_drop(@pass) }
   if @pace.has_stalled() {
     @stage = :stopped(@diagnosis(otherwise: if @is_level() { :dead_end } else { :stalled }))
   } else {
@@ -347,23 +340,25 @@ fn Descent.may_take(self, step: [F64]) -> Bool {
     or rejection.is_short_enough(@here.x, @destination(step), @typical_sizes, @rejected_distance)
 }
 
-fn Descent.judge(edit self, step: [F64], imbalances: [F64]) {
+fn Descent.finish_step(edit self, step: [F64], imbalances: [F64]) {
   require @has_slopes(), step.size == @size(), imbalances.size == @size()
 
   @rejected_distance = none
   (before, after) = (@weighted(@here.imbalances), @weighted(imbalances))
+  match @look.note_step(@slopes, before, after, @here.x, @typical_sizes) {
+    :judge => @judge(step, imbalances, before, after)
+    :measure_again => @rebuild_slopes()
+    :climb => @climb(step, imbalances, before, after)
+  }
+}
 
-  // The step isn't taken before the look, since one that ignores a faint slope can lead far astray.
-  @check_for_miss(before, after)
-  if @look is :measuring(_) { return @rebuild_slopes() }
+// An ordinary step is accepted if it leads lower. `before` and `after` are the weighted imbalances
+// at its two ends.
+fn Descent.judge(edit self, step: [F64], imbalances: [F64], before: [F64], after: [F64]) {
+  require @has_slopes(), step.size == @size(), imbalances.size == @size()
+  require before.size == @size(), after.size == @size()
 
   expected = predicted(@slopes, before, step)
-  if @look is :climbing {
-    (@look, @region) = (:found, Region.new(vector.length(@sizes())))
-    @update_slopes(step, vector.difference(after, expected))
-    return @accept(step, imbalances)
-  }
-
   progress = improvement(before, after)
   is_accepted = progress > 0.0
   gain = if is_accepted { progress / improvement(before, expected) } else { 0.0 }
@@ -379,15 +374,15 @@ fn Descent.judge(edit self, step: [F64], imbalances: [F64]) {
   if is_accepted { @accept(step, imbalances) } else { @try_again(step) }
 }
 
-fn Descent.check_for_miss(edit self, before: [F64], after: [F64]) {
-  require @has_slopes(), before.size == @size(), after.size == @size()
+// The first step by a faint slope is accepted even if it leads higher. Later ones are of the usual
+// length again.
+fn Descent.climb(edit self, step: [F64], imbalances: [F64], before: [F64], after: [F64]) {
+  require @has_slopes(), step.size == @size(), imbalances.size == @size()
+  require before.size == @size(), after.size == @size()
 
-  if @look is not :due { return }
-  @look = match faint.likely_cause(@slopes, before, after, @sizes()) {
-    :no_miss | :blur => :due
-    :faint_slope(miss) => :measuring(miss)
-    :conflict => :not_due
-  }
+  @region = Region.new(vector.length(@sizes()))
+  @update_slopes(step, vector.difference(after, predicted(@slopes, before, step)))
+  @accept(step, imbalances)
 }
 
 fn Descent.accept(edit self, step: [F64], imbalances: [F64]) {
@@ -509,8 +504,7 @@ fn Descent.is_level(self) -> Bool {
 }
 
 fn Descent.rebuild_slopes(edit self) {
-  nudge = if @look is :not_due | :due { @pass.nudge } else { Pass.wide.nudge }
-  @stage = Stage.starting(Survey.new(@here, @typical_sizes, @bounds, nudge))
+  @stage = Stage.starting(Survey.new(@here, @typical_sizes, @bounds, @look.nudge(@pass)))
 }
 
 // Whether a step moves no unknown by more than this fraction of its size.

@@ -1,4 +1,4 @@
-// Tells a faint slope from a repeat.
+// Looks for a faint slope, and tells it from a repeat.
 //
 // Equations that share one very steep term, as those of a fast reaction do, have slopes that agree
 // to within their blur. So steps treat them as repeats, and ignore the direction in which they
@@ -9,13 +9,33 @@
 
 must not panic
 
+import ./pass { Pass }
 import ./prediction { predicted }
 import ./qr { Blur, Qr }
+import ./sizing { sizes_at }
 import ./vector
+
+// How far the look has come. It goes through these in order, except that it's back to `not_due` if
+// the miss is a conflict, or the slope isn't confirmed.
+pub type Look =
+  // It waits for the descent's height to drop.
+  | not_due
+  // Each step is checked for a miss that a faint slope could cause.
+  | due
+  // A step has shown this miss, so the slopes are being measured again with wide probes.
+  | measuring(List<F64>)
+  // Those have confirmed the slope, and the first step by it is still to be taken.
+  | climbing
+  // Steps are ordinary again, but probes stay wide for the rest of the pass.
+  | found
+
+// What the descent is to do with a step that wasn't rejected, and with newly measured slopes.
+pub type AfterStep = judge | measure_again | climb
+pub type AfterSurvey = adopt | adopt_and_climb | discard
 
 // What a miss comes of, if there is one. The blur may have made it up, or may hide a slope that
 // would remove it, or is too small to have done either.
-pub type Cause = no_miss | blur | faint_slope(List<F64>) | conflict
+type Cause = no_miss | blur | faint_slope(List<F64>) | conflict
 
 // A miss is only rounding unless it's this many times that of its equations.
 const least_miss = 100.0
@@ -26,8 +46,78 @@ const farthest = 100.0
 // The blur is an estimate, so a slope is still faint if it's this many times as large.
 const blur_margin = 10.0
 
-// `before` and `after` are the imbalances at the two ends of a step.
-pub fn likely_cause(slopes: Qr, before: [F64], after: [F64], sizes: [F64]) -> Cause {
+// A faint slope runs along a narrow valley. If that bends, steps that keep to its floor only crawl,
+// so one may go straight on and up its side, for this many of the unknowns' sizes.
+pub const longest_climb = 10.0
+
+// The second pass has wide probes anyway, and the last needs fine ones to declare a dead end.
+pub fn Look.note_drop(edit self, pass: Pass) {
+  if self is :not_due and pass == :quick { self = :due }
+}
+
+// `before` and `after` are the imbalances at the two ends of a step from x.
+pub fn Look.note_step(
+  edit self,
+  slopes: Qr,
+  before: [F64],
+  after: [F64],
+  x: [F64],
+  typical_sizes: [F64],
+) -> AfterStep {
+  require before.size == slopes.size(), after.size == slopes.size()
+  require x.size == slopes.size(), typical_sizes.size == slopes.size()
+
+  if self is :due {
+    self = match likely_cause(slopes, before, after, sizes_at(x, typical_sizes)) {
+      :no_miss | :blur => :due
+      :faint_slope(miss) => :measuring(miss)
+      :conflict => :not_due
+    }
+  }
+
+  match self {
+    :not_due | :due | :found => :judge
+    // The step isn't taken before the look, since one that ignores a faint slope can lead far
+    // astray.
+    :measuring(_) => :measure_again
+    :climbing => {
+      self = :found
+      :climb
+    }
+  }
+}
+
+// How far the next survey's probes go, as a share of the unknowns' sizes.
+pub fn Look.nudge(self, pass: Pass) -> F64 {
+  match self {
+    :not_due | :due => pass.nudge
+    :measuring(_) | :climbing | :found => Pass.wide.nudge
+  }
+}
+
+// Takes the slopes that the descent has, and those that it has just measured at x.
+pub fn Look.note_survey(
+  edit self,
+  current: Qr,
+  measured: Qr,
+  x: [F64],
+  typical_sizes: [F64],
+) -> AfterSurvey {
+  require x.size == typical_sizes.size
+  require if self is :measuring(miss) { miss.size == current.size() == measured.size() }
+
+  :measuring(miss) = self else return :adopt
+  if is_confirmed(miss, current, measured, sizes_at(x, typical_sizes)) {
+    self = :climbing
+    return :adopt_and_climb
+  }
+
+  // Curvature can hide a true repeat from wide probes, so their slopes aren't kept without need.
+  self = :not_due
+  :discard
+}
+
+fn likely_cause(slopes: Qr, before: [F64], after: [F64], sizes: [F64]) -> Cause {
   require before.size == slopes.size(), after.size == slopes.size(), sizes.size == slopes.size()
   claim if result is :faint_slope(miss) { miss.size == slopes.size() }
 
@@ -48,7 +138,7 @@ pub fn likely_cause(slopes: Qr, before: [F64], after: [F64], sizes: [F64]) -> Ca
 
 // Whether sharper slopes remove the miss nearby, and so gently that the blur could have hidden it.
 // Noise would put it further off, and curvature would make it steeper.
-pub fn is_confirmed(miss: [F64], blurred: Qr, sharper: Qr, sizes: [F64]) -> Bool {
+fn is_confirmed(miss: [F64], blurred: Qr, sharper: Qr, sizes: [F64]) -> Bool {
   require miss.size == blurred.size(), sharper.size() == blurred.size()
 
   :singular(blur) = blurred.when_measured else return false

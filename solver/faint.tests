@@ -36,3 +36,39 @@ test "a slope is confirmed unless it's missing, leads too far or is too steep to
   (blurred, sharper) = (slopes_with(0.0, 1e-8), slopes_with(gap, 0.01))
   expect is_confirmed([-1e-8, 1e-8], blurred, sharper, unit_sizes) == expected
 }
+
+// Tells the look of a step that leaves seeming repeats this far apart.
+fn Look.step_with(edit self, miss: F64) -> AfterStep {
+  blurred = slopes_with(0.0, 1e-8)
+  @note_step(blurred, [4.0, 4.0 + miss], [1.0, 1.0 + miss], [0.0, 0.0], unit_sizes)
+}
+
+// Tells it of wide probes that show their slopes to be this far apart.
+fn Look.survey_with(edit self, gap: F64) -> AfterSurvey {
+  @note_survey(slopes_with(0.0, 1e-8), slopes_with(gap, 0.01), [0.0, 0.0], unit_sizes)
+}
+
+test "only the first pass looks for a faint slope, and only after a drop" {
+  var look = Look.not_due
+  expect look.step_with(1e-9) == :judge
+  pass = each(Pass.all)
+  look.note_drop(pass)
+  expect look.step_with(1e-9) == if pass == :quick { :measure_again } else { :judge }
+}
+
+test "a slope that's confirmed is climbed once, and the probes then stay wide" {
+  var look = Look.due
+  expect look.step_with(1e-8) == :measure_again and look.nudge(:quick) == Pass.wide.nudge
+  expect look.survey_with(1e-8) == :adopt_and_climb
+  expect look.step_with(1e-8) == :climb
+  look.note_drop(:quick)
+  expect look.step_with(1e-8) == :judge and look.survey_with(1e-8) == :adopt
+  expect look.nudge(:quick) == Pass.wide.nudge
+}
+
+test "slopes that confirm nothing are discarded, and the same miss isn't looked into again" {
+  var look = Look.due
+  expect look.step_with(1e-8) == :measure_again
+  expect look.survey_with(0.0) == :discard and look.nudge(:quick) == Pass.quick.nudge
+  expect look.step_with(1e-8) == :judge
+}
