@@ -3,6 +3,7 @@
 must not panic
 
 import math
+import ./lists { positions }
 import ./vector
 
 // An imbalance is about the same unless it changes by more than this share of itself.
@@ -40,6 +41,14 @@ pub fn all_met(imbalances: [F64], tolerances: [F64]) -> Bool {
   }
 
   true
+}
+
+// The positions of the unmet equations, in order.
+pub fn unmet_equations(imbalances: [F64], tolerances: [F64]) -> List<Size> {
+  require imbalances.size == tolerances.size
+  claim every i in result { i < tolerances.size }
+
+  positions(tolerances.size).filter(i => not is_met(imbalances[i], tolerances[i]))
 }
 
 // Lists the unmet equations, worst first. Those that tie stay in their own order.

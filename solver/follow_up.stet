@@ -11,9 +11,9 @@ must not panic
 
 import ./attempt { Attempt }
 import ./balance { severity_of }
-import ./blame
 import ./crossing { Crossing }
 import ./descent { Proposal }
+import ./findings { Findings }
 import ./interval { Interval, allow }
 import ./leap
 import ./links { Links }
@@ -33,15 +33,11 @@ pub type FollowUp {
   pub readonly typical_sizes: List<F64>,
   tolerances: List<F64>,
   pub readonly bounds: List<Interval>,
-  // Why the descent on the whole system stopped, and the imbalances at the best point then.
-  first_reason: Reason,
-  first_imbalances: List<F64>,
   pub readonly here: Point,
   // If the latest step was rejected, the distance that the next one has to stay under.
   pub readonly rejected_distance: F64?,
+  findings: Findings,
   roles: List<Role>,
-  // For each equation, how the latest failed attempt on it ended, unless one has met it since.
-  failures: List<Failure?>,
   // For each unknown, whether a failed attempt has left it on a bound.
   is_stopped: List<Bool>,
   is_first_round: Bool = true,
@@ -60,7 +56,7 @@ pub type FollowUp {
   stage: Stage,
 }
   claim @size() > 0 and @tolerances.size == @size() and @here.has_size(@size())
-  claim @roles.size == @size() and @failures.size == @size() and @first_imbalances.size == @size()
+  claim @roles.size == @size() and @findings.size() == @size()
   claim @bounds.size == @size() and @is_stopped.size == @size()
   claim every part in @waiting { part.fits(@size()) }
   claim if @wide_survey is some(survey) { survey.size() == @size() and survey.is_done() }
@@ -92,9 +88,6 @@ type Purpose = to_leap | to_cross
 // from the next round on, or just doubtful.
 type Role = moving | spare | doubtful | held
 
-// `rivals` are the equations that may share the blame.
-data Failure { reason: Reason, imbalance: F64, rivals: List<Size> }
-
 pub fn FollowUp.new(
   first_reason: Reason,
   best: Point,
@@ -110,12 +103,10 @@ pub fn FollowUp.new(
     typical_sizes,
     tolerances,
     bounds,
-    first_reason,
-    first_imbalances: best.imbalances,
     here: best,
     rejected_distance,
+    findings: Findings.new(first_reason, best.imbalances, tolerances),
     roles: List.filled(tolerances.size, :spare),
-    failures: List.filled(tolerances.size, none),
     is_stopped: List.filled(tolerances.size, false),
     stage: Stage.starting(Survey.new(best, typical_sizes, bounds, Pass.wide.nudge), :to_leap),
   }
@@ -271,10 +262,7 @@ pub fn FollowUp.has_ended_on_new_ground(self, best: Point, links: Links) -> Bool
 
   // After a stall, more passes would mostly crawl until the limit on calls.
   if @stage is not :stopped(:dead_end | :at_bound | :precision_limit) { return false }
-
-  // An edge that blocks one equation would block the passes too.
-  if @unmet(best).any(i => @reason_for(i, best.imbalances[i], links) == :blocked) { return false }
-  balance.has_shifted(@first_imbalances, best.imbalances, @tolerances)
+  @findings.is_new_ground(best, links)
 }
 
 fn FollowUp.remember(edit self, take survey: Survey, purpose: Purpose) {
@@ -294,7 +282,7 @@ fn FollowUp.next_leap(self, survey: Survey) -> Stage? {
   }
 
   if @has_leapt or not @may_leap { return none }
-  unmet = @unmet(@here)
+  unmet = balance.unmet_equations(@here.imbalances, @tolerances)
   is_idle = List.filled_by(@size(), j => {
     @roles[j] != :held and unmet.all(i => survey.columns[j][i] == 0.0)
   })
@@ -335,7 +323,8 @@ fn FollowUp.land(edit self, take landing: Point) {
   require landing.has_size(@size())
 
   @stage = :between
-  if @unmet(@here).all(i => landing.imbalances[i] == @here.imbalances[i]) { return }
+  unmet = balance.unmet_equations(@here.imbalances, @tolerances)
+  if unmet.all(i => landing.imbalances[i] == @here.imbalances[i]) { return }
   (@here, @has_leapt) = (landing, true)
   @start_survey(:to_leap)
 }
@@ -343,13 +332,6 @@ fn FollowUp.land(edit self, take landing: Point) {
 fn FollowUp.start_survey(edit self, purpose: Purpose) {
   width = if purpose == :to_cross { crossing.reach } else { Pass.wide.nudge }
   @stage = Stage.starting(Survey.new(@here, @typical_sizes, @bounds, width), purpose)
-}
-
-fn FollowUp.unmet(self, point: Point) -> List<Size> {
-  require point.has_size(@size())
-  claim every i in result { i < @size() }
-
-  positions(@size()).filter(i => not balance.is_met(point.imbalances[i], @tolerances[i]))
 }
 
 // Each equation prefers the unknown that moves it most. Of two that need the same one, the one that
@@ -426,7 +408,7 @@ fn FollowUp.end_round(edit self, best: Point, links: Links) {
     // An equation depends on an unknown that had seemed not to move it. A survey here may see how.
     @has_sought_link = true
   } else {
-    reason = @diagnosis(best, links)
+    reason = @final_reason(best, links)
     if @has_sought_noise or reason is not (:dead_end | :stalled) {
       @stage = :stopped(reason)
       return
@@ -481,27 +463,20 @@ fn FollowUp.conclude(edit self, attempt: Attempt, best: Point, links: Links) {
 
   part = attempt.part
   if part.equations.all(i => balance.is_met(@here.imbalances[i], @tolerances[i])) {
-    for i in part.equations { @failures[i] = none }
-    return
+    return @findings.note_met(part)
   }
 
   if @was_upset(part, best, links) { return }
 
   if attempt.proposal(@here.x) is :stop(ending) {
-    // Where there are several equations, a conflict among them can pass for a matter of precision.
-    reason = if ending == :precision_limit and part.equations.size > 1 { :dead_end } else { ending }
-
     stopped = part.pairs.filter(pair => @bounds[pair.unknown].has_end(@here.x[pair.unknown]))
     for pair in stopped { @is_stopped[pair.unknown] = true }
 
     // A part that fails clear of its own unknowns' bounds isn't held back by later parts. A later
     // round can't show that, since unknowns are then held for them.
     is_own_fault = stopped.is_empty() and @is_first_round and @was_fair_try(attempt, links)
-    so_far = @equations_up_to(part)
-    for i in part.equations {
-      rivals = if is_own_fault { so_far } else { @rivals(i) }
-      @failures[i] = Failure { reason, imbalance: @here.imbalances[i], rivals }
-    }
+    rivals = if is_own_fault { @equations_up_to(part) } else { none }
+    @findings.note_failure(part, ending, @here.imbalances, rivals)
   }
 
   @hold_for(part, links)
@@ -589,42 +564,14 @@ fn FollowUp.hold_for(edit self, part: Part, links: Links) {
   }
 }
 
-// The reason is that of the worst equation that's more than a matter of precision.
-fn FollowUp.diagnosis(self, best: Point, links: Links) -> Reason {
+// It takes the slopes from the round for noise to blame a bound. No dead end comes before that
+// round.
+fn FollowUp.final_reason(self, best: Point, links: Links) -> Reason {
   require best.has_size(@size()), links.size() == @size()
 
-  for i in @unmet(best).sorted_by(i => -severity_of(best.imbalances[i], @tolerances[i])) {
-    reason = @reason_for(i, best.imbalances[i], links)
-    if reason == :dead_end and @is_held_back(i, best) { return :at_bound }
-    if reason != :precision_limit { return reason }
-  }
-
-  :precision_limit
-}
-
-// It's false until the look for noise, so all that's done before a dead end is done before this.
-fn FollowUp.is_held_back(self, equation: Size, best: Point) -> Bool {
-  require equation < @size(), best.has_size(@size())
-
-  columns = @close_slopes else return false
-  blame.is_held_back(equation, @rivals(equation), best.x, columns, @bounds)
-}
-
-fn FollowUp.rivals(self, equation: Size) -> List<Size> {
-  require equation < @size()
-
-  @failures[equation]?.rivals else positions(@size())
-}
-
-// An attempt's reason only counts if the best point leaves the equation about where it did.
-fn FollowUp.reason_for(self, equation: Size, imbalance: F64, links: Links) -> Reason {
-  require equation < @size(), links.size() == @size()
-
-  if not links.of(equation).has(true) { return :dead_end }
-  failure = @failures[equation] else return @first_reason
-  if balance.is_about_the_same(imbalance, failure.imbalance) {
-    failure.reason
+  if @close_slopes is some(columns) {
+    @findings.reason_with_bounds(best, links, columns, @bounds)
   } else {
-    @first_reason
+    @findings.reason(best, links)
   }
 }
