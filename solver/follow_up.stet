@@ -1,11 +1,9 @@
 // What a search does before it reports a dead end or a stall. One hard equation can stop a descent
 // on the whole system, so this settles the others a part at a time.
 //
-// Each round surveys the best point, leaps with any idle unknowns, splits the system and attempts
-// the parts in order. A part that can't be met is hard, and the next round holds still the unknowns
-// that it depends on. Last comes a round that starts with a crossing, to see if what's left is
-// noise. If it's still a dead end, that round's slopes show whether a bound is to blame. The
-// search then starts again if all this has led to new ground.
+// It goes in rounds, and round.stet says what each does and which comes next. This module takes
+// each one through its stages, a call at a time. After the last it gives a reason, and the search
+// starts again if all this has led to new ground.
 
 must not panic
 
@@ -23,6 +21,7 @@ import ./pass { Pass }
 import ./point { Point }
 import ./reason { Reason }
 import ./rejection { must_stay_within }
+import ./round { Round, Standing }
 import ./sizing { size_of }
 import ./square { is_square }
 import ./survey { Survey, moves_only }
@@ -40,14 +39,11 @@ pub type FollowUp {
   roles: List<Role>,
   // For each unknown, whether a failed attempt has left it on a bound.
   is_stopped: List<Bool>,
-  is_first_round: Bool = true,
   has_found_hard_part: Bool = false,
-  has_sought_link: Bool = false,
-  has_sought_noise: Bool = false,
-  // Whether this round goes on from where a leap landed.
-  has_leapt: Bool = false,
-  // False once a leap has been rejected at every length.
-  may_leap: Bool = true,
+  round: Round = :first,
+  // Each kind of round that has been started.
+  rounds_made: List<Round> = [:first],
+  leaps: Leaps = :allowed,
   // The parts that this round has yet to attempt, with the next one last.
   waiting: List<Part> = [],
   // The latest survey for a leap, and the slopes from the one for a crossing.
@@ -62,7 +58,7 @@ pub type FollowUp {
   claim if @wide_survey is some(survey) { survey.size() == @size() and survey.is_done() }
   claim if @close_slopes is some(columns) { columns.size == @size() and is_square(columns) }
   claim match @stage {
-    :surveying(survey, _) => survey.size() == @size() and identical(survey.bounds, @bounds)
+    :surveying(survey) => survey.size() == @size() and identical(survey.bounds, @bounds)
     :leaping(trial) => trial.size() == @size()
     :crossing(crossing, x) => crossing.size() == @size() and allow(@bounds, x)
     :attempting(attempt) => attempt.size() == @size() and identical(attempt.bounds, @bounds)
@@ -70,7 +66,7 @@ pub type FollowUp {
   }
 
 type Stage =
-  | surveying(Survey, Purpose)
+  | surveying(Survey)
   | leaping(Trial)
   | crossing(Crossing, List<F64>)
   | attempting(Attempt)
@@ -78,11 +74,13 @@ type Stage =
   | stopped(Reason)
 
 // A new survey is only done if no unknown can move.
-fn Stage.starting(take survey: Survey, purpose: Purpose) -> Stage {
-  if survey.is_done() { :stopped(:dead_end) } else { :surveying(survey, purpose) }
+fn Stage.starting(take survey: Survey) -> Stage {
+  if survey.is_done() { :stopped(:dead_end) } else { :surveying(survey) }
 }
 
-type Purpose = to_leap | to_cross
+// A round that goes on from where a leap has `landed` makes no other. Once one has been rejected at
+// every length, no round does.
+type Leaps = allowed | landed | given_up
 
 // In a round, an unknown is moved for some part or is spare. If its part fails, it's either held
 // from the next round on, or just doubtful.
@@ -108,7 +106,7 @@ pub fn FollowUp.new(
     findings: Findings.new(first_reason, best.imbalances, tolerances),
     roles: List.filled(tolerances.size, :spare),
     is_stopped: List.filled(tolerances.size, false),
-    stage: Stage.starting(Survey.new(best, typical_sizes, bounds, Pass.wide.nudge), :to_leap),
+    stage: Stage.starting(Survey.new(best, typical_sizes, bounds, Round.first.nudge)),
   }
 }
 
@@ -120,7 +118,7 @@ pub fn FollowUp.probed_unknown(self) -> Size? {
   claim if @is_ready() and result is some(unknown) { unknown < @size() }
 
   match @stage {
-    :surveying(survey, _) => survey.columns.size
+    :surveying(survey) => survey.columns.size
     :attempting(attempt) => attempt.probed_unknown()
     :leaping(_) | :crossing(_, _) | :between | :stopped(_) => none
   }
@@ -128,13 +126,13 @@ pub fn FollowUp.probed_unknown(self) -> Size? {
 
 // Whether there's a proposal.
 pub fn FollowUp.is_ready(self) -> Bool {
-  not (@stage is :between or @stage is :surveying(survey, _) and survey.is_done())
+  not (@stage is :between or @stage is :surveying(survey) and survey.is_done())
 }
 
 // A survey probes around here, and a crossing heeds the latest rejection.
 pub spec fn FollowUp.is_on_course(self) -> Bool {
   match @stage {
-    :surveying(survey, _) => identical(survey.origin, @here)
+    :surveying(survey) => identical(survey.origin, @here)
     :crossing(_, x) => @may_step_to(x)
     :leaping(_) | :attempting(_) | :between | :stopped(_) => true
   }
@@ -163,17 +161,17 @@ pub fn FollowUp.prepare(edit self, best: Point, links: Links) {
   }
 
   match @stage {
-    :surveying(survey, purpose) => {
+    :surveying(survey) => {
       if not survey.is_done() { return }
-      if not @has_leapt { @here = best }
-      opening = match purpose {
-        :to_leap => @next_leap(survey)
-        :to_cross => @next_crossing(survey)
+      if @leaps != :landed { @here = best }
+      opening = match @round.opening {
+        :leap => @next_leap(survey)
+        :crossing => @next_crossing(survey)
       }
 
       finished = copy survey
       @plan_round(finished, links)
-      @remember(finished, purpose)
+      @remember(finished)
       if opening is some(stage) {
         @stage = stage
         return
@@ -181,7 +179,7 @@ pub fn FollowUp.prepare(edit self, best: Point, links: Links) {
     }
     :leaping(trial) => {
       if @can_try(trial) { return }
-      @may_leap = false
+      @leaps = :given_up
     }
     :attempting(attempt) => {
       if @should_go_on(attempt) { return }
@@ -203,7 +201,7 @@ pub fn FollowUp.proposal(self) -> Proposal {
   }
 
   match @stage {
-    :surveying(survey, _) => :visit(survey.probe())
+    :surveying(survey) => :visit(survey.probe())
     :leaping(trial) => :visit(trial.destination(@here.x, @bounds))
     :crossing(_, x) => :visit(x)
     :attempting(attempt) => attempt.proposal(@here.x)
@@ -241,7 +239,7 @@ pub fn FollowUp.learn(edit self, answer: List<F64>?) {
     @rejected_distance = if answer is none { limit } else { none }
   }
 
-  if edit @stage is :surveying(survey, _) {
+  if edit @stage is :surveying(survey) {
     survey.learn(answer)
   } else if edit @stage is :attempting(attempt) {
     if attempt.learn(answer) and answer is some(imbalances) { @here = Point { x, imbalances } }
@@ -265,12 +263,12 @@ pub fn FollowUp.has_ended_on_new_ground(self, best: Point, links: Links) -> Bool
   @findings.is_new_ground(best, links)
 }
 
-fn FollowUp.remember(edit self, take survey: Survey, purpose: Purpose) {
+fn FollowUp.remember(edit self, take survey: Survey) {
   require survey.size() == @size(), survey.is_done()
 
-  match purpose {
-    :to_leap => @wide_survey = survey
-    :to_cross => @close_slopes = @wide_survey.map(wider => survey.true_slopes(wider))
+  match @round.opening {
+    :leap => @wide_survey = survey
+    :crossing => @close_slopes = @wide_survey.map(wider => survey.true_slopes(wider))
   }
 }
 
@@ -281,7 +279,7 @@ fn FollowUp.next_leap(self, survey: Survey) -> Stage? {
     stage is :leaping(trial) and trial.size() == @size() and @can_try(trial)
   }
 
-  if @has_leapt or not @may_leap { return none }
+  if @leaps != :allowed { return none }
   unmet = balance.unmet_equations(@here.imbalances, @tolerances)
   is_idle = List.filled_by(@size(), j => {
     @roles[j] != :held and unmet.all(i => survey.columns[j][i] == 0.0)
@@ -325,13 +323,12 @@ fn FollowUp.land(edit self, take landing: Point) {
   @stage = :between
   unmet = balance.unmet_equations(@here.imbalances, @tolerances)
   if unmet.all(i => landing.imbalances[i] == @here.imbalances[i]) { return }
-  (@here, @has_leapt) = (landing, true)
-  @start_survey(:to_leap)
+  (@here, @leaps) = (landing, :landed)
+  @start_survey()
 }
 
-fn FollowUp.start_survey(edit self, purpose: Purpose) {
-  width = if purpose == :to_cross { crossing.reach } else { Pass.wide.nudge }
-  @stage = Stage.starting(Survey.new(@here, @typical_sizes, @bounds, width), purpose)
+fn FollowUp.start_survey(edit self) {
+  @stage = Stage.starting(Survey.new(@here, @typical_sizes, @bounds, @round.nudge))
 }
 
 // Each equation prefers the unknown that moves it most. Of two that need the same one, the one that
@@ -347,7 +344,7 @@ fn FollowUp.plan_round(edit self, survey: Survey, links: Links) {
     if needs[i].first() is some(j) { -columns[j][i].abs() / @tolerances[i] } else { 0.0 }
   })
 
-  planned = if @is_first_round {
+  planned = if @round.gives_second_tries() {
     parts.split_with_second_tries(needs, priority)
   } else {
     parts.split(needs, priority)
@@ -382,7 +379,7 @@ fn FollowUp.start_next_attempt(edit self, best: Point, links: Links) {
     if part.pairs.is_empty() or @is_settled(part) { continue }
 
     // The descent on the whole system has been tried from here.
-    if part.pairs.size == @size() and not @has_leapt {
+    if part.pairs.size == @size() and @leaps != :landed {
       @hold_for(part, links)
       continue
     }
@@ -399,31 +396,36 @@ fn FollowUp.end_round(edit self, best: Point, links: Links) {
   require best.has_size(@size()), links.size() == @size()
   claim @follows(old self, best) and @starts_afresh()
 
-  if @is_first_round { @release_stopped(best) }
-  var purpose = Purpose.to_leap
-  has_lost_ground = balance.is_better(best.imbalances, @here.imbalances, @tolerances)
-  if @has_found_hard_part and @roles.any(role => role != :held) {
-    @here = best
-  } else if has_lost_ground and not @has_found_hard_part and not @has_sought_link {
-    // An equation depends on an unknown that had seemed not to move it. A survey here may see how.
-    @has_sought_link = true
+  if @round.releases_stopped() { @release_stopped(best) }
+  if round.next(@rounds_made, @standing(best, links)) is some(next) {
+    @start_round(next, best)
   } else {
-    reason = @final_reason(best, links)
-    if @has_sought_noise or reason is not (:dead_end | :stalled) {
-      @stage = :stopped(reason)
-      return
-    }
-
-    // This takes a whole round, since its calls may move the best point, and so unsettle a part.
-    (@here, @has_sought_noise, purpose) = (best, true, :to_cross)
+    @stage = :stopped(@final_reason(best, links))
   }
-
-  (@is_first_round, @has_found_hard_part, @has_leapt) = (false, false, false)
-  @start_survey(purpose)
 }
 
-// An attempt may have taken an unknown to its bound while another part kept the point from being
-// the best. It gets one more chance, or it would be held short of that bound.
+fn FollowUp.standing(self, best: Point, links: Links) -> Standing {
+  require best.has_size(@size()), links.size() == @size()
+
+  Standing {
+    has_found_hard_part: @has_found_hard_part,
+    has_free_unknown: @roles.any(role => role != :held),
+    has_lost_ground: balance.is_better(best.imbalances, @here.imbalances, @tolerances),
+    reason: @findings.reason(best, links),
+  }
+}
+
+fn FollowUp.start_round(edit self, next: Round, best: Point) {
+  require best.has_size(@size())
+
+  (@round, @has_found_hard_part) = (next, false)
+  @rounds_made.push_unique(next)
+  if @leaps == :landed { @leaps = :allowed }
+  if next.surveys == :best_point { @here = best }
+  @start_survey()
+}
+
+// Frees each unknown that an attempt took to a bound, if the best point doesn't have it there.
 fn FollowUp.release_stopped(edit self, best: Point) {
   require best.has_size(@size())
   claim identical(self, FollowUp { ..old self, roles: @roles })
@@ -472,9 +474,8 @@ fn FollowUp.conclude(edit self, attempt: Attempt, best: Point, links: Links) {
     stopped = part.pairs.filter(pair => @bounds[pair.unknown].has_end(@here.x[pair.unknown]))
     for pair in stopped { @is_stopped[pair.unknown] = true }
 
-    // A part that fails clear of its own unknowns' bounds isn't held back by later parts. A later
-    // round can't show that, since unknowns are then held for them.
-    is_own_fault = stopped.is_empty() and @is_first_round and @was_fair_try(attempt, links)
+    is_own_fault =
+      stopped.is_empty() and @round.can_clear_later_parts() and @was_fair_try(attempt, links)
     rivals = if is_own_fault { @equations_up_to(part) } else { none }
     @findings.note_failure(part, ending, @here.imbalances, rivals)
   }
@@ -492,7 +493,7 @@ fn FollowUp.conclude(edit self, attempt: Attempt, best: Point, links: Links) {
   @here = best
 
   // That undoes the leap, so the other parts have to wait for the next one.
-  if @has_leapt { @waiting.clear() }
+  if @leaps == :landed { @waiting.clear() }
 }
 
 // If the pairs turn out to repeat each other, another choice of them might have met the part. There
@@ -536,8 +537,7 @@ fn FollowUp.was_upset(self, part: Part, best: Point, links: Links) -> Bool {
   false
 }
 
-// At first only a part's worst equation is taken to be hard, which gives the rest another chance.
-// To go on that way could take a round for each equation.
+// Holds the unknowns that a failed part's hard equations depend on.
 fn FollowUp.hold_for(edit self, part: Part, links: Links) {
   require links.size() == @size()
   proved require part.fits(@size())
@@ -553,7 +553,7 @@ fn FollowUp.hold_for(edit self, part: Part, links: Links) {
 
   worst = part.equations.max_by(i => severity_of(@here.imbalances[i], @tolerances[i])) else return
   for equation in part.equations {
-    if @is_first_round and equation != worst { continue }
+    if @round.holds_only_for_worst() and equation != worst { continue }
 
     // A spare unknown hasn't been tried, and may yet meet the equation.
     for j, is_linked in links.of(equation) {
