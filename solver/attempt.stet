@@ -54,6 +54,14 @@ pub spec fn Attempt.has_stopped(self) -> Bool { @descent.has_stopped() }
 
 pub fn Attempt.has_singular_slopes(self) -> Bool { @descent.has_singular_slopes() }
 
+// Those of the part's own unknowns that equal a bound at x.
+pub fn Attempt.unknowns_on_bounds(self, x: [F64]) -> List<Size> {
+  require x.size == @size()
+  claim every j in result { j < @size() }
+
+  @part.pairs.map(pair => pair.unknown).filter(j => @bounds[j].has_end(x[j]))
+}
+
 pub fn Attempt.probed_unknown(self) -> Size? {
   claim if result is some(unknown) { unknown < @size() }
 

@@ -8,7 +8,7 @@
 must not panic
 
 import ./attempt { Attempt }
-import ./balance { severity_of }
+import ./balance
 import ./crossing { Crossing }
 import ./descent { Proposal }
 import ./findings { Findings }
@@ -17,12 +17,11 @@ import ./leap
 import ./links { Links }
 import ./lists { positions }
 import ./parts { Part }
-import ./pass { Pass }
+import ./plan { Plan }
 import ./point { Point }
 import ./reason { Reason }
 import ./rejection { must_stay_within }
 import ./round { Round, Standing }
-import ./sizing { size_of }
 import ./square { is_square }
 import ./survey { Survey, moves_only }
 import ./trial { Trial }
@@ -36,25 +35,18 @@ pub type FollowUp {
   // If the latest step was rejected, the distance that the next one has to stay under.
   pub readonly rejected_distance: F64?,
   findings: Findings,
-  roles: List<Role>,
-  // For each unknown, whether a failed attempt has left it on a bound.
-  is_stopped: List<Bool>,
-  has_found_hard_part: Bool = false,
+  plan: Plan,
   round: Round = :first,
   // Each kind of round that has been started.
   rounds_made: List<Round> = [:first],
   leaps: Leaps = :allowed,
-  // The parts that this round has yet to attempt, with the next one last.
-  waiting: List<Part> = [],
   // The latest survey for a leap, and the slopes from the one for a crossing.
   wide_survey: Survey? = none,
   close_slopes: List<List<F64>>? = none,
   stage: Stage,
 }
   claim @size() > 0 and @tolerances.size == @size() and @here.has_size(@size())
-  claim @roles.size == @size() and @findings.size() == @size()
-  claim @bounds.size == @size() and @is_stopped.size == @size()
-  claim every part in @waiting { part.fits(@size()) }
+  claim @bounds.size == @size() and @findings.size() == @size() and @plan.size() == @size()
   claim if @wide_survey is some(survey) { survey.size() == @size() and survey.is_done() }
   claim if @close_slopes is some(columns) { columns.size == @size() and is_square(columns) }
   claim match @stage {
@@ -82,10 +74,6 @@ fn Stage.starting(take survey: Survey) -> Stage {
 // every length, no round does.
 type Leaps = allowed | landed | given_up
 
-// In a round, an unknown is moved for some part or is spare. If its part fails, it's either held
-// from the next round on, or just doubtful.
-type Role = moving | spare | doubtful | held
-
 pub fn FollowUp.new(
   first_reason: Reason,
   best: Point,
@@ -104,8 +92,7 @@ pub fn FollowUp.new(
     here: best,
     rejected_distance,
     findings: Findings.new(first_reason, best.imbalances, tolerances),
-    roles: List.filled(tolerances.size, :spare),
-    is_stopped: List.filled(tolerances.size, false),
+    plan: Plan.new(tolerances),
     stage: Stage.starting(Survey.new(best, typical_sizes, bounds, Round.first.nudge)),
   }
 }
@@ -170,7 +157,7 @@ pub fn FollowUp.prepare(edit self, best: Point, links: Links) {
       }
 
       finished = copy survey
-      @plan_round(finished, links)
+      @plan.lay_out(@round, finished.columns, links)
       @remember(finished)
       if opening is some(stage) {
         @stage = stage
@@ -281,9 +268,9 @@ fn FollowUp.next_leap(self, survey: Survey) -> Stage? {
 
   if @leaps != :allowed { return none }
   unmet = balance.unmet_equations(@here.imbalances, @tolerances)
-  is_idle = List.filled_by(@size(), j => {
-    @roles[j] != :held and unmet.all(i => survey.columns[j][i] == 0.0)
-  })
+  is_free = @plan.free_unknowns()
+  is_idle =
+    List.filled_by(@size(), j => { is_free[j] and unmet.all(i => survey.columns[j][i] == 0.0) })
 
   // One idle unknown isn't worth a leap, unless no equation at all has shown what it does.
   is_unseen = positions(@size()).any(j => {
@@ -331,56 +318,16 @@ fn FollowUp.start_survey(edit self) {
   @stage = Stage.starting(Survey.new(@here, @typical_sizes, @bounds, @round.nudge))
 }
 
-// Each equation prefers the unknown that moves it most. Of two that need the same one, the one that
-// it moves by more tolerances gets it, since the other may then be met as well.
-fn FollowUp.plan_round(edit self, survey: Survey, links: Links) {
-  require survey.size() == @size(), survey.is_done(), links.size() == @size()
-  claim identical(self, FollowUp { ..old self, roles: @roles, waiting: @waiting })
-
-  columns = survey.columns
-  needs = List.filled_by(@size(), i => @needs(Size(i), survey, links))
-
-  priority = positions(@size()).sorted_by(i => {
-    if needs[i].first() is some(j) { -columns[j][i].abs() / @tolerances[i] } else { 0.0 }
-  })
-
-  planned = if @round.gives_second_tries() {
-    parts.split_with_second_tries(needs, priority)
-  } else {
-    parts.split(needs, priority)
-  }
-
-  @waiting = planned.reversed()
-  for edit role in @roles {
-    if role != :held { role = :spare }
-  }
-
-  for part in @waiting {
-    for pair in part.pairs { @roles[pair.unknown] = :moving }
-  }
-}
-
-// The unknowns that an equation depends on and that aren't held, steepest first.
-fn FollowUp.needs(self, equation: Size, survey: Survey, links: Links) -> List<Size> {
-  require survey.size() == @size(), survey.is_done(), links.size() == @size(), equation < @size()
-  claim every unknown in result { unknown < @size() }
-
-  is_linked = links.of(equation)
-  slopes = survey.columns.map(column => column[equation])
-  free = positions(@size()).filter(j => is_linked[j] and @roles[j] != :held)
-  free.sorted_by(j => -slopes[j].abs())
-}
-
 fn FollowUp.start_next_attempt(edit self, best: Point, links: Links) {
   require best.has_size(@size()), links.size() == @size()
   claim @follows(old self, best) and @starts_afresh()
 
-  while @waiting.pop() is some(part) {
+  while @plan.next_part() is some(part) {
     if part.pairs.is_empty() or @is_settled(part) { continue }
 
     // The descent on the whole system has been tried from here.
     if part.pairs.size == @size() and @leaps != :landed {
-      @hold_for(part, links)
+      @plan.hold_for(part, @round, @here.imbalances, links)
       continue
     }
 
@@ -396,7 +343,7 @@ fn FollowUp.end_round(edit self, best: Point, links: Links) {
   require best.has_size(@size()), links.size() == @size()
   claim @follows(old self, best) and @starts_afresh()
 
-  if @round.releases_stopped() { @release_stopped(best) }
+  if @round.releases_stopped() { @plan.release_stopped(best.x, @bounds) }
   if round.next(@rounds_made, @standing(best, links)) is some(next) {
     @start_round(next, best)
   } else {
@@ -408,8 +355,8 @@ fn FollowUp.standing(self, best: Point, links: Links) -> Standing {
   require best.has_size(@size()), links.size() == @size()
 
   Standing {
-    has_found_hard_part: @has_found_hard_part,
-    has_free_unknown: @roles.any(role => role != :held),
+    has_found_hard_part: @plan.has_found_hard_part,
+    has_free_unknown: @plan.free_unknowns().has(true),
     has_lost_ground: balance.is_better(best.imbalances, @here.imbalances, @tolerances),
     reason: @findings.reason(best, links),
   }
@@ -418,21 +365,11 @@ fn FollowUp.standing(self, best: Point, links: Links) -> Standing {
 fn FollowUp.start_round(edit self, next: Round, best: Point) {
   require best.has_size(@size())
 
-  (@round, @has_found_hard_part) = (next, false)
+  @round = next
   @rounds_made.push_unique(next)
   if @leaps == :landed { @leaps = :allowed }
   if next.surveys == :best_point { @here = best }
   @start_survey()
-}
-
-// Frees each unknown that an attempt took to a bound, if the best point doesn't have it there.
-fn FollowUp.release_stopped(edit self, best: Point) {
-  require best.has_size(@size())
-  claim identical(self, FollowUp { ..old self, roles: @roles })
-
-  for j in 0..@size() {
-    if @is_stopped[j] and not @bounds[j].has_end(best.x[j]) { @roles[j] = :doubtful }
-  }
 }
 
 // Just meeting the tolerances wouldn't do. A point with one equation barely unmet could then have a
@@ -468,19 +405,19 @@ fn FollowUp.conclude(edit self, attempt: Attempt, best: Point, links: Links) {
     return @findings.note_met(part)
   }
 
-  if @was_upset(part, best, links) { return }
+  if @plan.was_upset(part, @here.x, best.x, @typical_sizes, links) { return }
 
   if attempt.proposal(@here.x) is :stop(ending) {
-    stopped = part.pairs.filter(pair => @bounds[pair.unknown].has_end(@here.x[pair.unknown]))
-    for pair in stopped { @is_stopped[pair.unknown] = true }
+    stopped = attempt.unknowns_on_bounds(@here.x)
+    @plan.note_stopped(stopped)
 
     is_own_fault =
       stopped.is_empty() and @round.can_clear_later_parts() and @was_fair_try(attempt, links)
-    rivals = if is_own_fault { @equations_up_to(part) } else { none }
+    rivals = if is_own_fault { @plan.equations_up_to(part) } else { none }
     @findings.note_failure(part, ending, @here.imbalances, rivals)
   }
 
-  @hold_for(part, links)
+  @plan.hold_for(part, @round, @here.imbalances, links)
 
   // Later parts mustn't be judged from somewhere that this one only strayed to.
   has_strayed = balance.is_better(
@@ -493,75 +430,14 @@ fn FollowUp.conclude(edit self, attempt: Attempt, best: Point, links: Links) {
   @here = best
 
   // That undoes the leap, so the other parts have to wait for the next one.
-  if @leaps == :landed { @waiting.clear() }
+  if @leaps == :landed { @plan.skip_the_rest() }
 }
 
-// If the pairs turn out to repeat each other, another choice of them might have met the part. There
-// is one if an equation went without an unknown, or depends on a spare one.
+// If the pairs turn out to repeat each other, another choice of them might have met the part.
 fn FollowUp.was_fair_try(self, attempt: Attempt, links: Links) -> Bool {
   require attempt.size() == @size(), links.size() == @size()
 
-  if not attempt.has_singular_slopes() { return true }
-  part = attempt.part
-  for j, role in @roles {
-    if role == :spare and part.equations.any(i => links.of(i)[j]) { return false }
-  }
-
-  part.pairs.size == part.equations.size
-}
-
-// The equations of this part and the earlier ones, which set the other unknowns that it depends on.
-fn FollowUp.equations_up_to(self, part: Part) -> List<Size> {
-  positions(@size()).filter(i => {
-    part.equations.has(i) or not @waiting.any(later => later.equations.has(i))
-  })
-}
-
-// Whether a hard part left an unknown that this one depends on far from where the next round will
-// hold it. This part's failure then shows nothing.
-fn FollowUp.was_upset(self, part: Part, best: Point, links: Links) -> Bool {
-  require best.has_size(@size()), links.size() == @size()
-  proved require part.fits(@size())
-
-  for j, role in @roles {
-    reach = Pass.wide.nudge * size_of(best.x[j], @typical_sizes[j])
-    if role is :moving | :spare or @here.x[j].is_near(best.x[j], 2.0 * reach) { continue }
-
-    // On a second try, the part's own unknowns are no longer marked as moving.
-    if part.pairs.any(pair => pair.unknown == j) { continue }
-    for i in part.equations {
-      if links.of(i)[j] { return true }
-    }
-  }
-
-  false
-}
-
-// Holds the unknowns that a failed part's hard equations depend on.
-fn FollowUp.hold_for(edit self, part: Part, links: Links) {
-  require links.size() == @size()
-  proved require part.fits(@size())
-  claim identical(self, FollowUp {
-    ..old self,
-    roles: @roles,
-    has_found_hard_part: @has_found_hard_part,
-  })
-
-  for pair in part.pairs {
-    if @roles[pair.unknown] == :moving { @roles[pair.unknown] = :doubtful }
-  }
-
-  worst = part.equations.max_by(i => severity_of(@here.imbalances[i], @tolerances[i])) else return
-  for equation in part.equations {
-    if @round.holds_only_for_worst() and equation != worst { continue }
-
-    // A spare unknown hasn't been tried, and may yet meet the equation.
-    for j, is_linked in links.of(equation) {
-      if is_linked and (@roles[j] is :moving | :doubtful) {
-        (@roles[j], @has_found_hard_part) = (:held, true)
-      }
-    }
-  }
+  not (attempt.has_singular_slopes() and @plan.had_other_pairs(attempt.part, links))
 }
 
 // It takes the slopes from the round for noise to blame a bound. No dead end comes before that
