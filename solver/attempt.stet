@@ -1,4 +1,5 @@
 // Descends on one part of a system as if it were the whole, with the other unknowns left alone.
+import ./balance
 import ./descent { Descent, Proposal }
 import ./interval { Interval, allow }
 import ./parts { Part }
@@ -8,7 +9,7 @@ import ./survey { moves_only }
 pub type Attempt {
   pub readonly part: Part,
   // The imbalances of the whole system before the attempt.
-  pub readonly before: List<F64>,
+  before: List<F64>,
   // The bounds of the whole system.
   pub readonly bounds: List<Interval>,
   descent: Descent,
@@ -60,6 +61,17 @@ pub fn Attempt.unknowns_on_bounds(self, x: [F64]) -> List<Size> {
   claim every j in result { j < @size() }
 
   @part.pairs.map(pair => pair.unknown).filter(j => @bounds[j].has_end(x[j]))
+}
+
+// Whether the part's equations are further from balance than they were before the attempt.
+pub fn Attempt.has_strayed(self, imbalances: [F64], tolerances: [F64]) -> Bool {
+  require imbalances.size == @size(), tolerances.size == @size()
+
+  balance.is_better(
+    @part.equations.map(i => @before[i]),
+    @part.equations.map(i => imbalances[i]),
+    @part.equations.map(i => tolerances[i]),
+  )
 }
 
 pub fn Attempt.probed_unknown(self) -> Size? {

@@ -15,7 +15,6 @@ import ./findings { Findings }
 import ./interval { Interval, allow }
 import ./leap
 import ./links { Links }
-import ./lists { positions }
 import ./parts { Part }
 import ./plan { Plan }
 import ./point { Point }
@@ -250,6 +249,10 @@ pub fn FollowUp.has_ended_on_new_ground(self, best: Point, links: Links) -> Bool
   @findings.is_new_ground(best, links)
 }
 
+fn FollowUp.start_survey(edit self) {
+  @stage = Stage.starting(Survey.new(@here, @typical_sizes, @bounds, @round.nudge))
+}
+
 fn FollowUp.remember(edit self, take survey: Survey) {
   require survey.size() == @size(), survey.is_done()
 
@@ -259,7 +262,6 @@ fn FollowUp.remember(edit self, take survey: Survey) {
   }
 }
 
-// An unknown is idle if its probes changed no unmet equation.
 fn FollowUp.next_leap(self, survey: Survey) -> Stage? {
   require survey.size() == @size(), survey.is_done()
   claim if result is some(stage) {
@@ -268,19 +270,21 @@ fn FollowUp.next_leap(self, survey: Survey) -> Stage? {
 
   if @leaps != :allowed { return none }
   unmet = balance.unmet_equations(@here.imbalances, @tolerances)
-  is_free = @plan.free_unknowns()
-  is_idle =
-    List.filled_by(@size(), j => { is_free[j] and unmet.all(i => survey.columns[j][i] == 0.0) })
-
-  // One idle unknown isn't worth a leap, unless no equation at all has shown what it does.
-  is_unseen = positions(@size()).any(j => {
-    is_idle[j] and not @bounds[j].is_fixed() and survey.columns[j].all(slope => slope == 0.0)
-  })
-
-  if is_idle.count(is_it => is_it) < 2 and not is_unseen { return none }
+  is_idle = try leap.idle_unknowns(survey.columns, unmet, @plan.free_unknowns(), @bounds)
   direction = leap.direction(@here.x, @typical_sizes, @bounds, is_idle)
   trial = Trial.new(direction, @typical_sizes, @rejected_distance)
   if @can_try(trial) { :leaping(trial) } else { none }
+}
+
+// A leap needn't improve anything. It's enough that the slopes may be of more use where it lands.
+fn FollowUp.land(edit self, take landing: Point) {
+  require landing.has_size(@size())
+
+  @stage = :between
+  unmet = balance.unmet_equations(@here.imbalances, @tolerances)
+  if unmet.all(i => landing.imbalances[i] == @here.imbalances[i]) { return }
+  (@here, @leaps) = (landing, :landed)
+  @start_survey()
 }
 
 fn FollowUp.next_crossing(self, survey: Survey) -> Stage? {
@@ -303,19 +307,10 @@ fn FollowUp.can_try(self, trial: Trial) -> Bool {
   not trial.has_given_up() and @may_step_to(trial.destination(@here.x, @bounds))
 }
 
-// A leap needn't improve anything. It's enough that the slopes may be of more use where it lands.
-fn FollowUp.land(edit self, take landing: Point) {
-  require landing.has_size(@size())
+fn FollowUp.may_step_to(self, x: [F64]) -> Bool {
+  require x.size == @size()
 
-  @stage = :between
-  unmet = balance.unmet_equations(@here.imbalances, @tolerances)
-  if unmet.all(i => landing.imbalances[i] == @here.imbalances[i]) { return }
-  (@here, @leaps) = (landing, :landed)
-  @start_survey()
-}
-
-fn FollowUp.start_survey(edit self) {
-  @stage = Stage.starting(Survey.new(@here, @typical_sizes, @bounds, @round.nudge))
+  rejection.is_short_enough(@here.x, x, @typical_sizes, @rejected_distance)
 }
 
 fn FollowUp.start_next_attempt(edit self, best: Point, links: Links) {
@@ -337,6 +332,67 @@ fn FollowUp.start_next_attempt(edit self, best: Point, links: Links) {
   }
 
   @end_round(best, links)
+}
+
+fn FollowUp.should_go_on(self, attempt: Attempt) -> Bool {
+  require attempt.size() == @size()
+
+  :visit(x) = attempt.proposal(@here.x) else return false
+  not @is_settled(attempt.part) and (attempt.probed_unknown() is not none or @may_step_to(x))
+}
+
+// Just meeting the tolerances wouldn't do. A point with one equation barely unmet could then have a
+// smaller sum of squares, and stay the best.
+fn FollowUp.is_settled(self, part: Part) -> Bool {
+  proved require part.fits(@size())
+
+  margin = F64(@size()).sqrt()
+  part.pairs.all(pair => {
+    balance.is_met(margin * @here.imbalances[pair.equation], @tolerances[pair.equation])
+  }) and @is_met(part)
+}
+
+fn FollowUp.is_met(self, part: Part) -> Bool {
+  proved require part.fits(@size())
+
+  part.equations.all(i => balance.is_met(@here.imbalances[i], @tolerances[i]))
+}
+
+fn FollowUp.conclude(edit self, attempt: Attempt, best: Point, links: Links) {
+  require attempt.size() == @size(), best.has_size(@size()), links.size() == @size()
+  claim @follows(old self, best)
+
+  part = attempt.part
+  if @is_met(part) { return @findings.note_met(part) }
+  if @plan.was_upset(part, @here.x, best.x, @typical_sizes, links) { return }
+  if attempt.proposal(@here.x) is :stop(ending) { @record_failure(attempt, ending, links) }
+  @plan.hold_for(part, @round, @here.imbalances, links)
+  if attempt.has_strayed(@here.imbalances, @tolerances) { @go_back_to(best) }
+}
+
+fn FollowUp.record_failure(edit self, attempt: Attempt, ending: Reason, links: Links) {
+  require attempt.size() == @size(), links.size() == @size()
+
+  stopped = attempt.unknowns_on_bounds(@here.x)
+  @plan.note_stopped(stopped)
+
+  // If the pairs turn out to repeat each other, another choice of them might have met the part.
+  is_own_fault = stopped.is_empty()
+    and @round.can_clear_later_parts()
+    and not (attempt.has_singular_slopes() and @plan.had_other_pairs(attempt.part, links))
+
+  rivals = if is_own_fault { @plan.equations_up_to(attempt.part) } else { none }
+  @findings.note_failure(attempt.part, ending, @here.imbalances, rivals)
+}
+
+// Later parts mustn't be judged from somewhere that a failed attempt only strayed to.
+fn FollowUp.go_back_to(edit self, best: Point) {
+  require best.has_size(@size())
+
+  @here = best
+
+  // That undoes a leap, so the other parts have to wait for the next one.
+  if @leaps == :landed { @plan.skip_the_rest() }
 }
 
 fn FollowUp.end_round(edit self, best: Point, links: Links) {
@@ -370,74 +426,6 @@ fn FollowUp.start_round(edit self, next: Round, best: Point) {
   if @leaps == :landed { @leaps = :allowed }
   if next.surveys == :best_point { @here = best }
   @start_survey()
-}
-
-// Just meeting the tolerances wouldn't do. A point with one equation barely unmet could then have a
-// smaller sum of squares, and stay the best.
-fn FollowUp.is_settled(self, part: Part) -> Bool {
-  proved require part.fits(@size())
-
-  margin = F64(@size()).sqrt()
-  part.pairs.all(pair => {
-    balance.is_met(margin * @here.imbalances[pair.equation], @tolerances[pair.equation])
-  }) and part.equations.all(i => balance.is_met(@here.imbalances[i], @tolerances[i]))
-}
-
-fn FollowUp.should_go_on(self, attempt: Attempt) -> Bool {
-  require attempt.size() == @size()
-
-  :visit(x) = attempt.proposal(@here.x) else return false
-  not @is_settled(attempt.part) and (attempt.probed_unknown() is not none or @may_step_to(x))
-}
-
-fn FollowUp.may_step_to(self, x: [F64]) -> Bool {
-  require x.size == @size()
-
-  rejection.is_short_enough(@here.x, x, @typical_sizes, @rejected_distance)
-}
-
-fn FollowUp.conclude(edit self, attempt: Attempt, best: Point, links: Links) {
-  require attempt.size() == @size(), best.has_size(@size()), links.size() == @size()
-  claim @follows(old self, best)
-
-  part = attempt.part
-  if part.equations.all(i => balance.is_met(@here.imbalances[i], @tolerances[i])) {
-    return @findings.note_met(part)
-  }
-
-  if @plan.was_upset(part, @here.x, best.x, @typical_sizes, links) { return }
-
-  if attempt.proposal(@here.x) is :stop(ending) {
-    stopped = attempt.unknowns_on_bounds(@here.x)
-    @plan.note_stopped(stopped)
-
-    is_own_fault =
-      stopped.is_empty() and @round.can_clear_later_parts() and @was_fair_try(attempt, links)
-    rivals = if is_own_fault { @plan.equations_up_to(part) } else { none }
-    @findings.note_failure(part, ending, @here.imbalances, rivals)
-  }
-
-  @plan.hold_for(part, @round, @here.imbalances, links)
-
-  // Later parts mustn't be judged from somewhere that this one only strayed to.
-  has_strayed = balance.is_better(
-    part.equations.map(i => attempt.before[i]),
-    part.equations.map(i => @here.imbalances[i]),
-    part.equations.map(i => @tolerances[i]),
-  )
-
-  if not has_strayed { return }
-  @here = best
-
-  // That undoes the leap, so the other parts have to wait for the next one.
-  if @leaps == :landed { @plan.skip_the_rest() }
-}
-
-// If the pairs turn out to repeat each other, another choice of them might have met the part.
-fn FollowUp.was_fair_try(self, attempt: Attempt, links: Links) -> Bool {
-  require attempt.size() == @size(), links.size() == @size()
-
-  not (attempt.has_singular_slopes() and @plan.had_other_pairs(attempt.part, links))
 }
 
 // It takes the slopes from the round for noise to blame a bound. No dead end comes before that
