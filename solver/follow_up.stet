@@ -318,6 +318,9 @@ fn FollowUp.start_next_attempt(edit self, best: Point, links: Links) {
   claim @follows(old self, best) and @starts_afresh()
 
   while @plan.next_part() is some(part) {
+    // Without this, a project that adds the package is told of a loop that may not end.
+    decreases @plan.waiting.size
+
     if part.pairs.is_empty() or @is_settled(part) { continue }
 
     // The descent on the whole system has been tried from here.

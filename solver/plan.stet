@@ -56,7 +56,7 @@ pub fn Plan.free_unknowns(self) -> List<Bool> {
 pub fn Plan.lay_out(edit self, round: Round, columns: [List<F64>], links: Links) {
   require links.size() == @size()
   proved require columns.size == @size() and is_square(columns)
-  claim @size() == (old self).size()
+  claim identical(@tolerances, old @tolerances) and identical(@is_stopped, old @is_stopped)
 
   needs = List.filled_by(@size(), i => @needs(Size(i), columns, links))
   priority = positions(@size()).sorted_by(i => {
@@ -93,7 +93,8 @@ fn Plan.needs(self, equation: Size, columns: [List<F64>], links: Links) -> List<
 
 pub fn Plan.next_part(edit self) -> Part? {
   claim @size() == (old self).size()
-  claim if result is some(part) { part.fits(@size()) and @waiting.size < (old @waiting).size }
+  claim if result is some(part) { part.fits(@size()) }
+  claim if result is not none { @waiting.size < (old @waiting).size }
 
   @waiting.pop()
 }
@@ -104,7 +105,11 @@ pub fn Plan.skip_the_rest(edit self) { @waiting.clear() }
 pub fn Plan.hold_for(edit self, part: Part, round: Round, imbalances: [F64], links: Links) {
   require imbalances.size == @size(), links.size() == @size()
   proved require part.fits(@size())
-  claim @size() == (old self).size() and @waiting.size == (old @waiting).size
+  claim identical(self, Plan {
+    ..old self,
+    roles: @roles,
+    has_found_hard_part: @has_found_hard_part,
+  })
 
   for pair in part.pairs {
     if @roles[pair.unknown] == :moving { @roles[pair.unknown] = :doubtful }
@@ -134,7 +139,7 @@ pub fn Plan.note_stopped(edit self, unknowns: [Size]) {
 // Frees each of those that the best point doesn't have on a bound.
 pub fn Plan.release_stopped(edit self, best: [F64], bounds: [Interval]) {
   require best.size == @size(), bounds.size == @size()
-  claim @size() == (old self).size()
+  claim identical(self, Plan { ..old self, roles: @roles })
 
   for j in 0..@size() {
     if @is_stopped[j] and not bounds[j].has_end(best[j]) { @roles[j] = :doubtful }
